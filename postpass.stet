@@ -1,0 +1,3 @@
+// Runs a ground station's handlers after each downlink pass.
+
+pub module
