@@ -1,0 +1,131 @@
+// The pass schedule, and the window that it leaves for each pass's handlers.
+
+// A pass is open from `opens` up to `closes`, which isn't included. `id` tells it from the
+// satellite's other passes, even if its times are corrected. An orbit number will do.
+pub data Pass { satellite: Text, id: Int, opens: Moment, closes: Moment }
+
+Pass is Shown {
+  fn text(self) -> Text { "{@satellite} pass {@id}" }
+}
+
+// `passes` are in the order that they open, and include every pass that's open before `until`.
+pub type Schedule { pub readonly passes: List<Pass>, pub readonly until: Moment }
+  claim every pass in @passes { pass.opens < pass.closes }
+  claim every j in 0..@passes.size {
+    every i in 0..j { may_follow(@passes[i], @passes[j]) }
+  }
+
+pub type ScheduleError = empty_pass(Pass) | repeated_id(Pass) | overlap(Pass, Pass)
+
+ScheduleError is Shown {
+  fn text(self) -> Text {
+    match self {
+      :empty_pass(pass) => "{pass} has to open before it closes"
+      :repeated_id(pass) => "{pass} is listed twice"
+      :overlap(first, second) => "{second} opens before {first} has closed"
+    }
+  }
+}
+
+// The passes may come in any order. Nothing runs from `until` on, since a pass that isn't listed
+// could be open by then.
+pub fn Schedule.new(passes: [Pass], until: Moment) -> Schedule fails ScheduleError {
+  claim if succeeds {
+    is_permutation(result.passes, passes) and result.until == until
+  }
+
+  in_order = passes.sorted_by(pass => pass.opens)
+  check_ids(in_order)
+  check_times(in_order)
+  Schedule { passes: in_order, until }
+}
+
+fn check_ids(passes: [Pass]) fails ScheduleError {
+  var seen = Set<(Text, Int)>()
+  for pass in passes {
+    if not seen.add((pass.satellite, pass.id)) { fail :repeated_id(pass) }
+  }
+}
+
+fn check_times(passes: [Pass]) fails ScheduleError {
+  proved require every j in 0..passes.size {
+    every i in 0..j { passes[i].opens <= passes[j].opens }
+  }
+
+  claim if succeeds {
+    (every pass in passes { pass.opens < pass.closes }) and every j in 0..passes.size {
+      every i in 0..j { may_follow(passes[i], passes[j]) }
+    }
+  }
+
+  for at, pass in passes {
+    invariant every i in 0..at { passes[i].opens < passes[i].closes }
+    invariant every i in 0..at {
+      every j in i + 1..passes.size { may_follow(passes[i], passes[j]) }
+    }
+
+    if pass.closes <= pass.opens { fail :empty_pass(pass) }
+    if next_pass(passes, at) is some(next) and next.opens < pass.closes {
+      fail :overlap(pass, next)
+    }
+  }
+}
+
+// The same satellite's next pass after the one at this position.
+fn next_pass(passes: [Pass], at: Size) -> read Pass? {
+  require at < passes.size
+
+  passes[at + 1..].first_where(later => later.satellite == passes[at].satellite)
+}
+
+// When a pass's handlers may run: from its close until the satellite's next pass opens, or the
+// schedule ends.
+pub data Window { pass: Pass, next_opens: Moment?, until: Moment }
+
+pub fn Window.ends(self) -> Moment {
+  if @next_opens is some(opens) { min(opens, @until) } else { @until }
+}
+
+pub fn Window.has(self, now: Moment) -> Bool { @pass.closes <= now < @ends() }
+
+// One window for each pass, in the same order.
+internal fn Schedule.windows(self) -> List<Window> {
+  claim result.size == @passes.size
+  claim every at, window in result { window.pass == @passes[at] and window.until == @until }
+  claim every window in result { is_next_opening(window.next_opens, window.pass, @passes) }
+
+  // No pass of the satellite is open at any time in a window.
+  claim every window in result {
+    every now: Moment {
+      if window.has(now) {
+        every pass in @passes {
+          pass.satellite != window.pass.satellite or now < pass.opens or now >= pass.closes
+        }
+      }
+    }
+  }
+
+  List.filled_by(@passes.size, at => {
+    Window { pass: @passes[at], next_opens: next_pass(@passes, at)?.opens, until: @until }
+  })
+}
+
+spec fn may_follow(first: Pass, second: Pass) -> Bool {
+  first.opens <= second.opens
+    and (first.satellite != second.satellite or first.closes <= second.opens)
+}
+
+spec fn is_later_pass(other: Pass, pass: Pass) -> Bool {
+  other.satellite == pass.satellite and other.opens > pass.opens
+}
+
+// `opening` is the earliest that a later pass of this satellite opens, or none if it has none.
+spec fn is_next_opening(opening: Moment?, pass: Pass, passes: [Pass]) -> Bool {
+  match opening {
+    none => every other in passes { not is_later_pass(other, pass) }
+    some(opens) => (any other in passes { is_later_pass(other, pass) and other.opens == opens })
+      and every other in passes {
+        if is_later_pass(other, pass) { opens <= other.opens }
+      }
+  }
+}
