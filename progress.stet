@@ -1,0 +1,41 @@
+// How far a job has got, and the rule for what it does next.
+
+import ./schedule { Window }
+
+// A job is `unfinished` if the schedule ended or the run was canceled while it was still owed.
+pub type Outcome = succeeded | expired | unfinished
+
+pub data Failure { at: Moment, reason: Text }
+
+pub data Progress {
+  outcome: Outcome = :unfinished,
+  attempts: Size = 0,
+  last_failure: Failure? = none,
+}
+
+pub type Spacing = Duration where it > 0s
+
+pub type Step = attempt | wait_until(Moment) | stop(Outcome)
+
+internal fn Progress.next_step(self, window: Window, spacing: Spacing, now: Moment) -> Step {
+  spec is_owed = @outcome is :unfinished
+  spec is_spaced = if @last_failure is some(failure) { now >= failure.at + spacing } else { true }
+  spec has_next_begun = window.next_opens is some(opens) and now >= opens
+
+  claim (result is :attempt) == (is_owed and window.has(now) and is_spaced)
+  claim if not is_owed { result == :stop(@outcome) }
+  claim if is_owed { (result is :stop(:expired)) == has_next_begun }
+  claim (result is :stop(:unfinished)) == (is_owed and not has_next_begun and now >= window.until)
+
+  // A job that never succeeded is never said to have, and no wait spins or outlasts the window.
+  claim (result is :stop(:succeeded)) == (@outcome is :succeeded)
+  claim if result is :wait_until(then) { now < then <= window.ends() }
+
+  if @outcome is not :unfinished { return :stop(@outcome) }
+  if window.next_opens is some(opens) and now >= opens { return :stop(:expired) }
+  if now >= window.until { return :stop(:unfinished) }
+
+  var due = window.pass.closes
+  if @last_failure is some(failure) { due = max(due, failure.at + spacing) }
+  if now >= due { :attempt } else { :wait_until(min(due, window.ends())) }
+}
