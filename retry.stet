@@ -1,0 +1,102 @@
+// Runs one job inside a pass's window, until it succeeds or the window ends.
+
+import clock
+import tasks
+import ./progress { Failure, Progress, Spacing }
+import ./schedule { Window }
+
+// While a job runs, this is how soon we notice that the clock was set to outside its window.
+const clock_check_interval = 1s
+
+const interrupted = "it was interrupted"
+
+type Attempt<T> = done(T) | failed(Text) | not_started
+
+// Returns what `work` returned, or none if it didn't succeed in this call.
+internal fn run<T: Copy + Owned, E: Shown>(
+  edit progress: Progress,
+  window: Window,
+  spacing: Spacing,
+  work: concurrent fn() -> T fails E,
+) -> T? {
+  claim if (old progress).outcome is not :unfinished { attempt never called }
+  claim if (old progress).outcome is not :unfinished { progress == old progress }
+  claim before attempt() { not attempt<T> returned :done(_) }
+  claim if (old progress).outcome is :unfinished {
+    (progress.outcome is :succeeded) == attempt<T> returned :done(_)
+  }
+
+  loop {
+    match progress.next_step(window, spacing, Clock.now()) {
+      :stop(outcome) => {
+        progress.outcome = outcome
+        return none
+      }
+      :wait_until(moment) => if clock.sleep_until(moment) is not :woke { return none }
+      :attempt => match attempt(window, work) {
+        :done(value) => {
+          progress.attempts += 1
+          progress.outcome = :succeeded
+          return value
+        }
+        :failed(reason) => {
+          progress.attempts += 1
+          progress.last_failure = Failure { at: Clock.now(), reason }
+        }
+        :not_started => if tasks.is_canceled() { return none }
+      }
+    }
+  }
+}
+
+// Calls `work` at most once, and cancels it when the window ends.
+fn attempt<T: Copy + Owned, E: Shown>(
+  window: Window,
+  work: concurrent fn() -> T fails E,
+) -> Attempt<T> {
+  // The deadline is exact, but only the watcher notices if the clock is set.
+  tasks.cancel_when(
+    () => tasks.limit_waits(window.ends() - Clock.now(), () => isolate(window, work)),
+    () => wait_until_outside(window),
+  )
+}
+
+// A stopped task returns nothing, so this is how we learn whether its work had begun.
+shared port Started = StartFlag { set, is_set }
+type StartFlag { is_raised: Bool = false }
+
+fn StartFlag.set(edit self) { @is_raised = true }
+fn StartFlag.is_set(self) -> Bool { @is_raised }
+
+// A panic in `work` is just a failure. If it goes on computing after a cancel, it's stopped.
+fn isolate<T: Copy + Owned, E: Shown>(
+  window: Window,
+  work: concurrent fn() -> T fails E,
+) -> Attempt<T> {
+  limits = tasks.Limits { stop_after_cancel: 0s }
+  with Started = StartFlag {} {
+    tasks.isolated(limits, f: () => start_if_open(window, work)) catch stop {
+      if stop.reason is not :canceled { return :failed("{stop}") }
+      if Started.is_set() { :failed(interrupted) } else { :not_started }
+    }
+  }
+}
+
+// Other tasks may have run for any time since this one was started, so it looks at the clock again.
+fn start_if_open<T, E: Shown>(window: Window, work: fn() -> T fails E) -> Attempt<T> {
+  claim before start() { last Clock.now returned now and window.has(now) }
+
+  if tasks.is_canceled() or not window.has(Clock.now()) { return :not_started }
+  Started.set()
+  start(work)
+}
+
+// Work that was cut short may have done only part of its job, even if it returned normally.
+fn start<T, E: Shown>(work: fn() -> T fails E) -> Attempt<T> {
+  ending = tasks.within(forever, work) catch problem { return :failed("{problem}") }
+  if take ending is :whole(value) { :done(value) } else { :failed(interrupted) }
+}
+
+fn wait_until_outside(window: Window) {
+  while tasks.sleep(clock_check_interval) is :woke and window.has(Clock.now()) {}
+}

@@ -1,0 +1,101 @@
+import clock { FakeClock }
+import sim
+import ./schedule { Pass }
+
+// Notes the time of each call.
+port Calls {
+  note()
+}
+
+shared type CallTimes { times: List<Duration> = [] }
+
+CallTimes is Calls {
+  fn note(edit self) { @times.push(elapsed()) }
+}
+
+with Clock = FakeClock { ms: 0 }, Calls = CallTimes {}
+
+type Trouble = jammed
+
+fn elapsed() -> Duration { Clock.now() - Moment.epoch() }
+
+// The window is from 10m to 20m, and the spacing is 3m.
+fn progress_of<E: Shown>(work: concurrent fn() fails E) -> Progress {
+  sim.set_max_delay(0ms)
+  zero = Moment.epoch()
+  pass = Pass { satellite: "heron", id: 1, opens: zero, closes: zero + 10m }
+  var progress = Progress {}
+  _ = run(edit progress, Window { pass, next_opens: zero + 20m, until: zero + 1h }, 3m, () => {
+    Calls.note()
+    work()
+  })
+
+  progress
+}
+
+test "a job runs once, when its pass closes" {
+  expect progress_of(() => {}) == Progress { outcome: :succeeded, attempts: 1 }
+  expect Calls.times == [10m]
+}
+
+test "a job that keeps failing is retried with spacing, and expires as the next pass opens" {
+  progress = progress_of(() => fail Trouble.jammed)
+  expect Calls.times == [10m, 13m, 16m, 19m] and elapsed() == 20m
+  last_failure = Failure { at: Moment.epoch() + 19m, reason: "jammed" }
+  expect progress == Progress { outcome: :expired, attempts: 4, last_failure }
+}
+
+test "spacing counts from the end of an attempt, and there's no retry as the next pass opens" {
+  progress = progress_of(() => {
+    _ = tasks.sleep(2m)
+    fail Trouble.jammed
+  })
+
+  expect Calls.times == [10m, 15m] and progress.outcome is :expired
+}
+
+test "a panic is retried like any other failure" {
+  sim.allow_panics(1)
+  progress = progress_of(() => if elapsed() < 11m { panic("a bug") })
+  expect Calls.times == [10m, 13m] and progress.outcome is :succeeded
+  expect progress.last_failure?.reason == "the work panicked"
+}
+
+test "a job that's still waiting as the next pass opens is cut short, and hasn't succeeded" {
+  progress = progress_of(() => { _ = tasks.sleep(1h) })
+  expect elapsed() == 20m and progress.outcome is :expired and progress.attempts == 1
+  expect progress.last_failure?.reason == "it was interrupted"
+}
+
+test "a job is cut short if the clock is set forward into the next pass" {
+  Clock.jump_after(11m, 10m)
+  progress = progress_of(() => { _ = tasks.sleep(5m) })
+  expect elapsed() <= 21m + 1s and progress.outcome is :expired
+}
+
+test "a job is cut short if the clock is set back into its pass, and tried again afterward" {
+  Clock.jump_after(10m + 30s, -8m)
+  progress = progress_of(() => { _ = tasks.sleep(1m) })
+  expect Calls.times == [10m, 10m] and progress.outcome is :succeeded
+}
+
+test "a job doesn't start if its window ends just after it was found to be due" {
+  Clock.ms = (20m - 1ms).ms()
+  Clock.step = 1
+  Clock.ms -= each(0..4)
+  progress = progress_of(() => {})
+
+  // The note's own reading of the clock takes a step too.
+  expect Calls.times.all(time => time <= 20m) and progress.attempts == Calls.times.size
+}
+
+test "a canceled job is left unfinished" {
+  cancel_at = each(5m, 11m, 13m)
+  progress = tasks.limit_waits(cancel_at, () => progress_of(() => {
+    _ = tasks.sleep(2m)
+    fail Trouble.jammed
+  }))
+
+  expect progress.outcome is :unfinished and elapsed() == cancel_at
+  expect Calls.times.size == if cancel_at < 10m { 0 } else { 1 }
+}
