@@ -1,4 +1,28 @@
-with postpass
+import tasks
+
+port Journal {
+  note(event: Str)
+}
+
+shared type TimedJournal { events: List<Text> = [] }
+
+TimedJournal is Journal {
+  fn note(edit self, event: Str) { @events.push("{fake_elapsed() / 1m}m {event}") }
+}
+
+with postpass, Journal = TimedJournal {}
+
+type Trouble = radio_busy | disk_busy
+
+fn no_files(_pass: Pass) -> List<File> { [] }
+
+fn two_heron_passes() -> Schedule {
+  fake_schedule([("heron", 0m, 10m), ("heron", 30m, 40m)], until: 55m)
+}
+
+fn results_in(made: Report) -> List<Text> {
+  made.passes.flat_map(entry => entry.handlers.map(result => "{result.pass} {result}"))
+}
 
 test "the fake schedule is timed by the fake clock" {
   made = fake_schedule([("heron", 90m, 100m), ("heron", 0m, 10m)], until: 3h)
@@ -13,4 +37,96 @@ test "a fake file has the chunks that are drawn" {
   file = fake_file("photo", "##..#....##")
   expect "{file.chunk_count} {file.received} {file.missing}"
     == "11 [0..2, 4..5, 9..11] [2..4, 5..9]"
+}
+
+test "each satellite's handlers run after its own passes, against what arrived" {
+  plan = fake_schedule([("heron", 0m, 10m), ("tern", 5m, 15m), ("heron", 30m, 40m)], until: 1h)
+  _ = run(plan, pass => [fake_file("{pass}", "##.#")], register: added => {
+    added.add("heron", "acknowledge", arrival => {
+      for file in arrival.files { Journal.note("got {file.received} of {file.name}") }
+    })
+
+    added.add("tern", "resend", arrival => {
+      for file in arrival.files { Journal.note("lost {file.missing} of {file.name}") }
+    })
+
+    added.add("gull", "acknowledge", _ => Journal.note("gull has no passes"))
+  })
+
+  expect Journal.events == [
+    "10m got [0..2, 3..4] of heron pass 1",
+    "15m lost [2..3] of tern pass 2",
+    "40m got [0..2, 3..4] of heron pass 3",
+  ]
+}
+
+test "the report lists each pass, with its handlers' outcomes" {
+  plan = fake_schedule([("heron", 0m, 10m), ("tern", 5m, 15m), ("heron", 30m, 40m)], until: 50m)
+  made = run(plan, no_files, spacing: 5m, register: added => {
+    added.add("heron", "resend", _ => fail Trouble.radio_busy)
+    added.add("heron", "acknowledge", _ => if fake_elapsed() < 20m { fail Trouble.disk_busy })
+  })
+
+  expect "{made}" == """
+    heron pass 1, 2027-01-15T08:00:00.000Z to 2027-01-15T08:10:00.000Z
+      resend: expired after 4 attempts (last failure: radio_busy)
+      acknowledge: succeeded after 3 attempts (last failure: disk_busy)
+    tern pass 2, 2027-01-15T08:05:00.000Z to 2027-01-15T08:15:00.000Z
+      no handlers
+    heron pass 3, 2027-01-15T08:30:00.000Z to 2027-01-15T08:40:00.000Z
+      resend: unfinished after 2 attempts (last failure: radio_busy)
+      acknowledge: succeeded after 1 attempt
+    """
+}
+
+test "a handler that hangs holds up neither the others nor the next pass's" {
+  _ = run(two_heron_passes(), no_files, register: added => {
+    added.add("heron", "hang", _ => { _ = tasks.sleep(forever) })
+    added.add("heron", "note", arrival => Journal.note("{arrival.pass}"))
+  })
+
+  expect Journal.events == ["10m heron pass 1", "40m heron pass 2"]
+}
+
+test "reading the files is retried, and no handler runs without them" {
+  made = run(
+    two_heron_passes(),
+    _ => if fake_elapsed() < 41m { fail Trouble.disk_busy } else { List<File>() },
+    register: added => added.add("heron", "note", arrival => Journal.note("{arrival.pass}")),
+  )
+
+  expect Journal.events == ["41m heron pass 2"]
+  expect made.passes.map(entry => entry.read_failure?.reason else "") == ["disk_busy", ""]
+  expect "{made}".contains(
+    "its files couldn't be read: disk_busy\n  note: expired after 0 attempts"
+  )
+}
+
+test "a late start expires what it missed, and runs what's still due" {
+  _ = tasks.sleep(45m)
+  made = run(two_heron_passes(), no_files, register: added => added.add("heron", "note", _ => {}))
+  expect results_in(made) == [
+    "heron pass 1 note: expired after 0 attempts",
+    "heron pass 2 note: succeeded after 1 attempt",
+  ]
+}
+
+test "a cancel returns the report so far" {
+  made = tasks.limit_waits(20m, () => {
+    run(two_heron_passes(), no_files, register: added => added.add("heron", "note", _ => {}))
+  })
+
+  expect fake_elapsed() == 20m
+  expect results_in(made) == [
+    "heron pass 1 note: succeeded after 1 attempt",
+    "heron pass 2 note: unfinished after 0 attempts",
+  ]
+}
+
+test "a handler can't be added twice" {
+  expect run(two_heron_passes(), no_files, register: added => {
+    for _ in 0..2 { added.add("heron", "note", _ => Journal.note("ran")) }
+  }) fails RepeatedHandler { satellite: "heron", name: "note" }
+
+  expect Journal.events.is_empty()
 }

@@ -1,0 +1,43 @@
+// What happened after each pass.
+
+import ./progress { Failure, Outcome }
+import ./schedule { Pass }
+
+// Every pass of the schedule, in the order that they open.
+pub data Report { passes: List<PassReport> }
+
+// `handlers` are in the order that they were added. If the pass's files could never be read, so
+// that its handlers couldn't run, `read_failure` says why.
+pub data PassReport { pass: Pass, handlers: List<HandlerResult>, read_failure: Failure? = none }
+
+// What one handler made of one pass.
+pub data HandlerResult {
+  pass: Pass,
+  name: Text,
+  outcome: Outcome,
+  attempts: Size,
+  last_failure: Failure?,
+}
+
+Report is Shown {
+  fn text(self) -> Text { @passes.flat_map(entry => entry.lines()).join("\n") }
+}
+
+fn PassReport.lines(self) -> List<Text> {
+  var lines: List<Text> = ["{@pass}, {@pass.opens} to {@pass.closes}"]
+  if @read_failure is some(failure) { lines.push("  its files couldn't be read: {failure.reason}") }
+  if @handlers.is_empty() { lines.push("  no handlers") }
+  for handler in @handlers { lines.push("  {handler}") }
+  lines
+}
+
+HandlerResult is Shown {
+  fn text(self) -> Text {
+    summary = "{@name}: {@outcome} after {@attempts.with_noun("attempt", "attempts")}"
+    if @last_failure is some(failure) {
+      "{summary} (last failure: {failure.reason})"
+    } else {
+      summary
+    }
+  }
+}
