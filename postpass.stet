@@ -6,6 +6,7 @@ import runs
 import tasks
 import ./chunks
 import ./handlers { Handler }
+import ./history { History }
 import ./progress { Progress }
 import ./report
 import ./retry
@@ -35,12 +36,18 @@ pub type Failure = progress.Failure
 // `register` is called first, to add the handlers. After each pass, `read_files` says what arrived,
 // and that satellite's handlers then run side by side. Whichever of them fails, and `read_files`
 // too, is tried again `spacing` later, until the satellite's next pass opens.
+//
+// To carry on after a restart or with a new schedule, pass the results so far as `earlier`. Each
+// new one is given to `on_result` as soon as it's known, so that it can be saved.
 pub fn run<E: Shown>(
   plan: Schedule,
   read_files: scope concurrent fn(Pass) -> List<File> fails E,
   spacing: Spacing = 30s,
+  earlier: [HandlerResult] = [],
+  on_result: scope concurrent fn(HandlerResult) = discard,
   register: scope fn(edit Handlers) fails RepeatedHandler,
 ) -> Report fails RepeatedHandler uses Clock, tasks, Timer {
+  past = History.new(earlier)
   runs.keeping(() => {
     var registered = Handlers.new()
     register(edit registered)
@@ -48,38 +55,52 @@ pub fn run<E: Shown>(
     // Each satellite has a task of its own, so one's retries never hold up another's handlers.
     by_satellite = plan.windows().group_by(window => window.pass.satellite).values()
     entries = tasks.map(by_satellite, windows => windows.map(window => {
-      follow_pass(window, registered.of_satellite(window.pass.satellite), spacing, read_files)
+      added = registered.of_satellite(window.pass.satellite)
+      follow_pass(window, added, past, spacing, read_files, on_result)
     }))
 
     Report { passes: entries.flat_map(it => it).sorted_by(entry => entry.pass.opens) }
   })
 }
 
+// What `run` does with each result by default. It's still in the report.
+pub fn discard(_result: HandlerResult) {}
+
 fn follow_pass<E: Shown>(
   window: Window,
-  owed: [Handler],
+  added: [Handler],
+  past: History,
   spacing: Spacing,
   read_files: concurrent fn(Pass) -> List<File> fails E,
+  on_result: concurrent fn(HandlerResult),
 ) -> PassReport {
   pass = window.pass
-  if owed.is_empty() { return PassReport { pass, handlers: [] } }
+  is_any_owed = added.any(handler => past.progress_of(pass, handler.name).outcome is :unfinished)
 
   // The files are read once, so that every handler and every retry sees the same chunks.
-  var reading = Progress {}
-  files = retry.run(edit reading, window, spacing, () => read_files(pass)) else {
-    never_run = Progress { outcome: reading.outcome }
-    results = owed.map(handler => result_of(pass, handler.name, never_run))
-    return PassReport { pass, handlers: results, read_failure: reading.last_failure }
+  var reading = Progress {}, arrival: Arrival? = none
+  if is_any_owed {
+    arrival =
+      retry.run(edit reading, window, spacing, () => Arrival { pass, files: read_files(pass) })
   }
 
-  arrival = Arrival { pass, files }
-  results = tasks.map(owed, handler => {
-    var so_far = Progress {}
-    _ = retry.run(edit so_far, window, spacing, () => handler.handle(arrival))
-    result_of(pass, handler.name, so_far)
+  results = tasks.map(added, handler => {
+    before = past.progress_of(pass, handler.name)
+    var after = copy before
+    if arrival is some(arrived) {
+      _ = retry.run(edit after, window, spacing, () => handler.handle(arrived))
+    } else if before.outcome is :unfinished {
+      after.outcome = reading.outcome
+    }
+
+    // A success has to be saved even during a shutdown, or the next run would repeat it.
+    result = result_of(pass, handler.name, after)
+    if after != before { as_cleanup(() => on_result(result)) }
+    result
   })
 
-  PassReport { pass, handlers: results }
+  read_failure = if arrival is none { reading.last_failure } else { none }
+  PassReport { pass, handlers: results, read_failure }
 }
 
 fn result_of(pass: Pass, name: Str, so_far: Progress) -> HandlerResult {

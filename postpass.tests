@@ -1,3 +1,4 @@
+import json
 import tasks
 
 port Journal {
@@ -20,9 +21,7 @@ fn two_heron_passes() -> Schedule {
   fake_schedule([("heron", 0m, 10m), ("heron", 30m, 40m)], until: 55m)
 }
 
-fn results_in(made: Report) -> List<Text> {
-  made.passes.flat_map(entry => entry.handlers.map(result => "{result.pass} {result}"))
-}
+fn results_in(made: Report) -> List<Text> { made.results().map(result => "{result.pass} {result}") }
 
 test "the fake schedule is timed by the fake clock" {
   made = fake_schedule([("heron", 90m, 100m), ("heron", 0m, 10m)], until: 3h)
@@ -129,4 +128,72 @@ test "a handler can't be added twice" {
   }) fails RepeatedHandler { satellite: "heron", name: "note" }
 
   expect Journal.events.is_empty()
+}
+
+fn add_steady_and_flaky(edit added: Handlers) {
+  added.add("heron", "steady", _ => Journal.note("steady"))
+  added.add("heron", "flaky", _ => {
+    Journal.note("flaky")
+    if fake_elapsed() < 20m { fail Trouble.radio_busy }
+  })
+}
+
+test "a new schedule carries on where the last one ended, even if a pass's times were corrected" {
+  plan = fake_schedule([("heron", 0m, 10m)], until: 17m)
+  first = run(plan, no_files, spacing: 5m, register: add_steady_and_flaky)
+  earlier = json.decode<Report>(json.encode(first)).results()
+
+  corrected = fake_schedule([("heron", 1m, 11m), ("heron", 30m, 40m)], until: 1h)
+  second = run(corrected, no_files, spacing: 5m, earlier: earlier, register: add_steady_and_flaky)
+  expect Journal.events.sorted()
+    == ["10m flaky", "10m steady", "15m flaky", "20m flaky", "40m flaky", "40m steady"]
+  expect results_in(second)[..2] == [
+    "heron pass 1 steady: succeeded after 1 attempt",
+    "heron pass 1 flaky: succeeded after 3 attempts (last failure: radio_busy)",
+  ]
+}
+
+test "a second run reads nothing and repeats nothing, whatever order the results come in" {
+  plan = fake_schedule([("heron", 0m, 10m)], until: 1h)
+  stale = tasks.limit_waits(15m, () => run(plan, no_files, register: add_steady_and_flaky))
+  done = run(plan, no_files, earlier: stale.results(), register: add_steady_and_flaky)
+  events = Journal.events
+
+  again = run(
+    plan,
+    _ => {
+      Journal.note("read")
+      List<File>()
+    },
+    earlier: each(stale.results() + done.results(), done.results() + stale.results()),
+    on_result: result => Journal.note("{result}"),
+    register: add_steady_and_flaky,
+  )
+
+  expect again == done and Journal.events == events
+}
+
+test "each result is handed over as soon as it's known, and can be saved after a cancel" {
+  save = 2s
+  _ = tasks.limit_waits(
+    40m + 1s,
+    () => run(
+      two_heron_passes(),
+      no_files,
+      on_result: result => if tasks.sleep(save) is :woke {
+        Journal.note("{result.name} {result.outcome}")
+      },
+      register: added => {
+        added.add("heron", "steady", _ => {})
+        added.add("heron", "broken", _ => if fake_elapsed() < 30m { fail Trouble.radio_busy })
+      },
+    ),
+  )
+
+  expect Journal.events.sorted() == [
+    "10m steady succeeded",
+    "30m broken expired",
+    "40m broken succeeded",
+    "40m steady succeeded",
+  ]
 }

@@ -1,5 +1,6 @@
 // What happened after each pass.
 
+import json { Json }
 import ./progress { Failure, Outcome }
 import ./schedule { Pass }
 
@@ -18,6 +19,13 @@ pub data HandlerResult {
   attempts: Size,
   last_failure: Failure?,
 }
+
+Report is Json
+PassReport is Json
+HandlerResult is Json
+
+// Every handler's result for every pass, as the next run takes them.
+pub fn Report.results(self) -> List<HandlerResult> { @passes.flat_map(entry => entry.handlers) }
 
 Report is Shown {
   fn text(self) -> Text { @passes.flat_map(entry => entry.lines()).join("\n") }

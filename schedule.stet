@@ -1,8 +1,12 @@
 // The pass schedule, and the window that it leaves for each pass's handlers.
 
+import json { Json }
+
 // A pass is open from `opens` up to `closes`, which isn't included. `id` tells it from the
 // satellite's other passes, even if its times are corrected. An orbit number will do.
 pub data Pass { satellite: Text, id: Int, opens: Moment, closes: Moment }
+
+Pass is Json
 
 Pass is Shown {
   fn text(self) -> Text { "{@satellite} pass {@id}" }
