@@ -7,6 +7,9 @@
 - **What of a handler that's in the middle of its work when the next pass opens?** It's canceled,
   and reported as expired. Stet's cancels end waits, and don't cut code off between two steps, so a
   handler has to stop once a wait tells it that it's canceled.
+- **Is a handler run again if a shutdown interrupts it?** If it fails, yes. If it returns normally,
+  nobody can tell how much of its work it did. "Runs once" wins, so it's reported as `cut_short`,
+  and isn't run again.
 
 ## Rules that must always hold
 1. A handler never runs while a pass of its satellite is open.

@@ -80,8 +80,10 @@ fn follow_pass<E: Shown>(
   // The files are read once, so that every handler and every retry sees the same chunks.
   var reading = Progress {}, arrival: Arrival? = none
   if is_any_owed {
-    arrival =
-      retry.run(edit reading, window, spacing, () => Arrival { pass, files: read_files(pass) })
+    arrival = retry.run(edit reading, window, spacing, is_repeatable: true, () => Arrival {
+      pass,
+      files: read_files(pass),
+    })
   }
 
   results = tasks.map(added, handler => {

@@ -197,3 +197,32 @@ test "each result is handed over as soon as it's known, and can be saved after a
     "40m steady succeeded",
   ]
 }
+
+test "after a cancel, a read that was cut short is repeated, and a handler isn't" {
+  plan = fake_schedule([("heron", 0m, 10m)], until: 1h)
+  var earlier = List<HandlerResult>()
+  for _ in 0..3 {
+    so_far = earlier
+    earlier = tasks
+      .limit_waits(
+        if fake_elapsed() == 0s { 11m } else { 3m },
+        () => run(
+          plan,
+          _ => {
+            Journal.note("read")
+            _ = tasks.sleep(2m)
+            List<File>()
+          },
+          earlier: so_far,
+          register: added => added.add("heron", "slow", _ => {
+            Journal.note("slow")
+            _ = tasks.sleep(2m)
+          }),
+        ),
+      )
+      .results()
+  }
+
+  expect Journal.events == ["10m read", "11m read", "13m slow"]
+  expect earlier.map(result => result.outcome) == [:cut_short]
+}

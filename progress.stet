@@ -2,8 +2,12 @@
 
 import ./schedule { Window }
 
-// A job is `unfinished` if the schedule ended or the run was canceled while it was still owed.
-pub type Outcome = succeeded | expired | unfinished
+// Only an unfinished job is ever run again.
+pub type Outcome =
+  | succeeded
+  | expired     // Its satellite's next pass opened first.
+  | cut_short   // It returned after something else had canceled it, so it may have done only part.
+  | unfinished  // It was still owed when the schedule ended, or the run was canceled.
 
 pub data Failure { at: Moment, reason: Text }
 
@@ -32,7 +36,7 @@ internal fn Progress.next_step(self, window: Window, spacing: Spacing, now: Mome
   claim if result is :wait_until(then) { now < then <= window.ends() }
 
   if @outcome is not :unfinished { return :stop(@outcome) }
-  if window.next_opens is some(opens) and now >= opens { return :stop(:expired) }
+  if window.has_expired(now) { return :stop(:expired) }
   if now >= window.until { return :stop(:unfinished) }
 
   var due = window.pass.closes

@@ -8,20 +8,26 @@ import ./schedule { Window }
 // While a job runs, this is how soon we notice that the clock was set to outside its window.
 const clock_check_interval = 1s
 
-const interrupted = "it was interrupted"
+// How long a canceled job has to return. With no time at all, one that had just done its work would
+// be stopped before it could say so, and be run again.
+const grace_period = 100ms
 
-type Attempt<T> = done(T) | failed(Text) | not_started
+// `cut_short` means that it returned normally, but only after a cancel had reached it.
+type Attempt<T> = done(T) | failed(Text) | cut_short | not_started
 
-// Returns what `work` returned, or none if it didn't succeed in this call.
+// Returns what `work` returned, or none if it didn't succeed in this call. Work that was cut short
+// may have done all of its job, so it's only tried again if it `is_repeatable`.
 internal fn run<T: Copy + Owned, E: Shown>(
   edit progress: Progress,
   window: Window,
   spacing: Spacing,
+  is_repeatable: Bool = false,
   work: concurrent fn() -> T fails E,
 ) -> T? {
   claim if (old progress).outcome is not :unfinished { attempt never called }
   claim if (old progress).outcome is not :unfinished { progress == old progress }
   claim before attempt() { not attempt<T> returned :done(_) }
+  claim before attempt() { is_repeatable or not attempt<T> returned :cut_short }
   claim if (old progress).outcome is :unfinished {
     (progress.outcome is :succeeded) == attempt<T> returned :done(_)
   }
@@ -42,6 +48,14 @@ internal fn run<T: Copy + Owned, E: Shown>(
         :failed(reason) => {
           progress.attempts += 1
           progress.last_failure = Failure { at: Clock.now(), reason }
+        }
+        :cut_short => {
+          now = Clock.now()
+          progress.attempts += 1
+          progress.last_failure = Failure { at: now, reason: "it was cut short" }
+          if not is_repeatable {
+            progress.outcome = if window.has_expired(now) { :expired } else { :cut_short }
+          }
         }
         :not_started => if tasks.is_canceled() { return none }
       }
@@ -73,11 +87,11 @@ fn isolate<T: Copy + Owned, E: Shown>(
   window: Window,
   work: concurrent fn() -> T fails E,
 ) -> Attempt<T> {
-  limits = tasks.Limits { stop_after_cancel: 0s }
+  limits = tasks.Limits { stop_after_cancel: grace_period }
   with Started = StartFlag {} {
     tasks.isolated(limits, f: () => start_if_open(window, work)) catch stop {
       if stop.reason is not :canceled { return :failed("{stop}") }
-      if Started.is_set() { :failed(interrupted) } else { :not_started }
+      if Started.is_set() { :failed("it had to be stopped") } else { :not_started }
     }
   }
 }
@@ -91,10 +105,9 @@ fn start_if_open<T, E: Shown>(window: Window, work: fn() -> T fails E) -> Attemp
   start(work)
 }
 
-// Work that was cut short may have done only part of its job, even if it returned normally.
 fn start<T, E: Shown>(work: fn() -> T fails E) -> Attempt<T> {
   ending = tasks.within(forever, work) catch problem { return :failed("{problem}") }
-  if take ending is :whole(value) { :done(value) } else { :failed(interrupted) }
+  if take ending is :whole(value) { :done(value) } else { :cut_short }
 }
 
 fn wait_until_outside(window: Window) {

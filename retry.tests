@@ -64,7 +64,7 @@ test "a panic is retried like any other failure" {
 test "a job that's still waiting as the next pass opens is cut short, and hasn't succeeded" {
   progress = progress_of(() => { _ = tasks.sleep(1h) })
   expect elapsed() == 20m and progress.outcome is :expired and progress.attempts == 1
-  expect progress.last_failure?.reason == "it was interrupted"
+  expect progress.last_failure?.reason == "it was cut short"
 }
 
 test "a job is cut short if the clock is set forward into the next pass" {
@@ -75,7 +75,7 @@ test "a job is cut short if the clock is set forward into the next pass" {
 
 test "a job is cut short if the clock is set back into its pass, and tried again afterward" {
   Clock.jump_after(10m + 30s, -8m)
-  progress = progress_of(() => { _ = tasks.sleep(1m) })
+  progress = progress_of(() => if tasks.sleep(1m) is not :woke { fail Trouble.jammed })
   expect Calls.times == [10m, 10m] and progress.outcome is :succeeded
 }
 
@@ -98,4 +98,10 @@ test "a canceled job is left unfinished" {
 
   expect progress.outcome is :unfinished and elapsed() == cancel_at
   expect Calls.times.size == if cancel_at < 10m { 0 } else { 1 }
+}
+
+test "a job that returns after a cancel isn't tried again, since it may have done its work" {
+  Clock.jump_after(10m + 30s, -8m)
+  progress = progress_of(() => { _ = tasks.sleep(1m) })
+  expect Calls.times == [10m] and progress.outcome is :cut_short
 }

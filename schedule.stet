@@ -92,6 +92,8 @@ pub fn Window.ends(self) -> Moment {
 
 pub fn Window.has(self, now: Moment) -> Bool { @pass.closes <= now < @ends() }
 
+pub fn Window.has_expired(self, now: Moment) -> Bool { @next_opens is some(opens) and now >= opens }
+
 // One window for each pass, in the same order.
 internal fn Schedule.windows(self) -> List<Window> {
   claim result.size == @passes.size
