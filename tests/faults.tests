@@ -1,0 +1,84 @@
+// Runs two satellites' handlers over a radio that loses and delays calls, with a restart on the
+// way.
+
+import postpass { Arrival, HandlerResult, fake_file, fake_schedule }
+import sim
+import tasks
+
+port Radio {
+  send(message: Str) within 20s -> sent | busy
+}
+
+shared type FakeRadio {}
+
+FakeRadio is Radio {
+  fn send(self, _message: Str) -> Radio.send {
+    if sim.should_fail("send") { :busy } else { :sent }
+  }
+}
+
+// What really happened, and the results that the operator's software saved.
+shared port Ledger = Entries { note_start, note_done, save, starts, done, saved }
+
+type Entries {
+  start_times: List<(Text, Moment)> = [],
+  done_jobs: List<Text> = [],
+  results: List<HandlerResult> = [],
+}
+
+fn Entries.note_start(edit self, satellite: Str) { @start_times.push((satellite, Clock.now())) }
+fn Entries.note_done(edit self, job: Str) { @done_jobs.push(job) }
+fn Entries.save(edit self, take result: HandlerResult) { @results.push(result) }
+fn Entries.starts(self) -> List<(Text, Moment)> { @start_times }
+fn Entries.done(self) -> List<Text> { @done_jobs }
+fn Entries.saved(self) -> List<HandlerResult> { @results }
+
+with postpass, Radio = FakeRadio {}, Ledger = Entries {}
+
+data NotSent {}
+
+fn transmit(arrival: Arrival, name: Str) {
+  Ledger.note_start(arrival.pass.satellite)
+  if Radio.send(name) is not :sent { fail NotSent {} }
+  Ledger.note_done("{arrival.pass} {name}")
+}
+
+fn run_station(plan: postpass.Schedule) -> postpass.Report {
+  postpass.run(
+    plan,
+    _ => [fake_file("photo", "#.#")].list(),
+    spacing: 10s,
+    earlier: Ledger.saved(),
+    on_result: result => Ledger.save(result),
+    register: handlers => for satellite in ["heron", "tern"] {
+      handlers.add(satellite, "acknowledge", arrival => transmit(arrival, "acknowledge"))
+      handlers.add(satellite, "resend", arrival => transmit(arrival, "resend"))
+    },
+  )
+}
+
+test "whatever fails, no handler starts during a pass or succeeds twice, and the report is true" {
+  sim.set_max_delay(50ms)
+  plan = fake_schedule([("heron", 0s, 60s), ("tern", 30s, 60s), ("heron", 85s, 120s)], until: 5m)
+
+  // A jump between the package's reading of the clock and the handler's own can't be seen by the
+  // package. retry.tests has the jumps that can.
+  report = simulate(except: [:clock_jump], () => {
+    _ = tasks.limit_waits(each(30s, 60s + 40ms, 75s), () => run_station(plan))
+    run_station(plan)
+  })
+
+  for (satellite, at) in Ledger.starts() {
+    expect not plan.passes.any(it => it.satellite == satellite and it.opens <= at < it.closes)
+  }
+
+  expect report.results().size == 6
+  for result in report.results() {
+    times_done = Ledger.done().count(job => job == "{result.pass} {result.name}")
+
+    // These handlers only return once they've sent, even if a cancel has reached them.
+    has_returned = result.outcome is :succeeded or result.last_failure?.reason == "it was cut short"
+    expect times_done == if has_returned { 1 } else { 0 }
+    expect result.outcome != if result.pass.id == 1 { :unfinished } else { :expired }
+  }
+}

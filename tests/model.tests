@@ -1,0 +1,115 @@
+// Runs generated schedules and handlers, and compares them with a model that ticks through the
+// time.
+
+import postpass { Outcome, fake_elapsed, fake_schedule }
+import tasks
+
+type Minutes = Int where 0 <= it <= 6
+type Satellite = heron | tern
+
+// It opens `gap` after its satellite's last pass closed, and lasts a minute more than `length`.
+data PlannedPass { satellite: Satellite, gap: Minutes, length: Minutes }
+type PlannedPasses = List<PlannedPass> where it.size <= 5
+
+// After each pass, it fails this many times before it works.
+data Behavior { satellite: Satellite, failures: Minutes, is_slow: Bool }
+type Behaviors = List<Behavior> where it.size <= 3
+type Horizon = Int where 0 <= it <= 45
+
+// No number of these that fits in a window adds up to whole minutes, so none ends as a pass opens.
+const slow_time = 61s
+const spacing = 1m
+
+data Start { pass_id: Int, handler: Int, at: Duration }
+
+shared port Starts = StartLog { add, of_job }
+type StartLog { starts: List<Start> = [] }
+
+fn StartLog.add(edit self, take start: Start) { @starts.push(start) }
+
+fn StartLog.of_job(self, pass_id: Int, handler: Int) -> List<Duration> {
+  @starts.filter(it => it.pass_id == pass_id and it.handler == handler).map(it => it.at)
+}
+
+data Refused {}
+
+fn lay_out(planned: [PlannedPass]) -> List<(Text, Duration, Duration)> {
+  var passes = List<(Text, Duration, Duration)>(), free_from = [0s, 0s]
+  for pass in planned {
+    opens = free_from[Int(pass.satellite)] + pass.gap * 1m
+    closes = opens + (pass.length + 1) * 1m
+    passes.push((pass.satellite.name, opens, closes))
+    free_from[Int(pass.satellite)] = closes
+  }
+
+  passes
+}
+
+// When a handler should start for the pass at this position, and how it should end.
+fn model(
+  passes: [(Text, Duration, Duration)],
+  at: Int,
+  behavior: Behavior,
+  until: Duration,
+) -> (List<Duration>, Outcome) {
+  (satellite, _, closes) = passes[at]
+  var starts = List<Duration>(), ready = closes, finishes: Duration? = none
+  for second in 0..=until / 1s {
+    now = second * 1s
+    if now < closes { continue }
+    if passes.any(other => other.0 == satellite and other.1 == now) { return (starts, :expired) }
+    if now == until { break }
+
+    if now == ready {
+      starts.push(now)
+      ends = now + if behavior.is_slow { slow_time } else { 0s }
+      if starts.size > behavior.failures { finishes = ends } else { ready = ends + spacing }
+    }
+
+    if finishes == now { return (starts, :succeeded) }
+  }
+
+  (starts, :unfinished)
+}
+
+test "handlers start and end as the model says" (
+  planned: PlannedPasses,
+  behaviors: Behaviors,
+  horizon: Horizon,
+) with postpass, Starts = StartLog {} {
+  passes = lay_out(planned)
+  until = horizon * 1m
+  report = postpass.run(
+    fake_schedule(passes, until),
+    _ => List<postpass.File>(),
+    spacing,
+    register: handlers => {
+      for handler, behavior in behaviors {
+        handlers.add(behavior.satellite.name, "{handler}", arrival => {
+          Starts.add(Start { pass_id: arrival.pass.id, handler, at: fake_elapsed() })
+          if behavior.is_slow and tasks.sleep(slow_time) is not :woke { fail Refused {} }
+          if Starts.of_job(arrival.pass.id, handler).size <= behavior.failures { fail Refused {} }
+        })
+      }
+    },
+  )
+
+  expect report.passes.size == passes.size
+  expect report.passes.map(entry => entry.pass.opens).is_sorted()
+  for at, (satellite, _, _) in passes {
+    var expected = List<(Text, Outcome, Int)>()
+    for handler, behavior in behaviors {
+      if behavior.satellite.name != satellite {
+        expect Starts.of_job(at + 1, handler).is_empty()
+        continue
+      }
+
+      (starts, outcome) = model(passes, at, behavior, until)
+      expect Starts.of_job(at + 1, handler) == starts
+      expected.push(("{handler}", outcome, starts.size))
+    }
+
+    entry = report.passes.first_where(it => it.pass.id == at + 1) else panic("every pass is listed")
+    expect entry.handlers.map(it => (it.name, it.outcome, Int(it.attempts))) == expected
+  }
+}
