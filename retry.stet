@@ -98,11 +98,18 @@ fn isolate<T: Copy + Owned, E: Shown>(
 
 // Other tasks may have run for any time since this one was started, so it looks at the clock again.
 fn start_if_open<T, E: Shown>(window: Window, work: fn() -> T fails E) -> Attempt<T> {
-  claim before start() { last Clock.now returned now and window.has(now) }
+  claim before start() { last is_open(window) returned true }
 
-  if tasks.is_canceled() or not window.has(Clock.now()) { return :not_started }
+  if tasks.is_canceled() or not is_open(window) { return :not_started }
   Started.set()
   start(work)
+}
+
+// The claim above names this and not `Clock.now`, so that handlers are free to read the clock too.
+fn is_open(window: Window) -> Bool {
+  claim last Clock.now returned now and result == window.has(now)
+
+  window.has(Clock.now())
 }
 
 fn start<T, E: Shown>(work: fn() -> T fails E) -> Attempt<T> {
@@ -111,5 +118,5 @@ fn start<T, E: Shown>(work: fn() -> T fails E) -> Attempt<T> {
 }
 
 fn wait_until_outside(window: Window) {
-  while tasks.sleep(clock_check_interval) is :woke and window.has(Clock.now()) {}
+  while tasks.sleep(clock_check_interval) is :woke and is_open(window) {}
 }
