@@ -1,0 +1,62 @@
+// What only a built program on the real clock shows: a handler that never waits, and large inputs.
+
+import postpass { File, Pass, Schedule }
+
+data WrongAnswer { about: Text }
+
+fn main() {
+  stop_a_handler_that_never_waits()
+  split_a_large_file()
+  catch_up_on_a_long_schedule()
+}
+
+fn no_files(_pass: Pass) -> List<File> { [] }
+
+fn stop_a_handler_that_never_waits() {
+  start = Clock.now()
+  passes = [
+    Pass { satellite: "heron", id: 1, opens: start - 1m, closes: start },
+    Pass { satellite: "heron", id: 2, opens: start + 2s, closes: start + 1h },
+  ]
+
+  report = postpass.run(Schedule.new(passes, until: start + 2s), no_files, register: handlers => {
+    handlers.add("heron", "spin", _ => while Clock.now() < start + 30s {})
+  })
+
+  result = report.results()[0]
+  Console.print("{result}, at {Clock.now() - start}")
+  if result.outcome is not :expired or result.last_failure?.reason != "it had to be stopped" {
+    fail WrongAnswer { about: "{result}" }
+  }
+}
+
+// Every other chunk has arrived, which makes the most ranges.
+fn split_a_large_file() {
+  start = Clock.now()
+  file = File.new("survey", 8_000_000, List.filled(1_000_000, u8(0b0101_0101)))
+  Console.print("8,000,000 chunks took {Clock.now() - start}")
+  if file.received.size != 4_000_000 or file.missing.size != 4_000_000 {
+    fail WrongAnswer { about: "the large file's ranges" }
+  }
+}
+
+// Twenty satellites have had 5,000 passes each, and only the last ones can still be followed up.
+fn catch_up_on_a_long_schedule() {
+  start = Clock.now()
+  passes = List.filled_by(100_000, at => {
+    closes = start - (at / 20) * 90m
+    Pass { satellite: "sat{at % 20}", id: at, opens: closes - 10m, closes }
+  })
+
+  report = postpass.run(Schedule.new(passes, until: start + 1h), no_files, register: handlers => {
+    for satellite in 0..20 {
+      handlers.add("sat{satellite}", "acknowledge", _ => {})
+    }
+  })
+
+  Console.print("100,000 passes took {Clock.now() - start}")
+  results = report.results()
+  succeeded = results.count(result => result.outcome is :succeeded)
+  expired = results.count(result => result.outcome is :expired)
+  if succeeded != 20 or expired != 99_980 { fail WrongAnswer { about: "the long schedule" } }
+}
