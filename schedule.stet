@@ -90,7 +90,13 @@ pub fn Window.ends(self) -> Moment {
   if @next_opens is some(opens) { min(opens, @until) } else { @until }
 }
 
-pub fn Window.has(self, now: Moment) -> Bool { @pass.closes <= now < @ends() }
+pub fn Window.has(self, now: Moment) -> Bool {
+  spec has_next_begun = @next_opens is some(opens) and now >= opens
+
+  claim result == (now >= @pass.closes and now < @until and not has_next_begun)
+
+  @pass.closes <= now < @ends()
+}
 
 pub fn Window.has_expired(self, now: Moment) -> Bool { @next_opens is some(opens) and now >= opens }
 
