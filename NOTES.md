@@ -21,3 +21,24 @@
    and disjoint, and their total length is the number of set bits.
 5. The missing ranges are exactly the rest of the file.
 6. The report lists every pass, and says what really happened to each of its handlers.
+
+## Other rules
+- A pass is open at the instant that it opens, and closed at the instant that it closes. If the next
+  one opens at that same instant, the first one's handlers expire without running.
+- A schedule is refused if a pass doesn't open before it closes, or if two passes of one satellite
+  overlap or share an id. Passes of different satellites may overlap.
+- Spacing is 30 s unless it's given, has to be above zero, and counts from the end of the failed
+  attempt. There's no limit on the number of attempts, or on how long one takes inside its window.
+- A pass's files are read once, after it closes, and all of its handlers and their retries see the
+  same ones. A read that fails is retried as a handler is. If none works, no handler runs, and the
+  pass's `read_failure` says why. Nothing is read if no handler is owed.
+- If a run starts late, a pass whose next pass has already opened is reported with its handlers
+  expired after 0 attempts. One whose window is still open is followed up at once.
+- Two handlers of one satellite can't share a name. A satellite that has no pass in the schedule may
+  have handlers, and a pass that has no handlers is still in the report.
+- A bitmap may be shorter than its file, and the rest is then missing. It may be longer too, if the
+  extra bits are clear.
+- If the clock is set to a time outside a running handler's window, the handler is canceled within
+  a second. A handler that's waiting for its turn notices a change within a minute.
+- Among `earlier` results for one handler and pass, a settled one is final, and otherwise the last
+  one counts. Results for passes that aren't in the schedule are ignored.
