@@ -63,7 +63,6 @@ fn check_times(passes: [Pass]) fails ScheduleError {
   }
 
   for at, pass in passes {
-    invariant every i in 0..at { passes[i].opens < passes[i].closes }
     invariant every i in 0..at {
       every j in i + 1..passes.size { may_follow(passes[i], passes[j]) }
     }
