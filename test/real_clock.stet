@@ -1,18 +1,19 @@
-// What only a built program on the real clock shows: a handler that never waits, and large inputs.
+// What only a built program on the real clock shows: handlers that overrun, and large inputs.
 
 import postpass { File, Pass, Schedule }
+import tasks
 
 data WrongAnswer { about: Text }
 
 fn main() {
-  stop_a_handler_that_never_waits()
+  stop_handlers_that_overrun()
   split_a_large_file()
   catch_up_on_a_long_schedule()
 }
 
 fn no_files(_pass: Pass) -> List<File> { [] }
 
-fn stop_a_handler_that_never_waits() {
+fn stop_handlers_that_overrun() {
   start = Clock.now()
   passes = [
     Pass { satellite: "heron", id: 1, opens: start - 1m, closes: start },
@@ -20,13 +21,19 @@ fn stop_a_handler_that_never_waits() {
   ]
 
   report = postpass.run(Schedule.new(passes, until: start + 2s), no_files, register: handlers => {
+    handlers.add("heron", "ignore", _ => while Clock.now() < start + 30s { _ = tasks.sleep(1h) })
     handlers.add("heron", "spin", _ => while Clock.now() < start + 30s {})
   })
 
-  result = report.results()[0]
-  Console.print("{result}, at {Clock.now() - start}")
-  if result.outcome is not :expired or result.last_failure?.reason != "it had to be stopped" {
-    fail WrongAnswer { about: "{result}" }
+  Console.print("two handlers overran until {Clock.now() - start}")
+  expected: List<Text> = [
+    "ignore: expired after 1 attempt (last failure: it had to be stopped)",
+    "spin: expired after 1 attempt (last failure: it had to be stopped)",
+    "ignore: unfinished after 0 attempts",
+    "spin: unfinished after 0 attempts",
+  ]
+  if report.results().map(result => "{result}") != expected {
+    fail WrongAnswer { about: "{report}" }
   }
 }
 
