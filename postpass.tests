@@ -11,11 +11,19 @@ TimedJournal is Journal {
   fn note(edit self, event: Str) { @events.push("{fake_elapsed() / 1m}m {event}") }
 }
 
-with postpass, Journal = TimedJournal {}
+shared port Saved = SavedResults { add, all }
+type SavedResults { results: List<HandlerResult> = [] }
+
+fn SavedResults.add(edit self, take result: HandlerResult) { @results.push(result) }
+fn SavedResults.all(self) -> List<HandlerResult> { @results }
+
+with postpass, Journal = TimedJournal {}, Saved = SavedResults {}
 
 type Trouble = radio_busy | disk_busy
 
 fn no_files(_pass: Pass) -> List<File> { [] }
+
+fn unreadable(_pass: Pass) -> List<File> { fail Trouble.disk_busy }
 
 fn two_heron_passes() -> Schedule {
   fake_schedule([("heron", 0m, 10m), ("heron", 30m, 40m)], until: 55m)
@@ -99,6 +107,28 @@ test "reading the files is retried, and no handler runs without them" {
   expect "{made}".contains(
     "its files couldn't be read: disk_busy\n  note: expired after 0 attempts"
   )
+}
+
+fn read_slowly_and_fail(_pass: Pass) -> List<File> {
+  Journal.note("read")
+  _ = tasks.sleep(1m)
+  fail Trouble.disk_busy
+}
+
+test "a failed read waits for the spacing, as a handler does" {
+  plan = fake_schedule([("heron", 0m, 10m)], until: 30m)
+  _ = run(plan, read_slowly_and_fail, spacing: 7m, register: add_steady_and_flaky)
+  expect Journal.events == ["10m read", "18m read", "26m read"]
+}
+
+test "the spacing is 30 s unless it's given" {
+  plan = fake_schedule([("heron", 0m, 10m)], until: 11m + 1s)
+  _ = run(plan, no_files, register: added => added.add("heron", "resend", _ => {
+    Journal.note("and {(fake_elapsed() / 1ms) % 60_000} ms")
+    fail Trouble.radio_busy
+  }))
+
+  expect Journal.events == ["10m and 0 ms", "10m and 30000 ms", "11m and 0 ms"]
 }
 
 test "a late start expires what it missed, and runs what's still due" {
@@ -225,4 +255,70 @@ test "after a cancel, a read that was cut short is repeated, and a handler isn't
 
   expect Journal.events == ["10m read", "11m read", "13m slow"]
   expect earlier.map(result => result.outcome) == [:cut_short]
+}
+
+test "a success skips no handler of another satellite, even with the same pass id and name" {
+  heron = Pass { satellite: "heron", id: 1, opens: fake_time(0m), closes: fake_time(10m) }
+  tern = Pass { satellite: "tern", id: 1, opens: fake_time(20m), closes: fake_time(30m) }
+  var earlier = List<HandlerResult>()
+  for until in [15m, 1h] {
+    plan = Schedule.new([heron, tern], fake_time(until))
+    earlier = run(plan, no_files, earlier: earlier, register: added => {
+      for satellite in ["heron", "tern"] {
+        added.add(satellite, "note", arrival => Journal.note("{arrival.pass}"))
+      }
+    }).results()
+  }
+
+  expect Journal.events == ["10m heron pass 1", "30m tern pass 1"]
+}
+
+test "a success is still reported after a restart that can never read the files" {
+  (plan, ending) = each(
+    (two_heron_passes(), "expired"),
+    (fake_schedule([("heron", 0m, 10m)], until: 1h), "unfinished"),
+  )
+  first = tasks.limit_waits(11m, () => {
+    run(plan, no_files, spacing: 5m, register: add_steady_and_flaky)
+  })
+
+  second = run(
+    plan,
+    unreadable,
+    earlier: first.results(),
+    on_result: result => if result.name == "steady" and result.pass.id == 1 {
+      Journal.note("saved again")
+    },
+    register: add_steady_and_flaky,
+  )
+
+  expect results_in(second)[..2] == [
+    "heron pass 1 steady: succeeded after 1 attempt",
+    "heron pass 1 flaky: {ending} after 1 attempt (last failure: radio_busy)",
+  ]
+  expect Journal.events.sorted() == ["10m flaky", "10m steady"]
+}
+
+test "what on_result saved keeps an unfinished handler's attempts and spacing" {
+  plan = fake_schedule([("heron", 0m, 10m)], until: 1h)
+  for lasts in [11m, 5m, 1h] {
+    _ = tasks.limit_waits(
+      lasts,
+      () => run(
+        plan,
+        no_files,
+        spacing: 5m,
+        earlier: Saved.all(),
+        on_result: result => Saved.add(result),
+        register: add_steady_and_flaky,
+      ),
+    )
+  }
+
+  expect Journal.events.sorted() == ["10m flaky", "10m steady", "15m flaky", "20m flaky"]
+  expect Saved.all().filter(result => result.name == "flaky").map(result => "{result}") == [
+    "flaky: unfinished after 1 attempt (last failure: radio_busy)",
+    "flaky: unfinished after 2 attempts (last failure: radio_busy)",
+    "flaky: succeeded after 3 attempts (last failure: radio_busy)",
+  ]
 }
