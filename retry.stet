@@ -12,8 +12,12 @@ const clock_check_interval = 1s
 // be stopped before it could say so, and be run again.
 const grace_period = 100ms
 
-// `cut_short` means that it returned normally, but only after a cancel had reached it.
-type Attempt<T> = done(T) | failed(Text) | cut_short | not_started
+type Attempt<T> =
+  | done(T)
+  | failed(Text)
+  | cut_short  // It returned normally, but a cancel had reached it, or it was then stopped.
+  | overran    // It returned normally, but only after the next pass had opened.
+  | not_started
 
 // Returns what `work` returned, or none if it didn't succeed in this call. Work that was cut short
 // may have done all of its job, so it's only tried again if it `is_repeatable`.
@@ -57,6 +61,11 @@ internal fn run<T: Copy + Owned, E: Shown>(
             progress.outcome = if window.has_expired(now) { :expired } else { :cut_short }
           }
         }
+        :overran => {
+          progress.attempts += 1
+          progress.last_failure = Failure { at: Clock.now(), reason: "it ran into the next pass" }
+          progress.outcome = :expired
+        }
         :not_started => if tasks.is_canceled() { return none }
       }
     }
@@ -75,12 +84,17 @@ fn attempt<T: Copy + Owned, E: Shown>(
   )
 }
 
-// A stopped task returns nothing, so this is how we learn whether its work had begun.
-shared port Started = StartFlag { set, is_set }
-type StartFlag { is_raised: Bool = false }
+// A stopped task returns nothing, so this is how we learn how far its work had got.
+shared port Tracker = StageLog { begin, finish, current }
+type Stage = waiting | begun | returned
+type StageLog { stage: Stage = :waiting }
 
-fn StartFlag.set(edit self) { @is_raised = true }
-fn StartFlag.is_set(self) -> Bool { @is_raised }
+fn StageLog.begin(edit self) { @stage = :begun }
+fn StageLog.finish(edit self) { @stage = :returned }
+fn StageLog.current(self) -> Stage { @stage }
+
+// A task can be stopped at any call, even one to the Tracker, but its cleanups still run.
+unique type Returned {} cleanup Tracker.finish()
 
 // A panic in `work` is just a failure. If it goes on computing after a cancel, it's stopped.
 fn isolate<T: Copy + Owned, E: Shown>(
@@ -88,10 +102,14 @@ fn isolate<T: Copy + Owned, E: Shown>(
   work: concurrent fn() -> T fails E,
 ) -> Attempt<T> {
   limits = tasks.Limits { stop_after_cancel: grace_period }
-  with Started = StartFlag {} {
+  with Tracker = StageLog {} {
     tasks.isolated(limits, f: () => start_if_open(window, work)) catch stop {
-      if stop.reason is not :canceled { return :failed("{stop}") }
-      if Started.is_set() { :failed("it had to be stopped") } else { :not_started }
+      match Tracker.current() {
+        :returned => :cut_short
+        _ if stop.reason is not :canceled => :failed("{stop}")
+        :begun => :failed("it had to be stopped")
+        :waiting => :not_started
+      }
     }
   }
 }
@@ -101,8 +119,8 @@ fn start_if_open<T, E: Shown>(window: Window, work: fn() -> T fails E) -> Attemp
   claim before start() { last is_open(window) returned true }
 
   if tasks.is_canceled() or not is_open(window) { return :not_started }
-  Started.set()
-  start(work)
+  Tracker.begin()
+  start(window, work)
 }
 
 // The claim above names this and not `Clock.now`, so that handlers are free to read the clock too.
@@ -112,9 +130,21 @@ fn is_open(window: Window) -> Bool {
   window.has(Clock.now())
 }
 
-fn start<T, E: Shown>(work: fn() -> T fails E) -> Attempt<T> {
-  ending = tasks.within(forever, work) catch problem { return :failed("{problem}") }
-  if take ending is :whole(value) { :done(value) } else { :cut_short }
+fn start<T, E: Shown>(window: Window, work: fn() -> T fails E) -> Attempt<T> {
+  ending = tasks.within(forever, () => mark_if_returned(work)) catch problem {
+    return :failed("{problem}")
+  }
+
+  :whole(value) = take ending else return :cut_short
+
+  // Work that never waits doesn't hear of a cancel, so only the clock shows that it was too late.
+  if window.has_expired(Clock.now()) { :overran } else { :done(value) }
+}
+
+fn mark_if_returned<T, E>(work: fn() -> T fails E) -> T fails E {
+  value = work()
+  _mark = Returned {}
+  value
 }
 
 fn wait_until_outside(window: Window) {

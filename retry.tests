@@ -33,6 +33,11 @@ fn progress_of<E: Shown>(work: concurrent fn() fails E) -> Progress {
   progress
 }
 
+fn ending_of(progress: Progress) -> Text {
+  failure = progress.last_failure else return "{progress.outcome}"
+  "{progress.outcome}: {failure.reason}"
+}
+
 test "a job runs once, when its pass closes" {
   expect progress_of(() => {}) == Progress { outcome: :succeeded, attempts: 1 }
   expect Calls.times == [10m]
@@ -104,4 +109,15 @@ test "a job that returns after a cancel isn't tried again, since it may have don
   Clock.jump_after(10m + 30s, -8m)
   progress = progress_of(() => { _ = tasks.sleep(1m) })
   expect Calls.times == [10m] and progress.outcome is :cut_short
+}
+
+test "a job that blocks until the next pass has opened is expired, though it returns" {
+  (lasts, ending) = each(
+    (10m - 1ms, "succeeded"),
+    (10m, "expired: it ran into the next pass"),
+    (11m, "expired: it was cut short"),  // By now it's stopped as soon as it returns.
+  )
+
+  progress = progress_of(() => sim.block_core(lasts))
+  expect Calls.times == [10m] and progress.attempts == 1 and ending_of(progress) == ending
 }
