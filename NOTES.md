@@ -4,9 +4,10 @@
 - **When do retries stop after a satellite's last scheduled pass?** SPEC.md doesn't say. Retrying
   for ever would run into a pass that the package was never told of. So a schedule says `until`
   when it's complete, and a handler that's still owed then is reported as unfinished, not expired.
-- **What of a handler that's in the middle of its work when the next pass opens?** It's canceled,
-  and reported as expired. Stet's cancels end waits, and don't cut code off between two steps, so a
-  handler has to stop once a wait tells it that it's canceled.
+- **What of a handler that's in the middle of its work as the next pass opens?** Stopping it takes
+  time, so it's canceled 200 ms early, stopped 100 ms early, and reported as expired. "Never during
+  a pass" wins over a handler that would just have made it. A blocking call can't be interrupted,
+  so that can still reach into the pass, and its handler is then reported as expired too.
 - **Is a handler run again if a shutdown interrupts it?** If it fails, yes. If it returns normally,
   nobody can tell how much of its work it did. "Runs once" wins, so it's reported as `cut_short`,
   and isn't run again.
@@ -29,6 +30,8 @@
   overlap or share an id. Passes of different satellites may overlap.
 - Spacing is 30 s unless it's given, has to be above zero, and counts from the end of the failed
   attempt. There's no limit on the number of attempts, or on how long one takes inside its window.
+- The end of the schedule cancels a running handler as early as a pass does. An attempt that starts
+  in a window's last 400 ms is canceled when half of its time is gone, and stopped at three quarters.
 - A pass's files are read once, after it closes, and all of its handlers and their retries see the
   same ones. A read that fails is retried as a handler is. If none works, no handler runs, and the
   pass's `read_failure` says why. Nothing is read if no handler is owed.

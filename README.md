@@ -35,7 +35,7 @@ demo/main.stet adds a second satellite, retries and an expiry. Build it with `st
 - **The schedule** has to list every pass that's open before `until`, in any order. Nothing runs from `until` on, since a pass that isn't listed could be open by then. `run` returns once there's no more to do, or when it's canceled.
 - **A bitmap** has chunk n in bit `n % 8` of byte `n / 8`, counted from the lowest bit. Chunks are numbered from 0, and a range leaves out its `end`. If a file takes several passes, include the chunks from the earlier ones, or they'll count as missing.
 - **A handler** may use your ports, wait, panic, and fail with any type that can be printed. A pass's handlers run side by side, so put steps that need an order in one handler. A retry starts from the top, so make each step safe to repeat.
-- **When the next pass opens,** a handler that's still running is canceled, which ends its waits at once. It should then fail. Until it does, it can still make calls that don't wait, and after about 100 ms it's stopped, though its cleanups get 5 s. A call that blocks, such as a write to a stuck disk, can't be interrupted.
+- **200 ms before the next pass opens,** a handler that's still running is canceled, which ends its waits at once. It should then fail. If it's still going 100 ms later, it's stopped. Its cleanups get 5 s, so don't transmit from one. A call that blocks, such as a write to a stuck disk, can't be interrupted.
 
 ## The report
 `report.passes` has each pass, and for each of its handlers the `outcome`, the number of `attempts` and the `last_failure`. It can be printed, or written as JSON.
@@ -43,9 +43,9 @@ demo/main.stet adds a second satellite, retries and an expiry. Build it with `st
 | Outcome | What it means |
 |-|-|
 | `succeeded` | The handler returned. |
-| `expired` | The satellite's next pass opened first. |
+| `expired` | It hadn't finished in time for the satellite's next pass. |
 | `unfinished` | It was still owed when the schedule ended or the run was canceled. A later run can carry it on. |
-| `cut_short` | It was canceled before the next pass, as in a shutdown, and then returned without failing. It may have done only part of its work, and isn't run again. |
+| `cut_short` | It was canceled for another reason, such as a shutdown, and then returned without failing. It may have done only part of its work, and isn't run again. |
 
 ## Restarts and new schedules
 The package saves nothing itself. To carry on without repeating a handler, give the next `run` the results so far, as in `earlier: report.results()`, and keep each satellite's latest pass in the schedule. Passes are matched by satellite and id, so their times may be corrected.

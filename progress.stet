@@ -5,7 +5,7 @@ import ./schedule { Window }
 // Only an unfinished job is ever run again.
 pub type Outcome =
   | succeeded
-  | expired     // Its satellite's next pass opened first.
+  | expired     // It hadn't finished in time for its satellite's next pass.
   | cut_short   // It returned after something else had canceled it, so it may have done only part.
   | unfinished  // It was still owed when the schedule ended, or the run was canceled.
 

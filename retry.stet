@@ -8,9 +8,8 @@ import ./schedule { Window }
 // While a job runs, this is how soon we notice that the clock was set to outside its window.
 const clock_check_interval = 1s
 
-// How long a canceled job has to return. With no time at all, one that had just done its work would
-// be stopped before it could say so, and be run again.
-const grace_period = 100ms
+// A running job is canceled this long before its window ends, so that it's gone by then.
+const notice = 200ms
 
 type Attempt<T> =
   | done(T)
@@ -58,7 +57,7 @@ internal fn run<T: Copy + Owned, E: Shown>(
           progress.attempts += 1
           progress.last_failure = Failure { at: now, reason: "it was cut short" }
           if not is_repeatable {
-            progress.outcome = if window.has_expired(now) { :expired } else { :cut_short }
+            progress.outcome = if window.has_expired(now + notice) { :expired } else { :cut_short }
           }
         }
         :overran => {
@@ -72,15 +71,29 @@ internal fn run<T: Copy + Owned, E: Shown>(
   }
 }
 
-// Calls `work` at most once, and cancels it when the window ends.
+// When an attempt is canceled, and how long it then has to return before it's stopped. With no time
+// at all, one that had just done its work would be stopped before it could say so.
+data Cutoff { cancel_at: Moment, grace: Duration }
+
+// Half of the notice is the grace, and half is spare, since a stop can come some milliseconds late.
+// An attempt that starts near the end gets less notice, so that even a short window can be used.
+fn Cutoff.new(ends: Moment, now: Moment) -> Cutoff {
+  lead = min(notice, max(ends - now, 0s) / 2)
+  Cutoff { cancel_at: ends - lead, grace: lead / 2 }
+}
+
+// Calls `work` at most once, and has it over with by the end of the window.
 fn attempt<T: Copy + Owned, E: Shown>(
   window: Window,
   work: concurrent fn() -> T fails E,
 ) -> Attempt<T> {
-  // The deadline is exact, but only the watcher notices if the clock is set.
+  now = Clock.now()
+  Cutoff { cancel_at, grace } = Cutoff.new(window.ends(), now)
+
+  // Only the deadline stops work that never waits, and only the watcher sees the clock being set.
   tasks.cancel_when(
-    () => tasks.limit_waits(window.ends() - Clock.now(), () => isolate(window, work)),
-    () => wait_until_outside(window),
+    () => tasks.limit_waits(cancel_at - now, () => isolate(window, grace, work)),
+    () => wait_until_outside(window.pass.closes, cancel_at),
   )
 }
 
@@ -99,9 +112,10 @@ unique type Returned {} cleanup Tracker.finish()
 // A panic in `work` is just a failure. If it goes on computing after a cancel, it's stopped.
 fn isolate<T: Copy + Owned, E: Shown>(
   window: Window,
+  grace: Duration,
   work: concurrent fn() -> T fails E,
 ) -> Attempt<T> {
-  limits = tasks.Limits { stop_after_cancel: grace_period }
+  limits = tasks.Limits { stop_after_cancel: grace }
   with Tracker = StageLog {} {
     tasks.isolated(limits, f: () => start_if_open(window, work)) catch stop {
       match Tracker.current() {
@@ -137,7 +151,7 @@ fn start<T, E: Shown>(window: Window, work: fn() -> T fails E) -> Attempt<T> {
 
   :whole(value) = take ending else return :cut_short
 
-  // Work that never waits doesn't hear of a cancel, so only the clock shows that it was too late.
+  // No cancel may have reached it, if it never waited or the clock has just been set.
   if window.has_expired(Clock.now()) { :overran } else { :done(value) }
 }
 
@@ -147,6 +161,10 @@ fn mark_if_returned<T, E>(work: fn() -> T fails E) -> T fails E {
   value
 }
 
-fn wait_until_outside(window: Window) {
-  while tasks.sleep(clock_check_interval) is :woke and is_open(window) {}
+fn wait_until_outside(from: Moment, to: Moment) {
+  var now = Clock.now()
+  while tasks.sleep(min(clock_check_interval, to - now)) is :woke {
+    now = Clock.now()
+    if not (from <= now < to) { return }
+  }
 }

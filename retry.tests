@@ -66,9 +66,9 @@ test "a panic is retried like any other failure" {
   expect progress.last_failure?.reason == "the work panicked"
 }
 
-test "a job that's still waiting as the next pass opens is cut short, and hasn't succeeded" {
+test "a job that's still waiting is cut short before the next pass opens, and hasn't succeeded" {
   progress = progress_of(() => { _ = tasks.sleep(1h) })
-  expect elapsed() == 20m and progress.outcome is :expired and progress.attempts == 1
+  expect elapsed() == 20m - 200ms and progress.outcome is :expired and progress.attempts == 1
   expect progress.last_failure?.reason == "it was cut short"
 }
 
@@ -111,13 +111,34 @@ test "a job that returns after a cancel isn't tried again, since it may have don
   expect Calls.times == [10m] and progress.outcome is :cut_short
 }
 
-test "a job that blocks until the next pass has opened is expired, though it returns" {
+test "a job that blocks for longer than its grace is expired, though it returns" {
   (lasts, ending) = each(
-    (10m - 1ms, "succeeded"),
-    (10m, "expired: it ran into the next pass"),
-    (11m, "expired: it was cut short"),  // By now it's stopped as soon as it returns.
+    (10m - 150ms, "succeeded"),
+    (10m - 50ms, "expired: it was cut short"),
+    (11m, "expired: it was cut short"),
   )
 
   progress = progress_of(() => sim.block_core(lasts))
   expect Calls.times == [10m] and progress.attempts == 1 and ending_of(progress) == ending
+}
+
+test "a job that returns during the next pass is expired, even if no cancel has reached it" {
+  (jump, ending) =
+    each((10m - 501ms, "succeeded"), (10m - 500ms, "expired: it ran into the next pass"))
+  Clock.jump_after(10m + 100ms, jump)
+  progress = progress_of(() => { _ = tasks.sleep(500ms) })
+  expect Calls.times == [10m] and progress.attempts == 1 and ending_of(progress) == ending
+}
+
+test "a job that starts just before the next pass gets half of the time that's left" {
+  Clock.ms = (20m - 100ms).ms()
+  (lasts, ending) = each((40ms, "succeeded"), (60ms, "expired: it was cut short"))
+  expect ending_of(progress_of(() => { _ = tasks.sleep(lasts) })) == ending
+  expect elapsed() == 20m - 100ms + min(lasts, 50ms)
+}
+
+test "a job is still cut short in time if the clock is set forward inside its window" {
+  Clock.jump_after(11m, 5m + 500ms)
+  progress = progress_of(() => { _ = tasks.sleep(1h) })
+  expect elapsed() == 20m - 200ms and progress.outcome is :expired
 }

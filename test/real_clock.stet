@@ -7,6 +7,7 @@ data WrongAnswer { about: Text }
 
 fn main() {
   stop_handlers_that_overrun()
+  stop_a_handler_before_it_acts_in_the_next_pass()
   split_a_large_file()
   catch_up_on_a_long_schedule()
 }
@@ -35,6 +36,25 @@ fn stop_handlers_that_overrun() {
   if report.results().map(result => "{result}") != expected {
     fail WrongAnswer { about: "{report}" }
   }
+}
+
+// This handler would act 60 ms into the next pass, and never waits, so it hears of no cancel.
+fn stop_a_handler_before_it_acts_in_the_next_pass() {
+  start = Clock.now()
+  passes = [
+    Pass { satellite: "heron", id: 1, opens: start - 1m, closes: start },
+    Pass { satellite: "heron", id: 2, opens: start + 2s, closes: start + 1h },
+  ]
+
+  report = postpass.run(Schedule.new(passes, until: start + 3s), no_files, register: handlers => {
+    handlers.add("heron", "late", _ => {
+      while Clock.now() < start + 2060ms {}
+      fail WrongAnswer { about: "acting during the pass" }
+    })
+  })
+
+  expected = "late: expired after 1 attempt (last failure: it had to be stopped)"
+  if "{report.results()[0]}" != expected { fail WrongAnswer { about: "{report}" } }
 }
 
 // Every other chunk has arrived, which makes the most ranges.
