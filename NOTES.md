@@ -1,6 +1,13 @@
 # Notes
 
 ## Open questions
+- **Should a handler be stopped if it computes for long without waiting?** Today it isn't, and it
+  holds up every other handler, of any satellite, for as long as its own window lasts. That can
+  break rules 1 and 2: one that's held up for its whole window expires after 0 attempts, and one
+  that had already begun can resume for a moment during its pass. Stet can't pause code that uses
+  ports, or move it to another thread. It could only be stopped, and then an honest handler that
+  needs longer than the limit would never succeed. So the limit is left to each handler's author,
+  and README.md says how to yield or set one.
 - **When do retries stop after a satellite's last scheduled pass?** SPEC.md doesn't say. Retrying
   for ever would run into a pass that the package was never told of. So a schedule says `until`
   when it's complete, and a handler that's still owed then is reported as unfinished, not expired.

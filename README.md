@@ -35,6 +35,7 @@ demo/main.stet adds a second satellite, retries and an expiry. Build it with `st
 - **The schedule** has to list every pass that's open before `until`, in any order. Nothing runs from `until` on, since a pass that isn't listed could be open by then. `run` returns once there's no more to do, or when it's canceled.
 - **A bitmap** has chunk n in bit `n % 8` of byte `n / 8`, counted from the lowest bit. Chunks are numbered from 0, and a range leaves out its `end`. If a file takes several passes, include the chunks from the earlier ones, or they'll count as missing.
 - **A handler** may use your ports, wait, panic, and fail with any type that can be printed. A pass's handlers run side by side, so put steps that need an order in one handler. A retry starts from the top, so make each step safe to repeat.
+- **One handler can hold up all the rest,** even other satellites', since they share a thread and take turns only when one waits. While it computes or blocks, another can miss its whole window and expire after 0 attempts, or be canceled too late to keep out of its pass. So in long work, call `tasks.yield_now()` often, and fail when that returns false. If the work might never end, put it in `tasks.isolated(tasks.Limits { cpu: :per_slice(1s) }, f: () => …)`, which fails the attempt instead. `read_files` and `on_result` run on that thread too.
 - **200 ms before the next pass opens,** a handler that's still running is canceled, which ends its waits at once. It should then fail. If it's still going 100 ms later, it's stopped. Its cleanups get 5 s, so don't transmit from one. A call that blocks, such as a write to a stuck disk, can't be interrupted.
 
 ## The report

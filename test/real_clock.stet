@@ -1,4 +1,5 @@
-// What only a built program on the real clock shows: handlers that overrun, and large inputs.
+// What only a built program on the real clock shows: handlers that overrun or compute for long, and
+// large inputs.
 
 import postpass { File, Pass, Schedule }
 import tasks
@@ -8,6 +9,7 @@ data WrongAnswer { about: Text }
 fn main() {
   stop_handlers_that_overrun()
   stop_a_handler_before_it_acts_in_the_next_pass()
+  give_others_a_turn_during_long_work()
   split_a_large_file()
   catch_up_on_a_long_schedule()
 }
@@ -23,7 +25,7 @@ fn stop_handlers_that_overrun() {
 
   report = postpass.run(Schedule.new(passes, until: start + 2s), no_files, register: handlers => {
     handlers.add("heron", "ignore", _ => while Clock.now() < start + 30s { _ = tasks.sleep(1h) })
-    handlers.add("heron", "spin", _ => while Clock.now() < start + 30s {})
+    handlers.add("heron", "spin", _ => compute_until(start + 30s))
   })
 
   Console.print("two handlers overran until {Clock.now() - start}")
@@ -48,13 +50,42 @@ fn stop_a_handler_before_it_acts_in_the_next_pass() {
 
   report = postpass.run(Schedule.new(passes, until: start + 3s), no_files, register: handlers => {
     handlers.add("heron", "late", _ => {
-      while Clock.now() < start + 2060ms {}
+      compute_until(start + 2060ms)
       fail WrongAnswer { about: "acting during the pass" }
     })
   })
 
   expected = "late: expired after 1 attempt (last failure: it had to be stopped)"
   if "{report.results()[0]}" != expected { fail WrongAnswer { about: "{report}" } }
+}
+
+fn compute_until(end: Moment) {
+  while Clock.now() < end {}
+}
+
+// Heron's handlers would compute through the whole of Tern's window, and Tern's would never run.
+// They use the two ways that README.md gives to prevent that.
+fn give_others_a_turn_during_long_work() {
+  start = Clock.now()
+  passes = [
+    Pass { satellite: "heron", id: 1, opens: start - 2m, closes: start },
+    Pass { satellite: "tern", id: 1, opens: start - 1m, closes: start + 50ms },
+    Pass { satellite: "tern", id: 2, opens: start + 3s, closes: start + 1h },
+  ]
+
+  report = postpass.run(Schedule.new(passes, until: start + 6s), no_files, register: handlers => {
+    handlers.add("heron", "yield", _ => while Clock.now() < start + 4s and tasks.yield_now() {})
+    handlers.add("heron", "limit", _ => {
+      tasks.isolated(tasks.Limits { cpu: :per_slice(100ms) }, f: () => compute_until(start + 30s))
+    })
+
+    handlers.add("tern", "acknowledge", _ => {})
+  })
+
+  expected: List<Text> = ["succeeded", "unfinished", "succeeded", "unfinished"]
+  if report.results().map(result => "{result.outcome}") != expected {
+    fail WrongAnswer { about: "{report}" }
+  }
 }
 
 // Every other chunk has arrived, which makes the most ranges.
