@@ -18,6 +18,7 @@ pub type Schedule { pub readonly passes: List<Pass>, pub readonly until: Moment 
   claim every j in 0..@passes.size {
     every i in 0..j { may_follow(@passes[i], @passes[j]) }
   }
+  claim have_distinct_ids(@passes)
 
 pub type ScheduleError = empty_pass(Pass) | repeated_id(Pass) | overlap(Pass, Pass)
 
@@ -34,19 +35,29 @@ ScheduleError is Shown {
 // The passes may come in any order. Nothing runs from `until` on, since a pass that isn't listed
 // could be open by then.
 pub fn Schedule.new(passes: [Pass], until: Moment) -> Schedule fails ScheduleError {
+  claim succeeds == is_valid(passes)
   claim if succeeds {
     is_permutation(result.passes, passes) and result.until == until
   }
 
   in_order = passes.sorted_by(pass => pass.opens)
+  proof permutation_all_pairs(in_order, passes, are_apart)
+  proof permutation_all_pairs(passes, in_order, are_apart)
   check_ids(in_order)
   check_times(in_order)
   Schedule { passes: in_order, until }
 }
 
 fn check_ids(passes: [Pass]) fails ScheduleError {
+  claim succeeds == have_distinct_ids(passes)
+
   var seen = Set<(Text, Int)>()
-  for pass in passes {
+  for at, pass in passes {
+    invariant have_distinct_ids(passes[..at])
+    invariant every key: (Text, Int) {
+      seen.has(key) == any i in 0..at { key == (passes[i].satellite, passes[i].id) }
+    }
+
     if not seen.add((pass.satellite, pass.id)) { fail :repeated_id(pass) }
   }
 }
@@ -56,11 +67,10 @@ fn check_times(passes: [Pass]) fails ScheduleError {
     every i in 0..j { passes[i].opens <= passes[j].opens }
   }
 
-  claim if succeeds {
-    (every pass in passes { pass.opens < pass.closes }) and every j in 0..passes.size {
+  claim succeeds
+    == ((every pass in passes { pass.opens < pass.closes }) and every j in 0..passes.size {
       every i in 0..j { may_follow(passes[i], passes[j]) }
-    }
-  }
+    })
 
   for at, pass in passes {
     invariant every i in 0..at {
@@ -86,6 +96,9 @@ fn next_pass(passes: [Pass], at: Size) -> read Pass? {
 pub data Window { pass: Pass, next_opens: Moment?, until: Moment }
 
 pub fn Window.ends(self) -> Moment {
+  claim result <= @until and (result == @until or @next_opens == some(result))
+  claim if @next_opens is some(opens) { result <= opens }
+
   if @next_opens is some(opens) { min(opens, @until) } else { @until }
 }
 
@@ -119,6 +132,25 @@ internal fn Schedule.windows(self) -> List<Window> {
   List.filled_by(@passes.size, at => {
     Window { pass: @passes[at], next_opens: next_pass(@passes, at)?.opens, until: @until }
   })
+}
+
+// Every pass opens before it closes, and no two of one satellite overlap or share an id.
+spec fn is_valid(passes: [Pass]) -> Bool {
+  (every pass in passes { pass.opens < pass.closes }) and every j in 0..passes.size {
+    every i in 0..j { are_apart(passes[i], passes[j]) }
+  }
+}
+
+spec fn are_apart(a: Pass, b: Pass) -> Bool {
+  a.satellite != b.satellite or (a.id != b.id and (a.closes <= b.opens or b.closes <= a.opens))
+}
+
+spec fn have_distinct_ids(passes: [Pass]) -> Bool {
+  every j in 0..passes.size {
+    every i in 0..j {
+      passes[i].satellite != passes[j].satellite or passes[i].id != passes[j].id
+    }
+  }
 }
 
 spec fn may_follow(first: Pass, second: Pass) -> Bool {
