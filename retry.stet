@@ -35,6 +35,28 @@ internal fn run<T: Copy + Owned, E: Shown>(
     (progress.outcome is :succeeded) == attempt<T> returned :done(_)
   }
 
+  claim (result is not none) == attempt<T> returned :done(_)
+
+  // Each attempt is one that the rule asked for, given this window and spacing.
+  claim before attempt(within_window, _) {
+    within_window == window and last Progress.next_step(_, window, spacing, _) returned :attempt
+  }
+
+  // Every attempt that began is counted, and a job only expires if it has a next pass.
+  claim progress.attempts
+    == (old progress).attempts
+      + attempt<T>.calls.count(call => call.result is not some(:not_started))
+  claim if (old progress).outcome is :unfinished and progress.outcome is :expired {
+    window.next_opens is not none
+  }
+
+  // It only leaves a job owed if the rule says so, or where a cancel can show.
+  claim if progress.outcome is :unfinished {
+    last Progress.next_step returned :stop(:unfinished)
+      or (last clock.sleep_until returned ending and ending is not :woke)
+      or last attempt<T> returned :not_started
+  }
+
   loop {
     match progress.next_step(window, spacing, Clock.now()) {
       :stop(outcome) => {
@@ -78,6 +100,12 @@ data Cutoff { cancel_at: Moment, grace: Duration }
 // Half of the notice is the grace, and half is spare, since a stop can come some milliseconds late.
 // An attempt that starts near the end gets less notice, so that even a short window can be used.
 fn Cutoff.new(ends: Moment, now: Moment) -> Cutoff {
+  // A stop is due before the window ends, and an attempt loses no more than it has to for that.
+  claim result.grace >= 0s and result.cancel_at + result.grace * 2 <= ends
+  claim result.cancel_at >= ends - 200ms
+  claim if now < ends { result.cancel_at > now }
+  claim if ends - now >= 400ms { result.grace == 100ms }
+
   lead = min(notice, max(ends - now, 0s) / 2)
   Cutoff { cancel_at: ends - lead, grace: lead / 2 }
 }
@@ -87,6 +115,9 @@ fn attempt<T: Copy + Owned, E: Shown>(
   window: Window,
   work: concurrent fn() -> T fails E,
 ) -> Attempt<T> {
+  claim mark_if_returned.calls.size <= 1
+  claim if result is :done(_) { mark_if_returned returned _ }
+
   now = Clock.now()
   Cutoff { cancel_at, grace } = Cutoff.new(window.ends(), now)
 
