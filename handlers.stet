@@ -7,6 +7,11 @@ import ./schedule { Pass }
 pub data Arrival { pass: Pass, files: List<File> }
 
 pub type Handlers { by_satellite: Map<Text, List<Handler>> }
+  claim every _, added in @by_satellite {
+    every j in 0..added.size {
+      every i in 0..j { added[i].name != added[j].name }
+    }
+  }
 
 internal fn Handlers.new() -> Handlers { Handlers { by_satellite: Map() } }
 
@@ -33,6 +38,13 @@ pub fn Handlers.add<E: Shown>(
   handle: concurrent fn(Arrival) fails E,
 ) fails RepeatedHandler {
   from handle
+  spec names_before = (old self).names_of(satellite)
+
+  claim fails == names_before.has(name)
+  claim @names_of(satellite) == if succeeds { names_before + [name] } else { names_before }
+  claim every other: Text {
+    other == satellite or @names_of(other) == (old self).names_of(other)
+  }
 
   // Adding a handler twice would run it twice, and the report couldn't tell the two apart.
   edit added = @by_satellite.get_or_insert(satellite, [])
@@ -50,4 +62,8 @@ pub fn Handlers.add<E: Shown>(
 internal fn Handlers.of_satellite(self, satellite: Str) -> [Handler] {
   added = @by_satellite.get(satellite) else return []
   added
+}
+
+internal spec fn Handlers.names_of(self, satellite: Str) -> [Text] {
+  @of_satellite(satellite).map(handler => handler.name)
 }

@@ -74,6 +74,16 @@ fn follow_pass<E: Shown>(
   read_files: concurrent fn(Pass) -> List<File> fails E,
   on_result: concurrent fn(HandlerResult),
 ) -> PassReport {
+  claim result.pass == window.pass and result.handlers.size == added.size
+  claim every at, entry in result.handlers {
+    entry.pass == window.pass and entry.name == added[at].name
+  }
+
+  claim every entry in result.handlers {
+    before = past.progress_of(window.pass, entry.name)
+    if before.outcome is not :unfinished { says(entry, before) }
+  }
+
   pass = window.pass
   is_any_owed = added.any(handler => past.progress_of(pass, handler.name).outcome is :unfinished)
 
@@ -88,24 +98,50 @@ fn follow_pass<E: Shown>(
 
   results = tasks.map(added, handler => {
     before = past.progress_of(pass, handler.name)
-    var after = copy before
-    if arrival is some(arrived) {
-      _ = retry.run(edit after, window, spacing, () => handler.handle(arrived))
-    } else if before.outcome is :unfinished {
-      after.outcome = reading.outcome
-    }
-
-    // A success has to be saved even during a shutdown, or the next run would repeat it.
-    result = result_of(pass, handler.name, after)
-    if after != before { as_cleanup(() => on_result(result)) }
-    result
+    follow_handler(window, handler, before, arrival, reading.outcome, spacing, on_result)
   })
 
   read_failure = if arrival is none { reading.last_failure } else { none }
   PassReport { pass, handlers: results, read_failure }
 }
 
-fn result_of(pass: Pass, name: Str, so_far: Progress) -> HandlerResult {
-  Progress { outcome, attempts, last_failure } = so_far
-  HandlerResult { pass, name, outcome, attempts, last_failure }
+// If there's no `arrival`, the handler can't run, and ends as the reading of the files did.
+fn follow_handler(
+  window: Window,
+  handler: Handler,
+  before: Progress,
+  arrival: Arrival?,
+  read_outcome: Outcome,
+  spacing: Spacing,
+  on_result: concurrent fn(HandlerResult),
+) -> HandlerResult {
+  claim result.pass == window.pass and result.name == handler.name
+  claim if before.outcome is not :unfinished { says(result, before) }
+
+  // Whatever is new is handed over, so a restart can't lose an attempt or its time.
+  claim hand_over.calls.size == if says(result, before) { 0 } else { 1 }
+  claim every hand_over(saved, _) returned _ { saved == result }
+
+  var after = copy before
+  if arrival is some(arrived) {
+    _ = retry.run(edit after, window, spacing, () => handler.handle(arrived))
+  } else if before.outcome is :unfinished {
+    after.outcome = read_outcome
+  }
+
+  Progress { outcome, attempts, last_failure } = after
+  entry = HandlerResult { pass: window.pass, name: handler.name, outcome, attempts, last_failure }
+  if after != before { hand_over(entry, on_result) }
+  entry
+}
+
+// A success has to be saved even during a shutdown, or the next run would repeat it.
+fn hand_over(entry: HandlerResult, on_result: fn(HandlerResult)) {
+  as_cleanup(() => on_result(entry))
+}
+
+spec fn says(entry: HandlerResult, so_far: Progress) -> Bool {
+  entry.outcome == so_far.outcome
+    and entry.attempts == so_far.attempts
+    and entry.last_failure == so_far.last_failure
 }
