@@ -47,24 +47,71 @@ pub fn run<E: Shown>(
   on_result: scope concurrent fn(HandlerResult) = discard,
   register: scope fn(edit Handlers) fails RepeatedHandler,
 ) -> Report fails RepeatedHandler uses Clock, tasks, Timer {
-  past = History.new(earlier)
   runs.keeping(() => {
     var registered = Handlers.new()
     register(edit registered)
-
-    // Each satellite has a task of its own, so one's retries never hold up another's handlers.
-    by_satellite = plan.windows().group_by(window => window.pass.satellite).values()
-    entries = tasks.map(by_satellite, windows => windows.map(window => {
-      added = registered.of_satellite(window.pass.satellite)
-      follow_pass(window, added, past, spacing, read_files, on_result)
-    }))
-
-    Report { passes: entries.flat_map(it => it).sorted_by(entry => entry.pass.opens) }
+    follow_schedule(plan, registered, earlier, spacing, read_files, on_result)
   })
 }
 
 // What `run` does with each result by default. It's still in the report.
 pub fn discard(_result: HandlerResult) {}
+
+// All that `run` does once it has the handlers. The claims are here because a proof can't follow
+// them through `runs.keeping`.
+fn follow_schedule<E: Shown>(
+  plan: Schedule,
+  registered: Handlers,
+  earlier: [HandlerResult],
+  spacing: Spacing,
+  read_files: concurrent fn(Pass) -> List<File> fails E,
+  on_result: concurrent fn(HandlerResult),
+) -> Report {
+  // A handler only starts after a pass of its own satellite, while that's out of contact.
+  claim before call_handler(_, name, arrival, started_at) {
+    plan.passes.has(arrival.pass)
+      and registered.names_of(arrival.pass.satellite).has(name)
+      and plan.is_follow_up_time(arrival.pass, started_at)
+  }
+
+  // What an earlier run has settled is never run again.
+  claim before call_handler(_, name, arrival, _) {
+    not history.is_settled(earlier, arrival.pass, name)
+  }
+
+  past = History.new(earlier)
+
+  // Each satellite has a task of its own, so one's retries never hold up another's handlers.
+  by_satellite = plan.windows_by_satellite()
+  entries = tasks.map(by_satellite, windows => {
+    follow_satellite(windows, registered, past, spacing, read_files, on_result)
+  })
+
+  Report { passes: entries.flat_map(it => it).sorted_by(entry => entry.pass.opens) }
+}
+
+fn follow_satellite<E: Shown>(
+  windows: [Window],
+  registered: Handlers,
+  past: History,
+  spacing: Spacing,
+  read_files: concurrent fn(Pass) -> List<File> fails E,
+  on_result: concurrent fn(HandlerResult),
+) -> List<PassReport> {
+  claim before call_handler(_, name, given, started_at) {
+    (any window in windows { window.pass == given.pass and window.has(started_at) })
+      and registered.names_of(given.pass.satellite).has(name)
+      and past.progress_of(given.pass, name).outcome is :unfinished
+  }
+
+  var entries = List<PassReport>()
+  for window in windows {
+    added = registered.of_satellite(window.pass.satellite)
+    entries.push(follow_pass(window, added, past, spacing, read_files, on_result))
+  }
+
+  entries
+}
 
 fn follow_pass<E: Shown>(
   window: Window,
@@ -74,6 +121,13 @@ fn follow_pass<E: Shown>(
   read_files: concurrent fn(Pass) -> List<File> fails E,
   on_result: concurrent fn(HandlerResult),
 ) -> PassReport {
+  claim before call_handler(_, name, given, started_at) {
+    given.pass == window.pass
+      and window.has(started_at)
+      and (any handler in added { handler.name == name })
+      and past.progress_of(window.pass, name).outcome is :unfinished
+  }
+
   claim result.pass == window.pass and result.handlers.size == added.size
   claim every at, entry in result.handlers {
     entry.pass == window.pass and entry.name == added[at].name
@@ -90,10 +144,8 @@ fn follow_pass<E: Shown>(
   // The files are read once, so that every handler and every retry sees the same chunks.
   var reading = Progress {}, arrival: Arrival? = none
   if is_any_owed {
-    arrival = retry.run(edit reading, window, spacing, is_repeatable: true, () => Arrival {
-      pass,
-      files: read_files(pass),
-    })
+    found = retry.run(edit reading, window, spacing, is_repeatable: true, _ => read_files(pass))
+    if take found is some(files) { arrival = Arrival { pass, files } }
   }
 
   results = tasks.map(added, handler => {
@@ -115,6 +167,13 @@ fn follow_handler(
   spacing: Spacing,
   on_result: concurrent fn(HandlerResult),
 ) -> HandlerResult {
+  claim before call_handler(_, name, given, started_at) {
+    name == handler.name
+      and arrival == some(given)
+      and window.has(started_at)
+      and before.outcome is :unfinished
+  }
+
   claim result.pass == window.pass and result.name == handler.name
   claim if before.outcome is not :unfinished { says(result, before) }
 
@@ -124,7 +183,12 @@ fn follow_handler(
 
   var after = copy before
   if arrival is some(arrived) {
-    _ = retry.run(edit after, window, spacing, () => handler.handle(arrived))
+    _ = retry.run(
+      edit after,
+      window,
+      spacing,
+      now => call_handler(handler, handler.name, arrived, now),
+    )
   } else if before.outcome is :unfinished {
     after.outcome = read_outcome
   }
@@ -133,6 +197,11 @@ fn follow_handler(
   entry = HandlerResult { pass: window.pass, name: handler.name, outcome, attempts, last_failure }
   if after != before { hand_over(entry, on_result) }
   entry
+}
+
+// Claims can't look inside a Handler, so they go by the name and the time that are passed here.
+fn call_handler(handler: Handler, _name: Str, arrival: Arrival, _started_at: Moment) {
+  handler.handle(arrival)
 }
 
 // A success has to be saved even during a shutdown, or the next run would repeat it.

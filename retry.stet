@@ -19,13 +19,14 @@ type Attempt<T> =
   | not_started
 
 // Returns what `work` returned, or none if it didn't succeed in this call. Work that was cut short
-// may have done all of its job, so it's only tried again if it `is_repeatable`.
+// may have done all of its job, so it's only tried again if it `is_repeatable`. `work` is given the
+// time at which its window was found to be open.
 internal fn run<T: Copy + Owned, E: Shown>(
   edit progress: Progress,
   window: Window,
   spacing: Spacing,
   is_repeatable: Bool = false,
-  work: concurrent fn() -> T fails E,
+  work: concurrent fn(Moment) -> T fails E,
 ) -> T? {
   claim if (old progress).outcome is not :unfinished { attempt never called }
   claim if (old progress).outcome is not :unfinished { progress == old progress }
@@ -113,7 +114,7 @@ fn Cutoff.new(ends: Moment, now: Moment) -> Cutoff {
 // Calls `work` at most once, and has it over with by the end of the window.
 fn attempt<T: Copy + Owned, E: Shown>(
   window: Window,
-  work: concurrent fn() -> T fails E,
+  work: concurrent fn(Moment) -> T fails E,
 ) -> Attempt<T> {
   claim mark_if_returned.calls.size <= 1
   claim if result is :done(_) { mark_if_returned returned _ }
@@ -144,7 +145,7 @@ unique type Returned {} cleanup Tracker.finish()
 fn isolate<T: Copy + Owned, E: Shown>(
   window: Window,
   grace: Duration,
-  work: concurrent fn() -> T fails E,
+  work: concurrent fn(Moment) -> T fails E,
 ) -> Attempt<T> {
   limits = tasks.Limits { stop_after_cancel: grace }
   with Tracker = StageLog {} {
@@ -160,23 +161,28 @@ fn isolate<T: Copy + Owned, E: Shown>(
 }
 
 // Other tasks may have run for any time since this one was started, so it looks at the clock again.
-fn start_if_open<T, E: Shown>(window: Window, work: fn() -> T fails E) -> Attempt<T> {
-  claim before start() { last is_open(window) returned true }
+fn start_if_open<T, E: Shown>(window: Window, work: fn(Moment) -> T fails E) -> Attempt<T> {
+  claim before mark_if_returned(started_at, _) {
+    last time_if_open(window) returned some(now) and now == started_at
+  }
 
-  if tasks.is_canceled() or not is_open(window) { return :not_started }
+  if tasks.is_canceled() { return :not_started }
+  started_at = time_if_open(window) else return :not_started
   Tracker.begin()
-  start(window, work)
+  start(window, started_at, work)
 }
 
 // The claim above names this and not `Clock.now`, so that handlers are free to read the clock too.
-fn is_open(window: Window) -> Bool {
-  claim last Clock.now returned now and result == window.has(now)
+fn time_if_open(window: Window) -> Moment? {
+  claim last Clock.now returned read_at
+    and result == if window.has(read_at) { some(read_at) } else { none }
 
-  window.has(Clock.now())
+  now = Clock.now()
+  if window.has(now) { now } else { none }
 }
 
-fn start<T, E: Shown>(window: Window, work: fn() -> T fails E) -> Attempt<T> {
-  ending = tasks.within(forever, () => mark_if_returned(work)) catch problem {
+fn start<T, E: Shown>(window: Window, now: Moment, work: fn(Moment) -> T fails E) -> Attempt<T> {
+  ending = tasks.within(forever, () => mark_if_returned(now, work)) catch problem {
     return :failed("{problem}")
   }
 
@@ -186,8 +192,8 @@ fn start<T, E: Shown>(window: Window, work: fn() -> T fails E) -> Attempt<T> {
   if window.has_expired(Clock.now()) { :overran } else { :done(value) }
 }
 
-fn mark_if_returned<T, E>(work: fn() -> T fails E) -> T fails E {
-  value = work()
+fn mark_if_returned<T, E>(now: Moment, work: fn(Moment) -> T fails E) -> T fails E {
+  value = work(now)
   _mark = Returned {}
   value
 }

@@ -25,7 +25,7 @@ fn progress_of<E: Shown>(work: concurrent fn() fails E) -> Progress {
   zero = Moment.epoch()
   pass = Pass { satellite: "heron", id: 1, opens: zero, closes: zero + 10m }
   var progress = Progress {}
-  _ = run(edit progress, Window { pass, next_opens: zero + 20m, until: zero + 1h }, 3m, () => {
+  _ = run(edit progress, Window { pass, next_opens: zero + 20m, until: zero + 1h }, 3m, _ => {
     Calls.note()
     work()
   })

@@ -134,6 +134,28 @@ internal fn Schedule.windows(self) -> List<Window> {
   })
 }
 
+// The same windows, with a list for each satellite.
+internal fn Schedule.windows_by_satellite(self) -> List<List<Window>> {
+  claim every group in result {
+    every window in group {
+      @passes.has(window.pass) and every now: Moment {
+        if window.has(now) { @is_follow_up_time(window.pass, now) }
+      }
+    }
+  }
+
+  @windows().group_by(window => window.pass.satellite).values()
+}
+
+// By this time `pass` has closed, no later pass of its satellite has opened, and no other is open.
+internal spec fn Schedule.is_follow_up_time(self, pass: Pass, now: Moment) -> Bool {
+  pass.closes <= now < @until and every other in @passes {
+    other.satellite != pass.satellite
+      or now < other.opens
+      or (other.opens <= pass.opens and other.closes <= now)
+  }
+}
+
 // Every pass opens before it closes, and no two of one satellite overlap or share an id.
 spec fn is_valid(passes: [Pass]) -> Bool {
   (every pass in passes { pass.opens < pass.closes }) and every j in 0..passes.size {
