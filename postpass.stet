@@ -79,6 +79,27 @@ fn follow_schedule<E: Shown>(
     not history.is_settled(earlier, arrival.pass, name)
   }
 
+  // The report has each pass once, in order, with its satellite's handlers.
+  claim result.passes.size == plan.passes.size
+  claim every pass in plan.passes {
+    any entry in result.passes { entry.pass == pass }
+  }
+
+  claim every j in 0..result.passes.size {
+    every i in 0..j { result.passes[i].pass.opens <= result.passes[j].pass.opens }
+  }
+
+  claim every entry in result.passes { lists_handlers(entry, registered) }
+
+  // It repeats what an earlier run has settled, whatever goes wrong in this one.
+  claim every entry in result.passes {
+    every line in entry.handlers {
+      if history.is_settled(earlier, entry.pass, line.name) {
+        says(line, history.recorded(earlier, entry.pass, line.name))
+      }
+    }
+  }
+
   past = History.new(earlier)
 
   // Each satellite has a task of its own, so one's retries never hold up another's handlers.
@@ -87,7 +108,20 @@ fn follow_schedule<E: Shown>(
     follow_satellite(windows, registered, past, spacing, read_files, on_result)
   })
 
-  Report { passes: entries.flat_map(it => it).sorted_by(entry => entry.pass.opens) }
+  prove every at, group in entries { group.size == by_satellite[at].size }
+  prove entries.map(group => group.size) == by_satellite.map(group => group.size)
+  prove every group in entries {
+    every entry in group {
+      lists_handlers(entry, registered) and keeps_settled(entry, past)
+    }
+  }
+
+  prove every at, group in by_satellite {
+    every place, window in group { entries[at][place].pass == window.pass }
+  }
+
+  proof keeps_every_pass(plan.passes, by_satellite, entries)
+  Report.merge(entries)
 }
 
 fn follow_satellite<E: Shown>(
@@ -102,6 +136,12 @@ fn follow_satellite<E: Shown>(
     (any window in windows { window.pass == given.pass and window.has(started_at) })
       and registered.names_of(given.pass.satellite).has(name)
       and past.progress_of(given.pass, name).outcome is :unfinished
+  }
+
+  claim result.size == windows.size
+  claim every at, entry in result { entry.pass == windows[at].pass }
+  claim every entry in result {
+    lists_handlers(entry, registered) and keeps_settled(entry, past)
   }
 
   var entries = List<PassReport>()
@@ -133,10 +173,7 @@ fn follow_pass<E: Shown>(
     entry.pass == window.pass and entry.name == added[at].name
   }
 
-  claim every entry in result.handlers {
-    before = past.progress_of(window.pass, entry.name)
-    if before.outcome is not :unfinished { says(entry, before) }
-  }
+  claim keeps_settled(result, past)
 
   pass = window.pass
   is_any_owed = added.any(handler => past.progress_of(pass, handler.name).outcome is :unfinished)
@@ -209,8 +246,42 @@ fn hand_over(entry: HandlerResult, on_result: fn(HandlerResult)) {
   as_cleanup(() => on_result(entry))
 }
 
+spec fn lists_handlers(entry: PassReport, registered: Handlers) -> Bool {
+  opaque
+  entry.handlers.map(line => line.name) == registered.names_of(entry.pass.satellite)
+    and every line in entry.handlers { line.pass == entry.pass }
+}
+
+spec fn keeps_settled(entry: PassReport, past: History) -> Bool {
+  opaque
+  every line in entry.handlers {
+    before = past.progress_of(entry.pass, line.name)
+    if before.outcome is not :unfinished { says(line, before) }
+  }
+}
+
 spec fn says(entry: HandlerResult, so_far: Progress) -> Bool {
   entry.outcome == so_far.outcome
     and entry.attempts == so_far.attempts
     and entry.last_failure == so_far.last_failure
+}
+
+proof fn keeps_every_pass(passes: [Pass], windows: [List<Window>], entries: [List<PassReport>]) {
+  require entries.size == windows.size
+  require every at, group in windows { entries[at].size == group.size }
+  require every at, group in windows {
+    every place, window in group { entries[at][place].pass == window.pass }
+  }
+
+  require every pass in passes {
+    any group in windows {
+      any window in group { window.pass == pass }
+    }
+  }
+
+  claim every pass in passes {
+    any group in entries {
+      any entry in group { entry.pass == pass }
+    }
+  }
 }

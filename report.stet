@@ -24,6 +24,33 @@ Report is Json
 PassReport is Json
 HandlerResult is Json
 
+// Puts each satellite's entries together, in the order that their passes open.
+internal fn Report.merge(groups: [List<PassReport>]) -> Report {
+  claim result.passes.size == groups.sum(group => group.size)
+  claim every group in groups {
+    every entry in group {
+      any kept in result.passes { identical(kept, entry) }
+    }
+  }
+
+  claim every kept in result.passes {
+    any group in groups {
+      any entry in group { identical(kept, entry) }
+    }
+  }
+
+  claim every j in 0..result.passes.size {
+    every i in 0..j { result.passes[i].pass.opens <= result.passes[j].pass.opens }
+  }
+
+  all = groups.flat_map(group => group)
+  proof sum_by_pieces(all, groups, _ => 1)
+  spec unsorted = all
+  in_order = all.sorted_by(entry => entry.pass.opens)
+  proof permutation_has_same_items(in_order, unsorted)
+  Report { passes: in_order }
+}
+
 // Every handler's result for every pass, as the next run takes them.
 pub fn Report.results(self) -> List<HandlerResult> { @passes.flat_map(entry => entry.handlers) }
 

@@ -144,7 +144,18 @@ internal fn Schedule.windows_by_satellite(self) -> List<List<Window>> {
     }
   }
 
-  @windows().group_by(window => window.pass.satellite).values()
+  // No pass is left out or repeated.
+  claim result.sum(group => group.size) == @passes.size
+  claim every pass in @passes {
+    any group in result {
+      any window in group { window.pass == pass }
+    }
+  }
+
+  all = @windows()
+  groups = all.group_by(window => window.pass.satellite)
+  proof sum_by_groups(all, window => window.pass.satellite, groups, _ => 1)
+  groups.values()
 }
 
 // By this time `pass` has closed, no later pass of its satellite has opened, and no other is open.
