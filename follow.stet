@@ -1,0 +1,239 @@
+// Follows a schedule: each satellite, each of its passes, and each of their handlers.
+
+import tasks
+import ./chunks { File }
+import ./handlers { Arrival, Handler, Handlers }
+import ./history { History }
+import ./progress { Outcome, Progress, Spacing }
+import ./report { HandlerResult, PassReport, Report }
+import ./retry
+import ./schedule { Pass, Schedule, Window }
+
+// All that `postpass.run` does once it has the handlers. The claims are here because a proof can't
+// follow them through `runs.keeping`.
+internal fn follow_schedule<E: Shown>(
+  plan: Schedule,
+  registered: Handlers,
+  earlier: [HandlerResult],
+  spacing: Spacing,
+  read_files: concurrent fn(Pass) -> List<File> fails E,
+  on_result: concurrent fn(HandlerResult),
+) -> Report {
+  // A handler only starts after a pass of its own satellite, while that's out of contact.
+  claim before call_handler(_, name, arrival, started_at) {
+    plan.passes.has(arrival.pass)
+      and registered.names_of(arrival.pass.satellite).has(name)
+      and plan.is_follow_up_time(arrival.pass, started_at)
+  }
+
+  // What an earlier run has settled is never run again.
+  claim before call_handler(_, name, arrival, _) {
+    not history.is_settled(earlier, arrival.pass, name)
+  }
+
+  // The report has each pass once, in order, with its satellite's handlers.
+  claim result.passes.size == plan.passes.size
+  claim every pass in plan.passes {
+    any entry in result.passes { entry.pass == pass }
+  }
+
+  claim every j in 0..result.passes.size {
+    every i in 0..j { result.passes[i].pass.opens <= result.passes[j].pass.opens }
+  }
+
+  claim every entry in result.passes { lists_handlers(entry, registered) }
+
+  // It repeats what an earlier run has settled, whatever goes wrong in this one.
+  claim every entry in result.passes {
+    every line in entry.handlers {
+      if history.is_settled(earlier, entry.pass, line.name) {
+        says(line, history.recorded(earlier, entry.pass, line.name))
+      }
+    }
+  }
+
+  past = History.new(earlier)
+
+  // Each satellite has a task of its own, so one's retries never hold up another's handlers.
+  by_satellite = plan.windows_by_satellite()
+  entries = tasks.map(by_satellite, windows => {
+    follow_satellite(windows, registered, past, spacing, read_files, on_result)
+  })
+
+  prove every at, group in entries { group.size == by_satellite[at].size }
+  prove entries.map(group => group.size) == by_satellite.map(group => group.size)
+  prove every group in entries {
+    every entry in group {
+      lists_handlers(entry, registered) and keeps_settled(entry, past)
+    }
+  }
+
+  prove every at, group in by_satellite {
+    every place, window in group { entries[at][place].pass == window.pass }
+  }
+
+  proof keeps_every_pass(plan.passes, by_satellite, entries)
+  Report.merge(entries)
+}
+
+fn follow_satellite<E: Shown>(
+  windows: [Window],
+  registered: Handlers,
+  past: History,
+  spacing: Spacing,
+  read_files: concurrent fn(Pass) -> List<File> fails E,
+  on_result: concurrent fn(HandlerResult),
+) -> List<PassReport> {
+  claim before call_handler(_, name, given, started_at) {
+    (any window in windows { window.pass == given.pass and window.has(started_at) })
+      and registered.names_of(given.pass.satellite).has(name)
+      and past.progress_of(given.pass, name).outcome is :unfinished
+  }
+
+  claim result.size == windows.size
+  claim every at, entry in result { entry.pass == windows[at].pass }
+  claim every entry in result {
+    lists_handlers(entry, registered) and keeps_settled(entry, past)
+  }
+
+  var entries = List<PassReport>()
+  for window in windows {
+    added = registered.of_satellite(window.pass.satellite)
+    entries.push(follow_pass(window, added, past, spacing, read_files, on_result))
+  }
+
+  entries
+}
+
+fn follow_pass<E: Shown>(
+  window: Window,
+  added: [Handler],
+  past: History,
+  spacing: Spacing,
+  read_files: concurrent fn(Pass) -> List<File> fails E,
+  on_result: concurrent fn(HandlerResult),
+) -> PassReport {
+  claim before call_handler(_, name, given, started_at) {
+    given.pass == window.pass
+      and window.has(started_at)
+      and (any handler in added { handler.name == name })
+      and past.progress_of(window.pass, name).outcome is :unfinished
+  }
+
+  claim result.pass == window.pass and result.handlers.size == added.size
+  claim every at, entry in result.handlers {
+    entry.pass == window.pass and entry.name == added[at].name
+  }
+
+  claim keeps_settled(result, past)
+
+  pass = window.pass
+  is_any_owed = added.any(handler => past.progress_of(pass, handler.name).outcome is :unfinished)
+
+  // The files are read once, so that every handler and every retry sees the same chunks.
+  var reading = Progress {}, arrival: Arrival? = none
+  if is_any_owed {
+    found = retry.run(edit reading, window, spacing, is_repeatable: true, _ => read_files(pass))
+    if take found is some(files) { arrival = Arrival { pass, files } }
+  }
+
+  results = tasks.map(added, handler => {
+    before = past.progress_of(pass, handler.name)
+    follow_handler(window, handler, before, arrival, reading.outcome, spacing, on_result)
+  })
+
+  read_failure = if arrival is none { reading.last_failure } else { none }
+  PassReport { pass, handlers: results, read_failure }
+}
+
+// If there's no `arrival`, the handler can't run, and ends as the reading of the files did.
+fn follow_handler(
+  window: Window,
+  handler: Handler,
+  before: Progress,
+  arrival: Arrival?,
+  read_outcome: Outcome,
+  spacing: Spacing,
+  on_result: concurrent fn(HandlerResult),
+) -> HandlerResult {
+  claim before call_handler(_, name, given, started_at) {
+    name == handler.name
+      and arrival == some(given)
+      and window.has(started_at)
+      and before.outcome is :unfinished
+  }
+
+  claim result.pass == window.pass and result.name == handler.name
+  claim if before.outcome is not :unfinished { says(result, before) }
+
+  // Whatever is new is handed over, so a restart can't lose an attempt or its time.
+  claim hand_over.calls.size == if says(result, before) { 0 } else { 1 }
+  claim every hand_over(saved, _) returned _ { saved == result }
+
+  var after = copy before
+  if arrival is some(arrived) {
+    _ = retry.run(
+      edit after,
+      window,
+      spacing,
+      now => call_handler(handler, handler.name, arrived, now),
+    )
+  } else if before.outcome is :unfinished {
+    after.outcome = read_outcome
+  }
+
+  Progress { outcome, attempts, last_failure } = after
+  entry = HandlerResult { pass: window.pass, name: handler.name, outcome, attempts, last_failure }
+  if after != before { hand_over(entry, on_result) }
+  entry
+}
+
+// Claims can't look inside a Handler, so they go by the name and the time that are passed here.
+fn call_handler(handler: Handler, _name: Str, arrival: Arrival, _started_at: Moment) {
+  handler.handle(arrival)
+}
+
+// A success has to be saved even during a shutdown, or the next run would repeat it.
+fn hand_over(entry: HandlerResult, on_result: fn(HandlerResult)) {
+  as_cleanup(() => on_result(entry))
+}
+
+spec fn lists_handlers(entry: PassReport, registered: Handlers) -> Bool {
+  opaque
+  entry.handlers.map(line => line.name) == registered.names_of(entry.pass.satellite)
+    and every line in entry.handlers { line.pass == entry.pass }
+}
+
+spec fn keeps_settled(entry: PassReport, past: History) -> Bool {
+  opaque
+  every line in entry.handlers {
+    before = past.progress_of(entry.pass, line.name)
+    if before.outcome is not :unfinished { says(line, before) }
+  }
+}
+
+spec fn says(entry: HandlerResult, so_far: Progress) -> Bool {
+  entry.outcome == so_far.outcome
+    and entry.attempts == so_far.attempts
+    and entry.last_failure == so_far.last_failure
+}
+
+proof fn keeps_every_pass(passes: [Pass], windows: [List<Window>], entries: [List<PassReport>]) {
+  require entries.size == windows.size
+  require every at, group in windows { entries[at].size == group.size }
+  require every at, group in windows {
+    every place, window in group { entries[at][place].pass == window.pass }
+  }
+
+  require every pass in passes {
+    any group in windows {
+      any window in group { window.pass == pass }
+    }
+  }
+
+  claim every pass in passes {
+    any group in entries {
+      any entry in group { entry.pass == pass }
+    }
+  }
+}
