@@ -90,7 +90,7 @@ fn follow_satellite<E: Shown>(
       and past.progress_of(given.pass, name).outcome is :unfinished
   }
 
-  claim result.size == windows.size
+  claim follow_pass.calls.size == windows.size and result.size == windows.size
   claim every at, entry in result { entry.pass == windows[at].pass }
   claim every entry in result {
     lists_handlers(entry, registered) and keeps_settled(entry, past)
@@ -118,6 +118,12 @@ fn follow_pass<E: Shown>(
       and window.has(started_at)
       and (any handler in added { handler.name == name })
       and past.progress_of(window.pass, name).outcome is :unfinished
+  }
+
+  // Each handler has one turn, and it and the read are retried in this window with this spacing.
+  claim follow_handler.calls.size == added.size
+  claim before retry.run(_, given_window, given_spacing, _, _) {
+    given_window == window and given_spacing == spacing
   }
 
   claim result.pass == window.pass and result.handlers.size == added.size
@@ -156,12 +162,21 @@ fn follow_handler(
   spacing: Spacing,
   on_result: concurrent fn(HandlerResult),
 ) -> HandlerResult {
+  proved require arrival is not none or read_outcome is :expired | :unfinished
+
   claim before call_handler(_, name, given, started_at) {
     name == handler.name
       and arrival == some(given)
       and window.has(started_at)
       and before.outcome is :unfinished
   }
+
+  // With the files in hand, it goes through the retry loop once, and isn't repeated if it returns.
+  claim retry.run.calls.size == if arrival is none { 0 } else { 1 }
+  claim before retry.run(_, _, _, is_repeatable, _) { not is_repeatable }
+
+  // A success is never made up.
+  claim if result.outcome is :succeeded { before.outcome is :succeeded or call_handler returned _ }
 
   claim result.pass == window.pass and result.name == handler.name
   claim if before.outcome is not :unfinished { says(result, before) }
