@@ -322,3 +322,28 @@ test "what on_result saved keeps an unfinished handler's attempts and spacing" {
     "flaky: succeeded after 3 attempts (last failure: radio_busy)",
   ]
 }
+
+test "the files are read once, as the pass closes, and every attempt sees the same ones" {
+  _ = run(
+    fake_schedule([("heron", 0m, 10m)], until: 16m),
+    _ => {
+      Journal.note("read")
+      [fake_file("read at {fake_elapsed() / 1m}m", "#.")].list()
+    },
+    spacing: 5m,
+    register: added => for name in ["acknowledge", "resend"] {
+      added.add("heron", name, arrival => {
+        Journal.note("sees {arrival.files[0].name}")
+        fail Trouble.radio_busy
+      })
+    },
+  )
+
+  expect Journal.events == [
+    "10m read",
+    "10m sees read at 10m",
+    "10m sees read at 10m",
+    "15m sees read at 10m",
+    "15m sees read at 10m",
+  ]
+}

@@ -142,3 +142,25 @@ test "a job is still cut short in time if the clock is set forward inside its wi
   progress = progress_of(() => { _ = tasks.sleep(1h) })
   expect elapsed() == 20m - 200ms and progress.outcome is :expired
 }
+
+test "a job that's waiting for its turn notices within a minute that the clock was set" {
+  Clock.jump_after(2m + 1s, 9m)
+  _ = progress_of(() => {})
+  expect Calls.times.size == 1 and 11m + 1s <= Calls.times[0] <= 12m + 1s
+}
+
+test "a job is canceled within a second of the clock being set back into its pass" {
+  Clock.jump_after(10m + 30s + 1ms, -8m)
+  progress = progress_of(() => { _ = tasks.sleep(1h) })
+  expect progress.outcome is :cut_short and elapsed() <= 2m + 31s + 1ms
+}
+
+test "a job that's cut short by the end of the schedule hasn't expired" {
+  zero = Moment.epoch()
+  pass = Pass { satellite: "heron", id: 1, opens: zero - 1m, closes: zero }
+  window = Window { pass, next_opens: each(none, some(zero + 11m)), until: zero + 10m }
+  sim.set_max_delay(0ms)
+  var progress = Progress {}
+  _ = run(edit progress, window, 3m, _ => { _ = tasks.sleep(1h) })
+  expect progress.outcome is :cut_short and elapsed() == 10m - 200ms
+}

@@ -1,7 +1,7 @@
 // Runs generated schedules and handlers, and compares them with a model that ticks through the
 // time.
 
-import postpass { Outcome, fake_elapsed, fake_schedule }
+import postpass { HandlerResult, Outcome, Pass, Schedule, fake_elapsed, fake_schedule, fake_time }
 import tasks
 
 type Minutes = Int where 0 <= it <= 6
@@ -111,5 +111,80 @@ test "handlers start and end as the model says" (
 
     entry = report.passes.first_where(it => it.pass.id == at + 1) else panic("every pass is listed")
     expect entry.handlers.map(it => (it.name, it.outcome, Int(it.attempts))) == expected
+  }
+}
+
+// How a run ends, this many half minutes after the one before it.
+type HalfMinutes = Int where 0 <= it <= 20
+data Restart { after: HalfMinutes, by: Ending }
+type Ending = cancel | end_of_schedule
+type Restarts = List<Restart> where it.size <= 4
+
+shared port Saved = SavedResults { add, all }
+type SavedResults { results: List<HandlerResult> = [] }
+
+fn SavedResults.add(edit self, take result: HandlerResult) { @results.push(result) }
+fn SavedResults.all(self) -> List<HandlerResult> { @results }
+
+// Each satellite numbers its own passes, so they share ids.
+fn number_by_satellite(passes: [(Text, Duration, Duration)]) -> List<Pass> {
+  List.filled_by(passes.size, at => {
+    (satellite, opens, closes) = passes[at]
+    id = passes[..at].count(other => other.0 == satellite)
+    Pass { satellite, id, opens: fake_time(opens), closes: fake_time(closes) }
+  })
+}
+
+// Both satellites have the same handlers, and only what `on_result` saved is carried over.
+fn carry_on(listed: [Pass], until: Duration, behaviors: [Behavior]) -> postpass.Report {
+  postpass.run(
+    Schedule.new(listed, fake_time(until)),
+    _ => List<postpass.File>(),
+    spacing,
+    earlier: Saved.all(),
+    on_result: result => Saved.add(result),
+    register: handlers => for satellite in Satellite.all {
+      for handler, behavior in behaviors {
+        failures = behavior.failures
+        handlers.add(satellite.name, "{handler}", arrival => {
+          pass_id = arrival.pass.id * 2 + Int(satellite)
+          Starts.add(Start { pass_id, handler, at: fake_elapsed() })
+          if Starts.of_job(pass_id, handler).size <= failures { fail Refused {} }
+        })
+      }
+    },
+  )
+}
+
+test "restarts change neither when handlers start nor what's reported" (
+  planned: PlannedPasses,
+  behaviors: Behaviors,
+  restarts: Restarts,
+) with postpass, Starts = StartLog {}, Saved = SavedResults {} {
+  passes = lay_out(planned)
+  listed = number_by_satellite(passes)
+  until = 45m
+  for restart in restarts {
+    lasts = restart.after * 30s
+    _ = match restart.by {
+      :cancel => tasks.limit_waits(lasts, () => carry_on(listed, until, behaviors))
+      :end_of_schedule => carry_on(listed, fake_elapsed() + lasts, behaviors)
+    }
+  }
+
+  report = carry_on(listed, until, behaviors)
+  expect report.passes.size == listed.size
+  for at, pass in listed {
+    entry = report.passes.first_where(it => it.pass == pass) else panic("every pass is listed")
+    expect entry.handlers.size == behaviors.size
+    for handler, behavior in behaviors {
+      (starts, outcome) = model(passes, at, Behavior { ..behavior, is_slow: false }, until)
+      expect Starts.of_job(pass.id * 2 + Int(planned[at].satellite), handler) == starts
+
+      result = entry.handlers[handler]
+      expect result.outcome == outcome and result.attempts == starts.size
+      failed_at = starts.first_items(behavior.failures).last().map(start => fake_time(start))
+      expect result.last_failure?.at == failed_at
+    }
   }
 }
