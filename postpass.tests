@@ -347,3 +347,27 @@ test "the files are read once, as the pass closes, and every attempt sees the sa
     "15m sees read at 10m",
   ]
 }
+
+test "however many satellites are waiting or retrying, each one's handler starts on time" {
+  passes = List.filled_by(300, at => ("sat{at}", 0m, 10m))
+  _ = run(
+    fake_schedule(passes, until: 11m),
+    no_files,
+    register: added => for at in 0..300 {
+      added.add("sat{at}", "hang", _ => {
+        Journal.note("started")
+        _ = tasks.sleep(forever)
+      })
+    },
+  )
+
+  expect Journal.events.count(event => event == "10m started") == 300
+}
+
+test "a run that's already canceled starts nothing, and leaves its handlers owed" {
+  _ = tasks.sleep(15m)
+  made =
+    tasks.limit_waits(0s, () => run(two_heron_passes(), no_files, register: add_steady_and_flaky))
+  expect Journal.events.is_empty() and made.results().size == 4
+  expect made.results().all(result => result.outcome is :unfinished and result.attempts == 0)
+}
