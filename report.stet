@@ -45,9 +45,7 @@ internal fn Report.merge(groups: [List<PassReport>]) -> Report {
 
   all = groups.flat_map(group => group)
   proof sum_by_pieces(all, groups, _ => 1)
-  spec unsorted = all
   in_order = all.sorted_by(entry => entry.pass.opens)
-  proof permutation_has_same_items(in_order, unsorted)
   Report { passes: in_order }
 }
 

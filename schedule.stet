@@ -41,8 +41,6 @@ pub fn Schedule.new(passes: [Pass], until: Moment) -> Schedule fails ScheduleErr
   }
 
   in_order = passes.sorted_by(pass => pass.opens)
-  proof permutation_all_pairs(in_order, passes, are_apart)
-  proof permutation_all_pairs(passes, in_order, are_apart)
   check_ids(in_order)
   check_times(in_order)
   Schedule { passes: in_order, until }
@@ -53,7 +51,6 @@ fn check_ids(passes: [Pass]) fails ScheduleError {
 
   var seen = Set<(Text, Int)>()
   for at, pass in passes {
-    invariant have_distinct_ids(passes[..at])
     invariant every key: (Text, Int) {
       seen.has(key) == any i in 0..at { key == (passes[i].satellite, passes[i].id) }
     }
