@@ -132,6 +132,12 @@ fn follow_pass<E: Shown>(
   }
 
   claim keeps_settled(result, past)
+  claim every entry in result.handlers {
+    if entry.outcome is :succeeded {
+      past.progress_of(window.pass, entry.name).outcome is :succeeded
+        or call_handler(_, entry.name) returned _
+    }
+  }
 
   pass = window.pass
   is_any_owed = added.any(handler => past.progress_of(pass, handler.name).outcome is :unfinished)
@@ -171,12 +177,18 @@ fn follow_handler(
       and before.outcome is :unfinished
   }
 
+  claim before call_handler(_, _, _, started_at) {
+    retry.time_if_open(window) returned some(started_at)
+  }
+
   // With the files in hand, it goes through the retry loop once, and isn't repeated if it returns.
   claim retry.run.calls.size == if arrival is none { 0 } else { 1 }
   claim before retry.run(_, _, _, is_repeatable, _) { not is_repeatable }
 
   // A success is never made up.
-  claim if result.outcome is :succeeded { before.outcome is :succeeded or call_handler returned _ }
+  claim if result.outcome is :succeeded {
+    before.outcome is :succeeded or call_handler(_, handler.name) returned _
+  }
 
   claim result.pass == window.pass and result.name == handler.name
   claim if before.outcome is not :unfinished { says(result, before) }
