@@ -38,10 +38,11 @@
 - Spacing is 30 s unless it's given, has to be above zero, and counts from the end of the failed
   attempt. There's no limit on the number of attempts, or on how long one takes inside its window.
 - The end of the schedule cancels a running handler as early as a pass does. An attempt that starts
-  in a window's last 400 ms is canceled when half of its time is gone, and stopped at three quarters.
+  in a window's last 400 ms is canceled halfway to the end, and stopped at three quarters.
 - A pass's files are read once, after it closes, and all of its handlers and their retries see the
   same ones. A read that fails is retried as a handler is. If none works, no handler runs, and the
-  pass's `read_failure` says why. Nothing is read if no handler is owed.
+  pass's `read_failure` says why. Nothing is read if no handler is owed. A later run reads them
+  again at once, if a handler is still owed.
 - If a run starts late, a pass whose next pass has already opened is reported with its handlers
   expired after 0 attempts. One whose window is still open is followed up at once.
 - Two handlers of one satellite can't share a name. A satellite that has no pass in the schedule may
@@ -49,6 +50,7 @@
 - A bitmap may be shorter than its file, and the rest is then missing. It may be longer too, if the
   extra bits are clear.
 - If the clock is set to a time outside a running handler's window, the handler is canceled within
-  a second. A handler that's waiting for its turn notices a change within a minute.
+  a second, once it waits. Setting it back doesn't give a running handler more time. A handler
+  that's waiting for its turn notices a change within a minute.
 - Among `earlier` results for one handler and pass, a settled one is final, and otherwise the last
   one counts. Results for passes that aren't in the schedule are ignored.

@@ -72,12 +72,23 @@ test "a request that never gets through expires" with postpass {
 `fake_elapsed()` says how long ago the test began, and `fake_time(10m)` is the moment ten minutes in.
 
 ## What's proved
-- A file's received ranges are sorted and disjoint, hold exactly the chunks whose bits are set, and have a total length equal to the number of set bits. Its missing ranges are sorted and disjoint too, and hold exactly the other chunks below the chunk count. A bitmap is refused exactly when it marks a chunk that the file doesn't have.
-- A schedule keeps all of its passes. The window that's worked out for a pass's handlers overlaps no pass of that satellite, and the next pass that it expires at is the right one.
-- The rule for what a handler does next says "run" exactly when it's still owed, its window is open, and the spacing since its last failure has passed. For one that's owed, it says "expired" exactly when the next pass has opened.
-- The retry loop makes no attempt after one has succeeded, or for a handler that was already settled. It marks a handler as succeeded exactly when an attempt did.
+- **Chunks.** A file's received ranges are sorted and disjoint, hold exactly the chunks whose bits are set, and have a total length equal to the number of set bits. Its missing ranges are sorted and disjoint too, and hold exactly the other chunks below the chunk count. A bitmap is refused exactly when it marks a chunk that the file doesn't have.
+- **Schedules.** One is refused exactly when a pass doesn't open before it closes, or two passes of one satellite overlap or share an id. Otherwise it keeps all of its passes. A handler is refused exactly when its satellite already has one of that name.
+- **Never starting during a pass.** A handler only starts for a scheduled pass of its own satellite, at a clock reading by which that pass has closed, and neither the next one has opened nor the schedule ended. That holds because the clock is checked on every call, just before the handler starts.
+- **Once per pass.** A handler isn't run for a pass that `earlier` has settled for it, and the report repeats that result unchanged. Results are matched by satellite, pass id and name. Within a run, each handler goes through the retry loop at most once per pass, and the loop makes no attempt after one has succeeded or been cut short.
+- **Retries.** The rule for what a handler does next says "run" exactly when it's still owed, its window is open, and the spacing since its last failure has passed. For one that's owed, it says "expired" exactly when the next pass has opened. The loop makes an attempt only when that rule says so, for handlers and reads alike, and counts each one that began. The times that it works out for canceling and stopping an attempt are no later than the end of the window.
+- **The report** has each pass once, in the order that they open, with exactly its satellite's handlers. A handler is reported as succeeded only if it returned, or `earlier` says so. Each result that differs from the earlier one is handed to `on_result` once, and no other is.
 
-That no handler starts during a pass is also checked on every call: the clock is compared with the window just before the handler starts.
+### Where the proofs stop
+- They begin below `run`, once the handlers are registered. That `run` passes its arguments on, and its default spacing, are only tested.
+- They name the small helpers that call a handler and `on_result`, and wouldn't see new code that went around those.
+- They're about when a handler starts, and not how long it goes on, or whether it's held up. They assume that every task gets to run.
+- They're made for the failure types and closures in this repository, and suppose that your handlers don't call `run` themselves.
 
 ## What's only tested
-Giving each handler the right window and files, acting on the rule's waits and expiries, canceling a handler that overruns, noticing that the clock was set, matching `earlier` results, which schedules are refused, and the report. The tests compare generated schedules with a plain model, and simulate lost calls, races and a restart. A script tries a file of 8,000,000 chunks and a schedule of 100,000 passes, which each take well under a second.
+- That an owed handler does run, on time, and is retried until it expires, with each failure's time and reason recorded.
+- That a running handler is canceled and stopped in time, that one which returns too late is reported as expired, and that one which has returned never counts as having failed.
+- That the files are read once and reach each handler, what happens if they can't be read, and noticing that the clock was set.
+- The report's text and JSON, and the fakes.
+
+The tests compare generated schedules with a plain model, with and without restarts, and simulate lost calls, races and stopped tasks. A script tries handlers that overrun or compute for long on the real clock. It also tries a file of 8,000,000 chunks and a schedule of 100,000 passes, which each take well under a second.
