@@ -86,8 +86,8 @@ test "a request that never gets through expires" with postpass {
 - They're made for the failure types and closures in this repository, and suppose that your handlers don't call `run` themselves.
 
 ## What's only tested
-- That an owed handler does run, on time, and is retried until it expires, with each failure's time and reason recorded.
-- That a running handler is canceled and stopped in time, that one which returns too late is reported as expired, and that one which has returned never counts as having failed.
+- That an owed handler does run, on time, and is retried until it expires, with each failure's time and reason recorded. Also that an unfinished one carries its attempts and spacing over a restart.
+- That a running handler is canceled and stopped in time, that one which returns too late is reported as expired, and that one which is stopped just after it has returned isn't run again.
 - That the files are read once and reach each handler, what happens if they can't be read, and noticing that the clock was set.
 - The report's text and JSON, and the fakes.
 

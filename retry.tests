@@ -164,3 +164,9 @@ test "a job that's cut short by the end of the schedule hasn't expired" {
   _ = run(edit progress, window, 3m, _ => { _ = tasks.sleep(1h) })
   expect progress.outcome is :cut_short and elapsed() == 10m - 200ms
 }
+
+test "setting the clock back inside its window gives a running job no more time" {
+  Clock.jump_after(15m, -2m)
+  progress = progress_of(() => { _ = tasks.sleep(1h) })
+  expect progress.outcome is :cut_short and elapsed() == 18m - 200ms
+}
