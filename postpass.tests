@@ -323,6 +323,30 @@ test "what on_result saved keeps an unfinished handler's attempts and spacing" {
   ]
 }
 
+test "a crash between retries loses neither the attempts nor their spacing" {
+  crash = 16m
+  _ = tasks.limit_waits(
+    crash,
+    () => run(
+      two_heron_passes(),
+      no_files,
+      spacing: 5m,
+      on_result: result => if fake_elapsed() < crash { Saved.add(result) },
+      register: add_steady_and_flaky,
+    ),
+  )
+
+  (down_for, ending, last_try) =
+    each((0m, "succeeded after 3", "20m flaky"), (15m, "expired after 2", "15m flaky"))
+  _ = tasks.sleep(down_for)
+  made = tasks.limit_waits(5m, () => {
+    run(two_heron_passes(), no_files, 5m, earlier: Saved.all(), register: add_steady_and_flaky)
+  })
+
+  expect "{made.results()[1]}" == "flaky: {ending} attempts (last failure: radio_busy)"
+  expect Journal.events.last() == last_try and not Journal.events.has("16m flaky")
+}
+
 test "the files are read once, as the pass closes, and every attempt sees the same ones" {
   _ = run(
     fake_schedule([("heron", 0m, 10m)], until: 16m),
