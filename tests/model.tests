@@ -117,7 +117,7 @@ test "handlers start and end as the model says" (
 // How a run ends, this many half minutes after the one before it.
 type HalfMinutes = Int where 0 <= it <= 20
 data Restart { after: HalfMinutes, by: Ending }
-type Ending = cancel | end_of_schedule
+type Ending = cancel | end_of_schedule | crash
 type Restarts = List<Restart> where it.size <= 4
 
 shared port Saved = SavedResults { add, all }
@@ -135,14 +135,20 @@ fn number_by_satellite(passes: [(Text, Duration, Duration)]) -> List<Pass> {
   })
 }
 
-// Both satellites have the same handlers, and only what `on_result` saved is carried over.
-fn carry_on(listed: [Pass], until: Duration, behaviors: [Behavior]) -> postpass.Report {
+// Both satellites have the same handlers, and only what `on_result` saved is carried over. From
+// `dies_at` on, nothing is saved.
+fn carry_on(
+  listed: [Pass],
+  until: Duration,
+  behaviors: [Behavior],
+  dies_at: Duration = forever,
+) -> postpass.Report {
   postpass.run(
     Schedule.new(listed, fake_time(until)),
     _ => List<postpass.File>(),
     spacing,
     earlier: Saved.all(),
-    on_result: result => Saved.add(result),
+    on_result: result => if fake_elapsed() < dies_at { Saved.add(result) },
     register: handlers => for satellite in Satellite.all {
       for handler, behavior in behaviors {
         failures = behavior.failures
@@ -156,7 +162,7 @@ fn carry_on(listed: [Pass], until: Duration, behaviors: [Behavior]) -> postpass.
   )
 }
 
-test "restarts change neither when handlers start nor what's reported" (
+test "restarts and crashes change neither when handlers start nor what's reported" (
   planned: PlannedPasses,
   behaviors: Behaviors,
   restarts: Restarts,
@@ -169,6 +175,11 @@ test "restarts change neither when handlers start nor what's reported" (
     _ = match restart.by {
       :cancel => tasks.limit_waits(lasts, () => carry_on(listed, until, behaviors))
       :end_of_schedule => carry_on(listed, fake_elapsed() + lasts, behaviors)
+      :crash => {
+        // The extra second keeps it from coming during an attempt, which would rightly be repeated.
+        dies_at = fake_elapsed() + lasts + 1s
+        tasks.limit_waits(lasts + 1s, () => carry_on(listed, until, behaviors, dies_at))
+      }
     }
   }
 
