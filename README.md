@@ -45,13 +45,15 @@ demo/main.stet adds a second satellite, retries and an expiry. Build it with `st
 |-|-|
 | `succeeded` | The handler returned. |
 | `expired` | It hadn't finished in time for the satellite's next pass. |
-| `unfinished` | It was still owed when the schedule ended or the run was canceled. A later run can carry it on. |
+| `unfinished` | It's still owed. In a report, that's because the schedule ended or the run was canceled, and a later run can carry it on. |
 | `cut_short` | It was canceled for another reason, such as a shutdown, and then returned without failing. It may have done only part of its work, and isn't run again. |
 
 ## Restarts and new schedules
 The package saves nothing itself. To carry on without repeating a handler, give the next `run` the results so far, as in `earlier: report.results()`, and keep each satellite's latest pass in the schedule. Passes are matched by satellite and id, so their times may be corrected.
 
-To survive a crash, pass `on_result: result => …`, which gets each result as soon as it's known. Save it there, and pass the saved ones as `earlier`. Keep it quick, since the handlers of that satellite's next pass wait for it. If the program dies before a success is saved, that handler runs again.
+To survive a crash, pass `on_result: result => …`, which gets each result as soon as it's known: an `unfinished` one after each attempt that fails, and then the final one. Save them there, and pass them as `earlier`, oldest first. You only need each handler's latest for a pass. If the program dies before an attempt's result is saved, that attempt isn't counted, and is made again even if it had succeeded.
+
+Keep `on_result` quick, since that handler's next attempt waits for it, and so do the handlers of that satellite's later passes.
 
 ## Testing your handlers
 In a .tests file, `with postpass` gives a test a fake clock, on which hours pass at once.
@@ -77,7 +79,8 @@ test "a request that never gets through expires" with postpass {
 - **Never starting during a pass.** A handler only starts for a scheduled pass of its own satellite, at a clock reading by which that pass has closed, and neither the next one has opened nor the schedule ended. That holds because the clock is checked on every call, just before the handler starts.
 - **Once per pass.** A handler isn't run for a pass that `earlier` has settled for it, and the report repeats that result unchanged. Results are matched by satellite, pass id and name. Within a run, each handler goes through the retry loop at most once per pass, and the loop makes no attempt after one has succeeded or been cut short.
 - **Retries.** The rule for what a handler does next says "run" exactly when it's still owed, its window is open, and the spacing since its last failure has passed. For one that's owed, it says "expired" exactly when the next pass has opened. The loop makes an attempt only when that rule says so, for handlers and reads alike, and counts each one that began. The times that it works out for canceling and stopping an attempt are no later than the end of the window.
-- **The report** has each pass once, in the order that they open, with exactly its satellite's handlers. A handler is reported as succeeded only if it returned, or `earlier` says so. Each result that differs from the earlier one is handed to `on_result` once, and no other is.
+- **The report** has each pass once, in the order that they open, with exactly its satellite's handlers. A handler is reported as succeeded only if it returned, or `earlier` says so.
+- **Saving.** When a handler is settled, the result that's reported is the last one handed to `on_result`. Any that came while it was being retried say `unfinished`, and nothing is handed over for one that `earlier` has settled. The retry loop announces each failed attempt before it waits, tries again or returns.
 
 ### Where the proofs stop
 - They begin below `run`, once the handlers are registered. That `run` passes its arguments on, and its default spacing, are only tested.
@@ -86,9 +89,9 @@ test "a request that never gets through expires" with postpass {
 - They're made for the failure types and closures in this repository, and suppose that your handlers don't call `run` themselves.
 
 ## What's only tested
-- That an owed handler does run, on time, and is retried until it expires, with each failure's time and reason recorded. Also that an unfinished one carries its attempts and spacing over a restart.
+- That an owed handler does run, on time, and is retried until it expires, with each failure's time and reason recorded. Also that each announced failure reaches `on_result`, that no result is handed over twice, and that an unfinished handler carries its attempts and spacing over a restart or a crash.
 - That a running handler is canceled and stopped in time, that one which returns too late is reported as expired, and that one which is stopped just after it has returned isn't run again.
 - That the files are read once and reach each handler, what happens if they can't be read, and noticing that the clock was set.
 - The report's text and JSON, and the fakes.
 
-The tests compare generated schedules with a plain model, with and without restarts, and simulate lost calls, races and stopped tasks. A script tries handlers that overrun or compute for long on the real clock. It also tries a file of 8,000,000 chunks and a schedule of 100,000 passes, which each take well under a second.
+The tests compare generated schedules with a plain model, with and without restarts and crashes, and simulate lost calls, races and stopped tasks. A script tries handlers that overrun or compute for long on the real clock. It also tries a file of 8,000,000 chunks and a schedule of 100,000 passes, which each take well under a second.

@@ -122,7 +122,7 @@ fn follow_pass<E: Shown>(
 
   // Each handler has one turn, and it and the read are retried in this window with this spacing.
   claim follow_handler.calls.size == added.size
-  claim before retry.run(_, given_window, given_spacing, _, _) {
+  claim before retry.run(_, given_window, given_spacing) {
     given_window == window and given_spacing == spacing
   }
 
@@ -145,7 +145,8 @@ fn follow_pass<E: Shown>(
   // The files are read once, so that every handler and every retry sees the same chunks.
   var reading = Progress {}, arrival: Arrival? = none
   if is_any_owed {
-    found = retry.run(edit reading, window, spacing, is_repeatable: true, _ => read_files(pass))
+    found =
+      retry.run(edit reading, window, spacing, is_repeatable: true, work: _ => read_files(pass))
     if take found is some(files) { arrival = Arrival { pass, files } }
   }
 
@@ -183,7 +184,7 @@ fn follow_handler(
 
   // With the files in hand, it goes through the retry loop once, and isn't repeated if it returns.
   claim retry.run.calls.size == if arrival is none { 0 } else { 1 }
-  claim before retry.run(_, _, _, is_repeatable, _) { not is_repeatable }
+  claim before retry.run(_, _, _, is_repeatable) { not is_repeatable }
 
   // A success is never made up.
   claim if result.outcome is :succeeded {
@@ -193,26 +194,39 @@ fn follow_handler(
   claim result.pass == window.pass and result.name == handler.name
   claim if before.outcome is not :unfinished { says(result, before) }
 
-  // Whatever is new is handed over, so a restart can't lose an attempt or its time.
-  claim hand_over.calls.size == if says(result, before) { 0 } else { 1 }
-  claim every hand_over(saved, _) returned _ { saved == result }
+  // A new outcome is handed over last, and until then it's only said that the handler is still
+  // owed.
+  claim if before.outcome is not :unfinished { hand_over never called }
+  claim result.outcome == before.outcome
+    or (last hand_over(saved, _) returned _ and saved == result)
+  claim before hand_over(saved, _) {
+    saved.pass == window.pass
+      and saved.name == handler.name
+      and (saved.outcome is :unfinished or arrival is none or retry.run returned _)
+  }
 
+  // Failures are handed over as they come, since a crash leaves no chance to save them afterward.
   var after = copy before
   if arrival is some(arrived) {
     _ = retry.run(
       edit after,
       window,
       spacing,
-      now => call_handler(handler, handler.name, arrived, now),
+      on_failure: so_far => hand_over(result_of(window.pass, handler.name, so_far), on_result),
+      work: now => call_handler(handler, handler.name, arrived, now),
     )
   } else if before.outcome is :unfinished {
     after.outcome = read_outcome
   }
 
-  Progress { outcome, attempts, last_failure } = after
-  entry = HandlerResult { pass: window.pass, name: handler.name, outcome, attempts, last_failure }
-  if after != before { hand_over(entry, on_result) }
+  entry = result_of(window.pass, handler.name, after)
+  if after.outcome != before.outcome { hand_over(entry, on_result) }
   entry
+}
+
+fn result_of(pass: Pass, name: Str, so_far: Progress) -> HandlerResult {
+  Progress { outcome, attempts, last_failure } = so_far
+  HandlerResult { pass, name, outcome, attempts, last_failure }
 }
 
 // Claims can't look inside a Handler, so they go by the name and the time that are passed here.

@@ -36,7 +36,8 @@ pub type Failure = progress.Failure
 // too, is tried again `spacing` later, until the satellite's next pass opens.
 //
 // To carry on after a restart or with a new schedule, pass the results so far as `earlier`. Each
-// new one is given to `on_result` as soon as it's known, so that it can be saved.
+// new one is given to `on_result` as soon as it's known, so that it can be saved. That includes an
+// unfinished one after each attempt that fails.
 pub fn run<E: Shown>(
   plan: Schedule,
   read_files: scope concurrent fn(Pass) -> List<File> fails E,

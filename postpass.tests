@@ -210,6 +210,7 @@ test "each result is handed over as soon as it's known, and can be saved after a
     () => run(
       two_heron_passes(),
       no_files,
+      spacing: 8m,
       on_result: result => if tasks.sleep(save) is :woke {
         Journal.note("{result.name} {result.outcome}")
       },
@@ -221,11 +222,29 @@ test "each result is handed over as soon as it's known, and can be saved after a
   )
 
   expect Journal.events.sorted() == [
+    "10m broken unfinished",
     "10m steady succeeded",
+    "18m broken unfinished",
+    "26m broken unfinished",
     "30m broken expired",
     "40m broken succeeded",
     "40m steady succeeded",
   ]
+}
+
+test "a retry waits for its failure to be saved, but never starts during the next pass" {
+  (save, tries) =
+    each((4m, "10m flaky, 15m flaky, 20m flaky"), (12m, "10m flaky, 22m flaky"), (21m, "10m flaky"))
+
+  _ = run(
+    fake_schedule([("heron", 0m, 10m), ("heron", 30m, 40m)], until: 35m),
+    no_files,
+    spacing: 5m,
+    on_result: _ => { _ = tasks.sleep(save) },
+    register: add_steady_and_flaky,
+  )
+
+  expect Journal.events.filter(event => event.ends_with("flaky")).join(", ") == tries
 }
 
 test "after a cancel, a read that was cut short is repeated, and a handler isn't" {

@@ -7,7 +7,7 @@ pub type Outcome =
   | succeeded
   | expired     // It hadn't finished in time for its satellite's next pass.
   | cut_short   // It returned after something else had canceled it, so it may have done only part.
-  | unfinished  // It was still owed when the schedule ended, or the run was canceled.
+  | unfinished  // It's still owed. In a report, the schedule ended or the run was canceled.
 
 pub data Failure { at: Moment, reason: Text }
 

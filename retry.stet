@@ -20,12 +20,13 @@ type Attempt<T> =
 
 // Returns what `work` returned, or none if it didn't succeed in this call. Work that was cut short
 // may have done all of its job, so it's only tried again if it `is_repeatable`. `work` is given the
-// time at which its window was found to be open.
+// time at which its window was found to be open. `on_failure` hears of each attempt that fails.
 internal fn run<T: Copy + Owned, E: Shown>(
   edit progress: Progress,
   window: Window,
   spacing: Spacing,
   is_repeatable: Bool = false,
+  on_failure: fn(Progress) = ignore,
   work: concurrent fn(Moment) -> T fails E,
 ) -> T? {
   claim if (old progress).outcome is not :unfinished { attempt never called }
@@ -51,6 +52,10 @@ internal fn run<T: Copy + Owned, E: Shown>(
     window.next_opens is not none
   }
 
+  // An owed job never waits, runs again or is left with an attempt that hasn't been announced.
+  claim before Progress.next_step(so_far) { is_repeatable or is_known(so_far, old progress) }
+  claim is_repeatable or is_known(progress, old progress)
+
   // It only leaves a job owed if the rule says so, or where a cancel can show.
   claim if progress.outcome is :unfinished {
     last Progress.next_step returned :stop(:unfinished)
@@ -74,6 +79,7 @@ internal fn run<T: Copy + Owned, E: Shown>(
         :failed(reason) => {
           progress.attempts += 1
           progress.last_failure = Failure { at: Clock.now(), reason }
+          announce(progress, on_failure)
         }
         :cut_short => {
           now = Clock.now()
@@ -93,6 +99,17 @@ internal fn run<T: Copy + Owned, E: Shown>(
     }
   }
 }
+
+// A claim can't name a parameter's calls, so those above name this.
+fn announce(progress: Progress, on_failure: fn(Progress)) { on_failure(progress) }
+
+spec fn is_known(so_far: Progress, at_first: Progress) -> Bool {
+  so_far.outcome is not :unfinished
+    or so_far == at_first
+    or (last announce(told, _) returned _ and told == so_far)
+}
+
+internal fn ignore(_progress: Progress) {}
 
 // When an attempt is canceled, and how long it then has to return before it's stopped. With no time
 // at all, one that had just done its work would be stopped before it could say so.
