@@ -77,7 +77,7 @@ test "a request that never gets through expires" with postpass {
 - **Chunks.** A file's received ranges are sorted and disjoint, hold exactly the chunks whose bits are set, and have a total length equal to the number of set bits. Its missing ranges are sorted and disjoint too, and hold exactly the other chunks below the chunk count. A bitmap is refused exactly when it marks a chunk that the file doesn't have.
 - **Schedules.** One is refused exactly when a pass doesn't open before it closes, or two passes of one satellite overlap or share an id. Otherwise it keeps all of its passes. A handler is refused exactly when its satellite already has one of that name.
 - **Never starting during a pass.** A handler only starts for a scheduled pass of its own satellite, at a clock reading by which that pass has closed, and neither the next one has opened nor the schedule ended. That holds because the clock is checked on every call, just before the handler starts.
-- **Once per pass.** A handler isn't run for a pass that `earlier` has settled for it, and the report repeats that result unchanged. Results are matched by satellite, pass id and name. Within a run, each handler goes through the retry loop at most once per pass, and the loop makes no attempt after one has succeeded or been cut short.
+- **Once per pass.** A handler isn't run for a pass that `earlier` has settled for it, and the report repeats that result unchanged. Results are matched by satellite, pass id and name. Within a run, each handler goes through the retry loop at most once per pass, and the loop makes no attempt after one has succeeded, been cut short or returned too late.
 - **Retries.** The rule for what a handler does next says "run" exactly when it's still owed, its window is open, and the spacing since its last failure has passed. For one that's owed, it says "expired" exactly when the next pass has opened. The loop makes an attempt only when that rule says so, for handlers and reads alike, and counts each one that began. The times that it works out for canceling and stopping an attempt are no later than the end of the window.
 - **The report** has each pass once, in the order that they open, with exactly its satellite's handlers. A handler is reported as succeeded only if it returned, or `earlier` says so.
 - **Saving.** When a handler is settled, the result that's reported is the last one handed to `on_result`. Any that came while it was being retried say `unfinished`, and nothing is handed over for one that `earlier` has settled. The retry loop announces each failed attempt before it waits, tries again or returns.

@@ -31,7 +31,10 @@ internal fn run<T: Copy + Owned, E: Shown>(
 ) -> T? {
   claim if (old progress).outcome is not :unfinished { attempt never called }
   claim if (old progress).outcome is not :unfinished { progress == old progress }
-  claim before attempt() { not attempt<T> returned :done(_) }
+  claim before attempt() {
+    not attempt<T> returned :done(_) and not attempt<T> returned :overran
+  }
+
   claim before attempt() { is_repeatable or not attempt<T> returned :cut_short }
   claim if (old progress).outcome is :unfinished {
     (progress.outcome is :succeeded) == attempt<T> returned :done(_)
@@ -135,6 +138,11 @@ fn attempt<T: Copy + Owned, E: Shown>(
 ) -> Attempt<T> {
   claim mark_if_returned.calls.size <= 1
   claim if result is :done(_) { mark_if_returned returned _ }
+  claim before isolate(_, given_grace, _) {
+    last Cutoff.new(ends, _) returned cutoff
+      and ends == window.ends()
+      and given_grace == cutoff.grace
+  }
 
   now = Clock.now()
   Cutoff { cancel_at, grace } = Cutoff.new(window.ends(), now)
