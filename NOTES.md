@@ -8,13 +8,24 @@
   ports, or move it to another thread. It could only be stopped, and then an honest handler that
   needs longer than the limit would never succeed. So the limit is left to each handler's author,
   and README.md says how to yield or set one.
+- **Should an expiry be undone when the clock or the schedule turns out to have been wrong?** Today
+  it's final. If the clock is a day fast for a minute, the handlers of that day's passes expire
+  after 0 attempts, and don't run when the passes really come, even after a restart. That breaks
+  rule 2. One that expired after 0 attempts could safely be owed again, but then a result that was
+  reported as final could change.
+- **Should a slow `on_result` be allowed to hold up handlers?** Today a satellite's work waits for
+  it, so one that hangs for an orbit makes the next pass's handlers expire after 0 attempts, which
+  breaks rule 2. Going on without it would risk repeating more work after a crash.
+- **Should the reason that a pass's files couldn't be read be saved?** Today it's only in that run's
+  report. `on_result` and later reports just say that the handlers expired after 0 attempts.
 - **When do retries stop after a satellite's last scheduled pass?** SPEC.md doesn't say. Retrying
   for ever would run into a pass that the package was never told of. So a schedule says `until`
   when it's complete, and a handler that's still owed then is reported as unfinished, not expired.
 - **What of a handler that's in the middle of its work as the next pass opens?** Stopping it takes
   time, so it's canceled 200 ms early, stopped 100 ms early, and reported as expired. "Never during
-  a pass" wins over a handler that would just have made it. A blocking call can't be interrupted,
-  so that can still reach into the pass, and its handler is then reported as expired too.
+  a pass" wins over a handler that would just have made it. A blocking call, a cleanup and
+  `tasks.uncanceled` can't be interrupted, so they can still reach into the pass, which breaks
+  rule 1. The handler is then reported as expired too.
 - **Is a handler run again if a shutdown interrupts it?** If it fails, yes. If it returns normally,
   nobody can tell how much of its work it did. "Runs once" wins, so it's reported as `cut_short`,
   and isn't run again.
@@ -39,6 +50,8 @@
   attempt. There's no limit on the number of attempts, or on how long one takes inside its window.
 - The end of the schedule cancels a running handler as early as a pass does. An attempt that starts
   in a window's last 400 ms is canceled halfway to the end, and stopped at three quarters.
+- If the run is canceled, so is each running handler, and one that's still going 100 ms later is
+  stopped.
 - A pass's files are read once, after it closes, and all of its handlers and their retries see the
   same ones. A read that fails is retried as a handler is. If none works, no handler runs, and the
   pass's `read_failure` says why. Nothing is read if no handler is owed. A later run reads them

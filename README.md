@@ -36,7 +36,7 @@ demo/main.stet adds a second satellite, retries and an expiry. Build it with `st
 - **A bitmap** has chunk n in bit `n % 8` of byte `n / 8`, counted from the lowest bit. Chunks are numbered from 0, and a range leaves out its `end`. If a file takes several passes, include the chunks from the earlier ones, or they'll count as missing.
 - **A handler** may use your ports, wait, panic, and fail with any type that can be printed. A pass's handlers run side by side, so put steps that need an order in one handler. A retry starts from the top, so make each step safe to repeat.
 - **One handler can hold up all the rest,** even other satellites', since they share a thread and take turns only when one waits. While it computes or blocks, another can miss its whole window and expire after 0 attempts, or be canceled too late to keep out of its pass. So in long work, call `tasks.yield_now()` often, and fail when that returns false. If the work might never end, put it in `tasks.isolated(tasks.Limits { cpu: :per_slice(1s) }, f: () => …)`, which fails the attempt instead. `read_files` and `on_result` run on that thread too.
-- **200 ms before the next pass opens,** a handler that's still running is canceled, which ends its waits at once. It should then fail. If it's still going 100 ms later, it's stopped. Its cleanups get 5 s, so don't transmit from one. A call that blocks, such as a write to a stuck disk, can't be interrupted.
+- **200 ms before the next pass opens,** a handler that's still running is canceled, which ends its waits at once. It should then fail. If it's still going 100 ms later, it's stopped. But it isn't stopped inside a cleanup, which gets 5 s, or inside `tasks.uncanceled`, which gets all the time that it asks for, so don't transmit from either. A call that blocks, such as a write to a stuck disk, can't be interrupted.
 
 ## The report
 `report.passes` has each pass, and for each of its handlers the `outcome`, the number of `attempts` and the `last_failure`. It can be printed, or written as JSON.
@@ -49,11 +49,13 @@ demo/main.stet adds a second satellite, retries and an expiry. Build it with `st
 | `cut_short` | It was canceled for another reason, such as a shutdown, and then returned without failing. It may have done only part of its work, and isn't run again. |
 
 ## Restarts and new schedules
-The package saves nothing itself. To carry on without repeating a handler, give the next `run` the results so far, as in `earlier: report.results()`, and keep each satellite's latest pass in the schedule. Passes are matched by satellite and id, so their times may be corrected.
+The package saves nothing itself. To carry on without repeating a handler, give the next `run` the results so far, as in `earlier: report.results()`, and keep each satellite's latest pass in the schedule. A report only has its own run's passes and handlers, so keep the older results too if one that you've left out may come back.
+
+Passes are matched by satellite and id, so their times may be corrected. But an expiry is final, even if a wrong clock or schedule caused it. To give such a handler its turn, leave its result out of `earlier`.
 
 To survive a crash, pass `on_result: result => …`, which gets each result as soon as it's known: an `unfinished` one after each attempt that fails, and then the final one. Save them there, and pass them as `earlier`, oldest first. You only need each handler's latest for a pass. If the program dies before an attempt's result is saved, that attempt isn't counted, and is made again even if it had succeeded.
 
-Keep `on_result` quick, since that handler's next attempt waits for it, and so do the handlers of that satellite's later passes.
+Keep `on_result` quick, since that handler's next attempt waits for it, and so do the handlers of that satellite's later passes, which can expire meanwhile. If it waits, another call of it may begin. Once the run is canceled, it has 5 s to save. It mustn't panic, since only handlers and reads are isolated.
 
 ## Testing your handlers
 In a .tests file, `with postpass` gives a test a fake clock, on which hours pass at once.
@@ -84,6 +86,7 @@ test "a request that never gets through expires" with postpass {
 
 ### Where the proofs stop
 - They begin below `run`, once the handlers are registered. That `run` passes its arguments on, and its default spacing, are only tested.
+- Spacing and success are proved for one pass at a time. That the spacing reaches each pass, and each new result reaches the report unchanged, are only tested.
 - They name the small helpers that call a handler and `on_result`, and wouldn't see new code that went around those.
 - They're about when a handler starts, and not how long it goes on, or whether it's held up. They assume that every task gets to run.
 - They're made for the failure types and closures in this repository, and suppose that your handlers don't call `run` themselves.
@@ -94,4 +97,4 @@ test "a request that never gets through expires" with postpass {
 - That the files are read once and reach each handler, what happens if they can't be read, and noticing that the clock was set.
 - The report's text and JSON, and the fakes.
 
-The tests compare generated schedules with a plain model, with and without restarts and crashes, and simulate lost calls, races and stopped tasks. A script tries handlers that overrun or compute for long on the real clock. It also tries a file of 8,000,000 chunks and a schedule of 100,000 passes, which each take well under a second.
+The tests compare generated schedules with a plain model, with and without restarts and crashes, and simulate lost calls, races and stopped tasks. A script tries handlers that overrun or compute for long on the real clock. It also tries a file of 8,000,000 chunks and a schedule of 100,000 passes of 20 satellites, which each take well under a second.
