@@ -1,0 +1,103 @@
+// Heron has three passes and one handler, and meets a wrong clock, a slow save or an unread file.
+
+import clock { FakeClock }
+import postpass { Failure, File, HandlerResult, Outcome, Pass, Report, Schedule }
+import postpass { fake_elapsed, fake_schedule, fake_time }
+import sim
+import tasks
+
+// When `ack` ran and what `on_result` was given, since the latest run began.
+shared port Station = Records { clear, note_start, save, starts, saved }
+type Records { start_times: List<Duration> = [], results: List<HandlerResult> = [] }
+
+fn Records.clear(edit self) { self = Records {} }
+fn Records.note_start(edit self) { @start_times.push(fake_elapsed()) }
+fn Records.save(edit self, take result: HandlerResult) { @results.push(result) }
+fn Records.starts(self) -> List<Duration> { @start_times }
+fn Records.saved(self) -> List<HandlerResult> { @results }
+
+with Clock = exact_clock(), Station = Records {}
+
+fn exact_clock() -> FakeClock {
+  sim.set_max_delay(0ms)
+  FakeClock { ms: fake_time(0m).ms() }
+}
+
+fn three_passes() -> Schedule {
+  fake_schedule([("heron", 0m, 10m), ("heron", 90m, 100m), ("heron", 180m, 190m)], until: 240m)
+}
+
+fn no_files(_pass: Pass) -> List<File> { [] }
+
+// Sets the clock to `time`, and runs an `ack` that returns at once.
+fn run_at(time: Duration, plan: Schedule, earlier: [HandlerResult] = []) -> Report {
+  Clock.ms += (time - fake_elapsed()).ms()
+  Station.clear()
+  postpass.run(
+    plan,
+    no_files,
+    earlier: earlier,
+    on_result: result => Station.save(result),
+    register: handlers => handlers.add("heron", "ack", _ => Station.note_start()),
+  )
+}
+
+fn saved_as(
+  id: Int,
+  outcome: Outcome,
+  attempts: Size,
+  failed_at: Duration? = none,
+) -> HandlerResult {
+  last_failure = failed_at.map(at => {
+    Failure { at: fake_time(at), reason: "its files couldn't be read: DiskOffline" }
+  })
+
+  HandlerResult {
+    pass: three_passes().passes[id - 1],
+    name: "ack",
+    outcome,
+    attempts,
+    last_failure,
+  }
+}
+
+fn three_successes() -> List<HandlerResult> {
+  List.filled_by(3, at => saved_as(at + 1, :succeeded, 1))
+}
+
+test "passes that a fast clock expired are followed up after a restart, and only once" {
+  _ = run_at(24h, three_passes())
+  wrong = Station.saved()
+  expect wrong == [saved_as(1, :expired, 0), saved_as(2, :expired, 0)]
+
+  expect run_at(0m, three_passes(), wrong).results() == three_successes()
+  expect Station.starts() == [10m, 100m, 190m] and Station.saved() == three_successes()
+
+  all = wrong + Station.saved()
+  expect run_at(0m, three_passes(), each(all, all.reversed())).results() == three_successes()
+  expect Station.starts().is_empty() and Station.saved().is_empty() and fake_elapsed() == 0m
+}
+
+test "an expiry after 0 attempts stands once the next pass has opened" {
+  _ = run_at(24h, three_passes())
+  report = run_at(each(90m, 95m), three_passes(), Station.saved())
+  expect report.results()[0] == saved_as(1, :expired, 0)
+  expect Station.starts() == [100m, 190m] and Station.saved() == three_successes()[1..]
+}
+
+test "a corrected schedule undoes an expiry, unless the handler had been tried" {
+  _ = run_at(0m, fake_schedule([("heron", 0m, 10m), ("heron", 10m, 20m)], until: 15m))
+  mistaken = Station.saved()
+  expect mistaken == [saved_as(1, :expired, 0)]
+
+  _ = run_at(15m, three_passes(), mistaken)
+  expect Station.starts() == [15m, 100m, 190m]
+
+  _ = run_at(15m, three_passes(), [saved_as(1, :expired, 1)])
+  expect Station.starts() == [100m, 190m]
+}
+
+test "a handler that's owed afresh has no last failure, and no spacing to wait out" {
+  report = run_at(15m, three_passes(), [saved_as(1, :expired, 0, failed_at: 24h)])
+  expect Station.starts() == [15m, 100m, 190m] and report.results() == three_successes()
+}
