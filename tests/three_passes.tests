@@ -101,3 +101,57 @@ test "a handler that's owed afresh has no last failure, and no spacing to wait o
   report = run_at(15m, three_passes(), [saved_as(1, :expired, 0, failed_at: 24h)])
   expect Station.starts() == [15m, 100m, 190m] and report.results() == three_successes()
 }
+
+type Minute = Int where 0 <= it <= 250
+type PassId = Int where 1 <= it <= 3
+type Attempts = Int where 0 <= it <= 2
+type Hours = Int where 0 <= it <= 24
+
+// Any result at all. One that has been tried failed, if it did, as its pass closed. The failure of
+// one that hasn't may be dated by any clock.
+data Drawn { id: PassId, outcome: Outcome, attempts: Attempts, failed_at: Hours? }
+type DrawnResults = List<Drawn> where it.size <= 8
+
+fn Drawn.result(self) -> HandlerResult {
+  failed_at = @failed_at.map(hours => if @attempts == 0 { hours * 1h } else { @id * 90m - 80m })
+  saved_as(@id, @outcome, @attempts, failed_at)
+}
+
+test "whatever was saved, a handler gets its turn if it never had one, and no second turn" (
+  drawn: DrawnResults,
+  minute: Minute,
+) {
+  now = minute * 1m
+  earlier = drawn.map(it => it.result())
+  report = run_at(now, three_passes(), earlier)
+
+  for at, result in report.results() {
+    closes = at * 90m + 10m
+    ends = if at == 2 { 240m } else { closes + 80m }
+    starts = Station.starts().filter(time => closes <= time < ends)
+    handed_over = Station.saved().filter(it => it.pass == result.pass)
+    own = earlier.filter(it => it.pass == result.pass)
+    tried = own.filter(it => it.attempts > 0)
+
+    final = own.first_where(it => {
+      it.outcome is :succeeded | :cut_short or (it.outcome is :expired and it.attempts > 0)
+    })
+
+    if final is some(settled) {
+      expect starts.is_empty() and handed_over.is_empty() and result == settled
+    } else if not tried.is_empty() {
+      expect starts.size == if now < ends { 1 } else { 0 }
+      carried = if own.any(it => it.outcome is :expired) { tried.last() } else { own.last() }
+      expect carried?.attempts == result.attempts - starts.size
+      expect handed_over == [result].filter(it => it.outcome is not :unfinished)
+    } else if now < ends {
+      expect starts == [max(now, closes)]
+      expect result == saved_as(at + 1, :succeeded, 1) and handed_over == [result]
+    } else if at < 2 and own.last_where(it => it.outcome is :expired) is some(expiry) {
+      expect result == expiry and handed_over.is_empty()
+    } else {
+      expect result.attempts == 0 and result.outcome == if at < 2 { :expired } else { :unfinished }
+      expect handed_over == [result].filter(it => it.outcome is :expired)
+    }
+  }
+}
