@@ -8,11 +8,6 @@
   ports, or move it to another thread. It could only be stopped, and then an honest handler that
   needs longer than the limit would never succeed. So the limit is left to each handler's author,
   and README.md says how to yield or set one.
-- **Should an expiry be undone when the clock or the schedule turns out to have been wrong?** Today
-  it's final. If the clock is a day fast for a minute, the handlers of that day's passes expire
-  after 0 attempts, and don't run when the passes really come, even after a restart. That breaks
-  rule 2. One that expired after 0 attempts could safely be owed again, but then a result that was
-  reported as final could change.
 - **Should a slow `on_result` be allowed to hold up handlers?** Today a satellite's work waits for
   it, so one that hangs for an orbit makes the next pass's handlers expire after 0 attempts, which
   breaks rule 2. Going on without it would risk repeating more work after a crash.
@@ -32,8 +27,8 @@
 
 ## Rules that must always hold
 1. A handler never runs while a pass of its satellite is open.
-2. Every handler gets its turn after every pass of its satellite, and once it has succeeded, it
-   never runs for that pass again.
+2. A handler that has never been tried for a pass gets its turn if a run finds its window open,
+   whatever was saved before. Once it has succeeded, it never runs for that pass again.
 3. A handler that fails is tried again, never sooner than its spacing, until that satellite's next
    pass opens. Then it's reported as expired.
 4. Only chunks that arrived are acknowledged, and all of them are: the received ranges are sorted
@@ -65,5 +60,9 @@
 - If the clock is set to a time outside a running handler's window, the handler is canceled within
   a second, once it waits. Setting it back doesn't give a running handler more time. A handler
   that's waiting for its turn notices a change within a minute.
-- Among `earlier` results for one handler and pass, a settled one is final, and otherwise the last
-  one counts. Results for passes that aren't in the schedule are ignored.
+- Among `earlier` results for one handler and pass, the first success, `cut_short` or expiry after
+  one or more attempts is final. Failing that, if there's an expiry after 0 attempts, the last result
+  with attempts counts, or else the last such expiry. Otherwise the last one counts. Results for
+  passes that aren't in the schedule are ignored.
+- Whether an expiry after 0 attempts stands is decided once, by the clock as the run begins. If the
+  handler is owed afresh and expires again, that's a new result, and is handed over.

@@ -51,7 +51,9 @@ demo/main.stet adds a second satellite, retries and an expiry. Build it with `st
 ## Restarts and new schedules
 The package saves nothing itself. To carry on without repeating a handler, give the next `run` the results so far, as in `earlier: report.results()`, and keep each satellite's latest pass in the schedule. A report only has its own run's passes and handlers, so keep the older results too if one that you've left out may come back.
 
-Passes are matched by satellite and id, so their times may be corrected. But an expiry is final, even if a wrong clock or schedule caused it. To give such a handler its turn, leave its result out of `earlier`.
+Passes are matched by satellite and id, so their times may be corrected.
+
+**If the clock or the schedule was wrong, put it right and restart.** A run doesn't undo its own expiries, but the next one looks again at each that came after 0 attempts. If, by its clock and schedule, the satellite's next pass has opened, that result stands, and isn't handed to `on_result` again. Otherwise the handler is owed afresh, with no last failure and no spacing to wait out. A result with any attempts outranks such an expiry, in whatever order they're given. An expiry after one or more attempts is final, and so is a success, even if a wrong clock brought it about.
 
 To survive a crash, pass `on_result: result => …`, which gets each result as soon as it's known: an `unfinished` one after each attempt that fails, and then the final one. Save them there, and pass them as `earlier`, oldest first. You only need each handler's latest for a pass. If the program dies before an attempt's result is saved, that attempt isn't counted, and is made again even if it had succeeded.
 
@@ -79,13 +81,14 @@ test "a request that never gets through expires" with postpass {
 - **Chunks.** A file's received ranges are sorted and disjoint, hold exactly the chunks whose bits are set, and have a total length equal to the number of set bits. Its missing ranges are sorted and disjoint too, and hold exactly the other chunks below the chunk count. A bitmap is refused exactly when it marks a chunk that the file doesn't have.
 - **Schedules.** One is refused exactly when a pass doesn't open before it closes, or two passes of one satellite overlap or share an id. Otherwise it keeps all of its passes. A handler is refused exactly when its satellite already has one of that name.
 - **Never starting during a pass.** A handler only starts for a scheduled pass of its own satellite, at a clock reading by which that pass has closed, and neither the next one has opened nor the schedule ended. That holds because the clock is checked on every call, just before the handler starts.
-- **Once per pass.** A handler isn't run for a pass that `earlier` has settled for it, and the report repeats that result unchanged. Results are matched by satellite, pass id and name. Within a run, each handler goes through the retry loop at most once per pass, and the loop makes no attempt after one has succeeded, been cut short or returned too late.
+- **Once per pass.** A handler isn't run for a pass that `earlier` has settled for it, by a success, a `cut_short` or an expiry after one or more attempts, and the report repeats that result unchanged. Results are matched by satellite, pass id and name. Within a run, each handler goes through the retry loop at most once per pass, and the loop makes no attempt after one has succeeded, been cut short or returned too late.
+- **An expiry after 0 attempts.** If `earlier` has no attempts for a handler, and doesn't settle it, the report repeats its expiry if the next pass had opened as the run began. If that pass hadn't opened, what the run takes from `earlier` is the same as if nothing had been saved.
 - **Retries.** The rule for what a handler does next says "run" exactly when it's still owed, its window is open, and the spacing since its last failure has passed. For one that's owed, it says "expired" exactly when the next pass has opened. The loop makes an attempt only when that rule says so, for handlers and reads alike, and counts each one that began. The times that it works out for canceling and stopping an attempt are no later than the end of the window.
 - **The report** has each pass once, in the order that they open, with exactly its satellite's handlers. A handler is reported as succeeded only if it returned, or `earlier` says so.
 - **Saving.** When a handler is settled, the result that's reported is the last one handed to `on_result`. Any that came while it was being retried say `unfinished`, and nothing is handed over for one that `earlier` has settled. The retry loop announces each failed attempt before it waits, tries again or returns.
 
 ### Where the proofs stop
-- They begin below `run`, once the handlers are registered. That `run` passes its arguments on, and its default spacing, are only tested.
+- They begin below `run`, once the handlers are registered. That `run` passes on its arguments and the time at which it began, and its default spacing, are only tested.
 - Spacing and success are proved for one pass at a time. That the spacing reaches each pass, and each new result reaches the report unchanged, are only tested.
 - They name the small helpers that call a handler and `on_result`, and wouldn't see new code that went around those.
 - They're about when a handler starts, and not how long it goes on, or whether it's held up. They assume that every task gets to run.

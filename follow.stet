@@ -3,7 +3,7 @@
 import tasks
 import ./chunks { File }
 import ./handlers { Arrival, Handler, Handlers }
-import ./history { History }
+import ./history { History, says }
 import ./progress { Outcome, Progress, Spacing }
 import ./report { HandlerResult, PassReport, Report }
 import ./retry
@@ -15,6 +15,7 @@ internal fn follow_schedule<E: Shown>(
   plan: Schedule,
   registered: Handlers,
   earlier: [HandlerResult],
+  began_at: Moment,
   spacing: Spacing,
   read_files: concurrent fn(Pass) -> List<File> fails E,
   on_result: concurrent fn(HandlerResult),
@@ -43,16 +44,12 @@ internal fn follow_schedule<E: Shown>(
 
   claim every entry in result.passes { lists_handlers(entry, registered) }
 
-  // It repeats what an earlier run has settled, whatever goes wrong in this one.
+  // It repeats each earlier result that still stands, whatever goes wrong in this run.
   claim every entry in result.passes {
-    every line in entry.handlers {
-      if history.is_settled(earlier, entry.pass, line.name) {
-        says(line, history.recorded(earlier, entry.pass, line.name))
-      }
-    }
+    repeats_earlier(entry, earlier, plan.has_next_opened(entry.pass, began_at))
   }
 
-  past = History.new(earlier)
+  past = History.new(earlier, began_at)
 
   // Each satellite has a task of its own, so one's retries never hold up another's handlers.
   by_satellite = plan.windows_by_satellite()
@@ -63,15 +60,16 @@ internal fn follow_schedule<E: Shown>(
   prove every at, group in entries { group.size == by_satellite[at].size }
   prove entries.map(group => group.size) == by_satellite.map(group => group.size)
   prove every group in entries {
-    every entry in group {
-      lists_handlers(entry, registered) and keeps_settled(entry, past)
-    }
+    every entry in group { lists_handlers(entry, registered) }
   }
 
   prove every at, group in by_satellite {
-    every place, window in group { entries[at][place].pass == window.pass }
+    every place, window in group {
+      entries[at][place].pass == window.pass and keeps_settled(entries[at][place], window, past)
+    }
   }
 
+  proof repeats_every_result(plan, earlier, began_at, past, by_satellite, entries)
   proof keeps_every_pass(plan.passes, by_satellite, entries)
   Report.merge(entries)
 }
@@ -85,15 +83,17 @@ fn follow_satellite<E: Shown>(
   on_result: concurrent fn(HandlerResult),
 ) -> List<PassReport> {
   claim before call_handler(_, name, given, started_at) {
-    (any window in windows { window.pass == given.pass and window.has(started_at) })
-      and registered.names_of(given.pass.satellite).has(name)
-      and past.progress_of(given.pass, name).outcome is :unfinished
+    registered.names_of(given.pass.satellite).has(name) and any window in windows {
+      window.pass == given.pass
+        and window.has(started_at)
+        and past.progress_of(window, name).outcome is :unfinished
+    }
   }
 
   claim follow_pass.calls.size == windows.size and result.size == windows.size
   claim every at, entry in result { entry.pass == windows[at].pass }
-  claim every entry in result {
-    lists_handlers(entry, registered) and keeps_settled(entry, past)
+  claim every at, entry in result {
+    lists_handlers(entry, registered) and keeps_settled(entry, windows[at], past)
   }
 
   var entries = List<PassReport>()
@@ -117,7 +117,7 @@ fn follow_pass<E: Shown>(
     given.pass == window.pass
       and window.has(started_at)
       and (any handler in added { handler.name == name })
-      and past.progress_of(window.pass, name).outcome is :unfinished
+      and past.progress_of(window, name).outcome is :unfinished
   }
 
   // Each handler has one turn, and it and the read are retried in this window with this spacing.
@@ -131,16 +131,16 @@ fn follow_pass<E: Shown>(
     entry.pass == window.pass and entry.name == added[at].name
   }
 
-  claim keeps_settled(result, past)
+  claim keeps_settled(result, window, past)
   claim every entry in result.handlers {
     if entry.outcome is :succeeded {
-      past.progress_of(window.pass, entry.name).outcome is :succeeded
+      past.progress_of(window, entry.name).outcome is :succeeded
         or call_handler(_, entry.name) returned _
     }
   }
 
   pass = window.pass
-  is_any_owed = added.any(handler => past.progress_of(pass, handler.name).outcome is :unfinished)
+  is_any_owed = added.any(handler => past.progress_of(window, handler.name).outcome is :unfinished)
 
   // The files are read once, so that every handler and every retry sees the same chunks.
   var reading = Progress {}, arrival: Arrival? = none
@@ -151,7 +151,7 @@ fn follow_pass<E: Shown>(
   }
 
   results = tasks.map(added, handler => {
-    before = past.progress_of(pass, handler.name)
+    before = past.progress_of(window, handler.name)
     follow_handler(window, handler, before, arrival, reading.outcome, spacing, on_result)
   })
 
@@ -245,18 +245,27 @@ spec fn lists_handlers(entry: PassReport, registered: Handlers) -> Bool {
     and every line in entry.handlers { line.pass == entry.pass }
 }
 
-spec fn keeps_settled(entry: PassReport, past: History) -> Bool {
+spec fn keeps_settled(entry: PassReport, window: Window, past: History) -> Bool {
   opaque
   every line in entry.handlers {
-    before = past.progress_of(entry.pass, line.name)
+    before = past.progress_of(window, line.name)
     if before.outcome is not :unfinished { says(line, before) }
   }
 }
 
-spec fn says(entry: HandlerResult, so_far: Progress) -> Bool {
-  entry.outcome == so_far.outcome
-    and entry.attempts == so_far.attempts
-    and entry.last_failure == so_far.last_failure
+spec fn repeats_earlier(
+  entry: PassReport,
+  earlier: [HandlerResult],
+  has_next_opened: Bool,
+) -> Bool {
+  opaque
+  every line in entry.handlers {
+    if history.standing(earlier, entry.pass, line.name, has_next_opened) is some(kept) {
+      line.outcome == kept.outcome
+        and line.attempts == kept.attempts
+        and line.last_failure == kept.last_failure
+    }
+  }
 }
 
 proof fn keeps_every_pass(passes: [Pass], windows: [List<Window>], entries: [List<PassReport>]) {
@@ -275,6 +284,32 @@ proof fn keeps_every_pass(passes: [Pass], windows: [List<Window>], entries: [Lis
   claim every pass in passes {
     any group in entries {
       any entry in group { entry.pass == pass }
+    }
+  }
+}
+
+proof fn repeats_every_result(
+  plan: Schedule,
+  earlier: [HandlerResult],
+  began_at: Moment,
+  past: History,
+  windows: [List<Window>],
+  entries: [List<PassReport>],
+) {
+  require past.follows(earlier, began_at)
+  require entries.size == windows.size
+  require every at, group in windows { entries[at].size == group.size }
+  require every at, group in windows {
+    every place, window in group {
+      entries[at][place].pass == window.pass
+        and keeps_settled(entries[at][place], window, past)
+        and window.has_expired(began_at) == plan.has_next_opened(window.pass, began_at)
+    }
+  }
+
+  claim every group in entries {
+    every entry in group {
+      repeats_earlier(entry, earlier, plan.has_next_opened(entry.pass, began_at))
     }
   }
 }

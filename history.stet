@@ -2,68 +2,114 @@
 
 import ./progress { Progress }
 import ./report { HandlerResult }
-import ./schedule { Pass }
+import ./schedule { Pass, Window }
 
 // A pass's times are left out, since a new schedule may have corrected them.
 data Job { satellite: Text, pass_id: Int, handler: Text }
 
-internal type History { jobs: Map<Job, Progress> }
+// Each job's results, in the order that they were given to the run that began at `began_at`.
+internal type History { jobs: Map<Job, List<HandlerResult>>, began_at: Moment }
 
-// A later result replaces an earlier one only if that was unfinished.
-internal fn History.new(results: [HandlerResult]) -> History {
-  claim every pass: Pass {
+internal fn History.new(results: [HandlerResult], began_at: Moment) -> History {
+  claim result.follows(results, began_at)
+
+  // Nothing that was saved holds up a handler that has never been tried, if there's still time.
+  claim every window: Window {
     every handler: Text {
-      result.progress_of(pass, handler) == recorded(results, pass, handler)
-    }
-  }
-
-  var jobs = Map<Job, Progress>()
-  for at, earlier in results {
-    invariant every asked: Pass {
-      every handler: Text {
-        (jobs.get(job_of(asked, handler)) else Progress {})
-          == recorded(results[..at], asked, handler)
+      if is_untried(results, window.pass, handler) and not window.has_expired(began_at) {
+        result.progress_of(window, handler) == Progress {}
       }
     }
-
-    HandlerResult { pass, name, outcome, attempts, last_failure } = earlier
-    edit known = jobs.get_or_insert(job_of(pass, name), Progress {})
-    if known.outcome is :unfinished { known = Progress { outcome, attempts, last_failure } }
   }
 
-  History { jobs }
+  History { jobs: results.group_by(earlier => job_of(earlier.pass, earlier.name)), began_at }
 }
 
-internal fn History.progress_of(self, pass: Pass, handler: Str) -> Progress {
-  @jobs.get(job_of(pass, handler)) else Progress {}
+internal fn History.progress_of(self, window: Window, handler: Str) -> Progress {
+  own: [HandlerResult] = @jobs.get(job_of(window.pass, handler)) else []
+  latest = own.last() else return Progress {}
+  if own.first_where(is_final) is some(final) { return progress_in(final) }
+
+  // An expiry after 0 attempts gives way to a result with attempts, and to nothing else.
+  counted = match own.last_where(earlier => earlier.outcome is :expired) {
+    some(expiry) => own.last_where(earlier => earlier.attempts > 0) else expiry
+    none => latest
+  }
+
+  // A wrong clock or schedule can expire a handler before its turn, and misdate a failed read.
+  if counted.attempts == 0 and not window.has_expired(@began_at) { return Progress {} }
+  progress_in(counted)
+}
+
+fn is_final(earlier: HandlerResult) -> Bool {
+  match earlier.outcome {
+    :succeeded | :cut_short => true
+    :expired => earlier.attempts > 0
+    :unfinished => false
+  }
+}
+
+fn progress_in(earlier: HandlerResult) -> Progress {
+  HandlerResult { outcome, attempts, last_failure, .. } = earlier
+  Progress { outcome, attempts, last_failure }
 }
 
 fn job_of(pass: Pass, handler: Str) -> Job {
   Job { satellite: pass.satellite, pass_id: pass.id, handler }
 }
 
-// How far these results say that a handler had got after a pass.
-internal spec fn recorded(results: [HandlerResult], pass: Pass, handler: Text) -> Progress {
-  // A handler is let off only by a result of its own, and no later result makes it owed again.
-  claim (result.outcome is not :unfinished) == is_settled(results, pass, handler)
+// A handler is let off exactly when a result of its own still stands.
+internal spec fn History.follows(self, results: [HandlerResult], began_at: Moment) -> Bool {
+  every window: Window {
+    every handler: Text {
+      progress = @progress_of(window, handler)
+      match standing(results, window.pass, handler, window.has_expired(began_at)) {
+        some(kept) => says(kept, progress)
+        none => progress.outcome is :unfinished
+      }
+    }
+  }
+}
 
-  last = results.last() else return Progress {}
-  before = recorded(results[..results.size - 1], pass, handler)
-  if is_about(last, pass, handler) and before.outcome is :unfinished {
-    Progress { outcome: last.outcome, attempts: last.attempts, last_failure: last.last_failure }
+// The result that a new run has to repeat for this handler and pass, or none if it's still owed.
+internal spec fn standing(
+  results: [HandlerResult],
+  pass: Pass,
+  handler: Text,
+  has_next_opened: Bool,
+) -> HandlerResult? {
+  claim if result is some(kept) { kept.outcome is not :unfinished }
+  claim if is_settled(results, pass, handler) { result is not none }
+
+  if is_untried(results, pass, handler) and has_next_opened {
+    results.last_where(earlier => is_about(earlier, pass, handler) and earlier.outcome is :expired)
   } else {
-    before
+    results.first_where(earlier => is_about(earlier, pass, handler) and settles(earlier))
   }
 }
 
 internal spec fn is_settled(results: [HandlerResult], pass: Pass, handler: Text) -> Bool {
-  any earlier in results {
-    is_about(earlier, pass, handler) and earlier.outcome is not :unfinished
+  any earlier in results { is_about(earlier, pass, handler) and settles(earlier) }
+}
+
+spec fn is_untried(results: [HandlerResult], pass: Pass, handler: Text) -> Bool {
+  not is_settled(results, pass, handler) and every earlier in results {
+    if is_about(earlier, pass, handler) { earlier.attempts == 0 }
   }
+}
+
+spec fn settles(earlier: HandlerResult) -> Bool {
+  earlier.outcome is not :unfinished and not (earlier.outcome is :expired and earlier.attempts == 0)
 }
 
 spec fn is_about(earlier: HandlerResult, pass: Pass, handler: Text) -> Bool {
   earlier.pass.satellite == pass.satellite
     and earlier.pass.id == pass.id
     and earlier.name == handler
+}
+
+internal spec fn says(entry: HandlerResult, so_far: Progress) -> Bool {
+  entry.outcome == so_far.outcome
+    and entry.attempts == so_far.attempts
+    and entry.last_failure == so_far.last_failure
 }

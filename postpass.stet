@@ -37,7 +37,8 @@ pub type Failure = progress.Failure
 //
 // To carry on after a restart or with a new schedule, pass the results so far as `earlier`. Each
 // new one is given to `on_result` as soon as it's known, so that it can be saved. That includes an
-// unfinished one after each attempt that fails.
+// unfinished one after each attempt that fails. A handler that had expired after 0 attempts is owed
+// afresh, unless its satellite's next pass has opened.
 pub fn run<E: Shown>(
   plan: Schedule,
   read_files: scope concurrent fn(Pass) -> List<File> fails E,
@@ -49,7 +50,7 @@ pub fn run<E: Shown>(
   runs.keeping(() => {
     var registered = Handlers.new()
     register(edit registered)
-    follow_schedule(plan, registered, earlier, spacing, read_files, on_result)
+    follow_schedule(plan, registered, earlier, Clock.now(), spacing, read_files, on_result)
   })
 }
 

@@ -141,6 +141,14 @@ internal fn Schedule.windows_by_satellite(self) -> List<List<Window>> {
     }
   }
 
+  claim every group in result {
+    every window in group {
+      every now: Moment {
+        window.has_expired(now) == @has_next_opened(window.pass, now)
+      }
+    }
+  }
+
   // No pass is left out or repeated.
   claim result.sum(group => group.size) == @passes.size
   claim every pass in @passes {
@@ -162,6 +170,10 @@ internal spec fn Schedule.is_follow_up_time(self, pass: Pass, now: Moment) -> Bo
       or now < other.opens
       or (other.opens <= pass.opens and other.closes <= now)
   }
+}
+
+internal spec fn Schedule.has_next_opened(self, pass: Pass, now: Moment) -> Bool {
+  any other in @passes { is_later_pass(other, pass) and other.opens <= now }
 }
 
 // Every pass opens before it closes, and no two of one satellite overlap or share an id.

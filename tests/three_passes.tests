@@ -98,8 +98,24 @@ test "a corrected schedule undoes an expiry, unless the handler had been tried" 
 }
 
 test "a handler that's owed afresh has no last failure, and no spacing to wait out" {
-  report = run_at(15m, three_passes(), [saved_as(1, :expired, 0, failed_at: 24h)])
+  misdated = saved_as(1, each(Outcome.expired, Outcome.unfinished), 0, failed_at: 24h)
+  report = run_at(15m, three_passes(), [misdated])
   expect Station.starts() == [15m, 100m, 190m] and report.results() == three_successes()
+}
+
+test "a result with attempts outranks an expiry after none, in any order" {
+  oldest_first = [
+    saved_as(1, :expired, 0),
+    saved_as(1, :unfinished, 0),
+    saved_as(1, :unfinished, 2, 15m),
+  ]
+  report = run_at(15m, three_passes(), each(oldest_first.list(), oldest_first.reversed()))
+  expect Station.starts()[0] == 15m + 30s and report.results()[0] == saved_as(1, :succeeded, 3, 15m)
+}
+
+test "without an expiry, the last unfinished result counts, and is owed afresh if it's untried" {
+  earlier = [saved_as(1, :unfinished, 1), saved_as(1, :unfinished, 0, failed_at: 2h)]
+  expect run_at(0m, three_passes(), earlier).results() == three_successes()
 }
 
 type Minute = Int where 0 <= it <= 250
