@@ -7,14 +7,15 @@ import sim
 import tasks
 
 // When `ack` ran and what `on_result` was given, since the latest run began.
-shared port Station = Records { clear, note_start, save, starts, saved }
-type Records { start_times: List<Duration> = [], results: List<HandlerResult> = [] }
+shared port Station = Records { clear, note_start, save, starts, saved, save_times }
+type Records { start_times: List<Duration> = [], results: List<(Duration, HandlerResult)> = [] }
 
 fn Records.clear(edit self) { self = Records {} }
 fn Records.note_start(edit self) { @start_times.push(fake_elapsed()) }
-fn Records.save(edit self, take result: HandlerResult) { @results.push(result) }
+fn Records.save(edit self, take result: HandlerResult) { @results.push((fake_elapsed(), result)) }
 fn Records.starts(self) -> List<Duration> { @start_times }
-fn Records.saved(self) -> List<HandlerResult> { @results }
+fn Records.saved(self) -> List<HandlerResult> { @results.map(it => it.1) }
+fn Records.save_times(self) -> List<Duration> { @results.map(it => it.0) }
 
 with Clock = exact_clock(), Station = Records {}
 
@@ -116,6 +117,39 @@ test "a result with attempts outranks an expiry after none, in any order" {
 test "without an expiry, the last unfinished result counts, and is owed afresh if it's untried" {
   earlier = [saved_as(1, :unfinished, 1), saved_as(1, :unfinished, 0, failed_at: 2h)]
   expect run_at(0m, three_passes(), earlier).results() == three_successes()
+}
+
+data Refused {}
+
+// The first result takes `save_time` to save, and the rest take none. Each is noted as it's handed
+// over.
+fn run_with_slow_save(save_time: Duration, fails_for_pass: Int? = none) -> Report {
+  postpass.run(
+    three_passes(),
+    no_files,
+    on_result: result => {
+      Station.save(result)
+      if Station.saved().size == 1 { _ = tasks.sleep(save_time) }
+    },
+    register: handlers => handlers.add("heron", "ack", arrival => {
+      Station.note_start()
+      if fails_for_pass == arrival.pass.id { fail Refused {} }
+    }),
+  )
+}
+
+test "a slow save holds up no later pass, and the run waits for it" {
+  (save_time, returns_at) = each((175m, 190m), (300m, 310m))
+  expect run_with_slow_save(save_time).results() == three_successes()
+  expect Station.starts() == [10m, 100m, 190m] and fake_elapsed() == returns_at
+}
+
+test "a slow save of a failure holds up only that handler's retry and its next result" {
+  _ = run_with_slow_save(175m, fails_for_pass: 1)
+  expect Station.starts() == [10m, 100m, 190m]
+  expect Station.save_times() == [10m, 100m, 185m, 190m]
+  expect Station.saved().map(result => "{result.pass.id} {result.outcome} {result.attempts}")
+    == ["1 unfinished 1", "2 succeeded 1", "1 expired 1", "3 succeeded 1"]
 }
 
 type Minute = Int where 0 <= it <= 250
