@@ -51,6 +51,7 @@ fn model(
   at: Int,
   behavior: Behavior,
   until: Duration,
+  save_time: Duration = 0s,
 ) -> (List<Duration>, Outcome) {
   (satellite, _, closes) = passes[at]
   var starts = List<Duration>(), ready = closes, finishes: Duration? = none
@@ -63,7 +64,11 @@ fn model(
     if now == ready {
       starts.push(now)
       ends = now + if behavior.is_slow { slow_time } else { 0s }
-      if starts.size > behavior.failures { finishes = ends } else { ready = ends + spacing }
+      if starts.size > behavior.failures {
+        finishes = ends
+      } else {
+        ready = ends + max(spacing, save_time)
+      }
     }
 
     if finishes == now { return (starts, :succeeded) }
@@ -197,5 +202,50 @@ test "restarts and crashes change neither when handlers start nor what's reporte
       failed_at = starts.first_items(behavior.failures).last().map(start => fake_time(start))
       expect result.last_failure?.at == failed_at
     }
+  }
+}
+
+// How many minutes it takes to save any result of each pass.
+type SaveTimes = [Horizon; 5]
+
+test "however long saves take, they hold up nothing but their own handler's retries and results" (
+  planned: PlannedPasses,
+  behaviors: Behaviors,
+  save_times: SaveTimes,
+) with postpass, Starts = StartLog {}, Saved = SavedResults {} {
+  passes = lay_out(planned)
+  until = 70m
+  report = postpass.run(
+    fake_schedule(passes, until),
+    _ => List<postpass.File>(),
+    spacing,
+    on_result: result => {
+      // The handler's earlier results for this pass, one for each failure, have all been saved.
+      failures = result.attempts - if result.outcome is :expired { 0 } else { 1 }
+      expect Saved.all().count(it => it.pass == result.pass and it.name == result.name) == failures
+
+      _ = tasks.sleep(save_times[result.pass.id - 1] * 1m)
+      Saved.add(result)
+    },
+    register: handlers => for handler, behavior in behaviors {
+      failures = behavior.failures
+      handlers.add(behavior.satellite.name, "{handler}", arrival => {
+        Starts.add(Start { pass_id: arrival.pass.id, handler, at: fake_elapsed() })
+        if Starts.of_job(arrival.pass.id, handler).size <= failures { fail Refused {} }
+      })
+    },
+  )
+
+  for result in report.results() {
+    at = result.pass.id - 1
+    handler = result.name.to_int() else panic("a handler is named by its position")
+    behavior = Behavior { ..behaviors[handler], is_slow: false }
+    (starts, outcome) = model(passes, at, behavior, until, save_times[at] * 1m)
+    expect Starts.of_job(result.pass.id, handler) == starts and result.outcome == outcome
+
+    // By the time that the run returns, a final result has been saved, once.
+    own = Saved.all().filter(it => it.pass == result.pass and it.name == result.name)
+    expect own.filter(it => it.outcome is not :unfinished)
+      == [result].filter(it => it.outcome is not :unfinished)
   }
 }
