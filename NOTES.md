@@ -8,9 +8,6 @@
   ports, or move it to another thread. It could only be stopped, and then an honest handler that
   needs longer than the limit would never succeed. So the limit is left to each handler's author,
   and README.md says how to yield or set one.
-- **Should a slow `on_result` be allowed to hold up handlers?** Today a satellite's work waits for
-  it, so one that hangs for an orbit makes the next pass's handlers expire after 0 attempts, which
-  breaks rule 2. Going on without it would risk repeating more work after a crash.
 - **Should the reason that a pass's files couldn't be read be saved?** Today it's only in that run's
   report. `on_result` and later reports just say that the handlers expired after 0 attempts.
 - **When do retries stop after a satellite's last scheduled pass?** SPEC.md doesn't say. Retrying
@@ -28,7 +25,8 @@
 ## Rules that must always hold
 1. A handler never runs while a pass of its satellite is open.
 2. A handler that has never been tried for a pass gets its turn if a run finds its window open,
-   whatever was saved before. Once it has succeeded, it never runs for that pass again.
+   whatever was saved before and however long other passes' saves take. Once it has succeeded, it
+   never runs for that pass again.
 3. A handler that fails is tried again, never sooner than its spacing, until that satellite's next
    pass opens. Then it's reported as expired.
 4. Only chunks that arrived are acknowledged, and all of them are: the received ranges are sorted

@@ -57,7 +57,7 @@ Passes are matched by satellite and id, so their times may be corrected.
 
 To survive a crash, pass `on_result: result => …`, which gets each result as soon as it's known: an `unfinished` one after each attempt that fails, and then the final one. Save them there, and pass them as `earlier`, oldest first. You only need each handler's latest for a pass. If the program dies before an attempt's result is saved, that attempt isn't counted, and is made again even if it had succeeded.
 
-Keep `on_result` quick, since that handler's next attempt waits for it, and so do the handlers of that satellite's later passes, which can expire meanwhile. If it waits, another call of it may begin. Once the run is canceled, it has 5 s to save. It mustn't panic, since only handlers and reads are isolated.
+Keep `on_result` quick, since that handler's retry waits for its failure to be saved, and can expire meanwhile. No read and no other handler waits for it, and nor does the same handler for another pass. One handler's results for one pass are handed over one after another, but other calls may overlap while one waits: after a late start, there can be one for every handler of every missed pass. `run` returns only once every save has ended. Once the run is canceled, it has 5 s to save. It mustn't panic, since only handlers and reads are isolated.
 
 ## Testing your handlers
 In a .tests file, `with postpass` gives a test a fake clock, on which hours pass at once.
@@ -96,8 +96,9 @@ test "a request that never gets through expires" with postpass {
 
 ## What's only tested
 - That an owed handler does run, on time, and is retried until it expires, with each failure's time and reason recorded. Also that each announced failure reaches `on_result`, that no result is handed over twice, and that an unfinished handler carries its attempts and spacing over a restart or a crash.
+- That a slow save holds up nothing but its own handler's retry and results for that pass, and that `run` waits for it.
 - That a running handler is canceled and stopped in time, that one which returns too late is reported as expired, and that one which is stopped just after it has returned isn't run again.
 - That the files are read once and reach each handler, what happens if they can't be read, and noticing that the clock was set.
 - The report's text and JSON, and the fakes.
 
-The tests compare generated schedules with a plain model, with and without restarts and crashes, and simulate lost calls, races and stopped tasks. A script tries handlers that overrun or compute for long on the real clock. It also tries a file of 8,000,000 chunks and a schedule of 100,000 passes of 20 satellites, which each take well under a second.
+The tests compare generated schedules with a plain model, with and without restarts, crashes and slow saves, try generated `earlier` results, and simulate lost calls, races and stopped tasks. A script tries handlers that overrun or compute for long on the real clock. It also tries a file of 8,000,000 chunks and a schedule of 100,000 passes of 20 satellites, which each take well under a second, and such a schedule with slow saves.

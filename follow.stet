@@ -1,5 +1,6 @@
 // Follows a schedule: each satellite, each of its passes, and each of their handlers.
 
+import clock
 import tasks
 import ./chunks { File }
 import ./handlers { Arrival, Handler, Handlers }
@@ -9,16 +10,23 @@ import ./report { HandlerResult, PassReport, Report }
 import ./retry
 import ./schedule { Pass, Schedule, Window }
 
+// `read_files` may fail with any type, so only the text is kept.
+internal data ReadFailure { reason: Text }
+
+ReadFailure is Shown {
+  fn text(self) -> Text { @reason }
+}
+
 // All that `postpass.run` does once it has the handlers. The claims are here because a proof can't
 // follow them through `runs.keeping`.
-internal fn follow_schedule<E: Shown>(
+internal fn follow_schedule(
   plan: Schedule,
   registered: Handlers,
   earlier: [HandlerResult],
   began_at: Moment,
   spacing: Spacing,
-  read_files: concurrent fn(Pass) -> List<File> fails E,
-  on_result: concurrent fn(HandlerResult),
+  read_files: later fn(Pass) -> List<File> fails ReadFailure,
+  on_result: later fn(HandlerResult),
 ) -> Report {
   // A handler only starts after a pass of its own satellite, while that's out of contact.
   claim before call_handler(_, name, arrival, started_at) {
@@ -74,13 +82,16 @@ internal fn follow_schedule<E: Shown>(
   Report.merge(entries)
 }
 
-fn follow_satellite<E: Shown>(
+// Each pass has a task of its own, so that none waits for another's saves. If they all began at
+// once, every future pass would be watching the clock, so the later half is put off until it's due.
+// allow(may-not-terminate): both parts are shorter, and one that's split again is a half.
+fn follow_satellite(
   windows: [Window],
   registered: Handlers,
   past: History,
   spacing: Spacing,
-  read_files: concurrent fn(Pass) -> List<File> fails E,
-  on_result: concurrent fn(HandlerResult),
+  read_files: later fn(Pass) -> List<File> fails ReadFailure,
+  on_result: later fn(HandlerResult),
 ) -> List<PassReport> {
   claim before call_handler(_, name, given, started_at) {
     registered.names_of(given.pass.satellite).has(name) and any window in windows {
@@ -90,27 +101,51 @@ fn follow_satellite<E: Shown>(
     }
   }
 
-  claim follow_pass.calls.size == windows.size and result.size == windows.size
+  claim if succeeds { follow_pass.calls.size == windows.size }
+  claim result.size == windows.size
   claim every at, entry in result { entry.pass == windows[at].pass }
   claim every at, entry in result {
     lists_handlers(entry, registered) and keeps_settled(entry, windows[at], past)
   }
 
-  var entries = List<PassReport>()
-  for window in windows {
-    added = registered.of_satellite(window.pass.satellite)
-    entries.push(follow_pass(window, added, past, spacing, read_files, on_result))
+  now = Clock.now()
+  closed = windows.count(window => window.pass.closes <= now)
+  split = max(closed, windows.size.ceil_div(2))
+  if split == windows.size or tasks.is_canceled() {
+    return tasks.map(windows, window => {
+      added = registered.of_satellite(window.pass.satellite)
+      follow_pass(window, added, past, spacing, read_files, on_result)
+    })
   }
 
-  entries
+  (sooner, later) = tasks.all(
+    () => follow_satellite(windows[..split], registered, past, spacing, read_files, on_result),
+    () => {
+      wait_if_owed(windows[split], registered, past)
+      follow_satellite(windows[split..], registered, past, spacing, read_files, on_result)
+    },
+  )
+
+  sooner + later
 }
 
-fn follow_pass<E: Shown>(
+// Waits no longer than `follow_pass` would before it did anything.
+fn wait_if_owed(window: Window, registered: Handlers, past: History) {
+  if is_any_owed(window, registered.of_satellite(window.pass.satellite), past) {
+    _ = clock.sleep_until(min(window.pass.closes, window.until))
+  }
+}
+
+fn is_any_owed(window: Window, added: [Handler], past: History) -> Bool {
+  added.any(handler => past.progress_of(window, handler.name).outcome is :unfinished)
+}
+
+fn follow_pass(
   window: Window,
   added: [Handler],
   past: History,
   spacing: Spacing,
-  read_files: concurrent fn(Pass) -> List<File> fails E,
+  read_files: later fn(Pass) -> List<File> fails ReadFailure,
   on_result: concurrent fn(HandlerResult),
 ) -> PassReport {
   claim before call_handler(_, name, given, started_at) {
@@ -140,11 +175,10 @@ fn follow_pass<E: Shown>(
   }
 
   pass = window.pass
-  is_any_owed = added.any(handler => past.progress_of(window, handler.name).outcome is :unfinished)
 
   // The files are read once, so that every handler and every retry sees the same chunks.
   var reading = Progress {}, arrival: Arrival? = none
-  if is_any_owed {
+  if is_any_owed(window, added, past) {
     found =
       retry.run(edit reading, window, spacing, is_repeatable: true, work: _ => read_files(pass))
     if take found is some(files) { arrival = Arrival { pass, files } }

@@ -4,7 +4,7 @@ pub module
 
 import runs
 import ./chunks
-import ./follow { follow_schedule }
+import ./follow { ReadFailure, follow_schedule }
 import ./handlers
 import ./progress
 import ./report
@@ -50,7 +50,15 @@ pub fn run<E: Shown>(
   runs.keeping(() => {
     var registered = Handlers.new()
     register(edit registered)
-    follow_schedule(plan, registered, earlier, Clock.now(), spacing, read_files, on_result)
+    follow_schedule(
+      plan,
+      registered,
+      earlier,
+      Clock.now(),
+      spacing,
+      pass => read_files(pass) catch problem { fail ReadFailure { reason: "{problem}" } },
+      on_result,
+    )
   })
 }
 

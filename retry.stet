@@ -41,6 +41,9 @@ internal fn run<T: Copy + Owned, E: Shown>(
   }
 
   claim (result is not none) == attempt<T> returned :done(_)
+  claim if is_repeatable and (old progress).outcome is :unfinished and result is none {
+    progress.outcome is :expired | :unfinished
+  }
 
   // Each attempt is one that the rule asked for, given this window and spacing.
   claim before attempt(within_window, _) {

@@ -12,6 +12,7 @@ fn main() {
   give_others_a_turn_during_long_work()
   split_a_large_file()
   catch_up_on_a_long_schedule()
+  begin_a_long_schedule_with_slow_saves()
 }
 
 fn no_files(_pass: Pass) -> List<File> { [] }
@@ -117,4 +118,31 @@ fn catch_up_on_a_long_schedule() {
   succeeded = results.count(result => result.outcome is :succeeded)
   expired = results.count(result => result.outcome is :expired)
   if succeeded != 20 or expired != 99_980 { fail WrongAnswer { about: "the long schedule" } }
+}
+
+// Half of the passes have been missed, and saving each result takes longer than the run is given.
+fn begin_a_long_schedule_with_slow_saves() {
+  start = Clock.now()
+  passes = List.filled_by(100_000, at => {
+    closes = start + (at / 20 - 2500) * 90m
+    Pass { satellite: "sat{at % 20}", id: at, opens: closes - 10m, closes }
+  })
+
+  report = tasks.limit_waits(
+    4s,
+    () => postpass.run(
+      Schedule.new(passes, until: start + 4000h),
+      no_files,
+      on_result: _ => { _ = tasks.sleep(5s) },
+      register: handlers => for satellite in 0..20 {
+        handlers.add("sat{satellite}", "acknowledge", _ => {})
+      },
+    ),
+  )
+
+  Console.print("100,000 passes with saves of 5 s took {Clock.now() - start}")
+  results = report.results()
+  succeeded = results.count(result => result.outcome is :succeeded)
+  expired = results.count(result => result.outcome is :expired)
+  if succeeded != 20 or expired != 50_000 { fail WrongAnswer { about: "the slow saves" } }
 }

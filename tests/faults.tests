@@ -82,3 +82,27 @@ test "whatever fails, no handler starts during a pass or succeeds twice, and the
     expect result.outcome != if result.pass.id == 1 { :unfinished } else { :expired }
   }
 }
+
+test "whatever fails, saves that overlap lose no turn, and each final result is saved once" {
+  sim.set_max_delay(50ms)
+  plan = fake_schedule([("heron", 0m, 1m), ("heron", 4m, 5m), ("heron", 8m, 9m)], until: 12m)
+  report = simulate(
+    except: [:clock_jump],
+    () => postpass.run(
+      plan,
+      _ => [fake_file("photo", "#.#")].list(),
+      on_result: result => {
+        _ = tasks.sleep(10m)
+        Ledger.save(result)
+      },
+      register: handlers => for name in ["acknowledge", "resend"] {
+        handlers.add("heron", name, arrival => transmit(arrival, name))
+      },
+    ),
+  )
+
+  expect report.results().size == 6
+  for result in report.results() {
+    expect result.attempts == 1 and Ledger.saved().count(saved => saved == result) == 1
+  }
+}

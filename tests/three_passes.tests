@@ -152,6 +152,24 @@ test "a slow save of a failure holds up only that handler's retry and its next r
     == ["1 unfinished 1", "2 succeeded 1", "1 expired 1", "3 succeeded 1"]
 }
 
+fn many_passes(count: Size) -> Schedule {
+  passes: List<(Text, Duration, Duration)> =
+    List.filled_by(count, at => ("heron", at * 90m, at * 90m + 10m))
+  fake_schedule(passes, until: count * 90m)
+}
+
+test "after a late start, quick saves are made in the order of their passes" {
+  count = each(2..20)
+  _ = run_at(count * 90m - 1m, many_passes(count))
+  expect Station.saved().map(result => result.pass.id) == List.filled_by(count, at => at + 1)
+}
+
+// If every future pass watched the clock, this would take minutes.
+test "two months of passes go by quickly on a fake clock" {
+  _ = run_at(0m, many_passes(1000))
+  expect Station.starts() == List.filled_by(1000, at => at * 90m + 10m)
+}
+
 type Minute = Int where 0 <= it <= 250
 type PassId = Int where 1 <= it <= 3
 type Attempts = Int where 0 <= it <= 2
