@@ -170,6 +170,28 @@ test "two months of passes go by quickly on a fake clock" {
   expect Station.starts() == List.filled_by(1000, at => at * 90m + 10m)
 }
 
+data DiskOffline {}
+
+fn unreadable(_pass: Pass) -> List<File> { fail DiskOffline {} }
+
+test "an expiry for want of files says so, is handed over once, and survives a restart" {
+  plan = fake_schedule([("heron", 0m, 10m), ("heron", 90m, 100m)], until: 95m)
+  first = postpass.run(
+    plan,
+    unreadable,
+    on_result: result => Station.save(result),
+    register: handlers => handlers.add("heron", "ack", _ => Station.note_start()),
+  )
+
+  saved = Station.saved()
+  expect saved == [saved_as(1, :expired, 0, failed_at: 89m + 30s)]
+  expect "{saved[0]}"
+    == "ack: expired after 0 attempts (last failure: its files couldn't be read: DiskOffline)"
+  expect first.passes[0].read_failure == Failure { at: fake_time(89m + 30s), reason: "DiskOffline" }
+
+  expect run_at(95m, plan, saved).results()[0] == saved[0] and Station.saved().is_empty()
+}
+
 type Minute = Int where 0 <= it <= 250
 type PassId = Int where 1 <= it <= 3
 type Attempts = Int where 0 <= it <= 2
