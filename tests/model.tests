@@ -1,7 +1,8 @@
 // Runs generated schedules and handlers, and compares them with a model that ticks through the
 // time.
 
-import postpass { HandlerResult, Outcome, Pass, Schedule, fake_elapsed, fake_schedule, fake_time }
+import postpass { Failure, HandlerResult, Outcome, Pass, Schedule }
+import postpass { fake_elapsed, fake_schedule, fake_time }
 import tasks
 
 type Minutes = Int where 0 <= it <= 6
@@ -247,5 +248,70 @@ test "however long saves take, they hold up nothing but their own handler's retr
     own = Saved.all().filter(it => it.pass == result.pass and it.name == result.name)
     expect own.filter(it => it.outcome is not :unfinished)
       == [result].filter(it => it.outcome is not :unfinished)
+  }
+}
+
+// How many reads of each pass's files fail before one works.
+type ReadFailures = [Minutes; 5]
+data Unreadable { tries: Int }
+
+Unreadable is Shown {
+  fn text(self) -> Text { "try {@tries}" }
+}
+
+test "what's saved says why a handler never got its files, and changes nothing else" (
+  planned: PlannedPasses,
+  read_failures: ReadFailures,
+  attempts: Minutes,
+  horizon: Horizon,
+) with postpass, Starts = StartLog {}, Saved = SavedResults {} {
+  passes = lay_out(planned)
+  until = horizon * 1m
+  plan = fake_schedule(passes, until)
+  own_failure: Failure? = if attempts == 0 {
+    none
+  } else {
+    Failure { at: fake_time(-1h), reason: "refused" }
+  }
+
+  earlier = plan.passes.map(pass => {
+    HandlerResult { pass, name: "ack", outcome: :unfinished, attempts, last_failure: own_failure }
+  })
+
+  report = postpass.run(
+    plan,
+    pass => {
+      Starts.add(Start { pass_id: pass.id, handler: 0, at: fake_elapsed() })
+      tries = Starts.of_job(pass.id, 0).size
+      if tries <= read_failures[pass.id - 1] { fail Unreadable { tries } }
+      List<postpass.File>()
+    },
+    spacing,
+    earlier: earlier,
+    on_result: result => Saved.add(result),
+    register: handlers => for satellite in Satellite.all {
+      handlers.add(satellite.name, "ack", _ => {})
+    },
+  )
+
+  for before in earlier {
+    at = before.pass.id - 1
+    reading = Behavior {
+      satellite: planned[at].satellite,
+      failures: read_failures[at],
+      is_slow: false,
+    }
+
+    (reads, outcome) = model(passes, at, reading, until)
+    var expected = HandlerResult { ..before, outcome }
+    if outcome is :succeeded { expected.attempts += 1 }
+    if outcome is :expired and reads.last() is some(last_read) {
+      reason = "its files couldn't be read: try {reads.size}"
+      expected.last_failure = Failure { at: fake_time(last_read), reason }
+    }
+
+    expect report.results().filter(it => it.pass == before.pass) == [expected]
+    expect Saved.all().filter(it => it.pass == before.pass)
+      == [expected].filter(it => it.outcome is not :unfinished)
   }
 }
