@@ -8,8 +8,6 @@
   ports, or move it to another thread. It could only be stopped, and then an honest handler that
   needs longer than the limit would never succeed. So the limit is left to each handler's author,
   and README.md says how to yield or set one.
-- **Should the reason that a pass's files couldn't be read be saved?** Today it's only in that run's
-  report. `on_result` and later reports just say that the handlers expired after 0 attempts.
 - **When do retries stop after a satellite's last scheduled pass?** SPEC.md doesn't say. Retrying
   for ever would run into a pass that the package was never told of. So a schedule says `until`
   when it's complete, and a handler that's still owed then is reported as unfinished, not expired.

@@ -48,6 +48,8 @@ demo/main.stet adds a second satellite, retries and an expiry. Build it with `st
 | `unfinished` | It's still owed. In a report, that's because the schedule ended or the run was canceled, and a later run can carry it on. |
 | `cut_short` | It was canceled for another reason, such as a shutdown, and then returned without failing. It may have done only part of its work, and isn't run again. |
 
+If a handler expires because its pass's files couldn't be read, its `last_failure` is the last failed read, with a reason such as `its files couldn't be read: DiskOffline`. Reads don't count among its attempts. One that's left unfinished keeps its own last failure.
+
 ## Restarts and new schedules
 The package saves nothing itself. To carry on without repeating a handler, give the next `run` the results so far, as in `earlier: report.results()`, and keep each satellite's latest pass in the schedule. A report only has its own run's passes and handlers, so keep the older results too if one that you've left out may come back.
 

@@ -5,8 +5,8 @@ import tasks
 import ./chunks { File }
 import ./handlers { Arrival, Handler, Handlers }
 import ./history { History, says }
-import ./progress { Outcome, Progress, Spacing }
-import ./report { HandlerResult, PassReport, Report }
+import ./progress { Failure, Progress, Spacing }
+import ./report { HandlerResult, PassReport, Report, unread_reason }
 import ./retry
 import ./schedule { Pass, Schedule, Window }
 
@@ -186,7 +186,7 @@ fn follow_pass(
 
   results = tasks.map(added, handler => {
     before = past.progress_of(window, handler.name)
-    follow_handler(window, handler, before, arrival, reading.outcome, spacing, on_result)
+    follow_handler(window, handler, before, arrival, reading, spacing, on_result)
   })
 
   read_failure = if arrival is none { reading.last_failure } else { none }
@@ -199,11 +199,11 @@ fn follow_handler(
   handler: Handler,
   before: Progress,
   arrival: Arrival?,
-  read_outcome: Outcome,
+  reading: Progress,
   spacing: Spacing,
   on_result: concurrent fn(HandlerResult),
 ) -> HandlerResult {
-  proved require arrival is not none or read_outcome is :expired | :unfinished
+  proved require arrival is not none or reading.outcome is :expired | :unfinished
 
   claim before call_handler(_, name, given, started_at) {
     name == handler.name
@@ -250,7 +250,10 @@ fn follow_handler(
       work: now => call_handler(handler, handler.name, arrived, now),
     )
   } else if before.outcome is :unfinished {
-    after.outcome = read_outcome
+    after.outcome = reading.outcome
+    if reading.outcome is :expired and reading.last_failure is some(failure) {
+      after.last_failure = Failure { at: failure.at, reason: unread_reason(failure) }
+    }
   }
 
   entry = result_of(window.pass, handler.name, after)

@@ -293,9 +293,9 @@ test "a success skips no handler of another satellite, even with the same pass i
 }
 
 test "a success is still reported after a restart that can never read the files" {
-  (plan, ending) = each(
-    (two_heron_passes(), "expired"),
-    (fake_schedule([("heron", 0m, 10m)], until: 1h), "unfinished"),
+  (plan, ending, reason) = each(
+    (two_heron_passes(), "expired", "its files couldn't be read: disk_busy"),
+    (fake_schedule([("heron", 0m, 10m)], until: 1h), "unfinished", "radio_busy"),
   )
   first = tasks.limit_waits(11m, () => {
     run(plan, no_files, spacing: 5m, register: add_steady_and_flaky)
@@ -313,7 +313,7 @@ test "a success is still reported after a restart that can never read the files"
 
   expect results_in(second)[..2] == [
     "heron pass 1 steady: succeeded after 1 attempt",
-    "heron pass 1 flaky: {ending} after 1 attempt (last failure: radio_busy)",
+    "heron pass 1 flaky: {ending} after 1 attempt (last failure: {reason})",
   ]
   expect Journal.events.sorted() == ["10m flaky", "10m steady"]
 }

@@ -58,11 +58,13 @@ Report is Shown {
 
 fn PassReport.lines(self) -> List<Text> {
   var lines: List<Text> = ["{@pass}, {@pass.opens} to {@pass.closes}"]
-  if @read_failure is some(failure) { lines.push("  its files couldn't be read: {failure.reason}") }
+  if @read_failure is some(failure) { lines.push("  {unread_reason(failure)}") }
   if @handlers.is_empty() { lines.push("  no handlers") }
   for handler in @handlers { lines.push("  {handler}") }
   lines
 }
+
+internal fn unread_reason(read: Failure) -> Text { "its files couldn't be read: {read.reason}" }
 
 HandlerResult is Shown {
   fn text(self) -> Text {
