@@ -192,6 +192,21 @@ test "an expiry for want of files says so, is handed over once, and survives a r
   expect run_at(95m, plan, saved).results()[0] == saved[0] and Station.saved().is_empty()
 }
 
+test "a handler that's cut short by a cancel is handed over once" {
+  _ = tasks.limit_waits(
+    20m,
+    () => postpass.run(
+      three_passes(),
+      no_files,
+      on_result: result => Station.save(result),
+      register: handlers => handlers.add("heron", "ack", _ => { _ = tasks.sleep(1h) }),
+    ),
+  )
+
+  expect Station.saved().map(result => (result.pass.id, result.outcome, Int(result.attempts)))
+    == [(1, :cut_short, 1)]
+}
+
 type Minute = Int where 0 <= it <= 250
 type PassId = Int where 1 <= it <= 3
 type Attempts = Int where 0 <= it <= 2
