@@ -31,6 +31,7 @@
    and disjoint, and their total length is the number of set bits.
 5. The missing ranges are exactly the rest of the file.
 6. The report lists every pass, and says what really happened to each of its handlers.
+7. A run hands over each new final result exactly once.
 
 ## Other rules
 - A pass is open at the instant that it opens, and closed at the instant that it closes. If the next

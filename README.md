@@ -87,17 +87,18 @@ test "a request that never gets through expires" with postpass {
 - **An expiry after 0 attempts.** If `earlier` has no attempts for a handler, and doesn't settle it, the report repeats its expiry if the next pass had opened as the run began. If that pass hadn't opened, what the run takes from `earlier` is the same as if nothing had been saved.
 - **Retries.** The rule for what a handler does next says "run" exactly when it's still owed, its window is open, and the spacing since its last failure has passed. For one that's owed, it says "expired" exactly when the next pass has opened. The loop makes an attempt only when that rule says so, for handlers and reads alike, and counts each one that began. The times that it works out for canceling and stopping an attempt are no later than the end of the window.
 - **The report** has each pass once, in the order that they open, with exactly its satellite's handlers. A handler is reported as succeeded only if it returned, or `earlier` says so.
-- **Saving.** When a handler is settled, the result that's reported is the last one handed to `on_result`. Any that came while it was being retried say `unfinished`, and nothing is handed over for one that `earlier` has settled. The retry loop announces each failed attempt before it waits, tries again or returns.
+- **Saving.** A run hands each new final result to `on_result` exactly once, and it's the one in the report. It's the last that's handed over for that handler and pass, and any before it say `unfinished`. Nothing is handed over for an earlier result that still stands. The retry loop announces each failed attempt before it waits, tries again or returns.
 
 ### Where the proofs stop
 - They begin below `run`, once the handlers are registered. That `run` passes on its arguments and the time at which it began, and its default spacing, are only tested.
-- Spacing and success are proved for one pass at a time. That the spacing reaches each pass, and each new result reaches the report unchanged, are only tested.
+- Spacing and success are proved for one pass at a time. That the spacing reaches each pass is only tested.
+- "Exactly once" is proved for each handler's turn, together with there being one turn for each result in the report, and no saves outside a turn. It's about a run that returns.
 - They name the small helpers that call a handler and `on_result`, and wouldn't see new code that went around those.
 - They're about when a handler starts, and not how long it goes on, or whether it's held up. They assume that every task gets to run.
 - They're made for the failure types and closures in this repository, and suppose that your handlers don't call `run` themselves.
 
 ## What's only tested
-- That an owed handler does run, on time, and is retried until it expires, with each failure's time and reason recorded. Also that each announced failure reaches `on_result`, that no result is handed over twice, and that an unfinished handler carries its attempts and spacing over a restart or a crash.
+- That an owed handler does run, on time, and is retried until it expires, with each failure's time and reason recorded. Also that each announced failure reaches `on_result`, that it does so only once, and that an unfinished handler carries its attempts and spacing over a restart or a crash.
 - That a slow save holds up nothing but its own handler's retry and results for that pass, and that `run` waits for it.
 - That a running handler is canceled and stopped in time, that one which returns too late is reported as expired, and that one which is stopped just after it has returned isn't run again.
 - That the files are read once and reach each handler, what happens if they can't be read, and noticing that the clock was set.

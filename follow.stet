@@ -57,6 +57,13 @@ internal fn follow_schedule(
     repeats_earlier(entry, earlier, plan.has_next_opened(entry.pass, began_at))
   }
 
+  // Each result in the report comes from one turn of its handler, and nothing else hands one over.
+  // So what `follow_handler` claims of its saves holds for the whole run.
+  claim if succeeds { follow_pass.calls.size == plan.passes.size }
+  claim every entry in result.passes { follow_pass returned entry }
+  claim never uses follow_handler except [follow_pass]
+  claim never uses hand_over except [follow_handler]
+
   past = History.new(earlier, began_at)
 
   // Each satellite has a task of its own, so one's retries never hold up another's handlers.
@@ -64,6 +71,10 @@ internal fn follow_schedule(
   entries = tasks.map(by_satellite, windows => {
     follow_satellite(windows, registered, past, spacing, read_files, on_result)
   })
+
+  prove every group in entries {
+    every entry in group { follow_pass returned entry }
+  }
 
   prove every at, group in entries { group.size == by_satellite[at].size }
   prove entries.map(group => group.size) == by_satellite.map(group => group.size)
@@ -102,6 +113,7 @@ fn follow_satellite(
   }
 
   claim if succeeds { follow_pass.calls.size == windows.size }
+  claim every entry in result { follow_pass returned entry }
   claim result.size == windows.size
   claim every at, entry in result { entry.pass == windows[at].pass }
   claim every at, entry in result {
@@ -156,7 +168,11 @@ fn follow_pass(
   }
 
   // Each handler has one turn, and it and the read are retried in this window with this spacing.
-  claim follow_handler.calls.size == added.size
+  claim if succeeds { follow_handler.calls.size == added.size }
+  claim every line in result.handlers {
+    any follow_handler returned ended { ended == line }
+  }
+
   claim before retry.run(_, given_window, given_spacing) {
     given_window == window and given_spacing == spacing
   }
@@ -172,6 +188,17 @@ fn follow_pass(
       past.progress_of(window, entry.name).outcome is :succeeded
         or call_handler(_, entry.name) returned _
     }
+  }
+
+  // Every final result that's new is handed over, and no earlier one that still stands is.
+  claim before hand_over(saved, _) {
+    saved.pass == window.pass and past.progress_of(window, saved.name).outcome is :unfinished
+  }
+
+  claim every line in result.handlers {
+    line.outcome is :unfinished
+      or past.progress_of(window, line.name).outcome is not :unfinished
+      or hand_over(line) returned _
   }
 
   pass = window.pass
@@ -228,8 +255,14 @@ fn follow_handler(
   claim result.pass == window.pass and result.name == handler.name
   claim if before.outcome is not :unfinished { says(result, before) }
 
-  // A new outcome is handed over last, and until then it's only said that the handler is still
-  // owed.
+  // A new final result is handed over once, and last. Until then it's only said that the handler is
+  // still owed.
+  claim if result.outcome != before.outcome { hand_over(result).calls.size == 1 }
+  claim every hand_over(saved, _) returned _ { saved.outcome is :unfinished or saved == result }
+  claim before hand_over(_, _) {
+    every hand_over(saved, _) returned _ { saved.outcome is :unfinished }
+  }
+
   claim if before.outcome is not :unfinished { hand_over never called }
   claim result.outcome == before.outcome
     or (last hand_over(saved, _) returned _ and saved == result)
