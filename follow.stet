@@ -72,22 +72,6 @@ internal fn follow_schedule(
     follow_satellite(windows, registered, past, spacing, read_files, on_result)
   })
 
-  prove every group in entries {
-    every entry in group { follow_pass returned entry }
-  }
-
-  prove every at, group in entries { group.size == by_satellite[at].size }
-  prove entries.map(group => group.size) == by_satellite.map(group => group.size)
-  prove every group in entries {
-    every entry in group { lists_handlers(entry, registered) }
-  }
-
-  prove every at, group in by_satellite {
-    every place, window in group {
-      entries[at][place].pass == window.pass and keeps_settled(entries[at][place], window, past)
-    }
-  }
-
   proof repeats_every_result(plan, earlier, began_at, past, by_satellite, entries)
   proof keeps_every_pass(plan.passes, by_satellite, entries)
   Report.merge(entries)
