@@ -1,24 +1,10 @@
 # Notes
 
 ## Open questions
-- **Should a handler be stopped if it computes for long without waiting?** Today it isn't, and it
-  holds up every other handler, of any satellite, for as long as its own window lasts. That can
-  break rules 1 and 2: one that's held up for its whole window expires after 0 attempts, and one
-  that had already begun can resume for a moment during its pass. Stet can't pause code that uses
-  ports, or move it to another thread. It could only be stopped, and then an honest handler that
-  needs longer than the limit would never succeed. So the limit is left to each handler's author,
-  and README.md says how to yield or set one.
-- **When do retries stop after a satellite's last scheduled pass?** SPEC.md doesn't say. Retrying
-  for ever would run into a pass that the package was never told of. So a schedule says `until`
-  when it's complete, and a handler that's still owed then is reported as unfinished, not expired.
-- **What of a handler that's in the middle of its work as the next pass opens?** Stopping it takes
-  time, so it's canceled 200 ms early, stopped 100 ms early, and reported as expired. "Never during
-  a pass" wins over a handler that would just have made it. A blocking call, a cleanup and
-  `tasks.uncanceled` can't be interrupted, so they can still reach into the pass, which breaks
-  rule 1. The handler is then reported as expired too.
-- **Is a handler run again if a shutdown interrupts it?** If it fails, yes. If it returns normally,
-  nobody can tell how much of its work it did. "Runs once" wins, so it's reported as `cut_short`,
-  and isn't run again.
+- **Is it acceptable that a save which blocks or computes, and doesn't wait, still holds up other
+  passes?** That breaks rule 2. `on_result` shares one thread with the handlers, most calls on files
+  block it, and Stet doesn't let a package use another. The owner has accepted this limit for
+  handlers, but hasn't been asked about saves or reads. README.md says how to avoid it.
 
 ## Rules that must always hold
 1. A handler never runs while a pass of its satellite is open.
@@ -33,7 +19,20 @@
 6. The report lists every pass, and says what really happened to each of its handlers.
 7. A run hands over each new final result exactly once.
 
+The owner accepts these limits to rules 1 and 2, so long as README.md warns of them:
+- There's no default limit on how long a handler computes. One that computes without waiting, or
+  blocks, holds up every other handler, of any satellite. One that's held up for its whole window
+  expires after 0 attempts, and one that had already begun can resume for a moment during its pass.
+- A blocking call, a cleanup and `tasks.uncanceled` can't be interrupted, so they can reach into the
+  next pass. The handler is then reported as expired.
+
 ## Other rules
+- Nothing runs from the schedule's `until` on. A handler that's still owed then is reported as
+  unfinished, and not as expired.
+- A running handler is canceled 200 ms before the next pass opens, stopped 100 ms before, and
+  reported as expired, even if it would just have made it.
+- A handler that a shutdown interrupts is still owed if it fails. If it returns normally, it's
+  reported as `cut_short` and isn't run again, though it may have done only part of its work.
 - A pass is open at the instant that it opens, and closed at the instant that it closes. If the next
   one opens at that same instant, the first one's handlers expire without running.
 - A schedule is refused if a pass doesn't open before it closes, or if two passes of one satellite
@@ -48,6 +47,8 @@
   same ones. A read that fails is retried as a handler is. If none works, no handler runs, and the
   pass's `read_failure` says why. Nothing is read if no handler is owed. A later run reads them
   again at once, if a handler is still owed.
+- Only a read that failed in the run that expires a handler becomes its last failure. Reads that
+  failed before a restart aren't saved.
 - If a run starts late, a pass whose next pass has already opened is reported with its handlers
   expired after 0 attempts. One whose window is still open is followed up at once.
 - Two handlers of one satellite can't share a name. A satellite that has no pass in the schedule may

@@ -59,7 +59,9 @@ Passes are matched by satellite and id, so their times may be corrected.
 
 To survive a crash, pass `on_result: result => …`, which gets each result as soon as it's known: an `unfinished` one after each attempt that fails, and then the final one. Save them there, and pass them as `earlier`, oldest first. You only need each handler's latest for a pass. If the program dies before an attempt's result is saved, that attempt isn't counted, and is made again even if it had succeeded.
 
-Keep `on_result` quick, since that handler's retry waits for its failure to be saved, and can expire meanwhile. No read and no other handler waits for it, and nor does the same handler for another pass. One handler's results for one pass are handed over one after another, but other calls may overlap while one waits: after a late start, there can be one for every handler of every missed pass. `run` returns only once every save has ended. Once the run is canceled, it has 5 s to save. It mustn't panic, since only handlers and reads are isolated.
+Keep `on_result` quick, since that handler's retry waits for its failure to be saved, and can expire meanwhile. No read and no other handler waits for it, and nor does the same handler for another pass. One handler's results for one pass are handed over one after another, but other calls may overlap while one waits: after a late start, there can be one for every handler of every missed pass. `run` returns only once every save has ended.
+
+That's for a save that waits, as one over the network does. One that computes or blocks holds up everything, as a handler would, and most calls on files block. So if your disk may stall, save inside `cores.without_blocking(() => …)`. Once the run is canceled, `on_result` has 5 s to save. It mustn't panic, since only handlers and reads are isolated.
 
 ## Testing your handlers
 In a .tests file, `with postpass` gives a test a fake clock, on which hours pass at once.
