@@ -13,6 +13,20 @@ internal type History { jobs: Map<Job, List<HandlerResult>>, began_at: Moment }
 internal fn History.new(results: [HandlerResult], began_at: Moment) -> History {
   claim result.follows(results, began_at)
 
+  // A handler that's still owed carries on from where it was left.
+  claim every window: Window {
+    every handler: Text {
+      has_next_opened = window.has_expired(began_at)
+      progress = result.progress_of(window, handler)
+      if standing(results, window.pass, handler, has_next_opened) is none {
+        match left_at(results, window.pass, handler) {
+          some(left) if left.attempts > 0 or has_next_opened => says(left, progress)
+          else => progress == Progress {}
+        }
+      }
+    }
+  }
+
   // Nothing that was saved holds up a handler that has never been tried, if there's still time.
   claim every window: Window {
     every handler: Text {
@@ -86,6 +100,17 @@ internal spec fn standing(
   } else {
     results.first_where(earlier => is_about(earlier, pass, handler) and settles(earlier))
   }
+}
+
+// A handler's last result, or its last with attempts if it has ever been said to have expired.
+spec fn left_at(results: [HandlerResult], pass: Pass, handler: Text) -> HandlerResult? {
+  has_expiry = any earlier in results {
+    is_about(earlier, pass, handler) and earlier.outcome is :expired
+  }
+
+  results.last_where(
+    earlier => is_about(earlier, pass, handler) and (earlier.attempts > 0 or not has_expiry)
+  )
 }
 
 internal spec fn is_settled(results: [HandlerResult], pass: Pass, handler: Text) -> Bool {
