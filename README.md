@@ -94,10 +94,10 @@ test "a request that never gets through expires" with postpass {
 ### Where the proofs stop
 - They begin below `run`, once the handlers are registered. That `run` passes on its arguments and the time at which it began, and its default spacing, are only tested.
 - Spacing and success are proved for one pass at a time. That the spacing reaches each pass is only tested.
-- "Exactly once" is proved for each handler's turn, together with there being one turn for each result in the report, and no saves outside a turn. It's about a run that returns.
 - They name the small helpers that call a handler and `on_result`, and wouldn't see new code that went around those.
 - They're about when a handler starts, and not how long it goes on, or whether it's held up. They assume that every task gets to run.
 - They're made for the failure types and closures in this repository, and suppose that your handlers don't call `run` themselves.
+- "Exactly once" is proved for each handler's turn, together with there being one turn for each result in the report, and no saves outside a turn. It's about a run that returns.
 
 ## What's only tested
 - That an owed handler does run, on time, and is retried until it expires, with each failure's time and reason recorded. Also that each announced failure reaches `on_result`, that it does so only once, and that an unfinished handler carries its attempts and spacing over a restart or a crash.

@@ -72,6 +72,14 @@ internal fn follow_schedule(
     follow_satellite(windows, registered, past, spacing, read_files, on_result)
   })
 
+  // What holds of each satellite's entries still does once they're merged. Without this step, the
+  // proof needs a long search.
+  prove every group in entries {
+    every entry in group {
+      follow_pass returned entry and lists_handlers(entry, registered)
+    }
+  }
+
   proof repeats_every_result(plan, earlier, began_at, past, by_satellite, entries)
   proof keeps_every_pass(plan.passes, by_satellite, entries)
   Report.merge(entries)

@@ -2,7 +2,7 @@
 
 import ./schedule { Window }
 
-// Only an unfinished job is ever run again.
+// Only an unfinished job is ever run again. One that expired after 0 attempts may be owed afresh.
 pub type Outcome =
   | succeeded
   | expired     // It hadn't finished in time for its satellite's next pass.
