@@ -1,34 +1,42 @@
 # Notes
 
 ## Open questions
-- **Is it acceptable that a save which blocks or computes, and doesn't wait, still holds up other
-  passes?** That breaks rule 2. `on_result` shares one thread with the handlers, most calls on files
-  block it, and Stet doesn't let a package use another. The owner has accepted this limit for
-  handlers, but hasn't been asked about saves or reads. README.md says how to avoid it.
+- **Is it acceptable that the stop of a handler which computes without waiting can't move?** Stet
+  doesn't let a package move a deadline, and only a deadline or a limit on CPU time stops such work.
+  So an attempt that starts while new schedules may still come gets no deadline, and is stopped if
+  it computes, without a wait, for all the time that it had as it started. One that never waits is
+  stopped about on time. One that waits first can compute into the next pass (rule 1), or be stopped
+  and retried though a new schedule gave it more time (rule 8). README.md says how to avoid both.
 
 ## Rules that must always hold
-1. A handler never runs while a pass of its satellite is open.
+1. A handler never runs while a pass of its satellite is open, and never starts then by the schedule
+   that's in force at that moment.
 2. A handler that has never been tried for a pass gets its turn if a run finds its window open,
    whatever was saved before and however long other passes' saves take. Once it has succeeded, it
-   never runs for that pass again.
+   never runs for that pass again, whatever schedules follow.
 3. A handler that fails is tried again, never sooner than its spacing, until that satellite's next
    pass opens. Then it's reported as expired.
 4. Only chunks that arrived are acknowledged, and all of them are: the received ranges are sorted
    and disjoint, and their total length is the number of set bits.
 5. The missing ranges are exactly the rest of the file.
-6. The report lists every pass, and says what really happened to each of its handlers.
-7. A run hands over each new final result exactly once.
+6. The report lists every listed or kept pass once, with its latest times, and says what really
+   happened to each of its handlers.
+7. A run hands over each new final result exactly once, and one handler's results for a pass in
+   order.
+8. A new schedule never interrupts a handler that still has time under it, and never loses one
+   that's owed for a pass that it keeps.
 
 The owner accepts these limits to rules 1 and 2, so long as README.md warns of them:
 - There's no default limit on how long a handler computes. One that computes without waiting, or
   blocks, holds up every other handler, of any satellite. One that's held up for its whole window
   expires after 0 attempts, and one that had already begun can resume for a moment during its pass.
+  A save or a read that blocks or computes holds up the rest in the same way.
 - A blocking call, a cleanup and `tasks.uncanceled` can't be interrupted, so they can reach into the
   next pass. The handler is then reported as expired.
 
 ## Other rules
 - Nothing runs from the schedule's `until` on. A handler that's still owed then is reported as
-  unfinished, and not as expired.
+  unfinished, and not as expired, unless a new schedule carries it on or expires it.
 - A running handler is canceled 200 ms before the next pass opens, stopped 100 ms before, and
   reported as expired, even if it would just have made it.
 - A handler that a shutdown interrupts is still owed if it fails. If it returns normally, it's
@@ -43,10 +51,13 @@ The owner accepts these limits to rules 1 and 2, so long as README.md warns of t
   in a window's last 400 ms is canceled halfway to the end, and stopped at three quarters.
 - If the run is canceled, so is each running handler, and one that's still going 100 ms later is
   stopped.
-- A pass's files are read once, after it closes, and all of its handlers and their retries see the
-  same ones. A read that fails is retried as a handler is. If none works, no handler runs, and the
-  pass's `read_failure` says why. Nothing is read if no handler is owed. A later run reads them
-  again at once, if a handler is still owed.
+- A pass's files are read after it closes, and all of its handlers and their retries see the same
+  ones. A read that fails is retried as a handler is. If none works, no handler runs, and the pass's
+  `read_failure` says why. Nothing is read if no handler is owed. A later run reads them again at
+  once, if a handler is still owed.
+- A run reads them again only if a new schedule has the pass close later than that read began. No
+  attempt starts until the new read has worked. A handler that's running counts as owed, and keeps
+  the files that it was given.
 - Only a read that failed in the run that expires a handler becomes its last failure. Reads that
   failed before a restart aren't saved.
 - If a run starts late, a pass whose next pass has already opened is reported with its handlers
@@ -60,7 +71,14 @@ The owner accepts these limits to rules 1 and 2, so long as README.md warns of t
   that's waiting for its turn notices a change within a minute.
 - Among `earlier` results for one handler and pass, the first success, `cut_short` or expiry after
   one or more attempts is final. Failing that, if there's an expiry after 0 attempts, the last result
-  with attempts counts, or else the last such expiry. Otherwise the last one counts. Results for
-  passes that aren't in the schedule are ignored.
-- Whether an expiry after 0 attempts stands is decided once, by the clock as the run begins. If the
-  handler is owed afresh and expires again, that's a new result, and is handed over.
+  with attempts counts, or else the last such expiry. Otherwise the last one counts. Results for a
+  pass that isn't in the schedule count once a new schedule brings it in.
+- Whether an expiry after 0 attempts stands is decided by the clock as the run begins, and again as
+  each new schedule is taken. If the handler is owed afresh, it doesn't wait for its expiry to be
+  saved, and its read has no spacing to wait out. If it expires again, that's a new result, and is
+  handed over.
+- A pass that a new schedule leaves out is kept if it has opened by its latest times, even at that
+  very instant, and even if that was after the old schedule's end.
+- If a new schedule ends a running handler's window in under 200 ms, it's canceled at once. The time
+  from its cancel to its stop is set as it starts: 100 ms, or less in a window's last 400 ms.
+- A result that's handed over has the pass's times as they were when the result became known.
