@@ -12,6 +12,11 @@ Pass is Shown {
   fn text(self) -> Text { "{@satellite} pass {@id}" }
 }
 
+// What a pass is matched by, since a new schedule may have corrected its times.
+internal data PassKey { satellite: Text, id: Int }
+
+internal fn Pass.key(self) -> PassKey { PassKey { satellite: @satellite, id: @id } }
+
 // `passes` are in the order that they open, and include every pass that's open before `until`.
 pub type Schedule { pub readonly passes: List<Pass>, pub readonly until: Moment }
   claim every pass in @passes { pass.opens < pass.closes }
@@ -44,6 +49,26 @@ pub fn Schedule.new(passes: [Pass], until: Moment) -> Schedule fails ScheduleErr
   check_ids(in_order)
   check_times(in_order)
   Schedule { passes: in_order, until }
+}
+
+// What's in force once `next` is taken at `now`: its passes and its end, and each pass that it
+// leaves out and that has already opened.
+internal fn Schedule.replaced_by(self, next: Schedule, now: Moment) -> Schedule
+    fails ScheduleError {
+  claim fails == any kept in @passes {
+    is_kept(kept, next, now) and any listed in next.passes { overlap(kept, listed) }
+  }
+
+  claim if succeeds {
+    result.until == next.until and every pass: Pass {
+      result.passes.has(pass)
+        == (next.passes.has(pass) or (@passes.has(pass) and is_kept(pass, next, now)))
+    }
+  }
+
+  listed = Set.of(next.passes.map(pass => pass.key()))
+  kept = @passes.filter(pass => pass.opens <= now and not listed.has(pass.key()))
+  Schedule.new(kept + next.passes, next.until)
 }
 
 fn check_ids(passes: [Pass]) fails ScheduleError {
@@ -185,6 +210,15 @@ spec fn is_valid(passes: [Pass]) -> Bool {
 
 spec fn are_apart(a: Pass, b: Pass) -> Bool {
   a.satellite != b.satellite or (a.id != b.id and (a.closes <= b.opens or b.closes <= a.opens))
+}
+
+spec fn overlap(a: Pass, b: Pass) -> Bool {
+  a.satellite == b.satellite and a.opens < b.closes and b.opens < a.closes
+}
+
+spec fn is_kept(pass: Pass, next: Schedule, now: Moment) -> Bool {
+  pass.opens <= now
+    and every listed in next.passes { listed.satellite != pass.satellite or listed.id != pass.id }
 }
 
 spec fn have_distinct_ids(passes: [Pass]) -> Bool {

@@ -41,6 +41,32 @@ test "a refusal names the passes at fault" {
   expect refusal_of(first, pass_of("tern", 1, 30, 30)) == "tern pass 1 has to open before it closes"
 }
 
+fn two_passes_each() -> Schedule {
+  heron = [pass_of("heron", 1, 0, 10), pass_of("heron", 2, 90, 100)]
+  tern = [pass_of("tern", 1, 5, 25), pass_of("tern", 2, 25, 30)]
+  Schedule.new(heron.list() + tern.list(), until: minute(200))
+}
+
+test "a new schedule keeps the passes that it leaves out only if they have opened" {
+  moved = pass_of("heron", 1, 1, 11)
+  next = Schedule.new([moved], until: minute(50))
+
+  in_force = two_passes_each().replaced_by(next, minute(25) - 1us)
+  expect in_force.passes == [moved, pass_of("tern", 1, 5, 25)] and in_force.until == minute(50)
+  expect two_passes_each().replaced_by(next, minute(25)).passes
+    == in_force.passes + [pass_of("tern", 2, 25, 30)]
+}
+
+test "a new schedule is refused if it overlaps a kept pass, and not if that one is dropped" {
+  late = pass_of("heron", 7, 95, 105)
+  next = Schedule.new([late], until: minute(200))
+  expect two_passes_each().replaced_by(next, minute(89)) succeeds
+  expect two_passes_each().replaced_by(next, minute(90)) fails ScheduleError.overlap(
+    pass_of("heron", 2, 90, 100),
+    late,
+  )
+}
+
 // With so few values, ties and overlaps are common.
 type Few = Int where 0 <= it <= 7
 data SmallPass { is_heron: Bool, id: Few, opens: Few, closes: Few }
