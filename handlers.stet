@@ -64,6 +64,13 @@ internal fn Handlers.of_satellite(self, satellite: Str) -> [Handler] {
   added
 }
 
+// Each satellite's handlers by name, since shared state can't hold their code.
+internal fn Handlers.names(self) -> Map<Text, List<Text>> {
+  var names = Map<Text, List<Text>>()
+  for satellite, added in @by_satellite { names[satellite] = added.map(handler => handler.name) }
+  names
+}
+
 internal spec fn Handlers.names_of(self, satellite: Str) -> [Text] {
   @of_satellite(satellite).map(handler => handler.name)
 }

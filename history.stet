@@ -7,21 +7,23 @@ import ./schedule { Pass, Window }
 // A pass's times are left out, since a new schedule may have corrected them.
 data Job { satellite: Text, pass_id: Int, handler: Text }
 
-// Each job's results, in the order that they were given to the run that began at `began_at`.
-internal type History { jobs: Map<Job, List<HandlerResult>>, began_at: Moment }
+// Each job's results, in the order that they were given to the run.
+internal type History { jobs: Map<Job, List<HandlerResult>> }
 
-internal fn History.new(results: [HandlerResult], began_at: Moment) -> History {
-  claim result.follows(results, began_at)
+internal fn History.new(results: [HandlerResult]) -> History {
+  claim result.follows(results)
 
   // A handler that's still owed carries on from where it was left.
   claim every window: Window {
     every handler: Text {
-      has_next_opened = window.has_expired(began_at)
-      progress = result.progress_of(window, handler)
-      if standing(results, window.pass, handler, has_next_opened) is none {
-        match left_at(results, window.pass, handler) {
-          some(left) if left.attempts > 0 or has_next_opened => says(left, progress)
-          else => progress == Progress {}
+      every now: Moment {
+        has_next_opened = window.has_expired(now)
+        progress = result.progress_of(window, handler, now)
+        if standing(results, window.pass, handler, has_next_opened) is none {
+          match left_at(results, window.pass, handler) {
+            some(left) if left.attempts > 0 or has_next_opened => says(left, progress)
+            else => progress == Progress {}
+          }
         }
       }
     }
@@ -30,16 +32,19 @@ internal fn History.new(results: [HandlerResult], began_at: Moment) -> History {
   // Nothing that was saved holds up a handler that has never been tried, if there's still time.
   claim every window: Window {
     every handler: Text {
-      if is_untried(results, window.pass, handler) and not window.has_expired(began_at) {
-        result.progress_of(window, handler) == Progress {}
+      every now: Moment {
+        if is_untried(results, window.pass, handler) and not window.has_expired(now) {
+          result.progress_of(window, handler, now) == Progress {}
+        }
       }
     }
   }
 
-  History { jobs: results.group_by(earlier => job_of(earlier.pass, earlier.name)), began_at }
+  History { jobs: results.group_by(earlier => job_of(earlier.pass, earlier.name)) }
 }
 
-internal fn History.progress_of(self, window: Window, handler: Str) -> Progress {
+// Where a handler stands, if a schedule brings its pass in at `now`.
+internal fn History.progress_of(self, window: Window, handler: Str, now: Moment) -> Progress {
   own: [HandlerResult] = @jobs.get(job_of(window.pass, handler)) else []
   latest = own.last() else return Progress {}
   if own.first_where(is_final) is some(final) { return progress_in(final) }
@@ -51,7 +56,7 @@ internal fn History.progress_of(self, window: Window, handler: Str) -> Progress 
   }
 
   // A wrong clock or schedule can expire a handler before its turn, and misdate a failed read.
-  if counted.attempts == 0 and not window.has_expired(@began_at) { return Progress {} }
+  if counted.attempts == 0 and not window.has_expired(now) { return Progress {} }
   progress_in(counted)
 }
 
@@ -73,13 +78,15 @@ fn job_of(pass: Pass, handler: Str) -> Job {
 }
 
 // A handler is let off exactly when a result of its own still stands.
-internal spec fn History.follows(self, results: [HandlerResult], began_at: Moment) -> Bool {
+internal spec fn History.follows(self, results: [HandlerResult]) -> Bool {
   every window: Window {
     every handler: Text {
-      progress = @progress_of(window, handler)
-      match standing(results, window.pass, handler, window.has_expired(began_at)) {
-        some(kept) => says(kept, progress)
-        none => progress.outcome is :unfinished
+      every now: Moment {
+        progress = @progress_of(window, handler, now)
+        match standing(results, window.pass, handler, window.has_expired(now)) {
+          some(kept) => says(kept, progress)
+          none => progress.outcome is :unfinished
+        }
       }
     }
   }

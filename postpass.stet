@@ -6,6 +6,8 @@ import runs
 import ./chunks
 import ./follow { ReadFailure, follow_schedule }
 import ./handlers
+import ./history { History }
+import ./ledger { Books, Ledger }
 import ./progress
 import ./report
 import ./schedule
@@ -47,19 +49,22 @@ pub fn run<E: Shown>(
   on_result: scope concurrent fn(HandlerResult) = discard,
   register: scope fn(edit Handlers) fails RepeatedHandler,
 ) -> Report fails RepeatedHandler uses Clock, tasks, Timer {
-  runs.keeping(() => {
-    var registered = Handlers.new()
-    register(edit registered)
-    follow_schedule(
-      plan,
-      registered,
-      earlier,
-      Clock.now(),
-      spacing,
-      pass => read_files(pass) catch problem { fail ReadFailure { reason: "{problem}" } },
-      on_result,
-    )
-  })
+  with Ledger = Books.new(History.new(earlier)) {
+    runs.keeping(() => {
+      var registered = Handlers.new()
+      register(edit registered)
+      Ledger.begin(registered.names(), plan, Clock.now())
+      follow_schedule(
+        plan,
+        registered,
+        spacing,
+        pass => read_files(pass) catch problem { fail ReadFailure { reason: "{problem}" } },
+        on_result,
+      )
+
+      Ledger.report()
+    })
+  }
 }
 
 // What `run` does with each result by default. It's still in the report.

@@ -86,6 +86,11 @@ test "the report lists each pass, with its handlers' outcomes" {
     """
 }
 
+test "passes that open together are reported in the order of their satellites' first passes" {
+  plan = fake_schedule([("heron", 0m, 10m), ("tern", 30m, 40m), ("heron", 30m, 40m)], until: 1h)
+  expect run(plan, no_files, register: _ => {}).passes.map(entry => entry.pass.id) == [1, 3, 2]
+}
+
 test "a handler that hangs holds up neither the others nor the next pass's" {
   _ = run(two_heron_passes(), no_files, register: added => {
     added.add("heron", "hang", _ => { _ = tasks.sleep(forever) })

@@ -1,7 +1,7 @@
 // What happened after each pass.
 
 import json { Json }
-import ./progress { Failure, Outcome }
+import ./progress { Failure, Outcome, Progress }
 import ./schedule { Pass }
 
 // Every pass of the schedule, in the order that they open.
@@ -24,29 +24,9 @@ Report is Json
 PassReport is Json
 HandlerResult is Json
 
-// Puts each satellite's entries together, in the order that their passes open.
-internal fn Report.merge(groups: [List<PassReport>]) -> Report {
-  claim result.passes.size == groups.sum(group => group.size)
-  claim every group in groups {
-    every entry in group {
-      any kept in result.passes { identical(kept, entry) }
-    }
-  }
-
-  claim every kept in result.passes {
-    any group in groups {
-      any entry in group { identical(kept, entry) }
-    }
-  }
-
-  claim every j in 0..result.passes.size {
-    every i in 0..j { result.passes[i].pass.opens <= result.passes[j].pass.opens }
-  }
-
-  all = groups.flat_map(group => group)
-  proof sum_by_pieces(all, groups, _ => 1)
-  in_order = all.sorted_by(entry => entry.pass.opens)
-  Report { passes: in_order }
+internal fn HandlerResult.new(pass: Pass, name: Str, so_far: Progress) -> HandlerResult {
+  Progress { outcome, attempts, last_failure } = so_far
+  HandlerResult { pass, name, outcome, attempts, last_failure }
 }
 
 // Every handler's result for every pass, as the next run takes them.

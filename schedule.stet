@@ -51,6 +51,8 @@ pub fn Schedule.new(passes: [Pass], until: Moment) -> Schedule fails ScheduleErr
   Schedule { passes: in_order, until }
 }
 
+internal fn Schedule.empty() -> Schedule { Schedule { passes: [], until: Moment.epoch() } }
+
 // What's in force once `next` is taken at `now`: its passes and its end, and each pass that it
 // leaves out and that has already opened.
 internal fn Schedule.replaced_by(self, next: Schedule, now: Moment) -> Schedule
@@ -186,6 +188,21 @@ internal fn Schedule.windows_by_satellite(self) -> List<List<Window>> {
   groups = all.group_by(window => window.pass.satellite)
   proof sum_by_groups(all, window => window.pass.satellite, groups, _ => 1)
   groups.values()
+}
+
+// Passes that open together go in the order of their satellites' first passes.
+internal fn Schedule.in_report_order(self) -> List<Pass> {
+  claim is_permutation(result, @passes)
+  claim every j in 0..result.size {
+    every i in 0..j { result[i].opens <= result[j].opens }
+  }
+
+  var ranks = Map<Text, Size>()
+  for pass in @passes {
+    if not ranks.has(pass.satellite) { ranks[pass.satellite] = ranks.size }
+  }
+
+  @passes.sorted_by(pass => (pass.opens, ranks[pass.satellite]))
 }
 
 // By this time `pass` has closed, no later pass of its satellite has opened, and no other is open.
