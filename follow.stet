@@ -1,13 +1,12 @@
 // Follows a schedule: each satellite, each of its passes, and each of their handlers.
 
-import clock
 import tasks
 import ./chunks { File }
 import ./handlers { Arrival, Handler, Handlers }
 import ./ledger { Ledger }
 import ./progress { Failure, Progress, Spacing }
 import ./report { HandlerResult, unread_reason }
-import ./retry
+import ./retry { Outlook }
 import ./schedule { Pass, Schedule, Window }
 
 // `read_files` may fail with any type, so only the text is kept.
@@ -17,9 +16,47 @@ ReadFailure is Shown {
   fn text(self) -> Text { @reason }
 }
 
-// Follows each pass that has a handler owed, and leaves what came of it in the Ledger.
-internal fn follow_schedule(
+// Follows each schedule as it comes, from number `first` up to `end`. Each has a task of its own,
+// since an attempt or a save can outlast it. A task ends only after those that it started, so the
+// numbers are split in parts, or there would be one left over for every schedule.
+// allow(may-not-terminate): both parts are shorter.
+internal fn follow_schedules(
+  first: Int,
+  end: Int,
+  registered: Handlers,
+  spacing: Spacing,
+  read_files: later fn(Pass) -> List<File> fails ReadFailure,
+  on_result: later fn(HandlerResult),
+) {
+  claim never uses call_handler except [follow_schedule]
+  claim never uses hand_over except [follow_schedule]
+
+  if end - first == 1 {
+    plan = Ledger.plan_if_in_force(first) else return
+    follow_schedule(plan, first, registered, spacing, read_files, on_result)
+    return
+  }
+
+  split = first + min(first + 1, (end - first) / 2)
+  _ = tasks.all(
+    () => follow_schedules(first, split, registered, spacing, read_files, on_result),
+    () => if wait_for_schedule(split) {
+      follow_schedules(split, end, registered, spacing, read_files, on_result)
+    },
+  )
+}
+
+// Returns false if it will never come, or the run is canceled.
+fn wait_for_schedule(number: Int) -> Bool {
+  _ = Ledger.replaced().wait_until(() => Ledger.has_reached(number) is not none)
+  Ledger.has_reached(number) == some(true)
+}
+
+// Follows each pass that has a handler owed, and leaves what came of it in the Ledger. Once this
+// schedule is replaced, it only finishes the attempts and saves that are under way.
+fn follow_schedule(
   plan: Schedule,
+  number: Int,
   registered: Handlers,
   spacing: Spacing,
   read_files: later fn(Pass) -> List<File> fails ReadFailure,
@@ -40,7 +77,7 @@ internal fn follow_schedule(
 
   // Each satellite has a task of its own, so one's retries never hold up another's handlers.
   _ = tasks.map(plan.windows_by_satellite(), windows => {
-    follow_satellite(windows, registered, spacing, read_files, on_result)
+    follow_satellite(windows, number, registered, spacing, read_files, on_result)
   })
 }
 
@@ -49,6 +86,7 @@ internal fn follow_schedule(
 // allow(may-not-terminate): both parts are shorter, and one that's split again is a half.
 fn follow_satellite(
   windows: [Window],
+  number: Int,
   registered: Handlers,
   spacing: Spacing,
   read_files: later fn(Pass) -> List<File> fails ReadFailure,
@@ -59,7 +97,11 @@ fn follow_satellite(
       and any window in windows { window.pass == given.pass and window.has(started_at) }
   }
 
-  claim if succeeds { follow_pass.calls.size == windows.size }
+  claim if succeeds {
+    follow_pass.calls.size == windows.size or Ledger.is_in_force(number) returned false
+  }
+
+  if not Ledger.is_in_force(number) { return }
 
   now = Clock.now()
   closed = windows.count(window => window.pass.closes <= now)
@@ -67,30 +109,31 @@ fn follow_satellite(
   if split == windows.size or tasks.is_canceled() {
     _ = tasks.map(windows, window => {
       added = registered.of_satellite(window.pass.satellite)
-      follow_pass(window, added, spacing, read_files, on_result)
+      follow_pass(window, number, added, spacing, read_files, on_result)
     })
 
     return
   }
 
   _ = tasks.all(
-    () => follow_satellite(windows[..split], registered, spacing, read_files, on_result),
+    () => follow_satellite(windows[..split], number, registered, spacing, read_files, on_result),
     () => {
-      wait_if_owed(windows[split])
-      follow_satellite(windows[split..], registered, spacing, read_files, on_result)
+      wait_if_owed(windows[split], number)
+      follow_satellite(windows[split..], number, registered, spacing, read_files, on_result)
     },
   )
 }
 
 // Waits no longer than `follow_pass` would before it did anything.
-fn wait_if_owed(window: Window) {
-  if Ledger.is_owed(window.pass.key()) {
-    _ = clock.sleep_until(min(window.pass.closes, window.until))
-  }
+fn wait_if_owed(window: Window, number: Int) {
+  key = window.pass.key()
+  due = min(window.pass.closes, window.until)
+  _ = retry.sleep_while_wanted(due, () => Ledger.outlook(key, number))
 }
 
 fn follow_pass(
   window: Window,
+  number: Int,
   added: [Handler],
   spacing: Spacing,
   read_files: later fn(Pass) -> List<File> fails ReadFailure,
@@ -109,16 +152,32 @@ fn follow_pass(
 
   pass = window.pass
   key = pass.key()
-  if not Ledger.is_owed(key) { return }
+  Outlook { is_wanted, changed } = Ledger.outlook(key, number)
+  if not is_wanted { return }
 
   // The files are read once, so that every handler and every retry sees the same chunks.
-  var reading = Progress {}, arrival: Arrival? = none
-  found = retry.run(edit reading, window, spacing, is_repeatable: true, work: _ => read_files(pass))
-  if take found is some(files) { arrival = Arrival { pass, files } }
-  Ledger.end_read(key, reading)
+  var reading = Progress {}
+  _ = changed.wait_until(() => not Ledger.must_wait_to_read(key, number))
+  if Ledger.begin_read(key, number) is some(so_far) {
+    reading = so_far
+    found = retry.run(
+      edit reading,
+      window,
+      spacing,
+      () => Ledger.outlook(key, number),
+      is_repeatable: true,
+      work: _ => read_files(pass),
+    )
+
+    Ledger.end_read(key, reading, found)
+  }
+
+  var arrival: Arrival? = none
+  if take Ledger.files(key) is some(files) { arrival = Arrival { pass, files } }
 
   tasks.each_index(added.size, at => {
-    follow_handler(window, at, added[at], arrival, reading, spacing, on_result)
+    _ = changed.wait_until(() => not Ledger.must_wait_for_turn(key, at, number))
+    follow_handler(window, number, at, added[at], arrival, reading, spacing, on_result)
   })
 }
 
@@ -126,6 +185,7 @@ fn follow_pass(
 // reading of the files did.
 fn follow_handler(
   window: Window,
+  number: Int,
   at: Size,
   handler: Handler,
   arrival: Arrival?,
@@ -139,7 +199,7 @@ fn follow_handler(
     name == handler.name
       and arrival == some(given)
       and window.has(started_at)
-      and last Ledger.begin_turn(window.pass.key(), at) returned some(_)
+      and last Ledger.begin_turn(window.pass.key(), at, number) returned some(_)
   }
 
   claim before call_handler(_, _, _, started_at) {
@@ -148,10 +208,10 @@ fn follow_handler(
 
   // It goes through the retry loop at most once, and isn't repeated if it returns.
   claim retry.run.calls.size <= 1
-  claim before retry.run(_, _, _, is_repeatable) { not is_repeatable }
+  claim before retry.run(_, _, _, _, is_repeatable) { not is_repeatable }
 
   key = window.pass.key()
-  var progress = Ledger.begin_turn(key, at) else return
+  var progress = Ledger.begin_turn(key, at, number) else return
 
   // Failures are handed over as they come, since a crash leaves no chance to save them afterward.
   if arrival is some(arrived) {
@@ -159,8 +219,9 @@ fn follow_handler(
       edit progress,
       window,
       spacing,
+      () => Ledger.outlook(key, number),
       on_failure: so_far => hand_over(
-        HandlerResult.new(window.pass, handler.name, so_far),
+        HandlerResult.new(Ledger.latest(key), handler.name, so_far),
         on_result,
       ),
       work: now => call_handler(handler, handler.name, arrived, now),
@@ -174,7 +235,7 @@ fn follow_handler(
 
   Ledger.end_turn(key, at, progress)
   if progress.outcome is not :unfinished {
-    hand_over(HandlerResult.new(window.pass, handler.name, progress), on_result)
+    hand_over(HandlerResult.new(Ledger.latest(key), handler.name, progress), on_result)
   }
 }
 

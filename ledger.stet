@@ -1,56 +1,175 @@
 // What a run knows of each pass, which all of its tasks share.
 
+import tasks { Notify }
+import ./chunks { File }
 import ./history { History }
 import ./progress { Progress }
 import ./report { HandlerResult, PassReport, Report }
-import ./schedule { PassKey, Schedule, Window }
+import ./retry { Outlook }
+import ./schedule { Pass, PassKey, Schedule, ScheduleError, Window }
 
-internal shared port Ledger = Books { begin, is_owed, end_read, begin_turn, end_turn, report }
+internal shared port Ledger = Books {
+  begin,
+  replace,
+  close,
+  is_in_force,
+  plan_if_in_force,
+  has_reached,
+  replaced,
+  outlook,
+  latest,
+  files,
+  must_wait_to_read,
+  begin_read,
+  end_read,
+  must_wait_for_turn,
+  begin_turn,
+  end_turn,
+  report,
+}
 
-// `names` has each satellite's handlers, in the order that they were added.
+// A run's schedules are numbered from 0, and `plan` is the one in force, with the passes that it
+// keeps. `names` has each satellite's handlers, in the order that they were added. `passes` has the
+// dropped ones too, since they may come back.
 internal type Books {
   past: History,
   plan: Schedule = Schedule.empty(),
+  number: Int = 0,
+  is_last: Bool = false,
+  plan_changed: Notify,
   names: Map<Text, List<Text>> = Map(),
   passes: Map<PassKey, Record> = Map(),
 }
 
-// There's a job for each of the satellite's handlers, which is named by its position.
-type Record { jobs: List<Job>, reading: Progress = Progress {} }
+// There's a job for each of the satellite's handlers, which is named by its position. A turn or a
+// read can outlast the schedule that it began under, and the next one's then has to wait for it.
+type Record {
+  window: Window,
+  changed: Notify,
+  jobs: List<Job>,
+  reading: Progress = Progress {},
+  is_reading: Bool = false,
+  files: List<File>? = none,
+}
 
-type Job { name: Text, progress: Progress }
+type Job { name: Text, progress: Progress, is_in_turn: Bool = false }
 
-internal fn Books.new(take past: History) -> Books { Books { past } }
+fn Record.is_owed(self) -> Bool { @jobs.any(job => job.progress.outcome is :unfinished) }
+
+fn Record.needs_files(self) -> Bool { @files is none and @is_owed() }
+
+internal fn Books.new(take past: History) -> Books { Books { past, plan_changed: Notify.new() } }
 
 // Takes the first schedule.
 fn Books.begin(edit self, take names: Map<Text, List<Text>>, take plan: Schedule, now: Moment) {
   @names = names
-  for window in plan.windows() {
-    added: [Text] = @names.get(window.pass.satellite) else []
-    jobs = added.map(name => Job { name, progress: @past.progress_of(window, name, now) })
-    @passes[window.pass.key()] = Record { jobs }
+  @put_in_force(plan, now)
+}
+
+// Takes a new schedule.
+fn Books.replace(edit self, next: Schedule, now: Moment) fails ScheduleError {
+  plan = @plan.replaced_by(next, now)
+
+  // Every window ends here, and those of the passes that stay are then set again.
+  for pass in @plan.passes {
+    edit record = @passes[pass.key()]
+    record.window = Window { pass, next_opens: none, until: now }
+    record.changed.wake_all()
+  }
+
+  @put_in_force(plan, now)
+  @number += 1
+  @plan_changed.wake_all()
+}
+
+fn Books.put_in_force(edit self, take plan: Schedule, now: Moment) {
+  for window in take plan.windows() {
+    key = window.pass.key()
+    if edit @passes.get(key) is some(record) {
+      record.window = window
+    } else {
+      added: [Text] = @names.get(key.satellite) else []
+      jobs = added.map(name => Job { name, progress: @past.progress_of(window, name, now) })
+      @passes[key] = Record { window, changed: Notify.new(), jobs }
+    }
   }
 
   @plan = plan
 }
 
-// Whether any handler is owed for this pass.
-fn Books.is_owed(self, key: PassKey) -> Bool {
-  @passes[key].jobs.any(job => job.progress.outcome is :unfinished)
+// Notes that no more schedules will come.
+fn Books.close(edit self) {
+  @is_last = true
+  @plan_changed.wake_all()
 }
 
-fn Books.end_read(edit self, key: PassKey, take reading: Progress) {
-  @passes[key].reading = if reading.outcome is :succeeded { Progress {} } else { reading }
+fn Books.is_in_force(self, number: Int) -> Bool { number == @number }
+
+fn Books.plan_if_in_force(self, number: Int) -> Schedule? {
+  if @is_in_force(number) { @plan } else { none }
 }
 
-// How far the handler at this position has got, or none if it isn't owed.
-fn Books.begin_turn(self, key: PassKey, at: Size) -> Progress? {
-  job = @passes[key].jobs[at]
-  if job.progress.outcome is :unfinished { job.progress } else { none }
+// Whether the schedule with this number has come, or none if it still may.
+fn Books.has_reached(self, number: Int) -> Bool? {
+  if @number >= number { true } else if @is_last { false } else { none }
+}
+
+fn Books.replaced(self) -> Notify { @plan_changed }
+
+// For a job that began under the schedule with this number.
+fn Books.outlook(self, key: PassKey, number: Int) -> Outlook {
+  record = @passes[key]
+  Outlook { is_wanted: @is_in_force(number) and record.is_owed(), changed: record.changed }
+}
+
+// The pass with its latest times.
+fn Books.latest(self, key: PassKey) -> Pass { @passes[key].window.pass }
+
+fn Books.files(self, key: PassKey) -> List<File>? { @passes[key].files }
+
+fn Books.must_wait_to_read(self, key: PassKey, number: Int) -> Bool {
+  record = @passes[key]
+  record.is_reading and @is_in_force(number) and record.needs_files()
+}
+
+// How far reading the files has got, or none if there's no call for it.
+fn Books.begin_read(edit self, key: PassKey, number: Int) -> Progress? {
+  if not @is_in_force(number) { return none }
+  edit record = @passes[key]
+  if record.is_reading or not record.needs_files() { return none }
+
+  record.is_reading = true
+  Progress { ..record.reading, outcome: :unfinished }
+}
+
+fn Books.end_read(edit self, key: PassKey, take reading: Progress, take files: List<File>?) {
+  edit record = @passes[key]
+  record.reading = if files is none { reading } else { Progress {} }
+  record.files = files
+  record.is_reading = false
+  record.changed.wake_all()
+}
+
+fn Books.must_wait_for_turn(self, key: PassKey, at: Size, number: Int) -> Bool {
+  @passes[key].jobs[at].is_in_turn and @is_in_force(number)
+}
+
+// How far the handler at this position has got, or none if it can't have a turn.
+fn Books.begin_turn(edit self, key: PassKey, at: Size, number: Int) -> Progress? {
+  if not @is_in_force(number) { return none }
+  edit job = @passes[key].jobs[at]
+  if job.is_in_turn or job.progress.outcome is not :unfinished { return none }
+
+  job.is_in_turn = true
+  job.progress
 }
 
 fn Books.end_turn(edit self, key: PassKey, at: Size, take progress: Progress) {
-  @passes[key].jobs[at].progress = progress
+  edit record = @passes[key]
+  record.jobs[at].progress = progress
+  record.jobs[at].is_in_turn = false
+  if not record.is_owed() { record.files = none }
+  record.changed.wake_all()
 }
 
 fn Books.report(self) -> Report {

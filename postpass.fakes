@@ -3,6 +3,7 @@
 
 import clock { FakeClock }
 import sim
+import tasks
 
 const start = Moment.from_ms(1_800_000_000_000)
 
@@ -19,16 +20,31 @@ pub fn fake_time(elapsed: Duration) -> Moment { start + elapsed }
 // How long ago the test began, by the fake clock.
 pub fn fake_elapsed() -> Duration uses Clock { Clock.now() - start }
 
+// Waits until this long after the test began, and returns false if it's canceled first.
+pub fn fake_wait_until(elapsed: Duration) -> Bool uses Clock, tasks {
+  tasks.sleep(max(elapsed - fake_elapsed(), 0s)) is :woke
+}
+
 // Each pass is a satellite, and how long after the test began it opens and closes. Their ids count
 // from 1, in the order that they're given.
 pub fn fake_schedule(passes: [(Text, Duration, Duration)], until: Duration) -> Schedule {
-  var listed = List<Pass>()
-  for at, (satellite, opens, closes) in passes {
-    listed.push(Pass { satellite, id: at + 1, opens: fake_time(opens), closes: fake_time(closes) })
-  }
+  var numbered = List<(Text, Int, Duration, Duration)>()
+  for at, (satellite, opens, closes) in passes { numbered.push((satellite, at + 1, opens, closes)) }
+  fake_schedule_with_ids(numbered, until)
+}
+
+// The same, with each pass's id after its satellite, so that a new schedule can move or leave out
+// one.
+pub fn fake_schedule_with_ids(
+  passes: [(Text, Int, Duration, Duration)],
+  until: Duration,
+) -> Schedule {
+  listed = passes.map(((satellite, id, opens, closes)) => {
+    Pass { satellite, id, opens: fake_time(opens), closes: fake_time(closes) }
+  })
 
   Schedule.new(listed, fake_time(until)) catch _ {
-    panic("a fake pass is empty, or overlaps another")
+    panic("a fake pass is empty, overlaps another or shares its id")
   }
 }
 

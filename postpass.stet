@@ -3,8 +3,9 @@
 pub module
 
 import runs
+import tasks
 import ./chunks
-import ./follow { ReadFailure, follow_schedule }
+import ./follow { ReadFailure, follow_schedules }
 import ./handlers
 import ./history { History }
 import ./ledger { Books, Ledger }
@@ -31,6 +32,14 @@ pub type HandlerResult = report.HandlerResult
 pub type Outcome = progress.Outcome
 pub type Failure = progress.Failure
 
+// How the operator's software gives a run new schedules.
+pub type Schedules { replace: later fn(Schedule) fails ScheduleError }
+
+// Puts `next` in force at once, and never waits. A pass that it leaves out is kept if it has
+// already opened. If one that it lists overlaps a kept one, this fails with `overlap`, and changes
+// nothing.
+pub fn Schedules.give(self, next: Schedule) fails ScheduleError uses tasks { @replace(next) }
+
 // Follows the schedule, and returns once no handler has any more to do, or the caller is canceled.
 //
 // `register` is called first, to add the handlers. After each pass, `read_files` says what arrived,
@@ -41,6 +50,10 @@ pub type Failure = progress.Failure
 // new one is given to `on_result` as soon as it's known, so that it can be saved. That includes an
 // unfinished one after each attempt that fails. A handler that had expired after 0 attempts is owed
 // afresh, unless its satellite's next pass has opened.
+//
+// `new_schedules` runs alongside, and may give the run any number of schedules. It says that no
+// more will come by returning, which it also has to do once it's canceled. Until then the run goes
+// on.
 pub fn run<E: Shown>(
   plan: Schedule,
   read_files: scope concurrent fn(Pass) -> List<File> fails E,
@@ -48,18 +61,28 @@ pub fn run<E: Shown>(
   earlier: [HandlerResult] = [],
   on_result: scope concurrent fn(HandlerResult) = discard,
   register: scope fn(edit Handlers) fails RepeatedHandler,
+  new_schedules: scope concurrent fn(Schedules) = give_none,
 ) -> Report fails RepeatedHandler uses Clock, tasks, Timer {
   with Ledger = Books.new(History.new(earlier)) {
     runs.keeping(() => {
       var registered = Handlers.new()
       register(edit registered)
       Ledger.begin(registered.names(), plan, Clock.now())
-      follow_schedule(
-        plan,
-        registered,
-        spacing,
-        pass => read_files(pass) catch problem { fail ReadFailure { reason: "{problem}" } },
-        on_result,
+
+      // The second starts first, so if it has nothing to give, that's known before any attempt.
+      _ = tasks.all(
+        () => follow_schedules(
+          0,
+          Int.max_value(),
+          registered,
+          spacing,
+          pass => read_files(pass) catch problem { fail ReadFailure { reason: "{problem}" } },
+          on_result,
+        ),
+        () => {
+          new_schedules(Schedules { replace: next => Ledger.replace(next, Clock.now()) })
+          Ledger.close()
+        },
       )
 
       Ledger.report()
@@ -69,3 +92,6 @@ pub fn run<E: Shown>(
 
 // What `run` does with each result by default. It's still in the report.
 pub fn discard(_result: HandlerResult) {}
+
+// By default, `run` follows just the one schedule.
+pub fn give_none(_schedules: Schedules) {}

@@ -11,6 +11,10 @@ const clock_check_interval = 1s
 // A running job is canceled this long before its window ends, so that it's gone by then.
 const notice = 200ms
 
+// What a job has to know about new schedules. It's no longer wanted once its own has been replaced,
+// or no handler is owed. `changed` is woken whenever any of this may have changed.
+internal data Outlook { is_wanted: Bool, changed: tasks.Notify }
+
 type Attempt<T> =
   | done(T)
   | failed(Text)
@@ -21,10 +25,12 @@ type Attempt<T> =
 // Returns what `work` returned, or none if it didn't succeed in this call. Work that was cut short
 // may have done all of its job, so it's only tried again if it `is_repeatable`. `work` is given the
 // time at which its window was found to be open. `on_failure` hears of each attempt that fails.
+// Once `look` says that the job isn't wanted, it's left as it is.
 internal fn run<T: Copy + Owned, E: Shown>(
   edit progress: Progress,
   window: Window,
   spacing: Spacing,
+  look: concurrent fn() -> Outlook,
   is_repeatable: Bool = false,
   on_failure: fn(Progress) = ignore,
   work: concurrent fn(Moment) -> T fails E,
@@ -62,21 +68,23 @@ internal fn run<T: Copy + Owned, E: Shown>(
   claim before Progress.next_step(so_far) { is_repeatable or is_known(so_far, old progress) }
   claim is_repeatable or is_known(progress, old progress)
 
-  // It only leaves a job owed if the rule says so, or where a cancel can show.
+  // It only leaves a job owed if the rule says so, it isn't wanted, or where a cancel can show.
   claim if progress.outcome is :unfinished {
     last Progress.next_step returned :stop(:unfinished)
-      or (last clock.sleep_until returned ending and ending is not :woke)
+      or last is_wanted returned false
+      or last sleep_while_wanted returned false
       or last attempt<T> returned :not_started
   }
 
   loop {
+    if not is_wanted(look) { return none }
     match progress.next_step(window, spacing, Clock.now()) {
       :stop(outcome) => {
         progress.outcome = outcome
         return none
       }
-      :wait_until(moment) => if clock.sleep_until(moment) is not :woke { return none }
-      :attempt => match attempt(window, work) {
+      :wait_until(moment) => if not sleep_while_wanted(moment, look) { return none }
+      :attempt => match attempt(window, look, work) {
         :done(value) => {
           progress.attempts += 1
           progress.outcome = :succeeded
@@ -106,7 +114,19 @@ internal fn run<T: Copy + Owned, E: Shown>(
   }
 }
 
-// A claim can't name a parameter's calls, so those above name this.
+// Returns whether it slept until `moment`.
+internal fn sleep_while_wanted(moment: Moment, look: fn() -> Outlook) -> Bool {
+  loop {
+    outlook = look()
+    if not outlook.is_wanted { return false }
+
+    ending = tasks.cancel_on_wake(outlook.changed, () => clock.sleep_until(moment))
+    if ending is not :canceled or tasks.is_canceled() { return ending is :woke }
+  }
+}
+
+// A claim can't name a parameter's calls, so those above name these.
+fn is_wanted(look: fn() -> Outlook) -> Bool { look().is_wanted }
 fn announce(progress: Progress, on_failure: fn(Progress)) { on_failure(progress) }
 
 spec fn is_known(so_far: Progress, at_first: Progress) -> Bool {
@@ -137,6 +157,7 @@ fn Cutoff.new(ends: Moment, now: Moment) -> Cutoff {
 // Calls `work` at most once, and has it over with by the end of the window.
 fn attempt<T: Copy + Owned, E: Shown>(
   window: Window,
+  look: concurrent fn() -> Outlook,
   work: concurrent fn(Moment) -> T fails E,
 ) -> Attempt<T> {
   claim mark_if_returned.calls.size <= 1
@@ -152,7 +173,7 @@ fn attempt<T: Copy + Owned, E: Shown>(
 
   // Only the deadline stops work that never waits, and only the watcher sees the clock being set.
   tasks.cancel_when(
-    () => tasks.limit_waits(cancel_at - now, () => isolate(window, grace, work)),
+    () => tasks.limit_waits(cancel_at - now, () => isolate(window, grace, look, work)),
     () => wait_until_outside(window.pass.closes, cancel_at),
   )
 }
@@ -173,11 +194,12 @@ unique type Returned {} cleanup Tracker.finish()
 fn isolate<T: Copy + Owned, E: Shown>(
   window: Window,
   grace: Duration,
+  look: concurrent fn() -> Outlook,
   work: concurrent fn(Moment) -> T fails E,
 ) -> Attempt<T> {
   limits = tasks.Limits { stop_after_cancel: grace }
   with Tracker = StageLog {} {
-    tasks.isolated(limits, f: () => start_if_open(window, work)) catch stop {
+    tasks.isolated(limits, f: () => start_if_open(window, look, work)) catch stop {
       match Tracker.current() {
         :returned => :cut_short
         _ if stop.reason is not :canceled => :failed("{stop}")
@@ -188,13 +210,20 @@ fn isolate<T: Copy + Owned, E: Shown>(
   }
 }
 
-// Other tasks may have run for any time since this one was started, so it looks at the clock again.
-fn start_if_open<T, E: Shown>(window: Window, work: fn(Moment) -> T fails E) -> Attempt<T> {
+// Other tasks may have run for any time since this one was started, so it looks at the clock and
+// the schedule again.
+fn start_if_open<T, E: Shown>(
+  window: Window,
+  look: fn() -> Outlook,
+  work: fn(Moment) -> T fails E,
+) -> Attempt<T> {
   claim before mark_if_returned(started_at, _) {
     last time_if_open(window) returned some(now) and now == started_at
   }
 
-  if tasks.is_canceled() { return :not_started }
+  claim before mark_if_returned() { last is_wanted returned true }
+
+  if tasks.is_canceled() or not is_wanted(look) { return :not_started }
   started_at = time_if_open(window) else return :not_started
   Tracker.begin()
   start(window, started_at, work)

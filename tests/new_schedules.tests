@@ -1,0 +1,155 @@
+// A run is given new schedules as it goes on. Unless a test says otherwise, Heron has passes at
+// 0–10 and 90–100, and one handler, `ack`, and every schedule ends at 240.
+
+import postpass { Arrival, File, HandlerResult, Pass, Report, Schedule, Schedules }
+import postpass { fake_elapsed, fake_file, fake_schedule_with_ids, fake_time, fake_wait_until }
+import tasks
+
+// What happened and when, and what `on_result` was given.
+shared port Station = Records { note, save, times, saved, saves }
+type Records { events: List<(Text, Duration)> = [], results: List<(Duration, HandlerResult)> = [] }
+
+fn Records.note(edit self, event: Str) { @events.push((event, fake_elapsed())) }
+fn Records.save(edit self, take result: HandlerResult) { @results.push((fake_elapsed(), result)) }
+fn Records.saved(self) -> List<HandlerResult> { @results.map(it => it.1) }
+
+fn Records.times(self, event: Str) -> List<Duration> {
+  @events.filter(it => it.0 == event).map(it => it.1)
+}
+
+fn Records.saves(self) -> List<Text> { @results.map(it => "{it.0 / 1m}m {summary(it.1)}") }
+
+with postpass, Station = Records {}
+
+data Refused {}
+
+fn summary(result: HandlerResult) -> Text {
+  "{result.pass.id} {result.name} {result.outcome} {result.attempts}"
+}
+
+fn summaries(report: Report) -> List<Text> { report.results().map(summary) }
+
+// Each of Heron's passes is an id, and the minutes at which it opens and closes.
+fn heron(passes: [(Int, Int, Int)], until: Duration = 240m) -> Schedule {
+  listed: List<(Text, Int, Duration, Duration)> =
+    passes.map(((id, opens, closes)) => ("heron", id, opens * 1m, closes * 1m))
+  fake_schedule_with_ids(listed, until)
+}
+
+fn usual() -> Schedule { heron([(1, 0, 10), (2, 90, 100)]) }
+
+// The file has two chunks until minute 15, and then all five.
+fn read_files(_pass: Pass) -> List<File> {
+  Station.note("read")
+  [fake_file("photo", if fake_elapsed() < 15m { "##..." } else { "#####" })]
+}
+
+fn give_in_turn(schedules: Schedules, later: [(Duration, Schedule)]) {
+  for (time, next) in later {
+    if not fake_wait_until(time) { return }
+    schedules.give(next) catch refusal { Station.note("{refusal}") }
+  }
+}
+
+fn run_ack<E: Shown>(
+  first: Schedule,
+  later: [(Duration, Schedule)],
+  ack: scope concurrent fn(Arrival) fails E,
+) -> Report {
+  postpass.run(
+    first,
+    read_files,
+    on_result: result => Station.save(result),
+    register: handlers => handlers.add("heron", "ack", arrival => {
+      Station.note("ack")
+      ack(arrival)
+    }),
+    new_schedules: schedules => give_in_turn(schedules, later),
+  )
+}
+
+test "a failing handler of a pass that's left out is retried until its new window ends" {
+  next = heron([(2, 30, 40)], until: 35m)
+  report = run_ack(usual(), [(20m + 10s, next)], _ => fail Refused {})
+  expect Station.times("ack") == List.filled_by(40, at => 10m + at * 30s)
+  expect Station.times("read") == [10m] and fake_elapsed() == 35m
+  expect summaries(report) == ["1 ack expired 40", "2 ack unfinished 0"]
+  expect Station.saved().size == 41 and Station.saves().last() == "30m 1 ack expired 40"
+}
+
+test "after a schedule's end, the run waits for the next, and then carries on what's owed" {
+  (time, more_tries, ending) = each(
+    (30m, [30m, 100m].list(), "30m 1 ack succeeded 5"),
+    (95m, [100m].list(), "95m 1 ack expired 4"),
+  )
+
+  first = heron([(1, 0, 10)], until: 12m)
+  _ = run_ack(first, [(time, usual())], _ => if fake_elapsed() < 20m { fail Refused {} })
+  expect Station.times("ack") == List.filled_by(4, at => 10m + at * 30s) + more_tries
+  expect Station.times("read") == [10m, 100m]
+  expect Station.saves()[4..] == [ending, "100m 2 ack succeeded 1"]
+}
+
+test "a schedule that overlaps a kept pass is refused, and a later one is still taken" {
+  report = run_ack(usual(), [(20m, heron([(7, 5, 12)])), (110m, heron([(3, 180, 190)]))], _ => {})
+  expect Station.times("heron pass 7 opens before heron pass 1 has closed") == [20m]
+  expect Station.times("ack") == [10m, 100m, 190m]
+  expect report.passes.map(entry => entry.pass.id) == [1, 2, 3]
+}
+
+test "an earlier result counts once a schedule brings its pass in, and a cancel ends the wait" {
+  _ = tasks.sleep(105m)
+  pass = usual().passes[1]
+  earlier = HandlerResult {
+    pass,
+    name: "ack",
+    outcome: :succeeded,
+    attempts: 1,
+    last_failure: none,
+  }
+
+  report = tasks.limit_waits(
+    195m,
+    () => postpass.run(
+      heron([(3, 180, 190)]),
+      read_files,
+      earlier: [earlier],
+      on_result: result => Station.save(result),
+      register: handlers => handlers.add("heron", "ack", _ => Station.note("ack")),
+      new_schedules: schedules => {
+        give_in_turn(schedules, [(110m, heron([(2, 90, 100), (3, 180, 190)]))])
+        _ = tasks.sleep(forever)
+      },
+    ),
+  )
+
+  expect Station.times("ack") == [190m] and Station.saves() == ["190m 3 ack succeeded 1"]
+  expect summaries(report) == ["2 ack succeeded 1", "3 ack succeeded 1"] and fake_elapsed() == 300m
+}
+
+test "a success still counts for a pass that's moved, dropped and brought back" {
+  later = [(20m, heron([(1, 50, 60)])), (30m, heron([])), (40m, heron([(1, 50, 60)]))]
+  (given, reported) = each((2, 0), (3, 1))
+  report = run_ack(usual(), later[..given], _ => {})
+  expect Station.times("ack") == [10m] and Station.saves() == ["10m 1 ack succeeded 1"]
+  expect report.passes.size == reported and fake_elapsed() == later[given - 1].0
+}
+
+test "a pass that's left out while it's open is kept, and still keeps handlers out" {
+  _ = run_ack(usual(), [(95m, heron([(1, 0, 10)]))], _ => if fake_elapsed() < 90m {
+    fail Refused {}
+  })
+
+  expect Station.times("ack").last_items(2) == [89m + 30s, 100m]
+}
+
+test "a handler that's owed as the schedule ends stays unfinished if no other comes" {
+  report = postpass.run(
+    heron([(1, 0, 10), (2, 90, 100)], until: 11m),
+    read_files,
+    register: handlers => handlers.add("heron", "ack", _ => fail Refused {}),
+    new_schedules: _ => { _ = fake_wait_until(95m) },
+  )
+
+  expect summaries(report) == ["1 ack unfinished 2", "2 ack unfinished 0"] and fake_elapsed() == 95m
+}
