@@ -6,7 +6,7 @@ import ./handlers { Arrival, Handler, Handlers }
 import ./ledger { Ledger }
 import ./progress { Failure, Progress, Spacing }
 import ./report { HandlerResult, unread_reason }
-import ./retry { Outlook }
+import ./retry
 import ./schedule { Pass, Schedule, Window }
 
 // `read_files` may fail with any type, so only the text is kept.
@@ -152,8 +152,8 @@ fn follow_pass(
 
   pass = window.pass
   key = pass.key()
-  Outlook { is_wanted, changed } = Ledger.outlook(key, number)
-  if not is_wanted { return }
+  changed = Ledger.changed(key)
+  if not Ledger.outlook(key, number).is_wanted { return }
 
   // The files are read once, so that every handler and every retry sees the same chunks.
   var reading = Progress {}
@@ -193,8 +193,6 @@ fn follow_handler(
   spacing: Spacing,
   on_result: concurrent fn(HandlerResult),
 ) {
-  proved require arrival is not none or reading.outcome is :expired | :unfinished
-
   claim before call_handler(_, name, given, started_at) {
     name == handler.name
       and arrival == some(given)
@@ -222,20 +220,21 @@ fn follow_handler(
       () => Ledger.outlook(key, number),
       on_failure: so_far => hand_over(
         HandlerResult.new(Ledger.latest(key), handler.name, so_far),
+        at,
         on_result,
       ),
       work: now => call_handler(handler, handler.name, arrived, now),
     )
-  } else {
-    progress.outcome = reading.outcome
-    if reading.outcome is :expired and reading.last_failure is some(failure) {
+  } else if reading.outcome is :expired {
+    progress.outcome = :expired
+    if reading.last_failure is some(failure) {
       progress.last_failure = Failure { at: failure.at, reason: unread_reason(failure) }
     }
   }
 
   Ledger.end_turn(key, at, progress)
   if progress.outcome is not :unfinished {
-    hand_over(HandlerResult.new(Ledger.latest(key), handler.name, progress), on_result)
+    hand_over(HandlerResult.new(Ledger.latest(key), handler.name, progress), at, on_result)
   }
 }
 
@@ -244,7 +243,17 @@ fn call_handler(handler: Handler, _name: Str, arrival: Arrival, _started_at: Mom
   handler.handle(arrival)
 }
 
-// A success has to be saved even during a shutdown, or the next run would repeat it.
-fn hand_over(entry: HandlerResult, on_result: fn(HandlerResult)) {
-  as_cleanup(() => on_result(entry))
+// A handler that's owed afresh doesn't wait for its expiry to be saved, so its next result may have
+// to. The task that's saving then saves that too, which keeps them in order even after a cancel.
+fn hand_over(entry: HandlerResult, at: Size, on_result: fn(HandlerResult)) {
+  key = entry.pass.key()
+  if Ledger.queue_save(key, at, entry) {
+    save(entry, on_result)
+    while Ledger.next_save(key, at) is some(next) { save(next, on_result) }
+  } else {
+    _ = Ledger.changed(key).wait_until(() => not Ledger.is_saving(key, at))
+  }
 }
+
+// A success has to be saved even during a shutdown, or the next run would repeat it.
+fn save(entry: HandlerResult, on_result: fn(HandlerResult)) { as_cleanup(() => on_result(entry)) }

@@ -60,13 +60,7 @@ internal fn History.progress_of(self, window: Window, handler: Str, now: Moment)
   progress_in(counted)
 }
 
-fn is_final(earlier: HandlerResult) -> Bool {
-  match earlier.outcome {
-    :succeeded | :cut_short => true
-    :expired => earlier.attempts > 0
-    :unfinished => false
-  }
-}
+fn is_final(earlier: HandlerResult) -> Bool { progress_in(earlier).is_settled() }
 
 fn progress_in(earlier: HandlerResult) -> Progress {
   HandlerResult { outcome, attempts, last_failure, .. } = earlier

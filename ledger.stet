@@ -16,6 +16,7 @@ internal shared port Ledger = Books {
   plan_if_in_force,
   has_reached,
   replaced,
+  changed,
   outlook,
   latest,
   files,
@@ -25,6 +26,9 @@ internal shared port Ledger = Books {
   must_wait_for_turn,
   begin_turn,
   end_turn,
+  queue_save,
+  next_save,
+  is_saving,
   report,
 }
 
@@ -52,11 +56,32 @@ type Record {
   files: List<File>? = none,
 }
 
-type Job { name: Text, progress: Progress, is_in_turn: Bool = false }
+// `unsaved` has the results that are waiting for the save that's under way, oldest first.
+type Job {
+  name: Text,
+  progress: Progress,
+  is_in_turn: Bool = false,
+  is_saving: Bool = false,
+  unsaved: List<HandlerResult> = [],
+}
 
 fn Record.is_owed(self) -> Bool { @jobs.any(job => job.progress.outcome is :unfinished) }
 
 fn Record.needs_files(self) -> Bool { @files is none and @is_owed() }
+
+// An expiry after 0 attempts only stands if the next pass has opened by the new schedule.
+fn Record.move_to(edit self, take window: Window, now: Moment) {
+  if not window.has_expired(now) {
+    if @reading.outcome is :expired { @reading = Progress {} }
+    for edit job in @jobs {
+      if job.progress.outcome is :expired and job.progress.attempts == 0 {
+        job.progress = Progress {}
+      }
+    }
+  }
+
+  @window = window
+}
 
 internal fn Books.new(take past: History) -> Books { Books { past, plan_changed: Notify.new() } }
 
@@ -86,7 +111,7 @@ fn Books.put_in_force(edit self, take plan: Schedule, now: Moment) {
   for window in take plan.windows() {
     key = window.pass.key()
     if edit @passes.get(key) is some(record) {
-      record.window = window
+      record.move_to(window, now)
     } else {
       added: [Text] = @names.get(key.satellite) else []
       jobs = added.map(name => Job { name, progress: @past.progress_of(window, name, now) })
@@ -115,6 +140,8 @@ fn Books.has_reached(self, number: Int) -> Bool? {
 }
 
 fn Books.replaced(self) -> Notify { @plan_changed }
+
+fn Books.changed(self, key: PassKey) -> Notify { @passes[key].changed }
 
 // For a job that began under the schedule with this number.
 fn Books.outlook(self, key: PassKey, number: Int) -> Outlook {
@@ -168,9 +195,35 @@ fn Books.end_turn(edit self, key: PassKey, at: Size, take progress: Progress) {
   edit record = @passes[key]
   record.jobs[at].progress = progress
   record.jobs[at].is_in_turn = false
-  if not record.is_owed() { record.files = none }
+  if record.jobs.all(job => job.progress.is_settled()) { record.files = none }
   record.changed.wake_all()
 }
+
+// Returns true if the caller is to save `entry` now. Otherwise it's left for the task that's
+// saving.
+fn Books.queue_save(edit self, key: PassKey, at: Size, entry: HandlerResult) -> Bool {
+  edit job = @passes[key].jobs[at]
+  if job.is_saving {
+    job.unsaved.push(entry)
+    return false
+  }
+
+  job.is_saving = true
+  true
+}
+
+// Notes that a save has ended, and returns the result to save next.
+fn Books.next_save(edit self, key: PassKey, at: Size) -> HandlerResult? {
+  edit record = @passes[key]
+  edit job = record.jobs[at]
+  if not job.unsaved.is_empty() { return job.unsaved.remove(0) }
+
+  job.is_saving = false
+  record.changed.wake_all()
+  none
+}
+
+fn Books.is_saving(self, key: PassKey, at: Size) -> Bool { @passes[key].jobs[at].is_saving }
 
 fn Books.report(self) -> Report {
   // The report has each pass once, in order.

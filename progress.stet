@@ -17,6 +17,15 @@ pub data Progress {
   last_failure: Failure? = none,
 }
 
+// Whether no schedule or restart can have it run again.
+internal fn Progress.is_settled(self) -> Bool {
+  match @outcome {
+    :succeeded | :cut_short => true
+    :expired => @attempts > 0
+    :unfinished => false
+  }
+}
+
 pub type Spacing = Duration where it > 0s
 
 pub type Step = attempt | wait_until(Moment) | stop(Outcome)

@@ -153,3 +153,93 @@ test "a handler that's owed as the schedule ends stays unfinished if no other co
 
   expect summaries(report) == ["1 ack unfinished 2", "2 ack unfinished 0"] and fake_elapsed() == 95m
 }
+
+fn mistaken() -> Schedule { heron([(1, 0, 10), (2, 10, 20), (3, 180, 190)]) }
+
+test "a new schedule undoes an expiry after 0 attempts, and drops a pass that hasn't opened" {
+  report = run_ack(mistaken(), [(15m, heron([(2, 90, 100)]))], _ => {})
+  expect Station.times("ack") == [15m, 100m] and fake_elapsed() == 100m
+  expect Station.saves()
+    == ["10m 1 ack expired 0", "15m 1 ack succeeded 1", "100m 2 ack succeeded 1"]
+  expect summaries(report) == ["1 ack succeeded 1", "2 ack succeeded 1"]
+}
+
+test "an expiry stands, and isn't handed over again, if the next pass has still opened" {
+  report = run_ack(mistaken(), [(15m, heron([(1, 1, 9), (2, 15, 20)]))], _ => {})
+  expect Station.saves() == ["10m 1 ack expired 0", "20m 2 ack succeeded 1"]
+  expect summaries(report)[0] == "1 ack expired 0"
+    and report.results()[0].pass.opens == fake_time(1m)
+}
+
+test "an expiry after an attempt stands, whatever a new schedule says" {
+  first = heron([(1, 0, 10), (2, 11, 20)])
+  report = run_ack(first, [(15m, usual())], arrival => if arrival.pass.id == 1 { fail Refused {} })
+  expect summaries(report) == ["1 ack expired 2", "2 ack succeeded 1"]
+}
+
+test "an earlier expiry after 0 attempts is judged by the schedule that brings its pass in" {
+  (time, ending, saves) = each((15m, "1 ack succeeded 1", 2), (95m, "1 ack expired 0", 1))
+  pass = usual().passes[0]
+  report = postpass.run(
+    heron([]),
+    read_files,
+    earlier: [
+      HandlerResult { pass, name: "ack", outcome: :expired, attempts: 0, last_failure: none },
+    ],
+    on_result: result => Station.save(result),
+    register: handlers => handlers.add("heron", "ack", _ => {}),
+    new_schedules: schedules => give_in_turn(schedules, [(time, usual())]),
+  )
+
+  expect summaries(report)[0] == ending and Station.saved().size == saves
+}
+
+test "a handler that's owed afresh waits out no failed read, and has no last failure" {
+  report = postpass.run(
+    heron([(1, 0, 10), (2, 12, 20)]),
+    pass => if fake_elapsed() < 15m { fail Refused {} } else { read_files(pass) },
+    spacing: 1h,
+    register: handlers => handlers.add("heron", "ack", _ => Station.note("ack")),
+    new_schedules: schedules => give_in_turn(schedules, [(15m, usual())]),
+  )
+
+  expect Station.times("ack") == [15m, 100m] and report.passes[0].read_failure is none
+  expect "{report.results()[0]}" == "ack: succeeded after 1 attempt"
+}
+
+// Pass 1 expires at 10 and at 13, and is owed afresh at 12 and at 15. Each save takes 100 minutes.
+fn run_with_slow_saves(fails_until: Duration) -> Report {
+  later = [
+    (12m, heron([(1, 0, 13), (2, 13, 20)])),
+    (15m, heron([(1, 0, 13), (2, 900, 910)], 1000m)),
+  ]
+  postpass.run(
+    mistaken(),
+    read_files,
+    on_result: result => if result.pass.id == 1 {
+      Station.save(result)
+      _ = tasks.sleep(100m)
+    },
+    register: handlers => handlers.add("heron", "ack", _ => {
+      Station.note("ack")
+      if fake_elapsed() < fails_until { fail Refused {} }
+    }),
+    new_schedules: schedules => give_in_turn(schedules, later),
+  )
+}
+
+test "a slow save of an expiry costs no turn, and later results wait in line behind it" {
+  _ = run_with_slow_saves(fails_until: 16m)
+  expect Station.times("ack") == [15m, 310m, 910m]
+  expect Station.saves() == [
+    "10m 1 ack expired 0",
+    "110m 1 ack expired 0",
+    "210m 1 ack unfinished 1",
+    "310m 1 ack succeeded 2",
+  ]
+}
+
+test "results that are waiting in line are handed over in order after a cancel" {
+  _ = tasks.limit_waits(20m, () => run_with_slow_saves(fails_until: 0m))
+  expect Station.saves() == ["10m 1 ack expired 0", "20m 1 ack expired 0", "20m 1 ack succeeded 1"]
+}
