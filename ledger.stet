@@ -146,7 +146,8 @@ fn Books.changed(self, key: PassKey) -> Notify { @passes[key].changed }
 // For a job that began under the schedule with this number.
 fn Books.outlook(self, key: PassKey, number: Int) -> Outlook {
   record = @passes[key]
-  Outlook { is_wanted: @is_in_force(number) and record.is_owed(), changed: record.changed }
+  is_wanted = @is_in_force(number) and record.is_owed()
+  Outlook { is_wanted, window: record.window, may_move: not @is_last, changed: record.changed }
 }
 
 // The pass with its latest times.

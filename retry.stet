@@ -11,9 +11,13 @@ const clock_check_interval = 1s
 // A running job is canceled this long before its window ends, so that it's gone by then.
 const notice = 200ms
 
-// What a job has to know about new schedules. It's no longer wanted once its own has been replaced,
-// or no handler is owed. `changed` is woken whenever any of this may have changed.
-internal data Outlook { is_wanted: Bool, changed: tasks.Notify }
+// What a job has to know about new schedules.
+internal data Outlook {
+  is_wanted: Bool,        // Its own schedule is still in force, and a handler is owed.
+  window: Window,         // This is by the schedule that's in force.
+  may_move: Bool,         // Another schedule may still come.
+  changed: tasks.Notify,  // This is woken when `is_wanted` or `window` may have changed.
+}
 
 type Attempt<T> =
   | done(T)
@@ -25,7 +29,8 @@ type Attempt<T> =
 // Returns what `work` returned, or none if it didn't succeed in this call. Work that was cut short
 // may have done all of its job, so it's only tried again if it `is_repeatable`. `work` is given the
 // time at which its window was found to be open. `on_failure` hears of each attempt that fails.
-// Once `look` says that the job isn't wanted, it's left as it is.
+// Once `look` says that the job isn't wanted, it's left as it is. An attempt that's under way then
+// goes on, for as long as its new window lets it.
 internal fn run<T: Copy + Owned, E: Shown>(
   edit progress: Progress,
   window: Window,
@@ -62,6 +67,7 @@ internal fn run<T: Copy + Owned, E: Shown>(
       + attempt<T>.calls.count(call => call.result is not some(:not_started))
   claim if (old progress).outcome is :unfinished and progress.outcome is :expired {
     window.next_opens is not none
+      or any latest_window returned moved { moved.next_opens is not none }
   }
 
   // An owed job never waits, runs again or is left with an attempt that hasn't been announced.
@@ -100,7 +106,8 @@ internal fn run<T: Copy + Owned, E: Shown>(
           progress.attempts += 1
           progress.last_failure = Failure { at: now, reason: "it was cut short" }
           if not is_repeatable {
-            progress.outcome = if window.has_expired(now + notice) { :expired } else { :cut_short }
+            is_due = latest_window(look).has_expired(now + notice)
+            progress.outcome = if is_due { :expired } else { :cut_short }
           }
         }
         :overran => {
@@ -127,6 +134,7 @@ internal fn sleep_while_wanted(moment: Moment, look: fn() -> Outlook) -> Bool {
 
 // A claim can't name a parameter's calls, so those above name these.
 fn is_wanted(look: fn() -> Outlook) -> Bool { look().is_wanted }
+fn latest_window(look: fn() -> Outlook) -> Window { look().window }
 fn announce(progress: Progress, on_failure: fn(Progress)) { on_failure(progress) }
 
 spec fn is_known(so_far: Progress, at_first: Progress) -> Bool {
@@ -171,10 +179,12 @@ fn attempt<T: Copy + Owned, E: Shown>(
   now = Clock.now()
   Cutoff { cancel_at, grace } = Cutoff.new(window.ends(), now)
 
-  // Only the deadline stops work that never waits, and only the watcher sees the clock being set.
+  // Only the deadline stops work that never waits, but it can't be moved. The watcher sees the
+  // clock being set, and follows new schedules.
+  limit = if look().may_move { forever } else { cancel_at - now }
   tasks.cancel_when(
-    () => tasks.limit_waits(cancel_at - now, () => isolate(window, grace, look, work)),
-    () => wait_until_outside(window.pass.closes, cancel_at),
+    () => tasks.limit_waits(limit, () => isolate(window, grace, look, work)),
+    () => wait_until_cut_off(now, look),
   )
 }
 
@@ -226,7 +236,7 @@ fn start_if_open<T, E: Shown>(
   if tasks.is_canceled() or not is_wanted(look) { return :not_started }
   started_at = time_if_open(window) else return :not_started
   Tracker.begin()
-  start(window, started_at, work)
+  start(started_at, look, work)
 }
 
 // The claim above names this and not `Clock.now`, so that handlers are free to read the clock too.
@@ -238,12 +248,22 @@ fn time_if_open(window: Window) -> Moment? {
   if window.has(now) { now } else { none }
 }
 
-fn start<T, E: Shown>(window: Window, now: Moment, work: fn(Moment) -> T fails E) -> Attempt<T> {
+fn start<T, E: Shown>(
+  now: Moment,
+  look: fn() -> Outlook,
+  work: fn(Moment) -> T fails E,
+) -> Attempt<T> {
+  began = Clock.monotonic()
   ending = tasks.within(forever, () => mark_if_returned(now, work)) catch problem {
     return :failed("{problem}")
   }
 
   :whole(value) = take ending else return :cut_short
+
+  // With no deadline, nothing stops work that blocks, so it's held to the time of its stop here.
+  window = latest_window(look)
+  Cutoff { cancel_at, grace } = Cutoff.new(window.ends(), now)
+  if Clock.monotonic() - began > cancel_at + grace - now { return :cut_short }
 
   // No cancel may have reached it, if it never waited or the clock has just been set.
   if window.has_expired(Clock.now()) { :overran } else { :done(value) }
@@ -255,10 +275,27 @@ fn mark_if_returned<T, E>(now: Moment, work: fn(Moment) -> T fails E) -> T fails
   value
 }
 
-fn wait_until_outside(from: Moment, to: Moment) {
-  var now = Clock.now()
-  while tasks.sleep(min(clock_check_interval, to - now)) is :woke {
+// Returns when the attempt that began at `began_at` has to be canceled.
+fn wait_until_cut_off(began_at: Moment, look: fn() -> Outlook) {
+  loop {
+    ends = latest_window(look).ends()
+    cancel_at = Cutoff.new(ends, began_at).cancel_at
+
+    // With a limit, setting the clock back gives the attempt no more time.
+    limit = cancel_at - Clock.now()
+    if not tasks.limit_waits(limit, () => wait_until_moved(ends, cancel_at, look)) { return }
+  }
+}
+
+// Returns true once the window no longer ends at `ends`, or false if the attempt's time is up
+// first.
+fn wait_until_moved(ends: Moment, cancel_at: Moment, look: fn() -> Outlook) -> Bool {
+  loop {
+    Outlook { window, changed, .. } = look()
+    if window.ends() != ends { return true }
+
     now = Clock.now()
-    if not (from <= now < to) { return }
+    if tasks.is_canceled() or not (window.pass.closes <= now < cancel_at) { return false }
+    if changed.wait(min(clock_check_interval, cancel_at - now)) is :malformed { return false }
   }
 }

@@ -19,19 +19,24 @@ type Trouble = jammed
 
 fn elapsed() -> Duration { Clock.now() - Moment.epoch() }
 
-fn never_replaced() -> Outlook { Outlook { is_wanted: true, changed: tasks.Notify.new() } }
+fn outlook_of(window: Window, may_move: Bool) -> Outlook {
+  Outlook { is_wanted: true, window, may_move, changed: tasks.Notify.new() }
+}
 
-// The window is from 10m to 20m, and the spacing is 3m.
+// The window is from 10m to 20m, and the spacing is 3m. It makes no difference whether another
+// schedule may come.
 fn progress_of<E: Shown>(work: concurrent fn() fails E) -> Progress {
   sim.set_max_delay(0ms)
   zero = Moment.epoch()
   pass = Pass { satellite: "heron", id: 1, opens: zero, closes: zero + 10m }
   var progress = Progress {}
+  window = Window { pass, next_opens: zero + 20m, until: zero + 1h }
+  outlook = outlook_of(window, may_move: each(false, true))
   _ = run(
     edit progress,
-    Window { pass, next_opens: zero + 20m, until: zero + 1h },
+    window,
     3m,
-    never_replaced,
+    () => outlook,
     _ => {
       Calls.note()
       work()
@@ -169,7 +174,8 @@ test "a job that's cut short by the end of the schedule hasn't expired" {
   window = Window { pass, next_opens: each(none, some(zero + 11m)), until: zero + 10m }
   sim.set_max_delay(0ms)
   var progress = Progress {}
-  _ = run(edit progress, window, 3m, never_replaced, _ => { _ = tasks.sleep(1h) })
+  outlook = outlook_of(window, may_move: each(false, true))
+  _ = run(edit progress, window, 3m, () => outlook, _ => { _ = tasks.sleep(1h) })
   expect progress.outcome is :cut_short and elapsed() == 10m - 200ms
 }
 

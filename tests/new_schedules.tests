@@ -3,6 +3,7 @@
 
 import postpass { Arrival, File, HandlerResult, Pass, Report, Schedule, Schedules }
 import postpass { fake_elapsed, fake_file, fake_schedule_with_ids, fake_time, fake_wait_until }
+import sim
 import tasks
 
 // What happened and when, and what `on_result` was given.
@@ -242,4 +243,119 @@ test "a slow save of an expiry costs no turn, and later results wait in line beh
 test "results that are waiting in line are handed over in order after a cancel" {
   _ = tasks.limit_waits(20m, () => run_with_slow_saves(fails_until: 0m))
   expect Station.saves() == ["10m 1 ack expired 0", "20m 1 ack expired 0", "20m 1 ack succeeded 1"]
+}
+
+// Fails if it's canceled, and notes when.
+fn work_for(time: Duration) {
+  if tasks.sleep(time) is not :woke {
+    Station.note("canceled")
+    fail Refused {}
+  }
+}
+
+test "moving one satellite's pass doesn't disturb another's handler" {
+  first = fake_schedule_with_ids(
+    [("heron", 1, 0m, 10m), ("tern", 1, 0m, 10m), ("heron", 2, 90m, 100m)],
+    until: 240m,
+  )
+  report = postpass.run(
+    first,
+    read_files,
+    on_result: result => Station.save(result),
+    register: handlers => {
+      handlers.add("heron", "ack", _ => Station.note("ack"))
+      handlers.add("tern", "archive", _ => {
+        Station.note("archive")
+        work_for(30m)
+      })
+    },
+    new_schedules: schedules => give_in_turn(schedules, [
+      (20m, heron([(2, 88, 98), (3, 180, 190)])),
+    ]),
+  )
+
+  expect Station.times("archive") == [10m] and Station.times("ack") == [10m, 98m, 190m]
+  expect summaries(report)
+    == ["1 ack succeeded 1", "1 archive succeeded 1", "2 ack succeeded 1", "3 ack succeeded 1"]
+  expect Station.saved() == report.results() and Station.saves()[1] == "40m 1 archive succeeded 1"
+  expect report.passes.size == 4 and fake_elapsed() == 190m
+}
+
+test "a running handler's cancel moves with the end of its window, later or earlier" {
+  (opens, cancels, ending) = each(
+    (120, List<Duration>(), "110m 1 ack succeeded 1"),
+    (60, [60m - 200ms].list(), "60m 1 ack expired 1"),
+    (45, [50m].list(), "50m 1 ack expired 1"),
+  )
+
+  next = heron([(1, 0, 10), (2, opens, opens + 10)])
+  _ = run_ack(usual(), [(50m, next)], arrival => if arrival.pass.id == 1 { work_for(100m) })
+  expect Station.times("ack") == [10m, (opens + 10) * 1m] and Station.times("canceled") == cancels
+  expect Station.saves().filter(line => not line.contains("unfinished"))
+    == [ending, "{opens + 10}m 2 ack succeeded 1"]
+}
+
+test "a running handler outlives the end of its schedule if the next one comes in time" {
+  later = [(11m, heron([], until: 30m)), (29m, heron([], until: 50m))]
+  report = run_ack(heron([(1, 0, 10)], until: 12m), later, _ => work_for(30m))
+  expect summaries(report) == ["1 ack succeeded 1"] and fake_elapsed() == 40m
+}
+
+test "a handler that returns after a new schedule has canceled it is expired or cut short" {
+  (next, ending) = each(
+    (heron([(2, 50, 60)], until: 55m), "50m 1 ack expired 1"),
+    (heron([], until: 50m), "50m 1 ack cut_short 1"),
+    (heron([(1, 0, 51)]), "50m 1 ack cut_short 1"),
+  )
+
+  _ = run_ack(usual(), [(50m, next)], _ => { _ = tasks.sleep(1h) })
+  expect Station.saves() == [ending] and Station.times("ack") == [10m]
+  expect fake_elapsed() == if next.until == fake_time(55m) { 55m } else { 50m }
+}
+
+test "a handler that fails after a new schedule has canceled it is still owed, with its spacing" {
+  later = [(50m, heron([], until: 40m)), (50m + 10s, heron([]))]
+  report = run_ack(usual(), later, _ => work_for(1h))
+  expect Station.times("canceled") == [50m] and Station.times("ack") == [10m, 50m + 30s]
+  expect summaries(report) == ["1 ack succeeded 2"]
+}
+
+test "a handler is canceled at once if its window now ends in under 200 ms" {
+  next = heron([(2, 50, 60)], until: 55m)
+  (given, canceled) = each((50m - 201ms, 50m - 200ms), (50m - 150ms, 50m - 150ms))
+  _ = run_ack(usual(), [(given, next)], _ => work_for(1h))
+  expect Station.times("canceled") == [canceled]
+}
+
+test "a running read follows its window too, and isn't repeated" {
+  (next, ending) = each(
+    (heron([(2, 200, 210)], until: 205m), "110m 1 ack succeeded 1"),
+    (heron([(2, 60, 70)], until: 65m), "60m 1 ack expired 0"),
+  )
+
+  _ = postpass.run(
+    usual(),
+    pass => {
+      files = read_files(pass)
+      work_for(100m)
+      files
+    },
+    on_result: result => Station.save(result),
+    register: handlers => handlers.add("heron", "ack", _ => {}),
+    new_schedules: schedules => give_in_turn(schedules, [(50m, next)]),
+  )
+
+  expect Station.times("read") == [10m] and Station.saves() == [ending]
+}
+
+test "a result has its pass's latest times, though the handler began before they changed" {
+  next = heron([(1, 1, 9)])
+  _ = run_ack(usual(), [(11m, next)], _ => work_for(5m))
+  expect Station.saved().map(result => result.pass) == next.passes
+}
+
+test "without new schedules, a handler still has a deadline, even if it starts at once" {
+  _ = tasks.sleep(each(0m, 10m))
+  _ = run_ack(heron([(1, 0, 10)], until: 20m), [], _ => Station.note("{tasks.deadline_left()}"))
+  expect Station.times("{10m - 200ms}") == [10m]
 }
