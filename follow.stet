@@ -3,7 +3,7 @@
 import tasks
 import ./chunks { File }
 import ./handlers { Arrival, Handler, Handlers }
-import ./ledger { Ledger }
+import ./ledger { Found, Ledger }
 import ./progress { Failure, Progress, Spacing }
 import ./report { HandlerResult, unread_reason }
 import ./retry
@@ -155,7 +155,8 @@ fn follow_pass(
   changed = Ledger.changed(key)
   if not Ledger.outlook(key, number).is_wanted { return }
 
-  // The files are read once, so that every handler and every retry sees the same chunks.
+  // The files are only read again if the pass now closes later, so that otherwise every handler and
+  // every retry sees the same chunks.
   var reading = Progress {}
   _ = changed.wait_until(() => not Ledger.must_wait_to_read(key, number))
   if Ledger.begin_read(key, number) is some(so_far) {
@@ -166,7 +167,7 @@ fn follow_pass(
       spacing,
       () => Ledger.outlook(key, number),
       is_repeatable: true,
-      work: _ => read_files(pass),
+      work: now => Found { files: read_files(pass), began_at: now },
     )
 
     Ledger.end_read(key, reading, found)

@@ -3,7 +3,7 @@
 import tasks { Notify }
 import ./chunks { File }
 import ./history { History }
-import ./progress { Progress }
+import ./progress { Failure, Progress }
 import ./report { HandlerResult, PassReport, Report }
 import ./retry { Outlook }
 import ./schedule { Pass, PassKey, Schedule, ScheduleError, Window }
@@ -53,8 +53,11 @@ type Record {
   jobs: List<Job>,
   reading: Progress = Progress {},
   is_reading: Bool = false,
-  files: List<File>? = none,
+  found: Found? = none,
 }
+
+// What a read found, and when it began.
+internal data Found { files: List<File>, began_at: Moment }
 
 // `unsaved` has the results that are waiting for the save that's under way, oldest first.
 type Job {
@@ -67,7 +70,18 @@ type Job {
 
 fn Record.is_owed(self) -> Bool { @jobs.any(job => job.progress.outcome is :unfinished) }
 
-fn Record.needs_files(self) -> Bool { @files is none and @is_owed() }
+// A read that began before the pass closed may have missed chunks.
+fn Record.has_files(self) -> Bool {
+  @found is some(found) and found.began_at >= @window.pass.closes
+}
+
+fn Record.needs_files(self) -> Bool { not @has_files() and @is_owed() }
+
+// A second read may have failed and then not been needed.
+fn Record.read_failure(self) -> Failure? {
+  have_all_returned = @jobs.all(job => job.progress.outcome is :succeeded | :cut_short)
+  if @has_files() or have_all_returned { none } else { @reading.last_failure }
+}
 
 // An expiry after 0 attempts only stands if the next pass has opened by the new schedule.
 fn Record.move_to(edit self, take window: Window, now: Moment) {
@@ -153,7 +167,10 @@ fn Books.outlook(self, key: PassKey, number: Int) -> Outlook {
 // The pass with its latest times.
 fn Books.latest(self, key: PassKey) -> Pass { @passes[key].window.pass }
 
-fn Books.files(self, key: PassKey) -> List<File>? { @passes[key].files }
+fn Books.files(self, key: PassKey) -> List<File>? {
+  record = @passes[key]
+  if record.has_files() { record.found?.files } else { none }
+}
 
 fn Books.must_wait_to_read(self, key: PassKey, number: Int) -> Bool {
   record = @passes[key]
@@ -170,10 +187,10 @@ fn Books.begin_read(edit self, key: PassKey, number: Int) -> Progress? {
   Progress { ..record.reading, outcome: :unfinished }
 }
 
-fn Books.end_read(edit self, key: PassKey, take reading: Progress, take files: List<File>?) {
+fn Books.end_read(edit self, key: PassKey, take reading: Progress, take found: Found?) {
   edit record = @passes[key]
-  record.reading = if files is none { reading } else { Progress {} }
-  record.files = files
+  record.reading = if found is none { reading } else { Progress {} }
+  if found is not none { record.found = found }
   record.is_reading = false
   record.changed.wake_all()
 }
@@ -196,7 +213,7 @@ fn Books.end_turn(edit self, key: PassKey, at: Size, take progress: Progress) {
   edit record = @passes[key]
   record.jobs[at].progress = progress
   record.jobs[at].is_in_turn = false
-  if record.jobs.all(job => job.progress.is_settled()) { record.files = none }
+  if record.jobs.all(job => job.progress.is_settled()) { record.found = none }
   record.changed.wake_all()
 }
 
@@ -236,7 +253,7 @@ fn Books.report(self) -> Report {
   passes = @plan.in_report_order().map(pass => {
     record = @passes[pass.key()]
     handlers = record.jobs.map(job => HandlerResult.new(pass, job.name, job.progress))
-    PassReport { pass, handlers, read_failure: record.reading.last_failure }
+    PassReport { pass, handlers, read_failure: record.read_failure() }
   })
 
   Report { passes }

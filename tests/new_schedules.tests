@@ -359,3 +359,102 @@ test "without new schedules, a handler still has a deadline, even if it starts a
   _ = run_ack(heron([(1, 0, 10)], until: 20m), [], _ => Station.note("{tasks.deadline_left()}"))
   expect Station.times("{10m - 200ms}") == [10m]
 }
+
+fn note_chunks(arrival: Arrival) { Station.note("sees {arrival.files[0].received}") }
+
+test "if a pass now closes later, its handler is canceled, and then gets files that are read again" {
+  next = heron([(1, 0, 15), (2, 90, 100)])
+  report = postpass.run(
+    usual(),
+    read_files,
+    on_result: result => Station.save(result),
+    register: handlers => {
+      handlers.add("heron", "ack", arrival => {
+        note_chunks(arrival)
+        work_for(5m)
+      })
+
+      handlers.add("heron", "log", _ => Station.note("log"))
+    },
+    new_schedules: schedules => give_in_turn(schedules, [(12m, next)]),
+  )
+
+  expect Station.times("read") == [10m, 15m, 100m] and Station.times("canceled") == [12m]
+  expect Station.times("sees [0..2]") == [10m] and Station.times("sees [0..5]") == [15m, 100m]
+  expect Station.times("log") == [10m, 100m]
+    and Station.saves() == [
+      "10m 1 log succeeded 1",
+      "12m 1 ack unfinished 1",
+      "20m 1 ack succeeded 2",
+      "100m 2 log succeeded 1",
+      "105m 2 ack succeeded 1",
+    ]
+  expect report.passes.map(entry => entry.pass) == next.passes
+}
+
+test "files aren't read again if no handler is owed, or the pass closed before the read began" {
+  later = each(
+    [(12m, heron([(1, 0, 9)]))].list(),
+    [(12m, heron([(1, 0, 15)])), (13m, heron([(1, 0, 10)]))].list(),
+    [(21m, heron([(1, 0, 25)]))].list(),
+  )
+
+  report = run_ack(usual(), later, _ => if fake_elapsed() < 20m { fail Refused {} })
+  expect Station.times("read") == [10m] and report.results()[0].outcome is :succeeded
+}
+
+test "a handler that's left running keeps its files, and its retry gets the new ones" {
+  _ = run_ack(usual(), [(16m, heron([(1, 0, 15)]))], arrival => {
+    work_for(10m)
+    note_chunks(arrival)
+    if fake_elapsed() <= 20m { fail Refused {} }
+  })
+
+  expect Station.times("read") == [10m, 16m] and Station.times("canceled").is_empty()
+  expect Station.times("sees [0..2]") == [20m] and Station.times("sees [0..5]") == [30m + 30s]
+}
+
+test "a read that's left running is made again if it began before the pass's new close" {
+  _ = postpass.run(
+    usual(),
+    pass => {
+      files = read_files(pass)
+      work_for(5m)
+      files
+    },
+    register: handlers => handlers.add("heron", "ack", note_chunks),
+    new_schedules: schedules => give_in_turn(schedules, [(12m, heron([(1, 0, 11)]))]),
+  )
+
+  expect Station.times("read") == [10m, 15m] and Station.times("canceled").is_empty()
+  expect Station.times("sees [0..2]").is_empty() and Station.times("sees [0..5]") == [20m]
+}
+
+test "a second read that fails holds up retries, and is given up once no handler is owed" {
+  (does_work, ending, returns_at) = each(
+    (true, "succeeded after 1 attempt", 20m + 10s),
+    (false, "expired after 1 attempt (last failure: its files couldn't be read: Refused)", 30m),
+  )
+
+  report = postpass.run(
+    usual(),
+    pass => if fake_elapsed() > 10m { fail Refused {} } else { read_files(pass) },
+    register: handlers => handlers.add("heron", "ack", _ => {
+      work_for(10m + 10s)
+      if not does_work { fail Refused {} }
+    }),
+    earlier: [
+      HandlerResult {
+        pass: usual().passes[1],
+        name: "ack",
+        outcome: :succeeded,
+        attempts: 1,
+        last_failure: none,
+      },
+    ],
+    new_schedules: schedules => give_in_turn(schedules, [(12m, heron([(1, 0, 11), (2, 30, 40)]))]),
+  )
+
+  expect "{report.results()[0]}" == "ack: {ending}" and fake_elapsed() == returns_at
+  expect (report.passes[0].read_failure is none) == does_work
+}
