@@ -179,11 +179,17 @@ fn attempt<T: Copy + Owned, E: Shown>(
   now = Clock.now()
   Cutoff { cancel_at, grace } = Cutoff.new(window.ends(), now)
 
-  // Only the deadline stops work that never waits, but it can't be moved. The watcher sees the
-  // clock being set, and follows new schedules.
-  limit = if look().may_move { forever } else { cancel_at - now }
+  // Work that never waits gives the watcher no turn, so only a deadline or a limit on CPU time
+  // stops it. A deadline is exact, but can't be moved. A stop for CPU time is too rough for a short
+  // window.
+  (time, cpu): (Duration, tasks.Cpu) = if look().may_move {
+    (forever, :per_slice(max(cancel_at + grace - now, notice / 2)))
+  } else {
+    (cancel_at - now, :unset)
+  }
+
   tasks.cancel_when(
-    () => tasks.limit_waits(limit, () => isolate(window, grace, look, work)),
+    () => tasks.limit_waits(time, () => isolate(window, grace, cpu, look, work)),
     () => wait_until_cut_off(now, look),
   )
 }
@@ -204,14 +210,16 @@ unique type Returned {} cleanup Tracker.finish()
 fn isolate<T: Copy + Owned, E: Shown>(
   window: Window,
   grace: Duration,
+  cpu: tasks.Cpu,
   look: concurrent fn() -> Outlook,
   work: concurrent fn(Moment) -> T fails E,
 ) -> Attempt<T> {
-  limits = tasks.Limits { stop_after_cancel: grace }
+  limits = tasks.Limits { cpu, stop_after_cancel: grace }
   with Tracker = StageLog {} {
     tasks.isolated(limits, f: () => start_if_open(window, look, work)) catch stop {
       match Tracker.current() {
         :returned => :cut_short
+        _ if stop.reason is :cpu and cpu is not :unset => :failed("it had to be stopped")
         _ if stop.reason is not :canceled => :failed("{stop}")
         :begun => :failed("it had to be stopped")
         :waiting => :not_started

@@ -8,11 +8,14 @@ data WrongAnswer { about: Text }
 
 fn main() {
   stop_handlers_that_overrun()
+  stop_handlers_while_schedules_come()
   stop_a_handler_before_it_acts_in_the_next_pass()
   give_others_a_turn_during_long_work()
   split_a_large_file()
   catch_up_on_a_long_schedule()
   begin_a_long_schedule_with_slow_saves()
+  replace_a_long_schedule()
+  take_many_schedules()
 }
 
 fn no_files(_pass: Pass) -> List<File> { [] }
@@ -38,6 +41,40 @@ fn stop_handlers_that_overrun() {
   ]
   if report.results().map(result => "{result}") != expected {
     fail WrongAnswer { about: "{report}" }
+  }
+}
+
+// The next pass is first due in 1 s, and is then moved to open in `opens_in`.
+fn run_with_moved_pass(opens_in: Duration, handle: scope concurrent fn()) -> Text {
+  start = Clock.now()
+  last = Pass { satellite: "heron", id: 1, opens: start - 1m, closes: start }
+  next = Pass { satellite: "heron", id: 2, opens: start + 1s, closes: start + 1h }
+  first = Schedule.new([last, next], until: start + 1h)
+  moved = Schedule.new([Pass { ..next, opens: start + opens_in }], until: start + opens_in)
+
+  report = postpass.run(
+    first,
+    no_files,
+    register: handlers => handlers.add("heron", "work", _ => handle()),
+    new_schedules: schedules => if tasks.sleep(200ms) is :woke {
+      schedules.give(moved) catch _ { panic("the passes are apart") }
+    },
+  )
+
+  "{report.results()[0]}"
+}
+
+fn stop_handlers_while_schedules_come() {
+  end = Clock.now() + 30s
+  stopped = "work: expired after 1 attempt (last failure: it had to be stopped)"
+  answers = [
+    (run_with_moved_pass(1s, () => compute_until(end)), stopped),
+    (run_with_moved_pass(100ms, () => while Clock.now() < end { _ = tasks.sleep(1h) }), stopped),
+    (run_with_moved_pass(1m, () => { _ = tasks.sleep(1.5s) }), "work: succeeded after 1 attempt"),
+  ]
+
+  for (answer, expected) in answers {
+    if answer != expected { fail WrongAnswer { about: answer } }
   }
 }
 
@@ -145,4 +182,60 @@ fn begin_a_long_schedule_with_slow_saves() {
   succeeded = results.count(result => result.outcome is :succeeded)
   expired = results.count(result => result.outcome is :expired)
   if succeeded != 20 or expired != 50_000 { fail WrongAnswer { about: "the slow saves" } }
+}
+
+// Every pass is moved by a minute, after half of them have been missed.
+fn replace_a_long_schedule() {
+  start = Clock.now()
+  passes = List.filled_by(100_000, at => {
+    closes = start + (at / 20 - 2500) * 90m
+    Pass { satellite: "sat{at % 20}", id: at, opens: closes - 10m, closes }
+  })
+
+  moved = passes.map(pass => Pass { ..pass, opens: pass.opens - 1m, closes: pass.closes - 1m })
+  next = Schedule.new(moved, until: start)
+  report = postpass.run(
+    Schedule.new(passes, until: start + 4000h),
+    no_files,
+    register: handlers => for satellite in 0..20 {
+      handlers.add("sat{satellite}", "acknowledge", _ => {})
+    },
+    new_schedules: schedules => if tasks.sleep(2s) is :woke {
+      given_at = Clock.now()
+      schedules.give(next) catch _ { panic("no pass is left out") }
+      Console.print("taking a schedule of 100,000 passes took {Clock.now() - given_at}")
+    },
+  )
+
+  expired = report.results().count(result => result.outcome is :expired)
+  if report.passes.map(entry => entry.pass) != next.passes or expired != 50_000 {
+    fail WrongAnswer { about: "the long schedule's times" }
+  }
+}
+
+// One handler runs through them all, and waits until the last has been given.
+fn take_many_schedules() {
+  start = Clock.now()
+  pass = Pass { satellite: "heron", id: 1, opens: start - 1m, closes: start }
+  plans = List.filled_by(100_000, at => Schedule.new([pass], until: start + 1h + at * 1s))
+  all_given = tasks.Notify.new()
+  report = postpass.run(
+    plans[0],
+    no_files,
+    register: handlers => handlers.add("heron", "wait", _ => { _ = all_given.wait() }),
+    new_schedules: schedules => {
+      _ = tasks.sleep(100ms)
+      for next in plans {
+        _ = tasks.sleep(0s)
+        schedules.give(next) catch _ { panic("no pass is left out") }
+      }
+
+      all_given.wake_all()
+    },
+  )
+
+  Console.print("100,000 schedules took {Clock.now() - start}")
+  if "{report.results()}" != "[wait: succeeded after 1 attempt]" {
+    fail WrongAnswer { about: "{report}" }
+  }
 }
