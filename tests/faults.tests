@@ -106,3 +106,70 @@ test "whatever fails, saves that overlap lose no turn, and each final result is 
     expect result.attempts == 1 and Ledger.saved().count(saved => saved == result) == 1
   }
 }
+
+shared port InForce = LatestSchedule { set, get }
+type LatestSchedule { plan: postpass.Schedule }
+
+fn LatestSchedule.set(edit self, take plan: postpass.Schedule) { @plan = plan }
+fn LatestSchedule.get(self) -> postpass.Schedule { @plan }
+
+fn passes_at(closes: Duration, opens: Duration) -> postpass.Schedule {
+  fake_schedule([("heron", 0s, closes), ("heron", opens, opens + 30s)], until: 10m)
+}
+
+fn give_each(schedules: postpass.Schedules, plans: [postpass.Schedule], every_so_often: Duration) {
+  for plan in plans {
+    _ = tasks.sleep(every_so_often)
+    schedules.give(plan) catch _ { panic("no pass is left out") }
+    InForce.set(plan)
+  }
+}
+
+test "whatever fails, schedules from two sources start nothing in a pass, and repeat no result"
+    with InForce = LatestSchedule { plan: passes_at(60s, 60s) } {
+  sim.set_max_delay(50ms)
+  sources = [
+    [passes_at(60s, 61s), passes_at(60s, 60s), passes_at(60s, 150s), passes_at(70s, 5m)].list(),
+    [passes_at(60s, 60s), passes_at(60s, 2m), passes_at(95s, 100s)].list(),
+  ]
+
+  report = simulate(
+    except: [:clock_jump],
+    () => postpass.run(
+      InForce.get(),
+      _ => [fake_file("photo", "#.#")].list(),
+      spacing: 10s,
+      on_result: result => {
+        _ = tasks.sleep(if result.outcome is :expired { 40s } else { 1s })
+        Ledger.save(result)
+      },
+      register: handlers => for name in ["acknowledge", "resend"] {
+        handlers.add("heron", name, arrival => {
+          now = Clock.now()
+          expect InForce.get().passes.all(pass => not (pass.opens <= now < pass.closes))
+          expect InForce.get().passes.has(arrival.pass)
+          if name == "resend" and tasks.sleep(20s) is not :woke { fail NotSent {} }
+          transmit(arrival, name)
+        })
+      },
+      new_schedules: schedules => tasks.each_index(2, at => give_each(schedules, sources[at], 30s)),
+    ),
+  )
+
+  expect report.passes.map(entry => entry.pass) == InForce.get().passes
+  for result in report.results() {
+    has_returned = result.outcome is :succeeded or result.last_failure?.reason == "it was cut short"
+    expect Ledger.done().count(job => job == "{result.pass} {result.name}")
+      == if has_returned { 1 } else { 0 }
+
+    // Only an expiry after 0 attempts is followed by another final result.
+    own = Ledger.saved().filter(it => it.pass.id == result.pass.id and it.name == result.name)
+    finals = own.filter(it => it.outcome is not :unfinished and it.attempts > 0)
+    expect own.map(it => it.attempts).is_sorted()
+    if result.outcome is not :unfinished and result.attempts > 0 {
+      expect finals.map(it => "{it}") == ["{result}"] and own.last() == finals.last()
+    } else {
+      expect finals.is_empty()
+    }
+  }
+}
