@@ -2,7 +2,8 @@
 
 import tasks
 import ./chunks { File }
-import ./handlers { Arrival, Handler, Handlers }
+import ./handlers { Arrival, Handler, HandlerFailure, Handlers }
+import ./history { says }
 import ./ledger { Found, Ledger }
 import ./progress { Failure, Progress, Spacing }
 import ./report { HandlerResult, unread_reason }
@@ -28,6 +29,13 @@ internal fn follow_schedules(
   read_files: later fn(Pass) -> List<File> fails ReadFailure,
   on_result: later fn(HandlerResult),
 ) {
+  // What `follow_schedule` claims of a plan holds of the one that the Ledger has under that number.
+  claim before follow_schedule(plan, number) {
+    any Ledger.plan_if_in_force(asked) returned some(found) {
+      asked == number and identical(found, plan)
+    }
+  }
+
   claim never uses call_handler except [follow_schedule]
   claim never uses hand_over except [follow_schedule]
 
@@ -73,7 +81,11 @@ fn follow_schedule(
   // claims of those holds for the whole run.
   claim never uses follow_handler except [follow_pass]
   claim never uses hand_over except [follow_handler]
+  claim never uses save except [hand_over]
+  claim never uses Ledger.begin_turn except [follow_handler]
   claim never uses Ledger.end_turn except [follow_handler]
+  claim never uses Ledger.queue_save except [hand_over]
+  claim never uses Ledger.next_save except [hand_over]
 
   // Each satellite has a task of its own, so one's retries never hold up another's handlers.
   _ = tasks.map(plan.windows_by_satellite(), windows => {
@@ -145,6 +157,13 @@ fn follow_pass(
       and (any handler in added { handler.name == name })
   }
 
+  // Each handler is offered one turn, unless there's nothing to do under this schedule.
+  claim if succeeds {
+    follow_handler.calls.size == added.size or Ledger.is_wanted returned false
+  }
+
+  claim before follow_handler(_, given_number, at) { given_number == number and at < added.size }
+
   // Each handler and the read are retried in this window with this spacing.
   claim before retry.run(_, given_window, given_spacing) {
     given_window == window and given_spacing == spacing
@@ -152,8 +171,8 @@ fn follow_pass(
 
   pass = window.pass
   key = pass.key()
+  if not Ledger.is_wanted(key, number) { return }
   changed = Ledger.changed(key)
-  if not Ledger.outlook(key, number).is_wanted { return }
 
   // The files are only read again if the pass now closes later, so that otherwise every handler and
   // every retry sees the same chunks.
@@ -205,12 +224,46 @@ fn follow_handler(
     retry.time_if_open(window) returned some(started_at)
   }
 
+  // Each look is at this handler's own pass and schedule. The retry loop takes one as it starts.
+  claim before Ledger.outlook(asked_key, asked_number) {
+    asked_key == window.pass.key() and asked_number == number
+  }
+
   // It goes through the retry loop at most once, and isn't repeated if it returns.
   claim retry.run.calls.size <= 1
   claim before retry.run(_, _, _, _, is_repeatable) { not is_repeatable }
 
+  // A turn that begins is ended once, and a success is never made up.
+  claim Ledger.begin_turn.calls.size == 1 and Ledger.end_turn.calls.size <= 1
+  claim (Ledger.end_turn called) == (Ledger.begin_turn returned some(_))
+  claim before Ledger.end_turn(ended_key, ended_at, ending) {
+    ended_key == window.pass.key()
+      and ended_at == at
+      and (ending.outcome is not :succeeded or call_handler(_, handler.name) returned _)
+  }
+
+  // A new final result is handed over once, and last. Until then it's only said that the handler is
+  // still owed.
+  claim after Ledger.end_turn(_, _, ending) returned _ {
+    ending.outcome is :unfinished or any hand_over(saved) returned _ { says(saved, ending) }
+  }
+
+  claim before hand_over() {
+    every hand_over(saved) returned _ { saved.outcome is :unfinished }
+  }
+
+  claim before hand_over(saved, saved_at) {
+    Ledger.begin_turn returned some(_)
+      and last Ledger.latest(window.pass.key()) returned saved.pass
+      and saved.name == handler.name
+      and saved_at == at
+      and (saved.outcome is :unfinished
+        or (last Ledger.end_turn(_, _, ending) returned _ and says(saved, ending)))
+  }
+
   key = window.pass.key()
-  var progress = Ledger.begin_turn(key, at, number) else return
+  owed = Ledger.begin_turn(key, at, number) else return
+  var progress: Progress = owed
 
   // Failures are handed over as they come, since a crash leaves no chance to save them afterward.
   if arrival is some(arrived) {
@@ -224,7 +277,7 @@ fn follow_handler(
         at,
         on_result,
       ),
-      work: now => call_handler(handler, handler.name, arrived, now),
+      work: now => call_handler(handler.handle, handler.name, arrived, now),
     )
   } else if reading.outcome is :expired {
     progress.outcome = :expired
@@ -239,14 +292,35 @@ fn follow_handler(
   }
 }
 
-// Claims can't look inside a Handler, so they go by the name and the time that are passed here.
-fn call_handler(handler: Handler, _name: Str, arrival: Arrival, _started_at: Moment) {
-  handler.handle(arrival)
+// Claims can't look at a function, so they go by the name and the time that are passed here.
+fn call_handler(
+  handle: fn(Arrival) fails HandlerFailure,
+  _name: Str,
+  arrival: Arrival,
+  _started_at: Moment,
+) {
+  handle(arrival)
 }
 
 // A handler that's owed afresh doesn't wait for its expiry to be saved, so its next result may have
 // to. The task that's saving then saves that too, which keeps them in order even after a cancel.
 fn hand_over(entry: HandlerResult, at: Size, on_result: fn(HandlerResult)) {
+  // It saves `entry` and then each result that has lined up, once each, or else leaves it in line.
+  claim Ledger.queue_save.calls.size == 1 and Ledger.queue_save(entry.pass.key(), at, entry) called
+  claim before save(saved) {
+    Ledger.queue_save returned true
+      and save.calls.size == Ledger.next_save.calls.size
+      and if save called { last Ledger.next_save returned some(saved) } else { saved == entry }
+  }
+
+  claim before Ledger.next_save(saved_key, saved_at) {
+    saved_key == entry.pass.key()
+      and saved_at == at
+      and save.calls.size == Ledger.next_save.calls.size + 1
+  }
+
+  claim Ledger.queue_save returned false or last Ledger.next_save returned none
+
   key = entry.pass.key()
   if Ledger.queue_save(key, at, entry) {
     save(entry, on_result)

@@ -1,6 +1,7 @@
 // The handlers that the operator's software registers.
 
 import ./chunks { File }
+import ./ledger
 import ./schedule { Pass }
 
 // What a handler is given: a pass that has closed, and what the station has of its files.
@@ -66,6 +67,8 @@ internal fn Handlers.of_satellite(self, satellite: Str) -> [Handler] {
 
 // Each satellite's handlers by name, since shared state can't hold their code.
 internal fn Handlers.names(self) -> Map<Text, List<Text>> {
+  claim every satellite: Text { ledger.names_in(result, satellite) == @names_of(satellite) }
+
   var names = Map<Text, List<Text>>()
   for satellite, added in @by_satellite { names[satellite] = added.map(handler => handler.name) }
   names

@@ -2,7 +2,7 @@
 
 import ./progress { Progress }
 import ./report { HandlerResult }
-import ./schedule { Pass, Window }
+import ./schedule { Pass }
 
 // A pass's times are left out, since a new schedule may have corrected them.
 data Job { satellite: Text, pass_id: Int, handler: Text }
@@ -14,13 +14,12 @@ internal fn History.new(results: [HandlerResult]) -> History {
   claim result.follows(results)
 
   // A handler that's still owed carries on from where it was left.
-  claim every window: Window {
+  claim every pass: Pass {
     every handler: Text {
-      every now: Moment {
-        has_next_opened = window.has_expired(now)
-        progress = result.progress_of(window, handler, now)
-        if standing(results, window.pass, handler, has_next_opened) is none {
-          match left_at(results, window.pass, handler) {
+      every has_next_opened: Bool {
+        progress = result.progress_of(pass, handler, has_next_opened)
+        if standing(results, pass, handler, has_next_opened) is none {
+          match left_at(results, pass, handler) {
             some(left) if left.attempts > 0 or has_next_opened => says(left, progress)
             else => progress == Progress {}
           }
@@ -30,22 +29,28 @@ internal fn History.new(results: [HandlerResult]) -> History {
   }
 
   // Nothing that was saved holds up a handler that has never been tried, if there's still time.
-  claim every window: Window {
+  claim every pass: Pass {
     every handler: Text {
-      every now: Moment {
-        if is_untried(results, window.pass, handler) and not window.has_expired(now) {
-          result.progress_of(window, handler, now) == Progress {}
-        }
+      if is_untried(results, pass, handler) {
+        result.progress_of(pass, handler, false) == Progress {}
       }
     }
   }
 
-  History { jobs: results.group_by(earlier => job_of(earlier.pass, earlier.name)) }
+  past = History { jobs: results.group_by(earlier => job_of(earlier.pass, earlier.name)) }
+  prove every pass: Pass {
+    every handler: Text {
+      own: [HandlerResult] = past.jobs.get(job_of(pass, handler)) else []
+      own == results.filter(earlier => is_about(earlier, pass, handler))
+    }
+  }
+
+  past
 }
 
-// Where a handler stands, if a schedule brings its pass in at `now`.
-internal fn History.progress_of(self, window: Window, handler: Str, now: Moment) -> Progress {
-  own: [HandlerResult] = @jobs.get(job_of(window.pass, handler)) else []
+// Where a handler stands, as a schedule brings its pass in.
+internal fn History.progress_of(self, pass: Pass, handler: Str, has_next_opened: Bool) -> Progress {
+  own: [HandlerResult] = @jobs.get(job_of(pass, handler)) else []
   latest = own.last() else return Progress {}
   if own.first_where(is_final) is some(final) { return progress_in(final) }
 
@@ -56,7 +61,7 @@ internal fn History.progress_of(self, window: Window, handler: Str, now: Moment)
   }
 
   // A wrong clock or schedule can expire a handler before its turn, and misdate a failed read.
-  if counted.attempts == 0 and not window.has_expired(now) { return Progress {} }
+  if counted.attempts == 0 and not has_next_opened { return Progress {} }
   progress_in(counted)
 }
 
@@ -73,11 +78,11 @@ fn job_of(pass: Pass, handler: Str) -> Job {
 
 // A handler is let off exactly when a result of its own still stands.
 internal spec fn History.follows(self, results: [HandlerResult]) -> Bool {
-  every window: Window {
+  every pass: Pass {
     every handler: Text {
-      every now: Moment {
-        progress = @progress_of(window, handler, now)
-        match standing(results, window.pass, handler, window.has_expired(now)) {
+      every has_next_opened: Bool {
+        progress = @progress_of(pass, handler, has_next_opened)
+        match standing(results, pass, handler, has_next_opened) {
           some(kept) => says(kept, progress)
           none => progress.outcome is :unfinished
         }

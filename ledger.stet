@@ -2,7 +2,7 @@
 
 import tasks { Notify }
 import ./chunks { File }
-import ./history { History }
+import ./history { History, says }
 import ./progress { Failure, Progress }
 import ./report { HandlerResult, PassReport, Report }
 import ./retry { Outlook }
@@ -17,6 +17,7 @@ internal shared port Ledger = Books {
   has_reached,
   replaced,
   changed,
+  is_wanted,
   outlook,
   latest,
   files,
@@ -44,6 +45,33 @@ internal type Books {
   names: Map<Text, List<Text>> = Map(),
   passes: Map<PassKey, Record> = Map(),
 }
+  claim every key, record in @passes { has_names(record.jobs, names_in(@names, key.satellite)) }
+
+  // Whatever schedules come, no job is lost, and a settled result never changes.
+  claim every method {
+    keeps_settled(old @passes, @passes) and identical(@past, old @past)
+  }
+
+  // Only a turn or a schedule changes a result, and only a turn says when it begins or ends.
+  claim every method except [begin, replace, put_in_force, end_turn] {
+    each_job(old @passes, @passes, (before, after) => after.progress == before.progress)
+  }
+
+  claim every method except [begin_turn, end_turn] {
+    each_job(old @passes, @passes, (before, after) => after.is_in_turn == before.is_in_turn)
+  }
+
+  // A result that's waiting to be saved stays in line.
+  claim every method except [queue_save, next_save] {
+    each_job(old @passes, @passes, (before, after) => {
+      after.is_saving == before.is_saving and after.unsaved == before.unsaved
+    })
+  }
+
+  // A number stands for one schedule.
+  claim every method except [begin, replace, put_in_force] {
+    @number == old @number and identical(@plan, old @plan)
+  }
 
 // There's a job for each of the satellite's handlers, which is named by its position. A turn or a
 // read can outlast the schedule that it began under, and the next one's then has to wait for it.
@@ -67,6 +95,10 @@ type Job {
   is_saving: Bool = false,
   unsaved: List<HandlerResult> = [],
 }
+  claim if @is_in_turn { @progress.outcome is :unfinished }
+  claim @is_saving or @unsaved.is_empty()
+
+internal type Owed = Progress where it.outcome is :unfinished
 
 fn Record.is_owed(self) -> Bool { @jobs.any(job => job.progress.outcome is :unfinished) }
 
@@ -85,6 +117,9 @@ fn Record.read_failure(self) -> Failure? {
 
 // An expiry after 0 attempts only stands if the next pass has opened by the new schedule.
 fn Record.move_to(edit self, take window: Window, now: Moment) {
+  claim @jobs.size == (old @jobs).size
+  claim every at, job in old @jobs { @jobs[at] == reconsidered(job, window.has_expired(now)) }
+
   if not window.has_expired(now) {
     if @reading.outcome is :expired { @reading = Progress {} }
     for edit job in @jobs {
@@ -101,12 +136,26 @@ internal fn Books.new(take past: History) -> Books { Books { past, plan_changed:
 
 // Takes the first schedule.
 fn Books.begin(edit self, take names: Map<Text, List<Text>>, take plan: Schedule, now: Moment) {
+  require @passes.is_empty()
+  claim identical(@names, names) and identical(@plan, plan) and @number == old @number
+  claim is_taken_up(plan, now, old @passes, @passes, @past)
+
   @names = names
   @put_in_force(plan, now)
 }
 
 // Takes a new schedule.
 fn Books.replace(edit self, next: Schedule, now: Moment) fails ScheduleError {
+  claim if fails { identical(self, old self) }
+  claim if succeeds {
+    @number == old @number + 1
+      and identical(@names, old @names)
+      and (old @plan).is_replaced_as(@plan, next, now)
+      and is_taken_up(@plan, now, old @passes, @passes, @past)
+  }
+
+  claim fails == (old @plan).clashes_with(next, now)
+
   plan = @plan.replaced_by(next, now)
 
   // Every window ends here, and those of the passes that stay are then set again.
@@ -122,13 +171,46 @@ fn Books.replace(edit self, next: Schedule, now: Moment) fails ScheduleError {
 }
 
 fn Books.put_in_force(edit self, take plan: Schedule, now: Moment) {
-  for window in take plan.windows() {
+  claim identical(@plan, plan) and identical(@names, old @names) and @number == old @number
+  claim is_taken_up(plan, now, old @passes, @passes, @past)
+
+  windows = plan.windows()
+  prove every window in windows {
+    window.has_expired(now) == plan.has_next_opened(window.pass, now)
+  }
+
+  for at, window in windows {
+    invariant identical(@names, old @names)
+      and identical(@past, old @past)
+      and @number == old @number
+    invariant every i in 0..at {
+      @passes.get(windows[i].pass.key()) is some(record)
+        and carries_on(
+          record.jobs,
+          (old @passes).get(windows[i].pass.key()),
+          windows[i].pass,
+          windows[i].has_expired(now),
+          @past,
+        )
+    }
+
+    invariant every other: PassKey {
+      (any i in 0..at { windows[i].pass.key() == other })
+        or identical(@passes.get(other), (old @passes).get(other))
+    }
+
+    prove every i in 0..at { windows[i].pass.key() != window.pass.key() }
     key = window.pass.key()
+    has_next_opened = window.has_expired(now)
     if edit @passes.get(key) is some(record) {
       record.move_to(window, now)
     } else {
       added: [Text] = @names.get(key.satellite) else []
-      jobs = added.map(name => Job { name, progress: @past.progress_of(window, name, now) })
+      jobs = added.map(name => Job {
+        name,
+        progress: @past.progress_of(window.pass, name, has_next_opened),
+      })
+
       @passes[key] = Record { window, changed: Notify.new(), jobs }
     }
   }
@@ -145,6 +227,8 @@ fn Books.close(edit self) {
 fn Books.is_in_force(self, number: Int) -> Bool { number == @number }
 
 fn Books.plan_if_in_force(self, number: Int) -> Schedule? {
+  claim if result is some(plan) { number == @number and identical(plan, @plan) }
+
   if @is_in_force(number) { @plan } else { none }
 }
 
@@ -157,10 +241,20 @@ fn Books.replaced(self) -> Notify { @plan_changed }
 
 fn Books.changed(self, key: PassKey) -> Notify { @passes[key].changed }
 
+// Whether there's anything to do for this pass under the schedule with this number.
+fn Books.is_wanted(self, key: PassKey, number: Int) -> Bool {
+  claim result
+    == (number == @number and any job in @passes[key].jobs { job.progress.outcome is :unfinished })
+
+  @is_in_force(number) and @passes[key].is_owed()
+}
+
 // For a job that began under the schedule with this number.
 fn Books.outlook(self, key: PassKey, number: Int) -> Outlook {
+  claim if result.is_wanted { number == @number }
+
   record = @passes[key]
-  is_wanted = @is_in_force(number) and record.is_owed()
+  is_wanted = @is_wanted(key, number)
   Outlook { is_wanted, window: record.window, may_move: not @is_last, changed: record.changed }
 }
 
@@ -200,7 +294,18 @@ fn Books.must_wait_for_turn(self, key: PassKey, at: Size, number: Int) -> Bool {
 }
 
 // How far the handler at this position has got, or none if it can't have a turn.
-fn Books.begin_turn(edit self, key: PassKey, at: Size, number: Int) -> Progress? {
+fn Books.begin_turn(edit self, key: PassKey, at: Size, number: Int) -> Owed? {
+  spec before = (old @passes)[key].jobs[at]
+
+  // An owed handler has one turn at a time, and carries on from where it was left.
+  claim (result is not none)
+    == (number == @number and not before.is_in_turn and before.progress.outcome is :unfinished)
+  claim if result is some(progress) {
+    progress == before.progress and @passes[key].jobs[at].is_in_turn
+  }
+
+  claim changes_only(key, at, old @passes, @passes)
+
   if not @is_in_force(number) { return none }
   edit job = @passes[key].jobs[at]
   if job.is_in_turn or job.progress.outcome is not :unfinished { return none }
@@ -210,9 +315,13 @@ fn Books.begin_turn(edit self, key: PassKey, at: Size, number: Int) -> Progress?
 }
 
 fn Books.end_turn(edit self, key: PassKey, at: Size, take progress: Progress) {
+  require @passes[key].jobs[at].is_in_turn
+  claim @passes[key].jobs[at].progress == progress and not @passes[key].jobs[at].is_in_turn
+  claim changes_only(key, at, old @passes, @passes)
+
   edit record = @passes[key]
-  record.jobs[at].progress = progress
   record.jobs[at].is_in_turn = false
+  record.jobs[at].progress = progress
   if record.jobs.all(job => job.progress.is_settled()) { record.found = none }
   record.changed.wake_all()
 }
@@ -220,6 +329,13 @@ fn Books.end_turn(edit self, key: PassKey, at: Size, take progress: Progress) {
 // Returns true if the caller is to save `entry` now. Otherwise it's left for the task that's
 // saving.
 fn Books.queue_save(edit self, key: PassKey, at: Size, entry: HandlerResult) -> Bool {
+  spec before = (old @passes)[key].jobs[at]
+
+  claim result == not before.is_saving and @passes[key].jobs[at].is_saving
+  claim @passes[key].jobs[at].unsaved
+    == if result { before.unsaved } else { before.unsaved + [entry] }
+  claim changes_only(key, at, old @passes, @passes)
+
   edit job = @passes[key].jobs[at]
   if job.is_saving {
     job.unsaved.push(entry)
@@ -232,6 +348,16 @@ fn Books.queue_save(edit self, key: PassKey, at: Size, entry: HandlerResult) -> 
 
 // Notes that a save has ended, and returns the result to save next.
 fn Books.next_save(edit self, key: PassKey, at: Size) -> HandlerResult? {
+  spec before = (old @passes)[key].jobs[at]
+
+  claim match result {
+    some(next) =>
+      before.unsaved == [next] + @passes[key].jobs[at].unsaved and @passes[key].jobs[at].is_saving
+    none => before.unsaved.is_empty() and not @passes[key].jobs[at].is_saving
+  }
+
+  claim changes_only(key, at, old @passes, @passes)
+
   edit record = @passes[key]
   edit job = record.jobs[at]
   if not job.unsaved.is_empty() { return job.unsaved.remove(0) }
@@ -250,6 +376,17 @@ fn Books.report(self) -> Report {
     every i in 0..j { result.passes[i].pass.opens <= result.passes[j].pass.opens }
   }
 
+  // Each has exactly its satellite's handlers, with what's known of them.
+  claim every entry in result.passes {
+    entry.handlers.map(line => line.name) == names_in(@names, entry.pass.satellite)
+  }
+
+  claim every entry in result.passes {
+    every at, line in entry.handlers {
+      line.pass == entry.pass and says(line, @passes[entry.pass.key()].jobs[at].progress)
+    }
+  }
+
   passes = @plan.in_report_order().map(pass => {
     record = @passes[pass.key()]
     handlers = record.jobs.map(job => HandlerResult.new(pass, job.name, job.progress))
@@ -257,4 +394,101 @@ fn Books.report(self) -> Report {
   })
 
   Report { passes }
+}
+
+internal spec fn names_in(names: Map<Text, List<Text>>, satellite: Text) -> [Text] {
+  names.get(satellite) else []
+}
+
+spec fn has_names(jobs: [Job], names: [Text]) -> Bool {
+  jobs.size == names.size and every at, job in jobs { job.name == names[at] }
+}
+
+// Every job is still there, and `holds` is true of what it was and what it is.
+spec fn each_job(
+  before: Map<PassKey, Record>,
+  after: Map<PassKey, Record>,
+  holds: fn(Job, Job) -> Bool,
+) -> Bool {
+  every key, record in before {
+    after.get(key) is some(same)
+      and same.jobs.size == record.jobs.size
+      and every at, job in record.jobs { holds(job, same.jobs[at]) }
+  }
+}
+
+spec fn keeps_settled(before: Map<PassKey, Record>, after: Map<PassKey, Record>) -> Bool {
+  each_job(before, after, (was, job) => {
+    was.progress.outcome is :unfinished
+      or is_untried_expiry(was.progress)
+      or job.progress == was.progress
+  })
+}
+
+spec fn changes_only(
+  key: PassKey,
+  at: Int,
+  before: Map<PassKey, Record>,
+  after: Map<PassKey, Record>,
+) -> Bool {
+  every other, record in before {
+    after.get(other) is some(same)
+      and same.jobs.size == record.jobs.size
+      and every place, job in record.jobs {
+        (other == key and place == at) or same.jobs[place] == job
+      }
+  }
+}
+
+spec fn is_untried_expiry(progress: Progress) -> Bool {
+  progress.outcome is :expired and progress.attempts == 0
+}
+
+spec fn reconsidered(job: Job, has_next_opened: Bool) -> Job {
+  if is_untried_expiry(job.progress) and not has_next_opened {
+    Job { ..job, progress: Progress {} }
+  } else {
+    job
+  }
+}
+
+// Each pass of `plan` carries on from what this run knows of it, or else from what earlier ones
+// did. Nothing changes for a pass that's left out.
+spec fn is_taken_up(
+  plan: Schedule,
+  now: Moment,
+  before: Map<PassKey, Record>,
+  after: Map<PassKey, Record>,
+  past: History,
+) -> Bool {
+  (every pass in plan.passes {
+    after.get(pass.key()) is some(record)
+      and carries_on(
+        record.jobs,
+        before.get(pass.key()),
+        pass,
+        plan.has_next_opened(pass, now),
+        past,
+      )
+  })
+    and every key, record in before {
+      (any pass in plan.passes { pass.key() == key })
+        or (after.get(key) is some(same) and same.jobs == record.jobs)
+    }
+}
+
+spec fn carries_on(
+  jobs: [Job],
+  before: Record?,
+  pass: Pass,
+  has_next_opened: Bool,
+  past: History,
+) -> Bool {
+  match before {
+    some(was) => jobs.size == was.jobs.size
+      and every at, job in was.jobs { jobs[at] == reconsidered(job, has_next_opened) }
+    none => every job in jobs {
+      job == Job { name: job.name, progress: past.progress_of(pass, job.name, has_next_opened) }
+    }
+  }
 }

@@ -77,7 +77,7 @@ internal fn run<T: Copy + Owned, E: Shown>(
   // It only leaves a job owed if the rule says so, it isn't wanted, or where a cancel can show.
   claim if progress.outcome is :unfinished {
     last Progress.next_step returned :stop(:unfinished)
-      or last is_wanted returned false
+      or is_wanted returned false
       or last sleep_while_wanted returned false
       or last attempt<T> returned :not_started
   }
@@ -123,11 +123,15 @@ internal fn run<T: Copy + Owned, E: Shown>(
 
 // Returns whether it slept until `moment`.
 internal fn sleep_while_wanted(moment: Moment, look: fn() -> Outlook) -> Bool {
-  loop {
-    outlook = look()
-    if not outlook.is_wanted { return false }
+  claim result
+    or last is_wanted returned false
+    or (last clock.sleep_until returned ending and ending is not :woke)
 
-    ending = tasks.cancel_on_wake(outlook.changed, () => clock.sleep_until(moment))
+  changed = look().changed
+  loop {
+    if not is_wanted(look) { return false }
+
+    ending = tasks.cancel_on_wake(changed, () => clock.sleep_until(moment))
     if ending is not :canceled or tasks.is_canceled() { return ending is :woke }
   }
 }
@@ -171,9 +175,9 @@ fn attempt<T: Copy + Owned, E: Shown>(
   claim mark_if_returned.calls.size <= 1
   claim if result is :done(_) { mark_if_returned returned _ }
   claim before isolate(_, given_grace, _) {
-    last Cutoff.new(ends, _) returned cutoff
-      and ends == window.ends()
-      and given_grace == cutoff.grace
+    any Cutoff.new(ends, _) returned cutoff {
+      ends == window.ends() and given_grace == cutoff.grace
+    }
   }
 
   now = Clock.now()

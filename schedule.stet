@@ -57,16 +57,8 @@ internal fn Schedule.empty() -> Schedule { Schedule { passes: [], until: Moment.
 // leaves out and that has already opened.
 internal fn Schedule.replaced_by(self, next: Schedule, now: Moment) -> Schedule
     fails ScheduleError {
-  claim fails == any kept in @passes {
-    is_kept(kept, next, now) and any listed in next.passes { overlap(kept, listed) }
-  }
-
-  claim if succeeds {
-    result.until == next.until and every pass: Pass {
-      result.passes.has(pass)
-        == (next.passes.has(pass) or (@passes.has(pass) and is_kept(pass, next, now)))
-    }
-  }
+  claim fails == @clashes_with(next, now)
+  claim if succeeds { @is_replaced_as(result, next, now) }
 
   listed = Set.of(next.passes.map(pass => pass.key()))
   kept = @passes.filter(pass => pass.opens <= now and not listed.has(pass.key()))
@@ -216,6 +208,24 @@ internal spec fn Schedule.is_follow_up_time(self, pass: Pass, now: Moment) -> Bo
 
 internal spec fn Schedule.has_next_opened(self, pass: Pass, now: Moment) -> Bool {
   any other in @passes { is_later_pass(other, pass) and other.opens <= now }
+}
+
+internal spec fn Schedule.clashes_with(self, next: Schedule, now: Moment) -> Bool {
+  any kept in @passes {
+    is_kept(kept, next, now) and any listed in next.passes { overlap(kept, listed) }
+  }
+}
+
+internal spec fn Schedule.is_replaced_as(
+  self,
+  in_force: Schedule,
+  next: Schedule,
+  now: Moment,
+) -> Bool {
+  in_force.until == next.until and every pass: Pass {
+    in_force.passes.has(pass)
+      == (next.passes.has(pass) or (@passes.has(pass) and is_kept(pass, next, now)))
+  }
 }
 
 // Every pass opens before it closes, and no two of one satellite overlap or share an id.
