@@ -81,4 +81,5 @@ The owner accepts these limits to rules 1 and 2, so long as README.md warns of t
   very instant, and even if that was after the old schedule's end.
 - If a new schedule ends a running handler's window in under 200 ms, it's canceled at once. The time
   from its cancel to its stop is set as it starts: 100 ms, or less in a window's last 400 ms.
+- If a second read fails and every handler then returns, it's given up, and isn't a `read_failure`.
 - A result that's handed over has the pass's times as they were when the result became known.

@@ -32,14 +32,32 @@ fn read_files(_pass: Pass) -> List<File> { [File.new("coast.jpg", 10, [0b1100_01
 ```
 demo/main.stet adds a second satellite, retries and an expiry. Build it with `stet build demo/main.stet -o tmp/demo`, and run tmp/demo.
 
-- **The schedule** has to list every pass that's open before `until`, in any order. Nothing runs from `until` on, since a pass that isn't listed could be open by then. `run` returns once there's no more to do, or when it's canceled.
+- **The schedule** has to list every pass that's open before `until`, in any order. Nothing runs from `until` on, since a pass that isn't listed could be open by then. `run` returns once there's no more to do and no more schedules will come, or when it's canceled.
 - **A bitmap** has chunk n in bit `n % 8` of byte `n / 8`, counted from the lowest bit. Chunks are numbered from 0, and a range leaves out its `end`. If a file takes several passes, include the chunks from the earlier ones, or they'll count as missing.
 - **A handler** may use your ports, wait, panic, and fail with any type that can be printed. A pass's handlers run side by side, so put steps that need an order in one handler. A retry starts from the top, so make each step safe to repeat.
-- **One handler can hold up all the rest,** even other satellites', since they share a thread and take turns only when one waits. While it computes or blocks, another can miss its whole window and expire after 0 attempts, or be canceled too late to keep out of its pass. So in long work, call `tasks.yield_now()` often, and fail when that returns false. If the work might never end, put it in `tasks.isolated(tasks.Limits { cpu: :per_slice(1s) }, f: () => …)`, which fails the attempt instead. `read_files` and `on_result` run on that thread too.
+- **One handler can hold up all the rest,** even other satellites', since they share a thread and take turns only when one waits. While it computes or blocks, another can miss its whole window and expire after 0 attempts, or be canceled too late to keep out of its pass. So in long work, call `tasks.yield_now()` often, and fail when that returns false. If the work might never end, put it in `tasks.isolated(tasks.Limits { cpu: :per_slice(1s) }, f: () => …)`, which fails the attempt instead. `read_files`, `on_result` and `new_schedules` run on that thread too, so a read or a save that blocks or computes holds up the rest in the same way.
 - **200 ms before the next pass opens,** a handler that's still running is canceled, which ends its waits at once. It should then fail. If it's still going 100 ms later, it's stopped. But it isn't stopped inside a cleanup, which gets 5 s, or inside `tasks.uncanceled`, which gets all the time that it asks for, so don't transmit from either. A call that blocks, such as a write to a stuck disk, can't be interrupted.
 
+## New schedules during a run
+Pass `new_schedules`, which runs alongside the handlers and can `give` the run any number of schedules. It says that no more will come by returning. Here `wait_for_orbit_data` is your own, and returns none when there's no more, or once it's canceled.
+```stet
+report = postpass.run(schedule, read_files, register: add_handlers, new_schedules: schedules => {
+  while wait_for_orbit_data() is some(next) {
+    schedules.give(next) catch refusal { Log.line("keeping the old schedule: {refusal}") }
+  }
+})
+```
+- **It takes effect at once,** with its own `until`, and `give` never waits. Passes are matched by satellite and id, and take their new times. One that's left out is kept if it has already opened. Otherwise it's dropped, and isn't followed up or reported.
+- **It's refused** if a pass that it lists overlaps a kept one of the same satellite. `give` then fails with `:overlap(first, second)`, and the run goes on as it was.
+- **A handler or read that's running** goes on if the present moment is still inside its window, and its cancel and stop move with the window's end. Otherwise it's canceled at once, and stopped 100 ms later. It's then expired if the next pass has opened. If not, a handler that fails is still owed, and one that returns is `cut_short`.
+- **An owed handler** keeps its attempts, last failure and spacing. If its pass now closes later than the read of its files began, they're read again once it has closed, and later attempts get those.
+- **Final results stand,** even for a pass that's dropped and comes back, except that each expiry after 0 attempts is looked at again, as at a restart (below). A change of times alone hands nothing to `on_result`.
+- **From a schedule's end on,** nothing runs, but the run waits for the next one, and then carries on what's owed. `run` waits for `new_schedules` to return, even after a cancel, and a panic there isn't isolated.
+
+**While more schedules may come, long work has to call `tasks.yield_now()`, or have a CPU limit of its own.** An attempt has no deadline then, since a package can't move one, so `tasks.deadline_left()` tells it nothing. One that computes without waiting is stopped only once it has done so, at a stretch, for as much CPU time as its window had left when it started. That's about on time if it never waited and the machine isn't busy. If it waited first, the stop can come during the next pass, or too soon if a new schedule gave it more time.
+
 ## The report
-`report.passes` has each pass, and for each of its handlers the `outcome`, the number of `attempts` and the `last_failure`. It can be printed, or written as JSON.
+`report.passes` has each listed or kept pass once, with its latest times, in the order that they open, and for each of its handlers the `outcome`, the number of `attempts` and the `last_failure`. It can be printed, or written as JSON.
 
 | Outcome | What it means |
 |-|-|
@@ -50,16 +68,16 @@ demo/main.stet adds a second satellite, retries and an expiry. Build it with `st
 
 If a handler expires because its pass's files couldn't be read, its `last_failure` is the last failed read, with a reason such as `its files couldn't be read: DiskOffline`. Reads don't count among its attempts. One that's left unfinished keeps its own last failure.
 
-## Restarts and new schedules
+## Restarts
 The package saves nothing itself. To carry on without repeating a handler, give the next `run` the results so far, as in `earlier: report.results()`, and keep each satellite's latest pass in the schedule. A report only has its own run's passes and handlers, so keep the older results too if one that you've left out may come back.
 
 Passes are matched by satellite and id, so their times may be corrected.
 
-**If the clock or the schedule was wrong, put it right and restart.** A run doesn't undo its own expiries, but the next one looks again at each that came after 0 attempts. If, by its clock and schedule, the satellite's next pass has opened, that result stands, and isn't handed to `on_result` again. Otherwise the handler is owed afresh, with no last failure and no spacing to wait out. A result with any attempts outranks such an expiry, in whatever order they're given. An expiry after one or more attempts is final, and so is a success, even if a wrong clock brought it about.
+**If the clock or the schedule was wrong, put it right, and restart or give the run a new schedule.** Either looks again at each expiry that came after 0 attempts. If, by the clock and the schedule then, the satellite's next pass has opened, that result stands, and isn't handed to `on_result` again. Otherwise the handler is owed afresh, with no last failure and no spacing to wait out. A result with any attempts outranks such an expiry, in whatever order they're given. An expiry after one or more attempts is final, and so is a success, even if a wrong clock brought it about.
 
-To survive a crash, pass `on_result: result => …`, which gets each result as soon as it's known: an `unfinished` one after each attempt that fails, and then the final one. Save them there, and pass them as `earlier`, oldest first. You only need each handler's latest for a pass. If the program dies before an attempt's result is saved, that attempt isn't counted, and is made again even if it had succeeded.
+To survive a crash, pass `on_result: result => …`, which gets each result as soon as it's known: an `unfinished` one after each attempt that fails, and then the final one. If an expiry after 0 attempts is undone, more follow it. Save them there, and pass them as `earlier`, oldest first. You only need each handler's latest for a pass. If the program dies before an attempt's result is saved, that attempt isn't counted, and is made again even if it had succeeded.
 
-Keep `on_result` quick, since that handler's retry waits for its failure to be saved, and can expire meanwhile. No read and no other handler waits for it, and nor does the same handler for another pass. One handler's results for one pass are handed over one after another, but other calls may overlap while one waits: after a late start, there can be one for every handler of every missed pass. `run` returns only once every save has ended.
+Keep `on_result` quick, since that handler's retry waits for its failure to be saved, and can expire meanwhile. No read and no other handler waits for it, and nor does the same handler for another pass, or one that's owed afresh. One handler's results for one pass are handed over one after another, but other calls may overlap while one waits: after a late start, there can be one for every handler of every missed pass. `run` returns only once every save has ended.
 
 That's for a save that waits, as one over the network does. One that computes or blocks holds up everything, as a handler would, and most calls on files block. So if your disk may stall, save inside `cores.without_blocking(() => …)`. Once the run is canceled, `on_result` has 5 s to save. It mustn't panic, since only handlers and reads are isolated.
 
@@ -79,31 +97,50 @@ test "a request that never gets through expires" with postpass {
   expect report.passes[0].handlers[0].outcome is :expired
 }
 ```
-`fake_elapsed()` says how long ago the test began, and `fake_time(10m)` is the moment ten minutes in.
+`fake_elapsed()` says how long ago the test began, and `fake_time(10m)` is the moment ten minutes in. To test new schedules, make them with `fake_schedule_with_ids`, and give each after a `fake_wait_until`.
+```stet
+import station/postpass { fake_elapsed, fake_file, fake_schedule_with_ids, fake_wait_until }
+
+test "a pass that's moved is followed up at its new time" with postpass {
+  first = fake_schedule_with_ids([("heron", 1, 0m, 10m), ("heron", 2, 90m, 100m)], until: 4h)
+  moved = fake_schedule_with_ids([("heron", 2, 88m, 98m)], until: 4h)
+  report = postpass.run(
+    first,
+    _ => [fake_file("photo", "##..#")].list(),
+    register: handlers => handlers.add("heron", "acknowledge", _ => {}),
+    new_schedules: schedules => if fake_wait_until(20m) { expect schedules.give(moved) succeeds },
+  )
+
+  expect report.passes.size == 2 and fake_elapsed() == 98m
+}
+```
 
 ## What's proved
 - **Chunks.** A file's received ranges are sorted and disjoint, hold exactly the chunks whose bits are set, and have a total length equal to the number of set bits. Its missing ranges are sorted and disjoint too, and hold exactly the other chunks below the chunk count. A bitmap is refused exactly when it marks a chunk that the file doesn't have.
 - **Schedules.** One is refused exactly when a pass doesn't open before it closes, or two passes of one satellite overlap or share an id. Otherwise it keeps all of its passes. A handler is refused exactly when its satellite already has one of that name.
-- **Never starting during a pass.** A handler only starts for a scheduled pass of its own satellite, at a clock reading by which that pass has closed, and neither the next one has opened nor the schedule ended. That holds because the clock is checked on every call, just before the handler starts.
-- **Once per pass.** A handler isn't run for a pass that `earlier` has settled for it, by a success, a `cut_short` or an expiry after one or more attempts, and the report repeats that result unchanged. Results are matched by satellite, pass id and name. Within a run, each handler goes through the retry loop at most once per pass, and the loop makes no attempt after one has succeeded, been cut short or returned too late.
-- **An expiry after 0 attempts.** If `earlier` has no attempts for a handler, and doesn't settle it, the report repeats its expiry if the next pass had opened as the run began. If that pass hadn't opened, what the run takes from `earlier` is the same as if nothing had been saved.
+- **Taking a new schedule.** It's refused exactly when a pass that it lists overlaps a kept one, and then nothing changes. Otherwise what's in force is its end, its passes, and those that it leaves out and that have opened. Every handler of a pass that the run already knew keeps its outcome, attempts and last failure, apart from an expiry after 0 attempts.
+- **Never starting during a pass.** A handler only starts for a listed or kept pass of its own satellite, at a clock reading by which that pass has closed, and neither the next one has opened nor the schedule ended. That holds, and that schedule is still in force, because both are checked on every call, just before the handler starts.
+- **Once per pass.** A success, a `cut_short` or an expiry after one or more attempts never changes, whatever schedules follow. If `earlier` has one, the run takes it up when a schedule brings its pass in, matched by satellite, pass id and name. A handler only runs in a *turn*, which it gets only while it's owed, and one at a time. A turn goes through the retry loop at most once, and the loop makes no attempt after one has succeeded, been cut short or returned too late.
+- **An expiry after 0 attempts.** If `earlier` has no attempts for a handler, and doesn't settle it, its expiry stands if the next pass has opened as its own is brought in. If not, what the run takes from `earlier` is the same as if nothing had been saved. Each new schedule that has the pass undoes such an expiry exactly when the next pass hasn't opened.
 - **Retries.** The rule for what a handler does next says "run" exactly when it's still owed, its window is open, and the spacing since its last failure has passed. For one that's owed, it says "expired" exactly when the next pass has opened. The loop makes an attempt only when that rule says so, for handlers and reads alike, and counts each one that began. The times that it works out for canceling and stopping an attempt are no later than the end of the window.
-- **The report** has each pass once, in the order that they open, with exactly its satellite's handlers. A handler is reported as succeeded only if it returned, or `earlier` says so.
-- **Saving.** A run hands each new final result to `on_result` exactly once, and it's the one in the report. It's the last that's handed over for that handler and pass, and any before it say `unfinished`. Nothing is handed over for an earlier result that still stands. The retry loop announces each failed attempt before it waits, tries again or returns.
+- **The report** has each listed or kept pass once, with its latest times, in the order that they open, and with exactly its satellite's handlers, as the run last recorded them. A handler is recorded as succeeded only if it returned, or `earlier` says so.
+- **Saving.** A turn that ends with a final result hands over that result exactly once, and last. Any before it say `unfinished`, and nothing is handed over outside a turn. Each goes straight to `on_result`, or joins the line behind that handler's save for that pass, and the task that's saving empties the line in order. The retry loop announces each failed attempt before it waits, tries again or returns.
 
 ### Where the proofs stop
-- They begin below `run`, once the handlers are registered. That `run` passes on its arguments and the time at which it began, and its default spacing, are only tested.
+- They begin below `run`, once the handlers are registered. That `run` passes on its arguments and the time at which each schedule comes, and its default spacing, are only tested.
+- A run keeps its results in a ledger that its tasks share. What each of the ledger's methods does is proved, and so is what a turn asks of it. No one claim joins the two, so that they add up over a whole run is only tested.
 - Spacing and success are proved for one pass at a time. That the spacing reaches each pass is only tested.
 - They name the small helpers that call a handler and `on_result`, and wouldn't see new code that went around those.
 - They're about when a handler starts, and not how long it goes on, or whether it's held up. They assume that every task gets to run.
 - They're made for the failure types and closures in this repository, and suppose that your handlers don't call `run` themselves.
-- "Exactly once" is proved for each handler's turn, together with there being one turn for each result in the report, and no saves outside a turn. It's about a run that returns.
+- "Exactly once" is about a run that returns.
 
 ## What's only tested
 - That an owed handler does run, on time, and is retried until it expires, with each failure's time and reason recorded. Also that each announced failure reaches `on_result`, that it does so only once, and that an unfinished handler carries its attempts and spacing over a restart or a crash.
+- That a new schedule leaves a running handler or read alone while it has time, moves its cancel or cancels it, and that each owed handler then gets a turn. Also that a result which is handed over has its pass's latest times, which passes a refusal names, and when the run returns.
 - That a slow save holds up nothing but its own handler's retry and results for that pass, and that `run` waits for it.
 - That a running handler is canceled and stopped in time, that one which returns too late is reported as expired, and that one which is stopped just after it has returned isn't run again.
-- That the files are read once and reach each handler, what happens if they can't be read, and noticing that the clock was set.
+- That the files are read once, or again if the pass closes later, and reach each handler, what happens if they can't be read, and noticing that the clock was set.
 - The report's text and JSON, and the fakes.
 
-The tests compare generated schedules with a plain model, with and without restarts, crashes and slow saves, try generated `earlier` results, and simulate lost calls, races and stopped tasks. A script tries handlers that overrun or compute for long on the real clock. It also tries a file of 8,000,000 chunks and a schedule of 100,000 passes of 20 satellites, which each take well under a second, and such a schedule with slow saves.
+The tests compare generated schedules with a plain model, with and without restarts, crashes, slow saves and new schedules, try generated `earlier` results, and simulate lost calls, races and stopped tasks. A script tries handlers that overrun or compute for long on the real clock. It also tries a file of 8,000,000 chunks and a schedule of 100,000 passes of 20 satellites, which each take well under a second, such a schedule with slow saves, replacing one, and 100,000 new schedules.
