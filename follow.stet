@@ -229,8 +229,10 @@ fn follow_handler(
     asked_key == window.pass.key() and asked_number == number
   }
 
-  // It goes through the retry loop at most once, and isn't repeated if it returns.
+  // With a turn and the files, it goes through the retry loop once, and isn't repeated if it
+  // returns.
   claim retry.run.calls.size <= 1
+  claim (retry.run called) == (arrival is not none and Ledger.begin_turn returned some(_))
   claim before retry.run(_, _, _, _, is_repeatable) { not is_repeatable }
 
   // A turn that begins is ended once, and a success is never made up.
