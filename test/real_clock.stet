@@ -70,7 +70,7 @@ fn stop_handlers_while_schedules_come() {
   answers = [
     (run_with_moved_pass(1s, () => compute_until(end)), stopped),
     (run_with_moved_pass(100ms, () => while Clock.now() < end { _ = tasks.sleep(1h) }), stopped),
-    (run_with_moved_pass(1m, () => { _ = tasks.sleep(1.5s) }), "work: succeeded after 1 attempt"),
+    (run_with_moved_pass(5s, () => { _ = tasks.sleep(1.5s) }), "work: succeeded after 1 attempt"),
   ]
 
   for (answer, expected) in answers {
