@@ -1,19 +1,20 @@
 # Notes
 
 ## Open questions
-- **Is it acceptable that the stop of a handler which computes without waiting can't move?** Stet
-  doesn't let a package move a deadline, and only a deadline or a limit on CPU time stops such work.
-  So an attempt that starts while new schedules may still come gets no deadline, and is stopped if
-  it computes, without a wait, for all the time that it had as it started. One that never waits is
-  stopped about on time. One that waits first can compute into the next pass (rule 1), or be stopped
-  and retried though a new schedule gave it more time (rule 8). README.md says how to avoid both.
+- **Should a window that's too short for the settling time be read at the close?** Waiting would
+  cost its handlers their turn (rule 2) or their retries (rule 3), and those rules outrank settling.
+  So if the files wouldn't have settled more than 200 ms before the next pass opens or the schedule
+  ends, they aren't left to settle at all. That can ask for chunks again, but leaves the handlers
+  the whole window. Otherwise they settle in full, even if that leaves too little time for a slow
+  read or handler, or a new schedule then says that the window is already over. If you know how long
+  yours need, that could take the place of the 200 ms.
 
 ## Rules that must always hold
 1. A handler never runs while a pass of its satellite is open, and never starts then by the schedule
    that's in force at that moment.
 2. A handler that has never been tried for a pass gets its turn if a run finds its window open,
-   whatever was saved before and however long other passes' saves take. Once it has succeeded, it
-   never runs for that pass again, whatever schedules follow.
+   whatever was saved before, however long other passes' saves take, and however long the settling
+   time is. Once it has succeeded, it never runs for that pass again, whatever schedules follow.
 3. A handler that fails is tried again, never sooner than its spacing, until that satellite's next
    pass opens. Then it's reported as expired.
 4. Only chunks that arrived are acknowledged, and all of them are: the received ranges are sorted
@@ -25,14 +26,20 @@
    order.
 8. A new schedule never interrupts a handler that still has time under it, and never loses one
    that's owed for a pass that it keeps.
+9. With no settling time, nothing is put off. Settling is never counted as an attempt or a failure,
+   and holds up no other pass.
 
-The owner accepts these limits to rules 1 and 2, so long as README.md warns of them:
+The owner accepts these limits to rules 1, 2 and 8, so long as README.md warns of them:
 - There's no default limit on how long a handler computes. One that computes without waiting, or
   blocks, holds up every other handler, of any satellite. One that's held up for its whole window
   expires after 0 attempts, and one that had already begun can resume for a moment during its pass.
   A save or a read that blocks or computes holds up the rest in the same way.
 - A blocking call, a cleanup and `tasks.uncanceled` can't be interrupted, so they can reach into the
   next pass. The handler is then reported as expired.
+- While more schedules may come, the stop of a handler that computes without waiting can't move. If
+  it waited first, it can compute into the next pass, or be stopped though it was given more time.
+- The time from an attempt's cancel to its stop is fixed as it starts: 100 ms, or less in a window's
+  last 400 ms.
 
 ## Other rules
 - Nothing runs from the schedule's `until` on. A handler that's still owed then is reported as
@@ -51,13 +58,17 @@ The owner accepts these limits to rules 1 and 2, so long as README.md warns of t
   in a window's last 400 ms is canceled halfway to the end, and stopped at three quarters.
 - If the run is canceled, so is each running handler, and one that's still going 100 ms later is
   stopped.
-- A pass's files are read after it closes, and all of its handlers and their retries see the same
-  ones. A read that fails is retried as a handler is. If none works, no handler runs, and the pass's
-  `read_failure` says why. Nothing is read if no handler is owed. A later run reads them again at
-  once, if a handler is still owed.
-- A run reads them again only if a new schedule has the pass close later than that read began. No
-  attempt starts until the new read has worked. A handler that's running counts as owed, and keeps
-  the files that it was given.
+- A pass's files are read once they've settled, and all of its handlers and their retries see the
+  same ones. A read that fails is retried as a handler is. If none works, no handler runs, and the
+  pass's `read_failure` says why. Nothing is read if no handler is owed. A later run reads them again
+  as soon as they've settled, if a handler is still owed.
+- The settling time is zero unless it's given, and can't be negative. It counts from the pass's
+  close, by the schedule in force, and only ever puts off a read. So if a new schedule moves the
+  close after a read has failed, the next one waits for both its spacing and the new settling.
+- A run reads the files again only if a new schedule has the pass close later than that read began,
+  whether or not they had settled by the new times. The new read lets them settle too, and no
+  attempt starts until it has worked. A handler that's running counts as owed, and keeps the files
+  that it was given.
 - Only a read that failed in the run that expires a handler becomes its last failure. Reads that
   failed before a restart aren't saved.
 - If a run starts late, a pass whose next pass has already opened is reported with its handlers
@@ -79,7 +90,6 @@ The owner accepts these limits to rules 1 and 2, so long as README.md warns of t
   handed over.
 - A pass that a new schedule leaves out is kept if it has opened by its latest times, even at that
   very instant, and even if that was after the old schedule's end.
-- If a new schedule ends a running handler's window in under 200 ms, it's canceled at once. The time
-  from its cancel to its stop is set as it starts: 100 ms, or less in a window's last 400 ms.
+- If a new schedule ends a running handler's window in under 200 ms, it's canceled at once.
 - If a second read fails and every handler then returns, it's given up, and isn't a `read_failure`.
 - A result that's handed over has the pass's times as they were when the result became known.
