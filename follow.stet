@@ -5,7 +5,7 @@ import ./chunks { File }
 import ./handlers { Arrival, Handler, HandlerFailure, Handlers }
 import ./history { says }
 import ./ledger { Found, Ledger }
-import ./progress { Failure, Progress, Spacing }
+import ./progress { Failure, Progress, Settling, Spacing }
 import ./report { HandlerResult, unread_reason }
 import ./retry
 import ./schedule { Pass, Schedule, Window }
@@ -26,6 +26,7 @@ internal fn follow_schedules(
   end: Int,
   registered: Handlers,
   spacing: Spacing,
+  settling: Settling,
   read_files: later fn(Pass) -> List<File> fails ReadFailure,
   on_result: later fn(HandlerResult),
 ) {
@@ -41,15 +42,15 @@ internal fn follow_schedules(
 
   if end - first == 1 {
     plan = Ledger.plan_if_in_force(first) else return
-    follow_schedule(plan, first, registered, spacing, read_files, on_result)
+    follow_schedule(plan, first, registered, spacing, settling, read_files, on_result)
     return
   }
 
   split = first + min(first + 1, (end - first) / 2)
   _ = tasks.all(
-    () => follow_schedules(first, split, registered, spacing, read_files, on_result),
+    () => follow_schedules(first, split, registered, spacing, settling, read_files, on_result),
     () => if wait_for_schedule(split) {
-      follow_schedules(split, end, registered, spacing, read_files, on_result)
+      follow_schedules(split, end, registered, spacing, settling, read_files, on_result)
     },
   )
 }
@@ -67,6 +68,7 @@ fn follow_schedule(
   number: Int,
   registered: Handlers,
   spacing: Spacing,
+  settling: Settling,
   read_files: later fn(Pass) -> List<File> fails ReadFailure,
   on_result: later fn(HandlerResult),
 ) {
@@ -89,7 +91,7 @@ fn follow_schedule(
 
   // Each satellite has a task of its own, so one's retries never hold up another's handlers.
   _ = tasks.map(plan.windows_by_satellite(), windows => {
-    follow_satellite(windows, number, registered, spacing, read_files, on_result)
+    follow_satellite(windows, number, registered, spacing, settling, read_files, on_result)
   })
 }
 
@@ -101,6 +103,7 @@ fn follow_satellite(
   number: Int,
   registered: Handlers,
   spacing: Spacing,
+  settling: Settling,
   read_files: later fn(Pass) -> List<File> fails ReadFailure,
   on_result: later fn(HandlerResult),
 ) {
@@ -121,17 +124,33 @@ fn follow_satellite(
   if split == windows.size or tasks.is_canceled() {
     _ = tasks.map(windows, window => {
       added = registered.of_satellite(window.pass.satellite)
-      follow_pass(window, number, added, spacing, read_files, on_result)
+      follow_pass(window, number, added, spacing, settling, read_files, on_result)
     })
 
     return
   }
 
   _ = tasks.all(
-    () => follow_satellite(windows[..split], number, registered, spacing, read_files, on_result),
+    () => follow_satellite(
+      windows[..split],
+      number,
+      registered,
+      spacing,
+      settling,
+      read_files,
+      on_result,
+    ),
     () => {
       wait_if_owed(windows[split], number)
-      follow_satellite(windows[split..], number, registered, spacing, read_files, on_result)
+      follow_satellite(
+        windows[split..],
+        number,
+        registered,
+        spacing,
+        settling,
+        read_files,
+        on_result,
+      )
     },
   )
 }
@@ -148,6 +167,7 @@ fn follow_pass(
   number: Int,
   added: [Handler],
   spacing: Spacing,
+  settling: Settling,
   read_files: later fn(Pass) -> List<File> fails ReadFailure,
   on_result: concurrent fn(HandlerResult),
 ) {
@@ -186,6 +206,7 @@ fn follow_pass(
       spacing,
       () => Ledger.outlook(key, number),
       is_repeatable: true,
+      settling: settling,
       work: now => Found { files: read_files(pass), began_at: now },
     )
 

@@ -25,6 +25,7 @@ pub type Arrival = handlers.Arrival
 pub type Handlers = handlers.Handlers
 pub type RepeatedHandler = handlers.RepeatedHandler
 pub type Spacing = progress.Spacing
+pub type Settling = progress.Settling
 
 pub type Report = report.Report
 pub type PassReport = report.PassReport
@@ -54,6 +55,9 @@ pub fn Schedules.give(self, next: Schedule) fails ScheduleError uses tasks { @re
 // `new_schedules` runs alongside, and may give the run any number of schedules. It says that no
 // more will come by returning, which it also has to do once it's canceled. Until then the run goes
 // on.
+//
+// If chunks are still being written after a pass closes, give them a `settling` time. The files are
+// then read that long after the close.
 pub fn run<E: Shown>(
   plan: Schedule,
   read_files: scope concurrent fn(Pass) -> List<File> fails E,
@@ -62,6 +66,7 @@ pub fn run<E: Shown>(
   on_result: scope concurrent fn(HandlerResult) = discard,
   register: scope fn(edit Handlers) fails RepeatedHandler,
   new_schedules: scope concurrent fn(Schedules) = give_none,
+  settling: Settling = 0s,
 ) -> Report fails RepeatedHandler uses Clock, tasks, Timer {
   with Ledger = Books.new(History.new(earlier)) {
     runs.keeping(() => {
@@ -76,6 +81,7 @@ pub fn run<E: Shown>(
           Int.max_value(),
           registered,
           spacing,
+          settling,
           pass => read_files(pass) catch problem { fail ReadFailure { reason: "{problem}" } },
           on_result,
         ),

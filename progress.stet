@@ -27,15 +27,24 @@ internal fn Progress.is_settled(self) -> Bool {
 }
 
 pub type Spacing = Duration where it > 0s
+pub type Settling = Duration where it >= 0s
 
 pub type Step = attempt | wait_until(Moment) | stop(Outcome)
 
-internal fn Progress.next_step(self, window: Window, spacing: Spacing, now: Moment) -> Step {
+// No attempt is made until `settling` after the pass has closed.
+internal fn Progress.next_step(
+  self,
+  window: Window,
+  spacing: Spacing,
+  now: Moment,
+  settling: Settling = 0s,
+) -> Step {
   spec is_owed = @outcome is :unfinished
   spec is_spaced = if @last_failure is some(failure) { now >= failure.at + spacing } else { true }
+  spec has_settled = now >= window.pass.closes + settling
   spec has_next_begun = window.next_opens is some(opens) and now >= opens
 
-  claim (result is :attempt) == (is_owed and window.has(now) and is_spaced)
+  claim (result is :attempt) == (is_owed and window.has(now) and is_spaced and has_settled)
   claim if not is_owed { result == :stop(@outcome) }
   claim if is_owed { (result is :stop(:expired)) == has_next_begun }
   claim (result is :stop(:unfinished)) == (is_owed and not has_next_begun and now >= window.until)
@@ -48,7 +57,7 @@ internal fn Progress.next_step(self, window: Window, spacing: Spacing, now: Mome
   if window.has_expired(now) { return :stop(:expired) }
   if now >= window.until { return :stop(:unfinished) }
 
-  var due = window.pass.closes
+  var due = window.pass.closes + settling
   if @last_failure is some(failure) { due = max(due, failure.at + spacing) }
   if now >= due { :attempt } else { :wait_until(min(due, window.ends())) }
 }

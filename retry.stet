@@ -2,7 +2,7 @@
 
 import clock
 import tasks
-import ./progress { Failure, Progress, Spacing }
+import ./progress { Failure, Progress, Settling, Spacing }
 import ./schedule { Window }
 
 // While a job runs, this is how soon we notice that the clock was set to outside its window.
@@ -30,7 +30,7 @@ type Attempt<T> =
 // may have done all of its job, so it's only tried again if it `is_repeatable`. `work` is given the
 // time at which its window was found to be open. `on_failure` hears of each attempt that fails.
 // Once `look` says that the job isn't wanted, it's left as it is. An attempt that's under way then
-// goes on, for as long as its new window lets it.
+// goes on, for as long as its new window lets it. None starts until `settling` after the close.
 internal fn run<T: Copy + Owned, E: Shown>(
   edit progress: Progress,
   window: Window,
@@ -38,6 +38,7 @@ internal fn run<T: Copy + Owned, E: Shown>(
   look: concurrent fn() -> Outlook,
   is_repeatable: Bool = false,
   on_failure: fn(Progress) = ignore,
+  settling: Settling = 0s,
   work: concurrent fn(Moment) -> T fails E,
 ) -> T? {
   claim if (old progress).outcome is not :unfinished { attempt never called }
@@ -56,9 +57,10 @@ internal fn run<T: Copy + Owned, E: Shown>(
     progress.outcome is :expired | :unfinished
   }
 
-  // Each attempt is one that the rule asked for, given this window and spacing.
+  // Each attempt is one that the rule asked for, given this window, spacing and settling time.
   claim before attempt(within_window, _) {
-    within_window == window and last Progress.next_step(_, window, spacing, _) returned :attempt
+    within_window == window
+      and last Progress.next_step(_, window, spacing, _, settling) returned :attempt
   }
 
   // Every attempt that began is counted, and a job only expires if it has a next pass.
@@ -84,7 +86,7 @@ internal fn run<T: Copy + Owned, E: Shown>(
 
   loop {
     if not is_wanted(look) { return none }
-    match progress.next_step(window, spacing, Clock.now()) {
+    match progress.next_step(window, spacing, Clock.now(), settling) {
       :stop(outcome) => {
         progress.outcome = outcome
         return none
