@@ -206,7 +206,7 @@ fn follow_pass(
       spacing,
       () => Ledger.outlook(key, number),
       is_repeatable: true,
-      settling: settling,
+      settling: retry.settling_in(window, settling),
       work: now => Found { files: read_files(pass), began_at: now },
     )
 

@@ -123,6 +123,19 @@ internal fn run<T: Copy + Owned, E: Shown>(
   }
 }
 
+// How long a pass's files are left to settle. If that would use up the window, its handlers would
+// never run, which is worse than asking for chunks again.
+internal fn settling_in(window: Window, wanted: Settling) -> Settling {
+  spec closes = window.pass.closes
+
+  claim result == if closes + wanted < window.ends() - 200ms { wanted } else { 0s }
+
+  // Settling never leaves a window with no time to run in.
+  claim if window.has(closes) { window.has(closes + result) }
+
+  if window.pass.closes + wanted < window.ends() - notice { wanted } else { 0s }
+}
+
 // Returns whether it slept until `moment`.
 internal fn sleep_while_wanted(moment: Moment, look: fn() -> Outlook) -> Bool {
   claim result

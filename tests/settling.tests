@@ -169,3 +169,29 @@ test "a cancel while files settle ends the run at once, and counts as no attempt
     == List.filled(2, Text("ack: unfinished after 0 attempts"))
   expect report.passes.all(entry => entry.read_failure is none)
 }
+
+test "a window that's too short for its files to settle in still gives its handler a turn" {
+  (ends, read_at) =
+    each((10m + 1s, 10m), (11m, 10m), (12m, 10m), (12m + 200ms, 10m), (12m + 201ms, 12m))
+
+  report = run_ack(each(heron(next_opens: ends), heron(until: ends)), ack: _ => {})
+  expect Station.times("read")[0] == read_at and Station.times("ack")[0] == read_at
+  expect first_result(report) == "ack: succeeded after 1 attempt"
+}
+
+test "a settling time that's longer than any window costs no turn" {
+  _ = run_ack(settling: each(24h, forever), ack: _ => {})
+  expect Station.times("ack") == [10m, 100m]
+}
+
+test "if a new schedule leaves no time to settle, the files are read at once" {
+  report = run_ack(later: [(11m, heron(next_opens: 11m + 30s))], ack: _ => {})
+  expect Station.times("ack") == [11m, 102m]
+  expect first_result(report) == "ack: succeeded after 1 attempt"
+}
+
+test "a second read that has no time to settle doesn't cost a handler its retries" {
+  report = run_ack(later: [(13m + 10s, heron(closes: 15m, next_opens: 16m))], ack: fail_until_14)
+  expect Station.times("read") == [12m, 15m, 102m]
+  expect first_result(report) == "ack: succeeded after 4 attempts (last failure: Refused)"
+}
