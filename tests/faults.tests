@@ -128,6 +128,7 @@ fn give_each(schedules: postpass.Schedules, plans: [postpass.Schedule], every_so
 test "whatever fails, schedules from two sources start nothing in a pass, and repeat no result"
     with InForce = LatestSchedule { plan: passes_at(60s, 60s) } {
   sim.set_max_delay(50ms)
+  settling = each(0s, 25s)
   sources = [
     [passes_at(60s, 61s), passes_at(60s, 60s), passes_at(60s, 150s), passes_at(70s, 5m)].list(),
     [passes_at(60s, 60s), passes_at(60s, 2m), passes_at(95s, 100s)].list(),
@@ -153,6 +154,7 @@ test "whatever fails, schedules from two sources start nothing in a pass, and re
         })
       },
       new_schedules: schedules => tasks.each_index(2, at => give_each(schedules, sources[at], 30s)),
+      settling: settling,
     ),
   )
 

@@ -120,6 +120,45 @@ test "handlers start and end as the model says" (
   }
 }
 
+test "whatever the settling time, each handler whose window opens gets its turn, and only one" (
+  planned: PlannedPasses,
+  horizon: Horizon,
+  settling: Horizon,
+) with postpass, Starts = StartLog {} {
+  passes = lay_out(planned)
+  until = horizon * 1m
+  report = postpass.run(
+    fake_schedule(passes, until),
+    _ => List<postpass.File>(),
+    settling: settling * 10s,
+    register: handlers => for satellite in Satellite.all {
+      handlers.add(satellite.name, "ack", arrival => {
+        Starts.add(Start { pass_id: arrival.pass.id, handler: 0, at: fake_elapsed() })
+      })
+    },
+  )
+
+  for result in report.results() {
+    at = result.pass.id - 1
+    behavior = Behavior { satellite: planned[at].satellite, failures: 0, is_slow: false }
+    (unsettled, outcome) = model(passes, at, behavior, until)
+    expect result.outcome == outcome and result.attempts == unsettled.size
+    expect result.last_failure is none
+
+    // It's put off by just its own pass's settling, or not at all if that would be too late.
+    expected = unsettled.map(closes => {
+      settled = closes + settling * 10s
+      is_in_time = settled < until
+        and passes.all(
+          other => other.0 != result.pass.satellite or not (closes <= other.1 <= settled)
+        )
+      if is_in_time { settled } else { closes }
+    })
+
+    expect Starts.of_job(result.pass.id, 0) == expected
+  }
+}
+
 // How a run ends, this many half minutes after the one before it.
 type HalfMinutes = Int where 0 <= it <= 20
 data Restart { after: HalfMinutes, by: Ending }

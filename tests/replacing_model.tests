@@ -1,6 +1,6 @@
 // Gives a run generated schedules, and compares it with a model that steps from moment to moment.
 
-import postpass { File, HandlerResult, Outcome, Schedule }
+import postpass { File, HandlerResult, Outcome, Schedule, Settling }
 import postpass { fake_elapsed, fake_file, fake_schedule_with_ids, fake_time, fake_wait_until }
 import tasks
 
@@ -70,6 +70,7 @@ type Job {
 type Model {
   passes: List<Times>,
   until: Duration,
+  settling: Duration,
   jobs: List<List<Job>> = List.filled(4, List.filled(2, Job {})),
   read_at: List<Duration?> = [none, none, none, none],
   diary: Entries = Entries {},
@@ -78,6 +79,8 @@ type Model {
 fn Model.next_opens(self, pass: Times) -> Duration {
   @passes.map(other => other.opens).filter(opens => opens > pass.opens).min() else 24h
 }
+
+fn Model.has_files(self, pass: Times) -> Bool { (@read_at[pass.id] else -1s) >= pass.closes }
 
 // Returns whether it was taken.
 fn Model.give(edit self, plan: Plan, now: Duration) -> Bool {
@@ -121,7 +124,8 @@ fn Model.step(
   job = copy @jobs[pass.id][handler]
   if job.outcome is not :unfinished { return }
 
-  if is_inside and (@read_at[pass.id] else -1s) < pass.closes {
+  is_settling = now < pass.closes + @settling and pass.closes + @settling < ends
+  if is_inside and not @has_files(pass) and not is_settling {
     @read_at[pass.id] = now
     @diary.note("reads {pass.id}", now, "")
   }
@@ -139,7 +143,7 @@ fn Model.step(
     @record(pass, handler, now, if behavior.returns_if_canceled { returned } else { :unfinished })
   } else if now >= next_opens and (is_new or now <= @until) {
     @record(pass, handler, now, :expired)
-  } else if is_inside and now >= job.ready_at {
+  } else if is_inside and @has_files(pass) and now >= job.ready_at {
     @jobs[pass.id][handler].attempts += 1
     @jobs[pass.id][handler].finishes_at = now + if behavior.is_slow { slow_time } else { 0s }
     @diary.note("starts {pass.id} {handler}", now, "read at {@read_at[pass.id] else 24h}")
@@ -154,7 +158,7 @@ fn Model.step(
 fn Model.moments(self) -> List<Duration> {
   var moments: List<Duration> = [@until - 200ms, @until]
   for pass in @passes {
-    moments.extend([pass.opens - 200ms, pass.opens, pass.closes])
+    moments.extend([pass.opens - 200ms, pass.opens, pass.closes, pass.closes + @settling])
   }
 
   for jobs in @jobs {
@@ -164,8 +168,8 @@ fn Model.moments(self) -> List<Duration> {
   moments
 }
 
-fn model_of(first: Plan, later: [Plan], behaviors: Behaviors) -> Model {
-  var model = Model { passes: first.listed(), until: first.until() }, now = 0s
+fn model_of(first: Plan, later: [Plan], behaviors: Behaviors, settling: Duration) -> Model {
+  var model = Model { passes: first.listed(), until: first.until(), settling }, now = 0s
   given = times_given(later)
   loop {
     is_new = given.find(now) is some(at) and model.give(later[at], now)
@@ -189,6 +193,19 @@ test "reads, starts, saves, refusals and the report are as the model says" (
   later: Plans,
   behaviors: Behaviors,
 ) with postpass, Diary = Entries {} {
+  compare_with_model(first, later, behaviors, settling: 0s)
+}
+
+test "they're as the model says with a settling time too" (
+  first: Plan,
+  later: Plans,
+  behaviors: Behaviors,
+  settling: Minutes,
+) with postpass, Diary = Entries {} {
+  compare_with_model(first, later, behaviors, (settling + 1) * 1m)
+}
+
+fn compare_with_model(first: Plan, later: [Plan], behaviors: Behaviors, settling: Settling) {
   report = postpass.run(
     first.schedule(),
     pass => {
@@ -212,9 +229,10 @@ test "reads, starts, saves, refusals and the report are as the model says" (
       _ = fake_wait_until(time)
       schedules.give(later[at].schedule()) catch _ { Diary.note("refusals", time, "") }
     },
+    settling: settling,
   )
 
-  model = model_of(first, later, behaviors)
+  model = model_of(first, later, behaviors, settling)
   expect Diary.all() == model.diary.all()
   expect report.passes.size == model.passes.size
   for at, pass in model.passes {
