@@ -38,6 +38,16 @@ demo/main.stet adds a second satellite, retries and an expiry. Build it with `st
 - **One handler can hold up all the rest,** even other satellites', since they share a thread and take turns only when one waits. While it computes or blocks, another can miss its whole window and expire after 0 attempts, or be canceled too late to keep out of its pass. So in long work, call `tasks.yield_now()` often, and fail when that returns false. If the work might never end, put it in `tasks.isolated(tasks.Limits { cpu: :per_slice(1s) }, f: () => …)`, which fails the attempt instead. `read_files`, `on_result` and `new_schedules` run on that thread too, so a read or a save that blocks or computes holds up the rest in the same way.
 - **200 ms before the next pass opens,** a handler that's still running is canceled, which ends its waits at once. It should then fail. If it's still going 100 ms later, it's stopped. But it isn't stopped inside a cleanup, which gets 5 s, or inside `tasks.uncanceled`, which gets all the time that it asks for, so don't transmit from either. A call that blocks, such as a write to a stuck disk, can't be interrupted.
 
+## Letting files settle
+If chunks are still being written after a pass closes, give the run a `settling` time. Each pass's files are then read that long after it closes, and its handlers follow the read. It's zero unless it's given, and can't be negative.
+```stet
+report = postpass.run(schedule, read_files, register: add_handlers, settling: 2m)
+```
+- **It counts from the pass's close,** by its latest times. A run that starts later waits only for what's left of it. Reports and results still have the schedule's times.
+- **It only puts off reads.** It isn't an attempt or a failure, and holds up no other pass. A failed read or attempt waits out only its spacing.
+- **A second read lets the files settle too.** One is only made if a new schedule has the pass close later than the first began (below), so a smaller correction doesn't bring one on.
+- **A window that's too short isn't left to settle,** since its handlers would never run. If the files wouldn't have settled more than 200 ms before the next pass opens or the schedule ends, they're read as if there were no settling time. Otherwise the wait comes out of the window, so leave enough for your read and your handlers.
+
 ## New schedules during a run
 Pass `new_schedules`, which runs alongside the handlers and can `give` the run any number of schedules. It says that no more will come by returning. Here `wait_for_orbit_data` is your own, and returns none when there's no more, or once it's canceled.
 ```stet
@@ -50,7 +60,7 @@ report = postpass.run(schedule, read_files, register: add_handlers, new_schedule
 - **It takes effect at once,** with its own `until`, and `give` never waits. Passes are matched by satellite and id, and take their new times. One that's left out is kept if it has already opened. Otherwise it's dropped, and isn't followed up or reported.
 - **It's refused** if a pass that it lists overlaps a kept one of the same satellite. `give` then fails with `:overlap(first, second)`, and the run goes on as it was.
 - **A handler or read that's running** goes on if the present moment is still inside its window, and its cancel and stop move with the window's end. Otherwise it's canceled at once, and stopped 100 ms later. It's then expired if the next pass has opened. If not, a handler that fails is still owed, and one that returns is `cut_short`.
-- **An owed handler** keeps its attempts, last failure and spacing. If its pass now closes later than the read of its files began, they're read again once it has closed, and later attempts get those.
+- **An owed handler** keeps its attempts, last failure and spacing. If its pass now closes later than the read of its files began, they're read again once it has closed and they've settled, and later attempts get those.
 - **Final results stand,** even for a pass that's dropped and comes back, except that each expiry after 0 attempts is looked at again, as at a restart (below). A change of times alone hands nothing to `on_result`.
 - **From a schedule's end on,** nothing runs, but the run waits for the next one, and then carries on what's owed. `run` waits for `new_schedules` to return, even after a cancel, and a panic there isn't isolated.
 
@@ -122,14 +132,15 @@ test "a pass that's moved is followed up at its new time" with postpass {
 - **Never starting during a pass.** A handler only starts for a listed or kept pass of its own satellite, at a clock reading by which that pass has closed, and neither the next one has opened nor the schedule ended. That holds, and that schedule is still in force, because both are checked on every call, just before the handler starts.
 - **Once per pass.** A success, a `cut_short` or an expiry after one or more attempts never changes, whatever schedules follow. If `earlier` has one, the run takes it up when a schedule brings its pass in, matched by satellite, pass id and name. A handler only runs in a *turn*, which it gets only while it's owed, and one at a time. A turn goes through the retry loop at most once, and the loop makes no attempt after one has succeeded, been cut short or returned too late.
 - **An expiry after 0 attempts.** If `earlier` has no attempts for a handler, and doesn't settle it, its expiry stands if the next pass has opened as its own is brought in. If not, what the run takes from `earlier` is the same as if nothing had been saved. Each new schedule that has the pass undoes such an expiry exactly when the next pass hasn't opened.
-- **Retries.** The rule for what a handler does next says "run" exactly when it's still owed, its window is open, and the spacing since its last failure has passed. For one that's owed, it says "expired" exactly when the next pass has opened. The loop makes an attempt only when that rule says so, for handlers and reads alike, and counts each one that began. The times that it works out for canceling and stopping an attempt are no later than the end of the window.
+- **Retries.** The rule for what a handler does next says "run" exactly when it's still owed, its window is open, and the spacing since its last failure has passed. A read waits for its settling time too. For one that's owed, it says "expired" exactly when the next pass has opened. The loop makes an attempt only when that rule says so, for handlers and reads alike, and counts each one that began. The times that it works out for canceling and stopping an attempt are no later than the end of the window.
+- **Settling.** A read's settling time is the one that's given, or zero exactly when that wouldn't be over more than 200 ms before the window ends. So it's always over inside the window, if there is one. A handler has no settling time of its own to wait out, and the wait isn't counted as an attempt.
 - **The report** has each listed or kept pass once, with its latest times, in the order that they open, and with exactly its satellite's handlers, as the run last recorded them. A handler is recorded as succeeded only if it returned, or `earlier` says so.
 - **Saving.** A turn that ends with a final result hands over that result exactly once, and last. Any before it say `unfinished`, and nothing is handed over outside a turn. Each goes straight to `on_result`, or joins the line behind that handler's save for that pass, and the task that's saving empties the line in order. The retry loop announces each failed attempt before it waits, tries again or returns.
 
 ### Where the proofs stop
-- They begin below `run`, once the handlers are registered. That `run` passes on its arguments and the time at which each schedule comes, and its default spacing, are only tested.
+- They begin below `run`, once the handlers are registered. That `run` passes on its arguments and the time at which each schedule comes, and its default spacing and settling time, are only tested.
 - A run keeps its results in a ledger that its tasks share. What each of the ledger's methods does is proved, and so is what a turn asks of it. No one claim joins the two, so that they add up over a whole run is only tested.
-- Spacing and success are proved for one pass at a time. That the spacing reaches each pass is only tested.
+- Spacing, settling and success are proved for one pass at a time. That the spacing and the settling time reach each pass is only tested.
 - They name the small helpers that call a handler and `on_result`, and wouldn't see new code that went around those.
 - They're about when a handler starts, and not how long it goes on, or whether it's held up. They assume that every task gets to run.
 - They're made for the failure types and closures in this repository, and suppose that your handlers don't call `run` themselves.
@@ -138,9 +149,10 @@ test "a pass that's moved is followed up at its new time" with postpass {
 ## What's only tested
 - That an owed handler does run, on time, and is retried until it expires, with each failure's time and reason recorded. Also that each announced failure reaches `on_result`, that it does so only once, and that an unfinished handler carries its attempts and spacing over a restart or a crash.
 - That a new schedule leaves a running handler or read alone while it has time, moves its cancel or cancels it, and that each owed handler then gets a turn. Also that a result which is handed over has its pass's latest times, which passes a refusal names, and when the run returns.
+- That files are read as soon as they've settled, and that settling leaves no failure behind and holds up no other pass.
 - That a slow save holds up nothing but its own handler's retry and results for that pass, and that `run` waits for it.
 - That a running handler is canceled and stopped in time, that one which returns too late is reported as expired, and that one which is stopped just after it has returned isn't run again.
 - That the files are read once, or again if the pass closes later, and reach each handler, what happens if they can't be read, and noticing that the clock was set.
 - The report's text and JSON, and the fakes.
 
-The tests compare generated schedules with a plain model, with and without restarts, crashes, slow saves and new schedules, try generated `earlier` results, and simulate lost calls, races and stopped tasks. A script tries handlers that overrun or compute for long on the real clock. It also tries a file of 8,000,000 chunks and a schedule of 100,000 passes of 20 satellites, which each take well under a second, such a schedule with slow saves, replacing one, and 100,000 new schedules.
+The tests compare generated schedules with a plain model, with and without restarts, crashes, slow saves, new schedules and settling, try generated `earlier` results, and simulate lost calls, races and stopped tasks. A script tries handlers that overrun or compute for long on the real clock. It also tries a file of 8,000,000 chunks and a schedule of 100,000 passes of 20 satellites, which each take well under a second, such a schedule with slow saves, replacing one, and 100,000 new schedules.

@@ -189,6 +189,11 @@ fn follow_pass(
     given_window == window and given_spacing == spacing
   }
 
+  // Only the read waits for the files to settle.
+  claim before retry.run(is_repeatable: is_read, settling: given) {
+    given == if is_read { retry.settling_in(window, settling) } else { 0s }
+  }
+
   pass = window.pass
   key = pass.key()
   if not Ledger.is_wanted(key, number) { return }
