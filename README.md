@@ -130,7 +130,7 @@ test "a pass that's moved is followed up at its new time" with postpass {
 - **Schedules.** One is refused exactly when a pass doesn't open before it closes, or two passes of one satellite overlap or share an id. Otherwise it keeps all of its passes. A handler is refused exactly when its satellite already has one of that name.
 - **Taking a new schedule.** It's refused exactly when a pass that it lists overlaps a kept one, and then nothing changes. Otherwise what's in force is its end, its passes, and those that it leaves out and that have opened. Every handler of a pass that the run already knew keeps its outcome, attempts and last failure, apart from an expiry after 0 attempts.
 - **Never starting during a pass.** A handler only starts for a listed or kept pass of its own satellite, at a clock reading by which that pass has closed, and neither the next one has opened nor the schedule ended. That holds, and that schedule is still in force, because both are checked on every call, just before the handler starts.
-- **Once per pass.** A success, a `cut_short` or an expiry after one or more attempts never changes, whatever schedules follow. If `earlier` has one, the run takes it up when a schedule brings its pass in, matched by satellite, pass id and name. A handler only runs in a *turn*, which it gets only while it's owed, and one at a time. A turn goes through the retry loop at most once, and the loop makes no attempt after one has succeeded, been cut short or returned too late.
+- **Once per pass.** In a whole call of `run`, whatever schedules it's given, a handler never starts for a pass that `earlier` has settled for it. That's checked before each turn, against `earlier` itself. A success, a `cut_short` or an expiry after one or more attempts never changes, whatever schedules follow. If `earlier` has one, the run takes it up when a schedule brings its pass in, matched by satellite, pass id and name. A handler only runs in a *turn*, which it gets only while it's owed, and one at a time. A turn goes through the retry loop at most once, and the loop makes no attempt after one has succeeded, been cut short or returned too late.
 - **An expiry after 0 attempts.** If `earlier` has no attempts for a handler, and doesn't settle it, its expiry stands if the next pass has opened as its own is brought in. If not, what the run takes from `earlier` is the same as if nothing had been saved. Each new schedule that has the pass undoes such an expiry exactly when the next pass hasn't opened.
 - **Retries.** The rule for what a handler does next says "run" exactly when it's still owed, its window is open, and the spacing since its last failure has passed. A read waits for its settling time too. For one that's owed, it says "expired" exactly when the next pass has opened. The loop makes an attempt only when that rule says so, for handlers and reads alike, and counts each one that began. The times that it works out for canceling and stopping an attempt are no later than the end of the window.
 - **Settling.** A read's settling time is the one that's given, or zero exactly when that wouldn't be over more than 200 ms before the window ends. So it's always over inside the window, if there is one. A handler has no settling time of its own to wait out, and the wait isn't counted as an attempt.
@@ -138,7 +138,7 @@ test "a pass that's moved is followed up at its new time" with postpass {
 - **Saving.** A turn that ends with a final result hands over that result exactly once, and last. Any before it say `unfinished`, and nothing is handed over outside a turn. Each goes straight to `on_result`, or joins the line behind that handler's save for that pass, and the task that's saving empties the line in order. The retry loop announces each failed attempt before it waits, tries again or returns.
 
 ### Where the proofs stop
-- They begin below `run`, once the handlers are registered. That `run` passes on its arguments and the time at which each schedule comes, and its default spacing and settling time, are only tested.
+- Apart from the rule on what `earlier` has settled, they begin below `run`, once the handlers are registered. That `run` passes on its arguments and the time at which each schedule comes, and its default spacing and settling time, are only tested.
 - A run keeps its results in a ledger that its tasks share. What each of the ledger's methods does is proved, and so is what a turn asks of it. No one claim joins the two, so that they add up over a whole run is only tested.
 - Spacing, settling and success are proved for one pass at a time. That the spacing and the settling time reach each pass is only tested.
 - They name the small helpers that call a handler and `on_result`, and wouldn't see new code that went around those.

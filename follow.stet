@@ -3,7 +3,7 @@
 import tasks
 import ./chunks { File }
 import ./handlers { Arrival, Handler, HandlerFailure, Handlers }
-import ./history { says }
+import ./history { History, says }
 import ./ledger { Found, Ledger }
 import ./progress { Failure, Progress, Settling, Spacing }
 import ./report { HandlerResult, unread_reason }
@@ -25,11 +25,14 @@ internal fn follow_schedules(
   first: Int,
   end: Int,
   registered: Handlers,
+  past: History,
   spacing: Spacing,
   settling: Settling,
   read_files: later fn(Pass) -> List<File> fails ReadFailure,
   on_result: later fn(HandlerResult),
 ) {
+  claim before call_handler(_, name, arrival, _) { not past.settles(arrival.pass, name) }
+
   // What `follow_schedule` claims of a plan holds of the one that the Ledger has under that number.
   claim before follow_schedule(plan, number) {
     any Ledger.plan_if_in_force(asked) returned some(found) {
@@ -42,15 +45,17 @@ internal fn follow_schedules(
 
   if end - first == 1 {
     plan = Ledger.plan_if_in_force(first) else return
-    follow_schedule(plan, first, registered, spacing, settling, read_files, on_result)
+    follow_schedule(plan, first, registered, past, spacing, settling, read_files, on_result)
     return
   }
 
   split = first + min(first + 1, (end - first) / 2)
   _ = tasks.all(
-    () => follow_schedules(first, split, registered, spacing, settling, read_files, on_result),
+    () => follow_schedules(
+      first, split, registered, past, spacing, settling, read_files, on_result,
+    ),
     () => if wait_for_schedule(split) {
-      follow_schedules(split, end, registered, spacing, settling, read_files, on_result)
+      follow_schedules(split, end, registered, past, spacing, settling, read_files, on_result)
     },
   )
 }
@@ -67,6 +72,7 @@ fn follow_schedule(
   plan: Schedule,
   number: Int,
   registered: Handlers,
+  past: History,
   spacing: Spacing,
   settling: Settling,
   read_files: later fn(Pass) -> List<File> fails ReadFailure,
@@ -91,7 +97,7 @@ fn follow_schedule(
 
   // Each satellite has a task of its own, so one's retries never hold up another's handlers.
   _ = tasks.map(plan.windows_by_satellite(), windows => {
-    follow_satellite(windows, number, registered, spacing, settling, read_files, on_result)
+    follow_satellite(windows, number, registered, past, spacing, settling, read_files, on_result)
   })
 }
 
@@ -102,6 +108,7 @@ fn follow_satellite(
   windows: [Window],
   number: Int,
   registered: Handlers,
+  past: History,
   spacing: Spacing,
   settling: Settling,
   read_files: later fn(Pass) -> List<File> fails ReadFailure,
@@ -109,6 +116,7 @@ fn follow_satellite(
 ) {
   claim before call_handler(_, name, given, started_at) {
     registered.names_of(given.pass.satellite).has(name)
+      and not past.settles(given.pass, name)
       and any window in windows { window.pass == given.pass and window.has(started_at) }
   }
 
@@ -124,7 +132,7 @@ fn follow_satellite(
   if split == windows.size or tasks.is_canceled() {
     _ = tasks.map(windows, window => {
       added = registered.of_satellite(window.pass.satellite)
-      follow_pass(window, number, added, spacing, settling, read_files, on_result)
+      follow_pass(window, number, added, past, spacing, settling, read_files, on_result)
     })
 
     return
@@ -135,6 +143,7 @@ fn follow_satellite(
       windows[..split],
       number,
       registered,
+      past,
       spacing,
       settling,
       read_files,
@@ -146,6 +155,7 @@ fn follow_satellite(
         windows[split..],
         number,
         registered,
+        past,
         spacing,
         settling,
         read_files,
@@ -166,6 +176,7 @@ fn follow_pass(
   window: Window,
   number: Int,
   added: [Handler],
+  past: History,
   spacing: Spacing,
   settling: Settling,
   read_files: later fn(Pass) -> List<File> fails ReadFailure,
@@ -175,6 +186,7 @@ fn follow_pass(
     given.pass == window.pass
       and window.has(started_at)
       and (any handler in added { handler.name == name })
+      and not past.settles(given.pass, name)
   }
 
   // Each handler is offered one turn, unless there's nothing to do under this schedule.
@@ -223,7 +235,7 @@ fn follow_pass(
 
   tasks.each_index(added.size, at => {
     _ = changed.wait_until(() => not Ledger.must_wait_for_turn(key, at, number))
-    follow_handler(window, number, at, added[at], arrival, reading, spacing, on_result)
+    follow_handler(window, number, at, added[at], past, arrival, reading, spacing, on_result)
   })
 }
 
@@ -234,6 +246,7 @@ fn follow_handler(
   number: Int,
   at: Size,
   handler: Handler,
+  past: History,
   arrival: Arrival?,
   reading: Progress,
   spacing: Spacing,
@@ -241,6 +254,7 @@ fn follow_handler(
 ) {
   claim before call_handler(_, name, given, started_at) {
     name == handler.name
+      and not past.settles(window.pass, name)
       and arrival == some(given)
       and window.has(started_at)
       and last Ledger.begin_turn(window.pass.key(), at, number) returned some(_)
@@ -262,7 +276,8 @@ fn follow_handler(
   claim before retry.run(_, _, _, _, is_repeatable) { not is_repeatable }
 
   // A turn that begins is ended once, and a success is never made up.
-  claim Ledger.begin_turn.calls.size == 1 and Ledger.end_turn.calls.size <= 1
+  claim Ledger.begin_turn.calls.size == if past.settles(window.pass, handler.name) { 0 } else { 1 }
+  claim Ledger.end_turn.calls.size <= 1
   claim (Ledger.end_turn called) == (Ledger.begin_turn returned some(_))
   claim before Ledger.end_turn(ended_key, ended_at, ending) {
     ended_key == window.pass.key()
@@ -288,6 +303,9 @@ fn follow_handler(
       and (saved.outcome is :unfinished
         or (last Ledger.end_turn(_, _, ending) returned _ and says(saved, ending)))
   }
+
+  // The Ledger would refuse it a turn too, but a proof knows nothing of what shared state holds.
+  if past.settles(window.pass, handler.name) { return }
 
   key = window.pass.key()
   owed = Ledger.begin_turn(key, at, number) else return

@@ -12,6 +12,11 @@ internal type History { jobs: Map<Job, List<HandlerResult>> }
 
 internal fn History.new(results: [HandlerResult]) -> History {
   claim result.follows(results)
+  claim every pass: Pass {
+    every handler: Text {
+      result.settles(pass, handler) == is_settled(results, pass, handler)
+    }
+  }
 
   // A handler that's still owed carries on from where it was left.
   claim every pass: Pass {
@@ -63,6 +68,11 @@ internal fn History.progress_of(self, pass: Pass, handler: Str, has_next_opened:
   // A wrong clock or schedule can expire a handler before its turn, and misdate a failed read.
   if counted.attempts == 0 and not has_next_opened { return Progress {} }
   progress_in(counted)
+}
+
+// Whether no schedule can have this handler run for this pass.
+internal fn History.settles(self, pass: Pass, handler: Str) -> Bool {
+  @jobs.get(job_of(pass, handler)) is some(own) and own.any(is_final)
 }
 
 fn is_final(earlier: HandlerResult) -> Bool { progress_in(earlier).is_settled() }

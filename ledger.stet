@@ -37,7 +37,7 @@ internal shared port Ledger = Books {
 // keeps. `names` has each satellite's handlers, in the order that they were added. `passes` has the
 // dropped ones too, since they may come back.
 internal type Books {
-  past: History,
+  past: Frozen<History>,
   plan: Schedule = Schedule.empty(),
   number: Int = 0,
   is_last: Bool = false,
@@ -132,7 +132,9 @@ fn Record.move_to(edit self, take window: Window, now: Moment) {
   @window = window
 }
 
-internal fn Books.new(take past: History) -> Books { Books { past, plan_changed: Notify.new() } }
+internal fn Books.new(take past: Frozen<History>) -> Books {
+  Books { past, plan_changed: Notify.new() }
+}
 
 // Takes the first schedule.
 fn Books.begin(edit self, take names: Map<Text, List<Text>>, take plan: Schedule, now: Moment) {

@@ -68,7 +68,13 @@ pub fn run<E: Shown>(
   new_schedules: scope concurrent fn(Schedules) = give_none,
   settling: Settling = 0s,
 ) -> Report fails RepeatedHandler uses Clock, tasks, Timer {
-  with Ledger = Books.new(History.new(earlier)) {
+  // What an earlier run has settled is never run again, whatever schedules come.
+  claim before follow.call_handler(_, name, arrival, _) {
+    not history.is_settled(earlier, arrival.pass, name)
+  }
+
+  past = Frozen.of(History.new(earlier))
+  with Ledger = Books.new(past) {
     runs.keeping(() => {
       var registered = Handlers.new()
       register(edit registered)
@@ -80,6 +86,7 @@ pub fn run<E: Shown>(
           0,
           Int.max_value(),
           registered,
+          past,
           spacing,
           settling,
           pass => read_files(pass) catch problem { fail ReadFailure { reason: "{problem}" } },
