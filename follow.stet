@@ -8,6 +8,7 @@ import ./ledger { Found, Ledger }
 import ./progress { Failure, Progress, Settling, Spacing }
 import ./report { HandlerResult, unread_reason }
 import ./retry
+import ./saves { Unsaved, hand_over }
 import ./schedule { Pass, Schedule, Window }
 
 // `read_files` may fail with any type, so only the text is kept.
@@ -89,11 +90,10 @@ fn follow_schedule(
   // claims of those holds for the whole run.
   claim never uses follow_handler except [follow_pass]
   claim never uses hand_over except [follow_handler]
-  claim never uses save except [hand_over]
+  claim never uses saves.save except [hand_over]
   claim never uses Ledger.begin_turn except [follow_handler]
   claim never uses Ledger.end_turn except [follow_handler]
-  claim never uses Ledger.queue_save except [hand_over]
-  claim never uses Ledger.next_save except [hand_over]
+  claim never uses saves.Saves except [hand_over]
 
   // Each satellite has a task of its own, so one's retries never hold up another's handlers.
   _ = tasks.map(plan.windows_by_satellite(), windows => {
@@ -288,20 +288,20 @@ fn follow_handler(
   // A new final result is handed over once, and last. Until then it's only said that the handler is
   // still owed.
   claim after Ledger.end_turn(_, _, ending) returned _ {
-    ending.outcome is :unfinished or any hand_over(saved) returned _ { says(saved, ending) }
+    ending.outcome is :unfinished or any hand_over(saved) returned _ { says(saved.entry, ending) }
   }
 
   claim before hand_over() {
-    every hand_over(saved) returned _ { saved.outcome is :unfinished }
+    every hand_over(saved) returned _ { saved.entry.outcome is :unfinished }
   }
 
   claim before hand_over(saved, saved_at) {
     Ledger.begin_turn returned some(_)
-      and last Ledger.latest(window.pass.key()) returned saved.pass
-      and saved.name == handler.name
+      and last Ledger.latest(window.pass.key()) returned saved.entry.pass
+      and saved.entry.name == handler.name
       and saved_at == at
-      and (saved.outcome is :unfinished
-        or (last Ledger.end_turn(_, _, ending) returned _ and says(saved, ending)))
+      and (saved.entry.outcome is :unfinished
+        or (last Ledger.end_turn(_, _, ending) returned _ and says(saved.entry, ending)))
   }
 
   // The Ledger would refuse it a turn too, but a proof knows nothing of what shared state holds.
@@ -319,7 +319,7 @@ fn follow_handler(
       spacing,
       () => Ledger.outlook(key, number),
       on_failure: so_far => hand_over(
-        HandlerResult.new(Ledger.latest(key), handler.name, so_far),
+        Unsaved.new(HandlerResult.new(Ledger.latest(key), handler.name, so_far)),
         at,
         on_result,
       ),
@@ -334,7 +334,11 @@ fn follow_handler(
 
   Ledger.end_turn(key, at, progress)
   if progress.outcome is not :unfinished {
-    hand_over(HandlerResult.new(Ledger.latest(key), handler.name, progress), at, on_result)
+    hand_over(
+      Unsaved.new(HandlerResult.new(Ledger.latest(key), handler.name, progress)),
+      at,
+      on_result,
+    )
   }
 }
 
@@ -347,34 +351,3 @@ fn call_handler(
 ) {
   handle(arrival)
 }
-
-// A handler that's owed afresh doesn't wait for its expiry to be saved, so its next result may have
-// to. The task that's saving then saves that too, which keeps them in order even after a cancel.
-fn hand_over(entry: HandlerResult, at: Size, on_result: fn(HandlerResult)) {
-  // It saves `entry` and then each result that has lined up, once each, or else leaves it in line.
-  claim Ledger.queue_save.calls.size == 1 and Ledger.queue_save(entry.pass.key(), at, entry) called
-  claim before save(saved) {
-    Ledger.queue_save returned true
-      and save.calls.size == Ledger.next_save.calls.size
-      and if save called { last Ledger.next_save returned some(saved) } else { saved == entry }
-  }
-
-  claim before Ledger.next_save(saved_key, saved_at) {
-    saved_key == entry.pass.key()
-      and saved_at == at
-      and save.calls.size == Ledger.next_save.calls.size + 1
-  }
-
-  claim Ledger.queue_save returned false or last Ledger.next_save returned none
-
-  key = entry.pass.key()
-  if Ledger.queue_save(key, at, entry) {
-    save(entry, on_result)
-    while Ledger.next_save(key, at) is some(next) { save(next, on_result) }
-  } else {
-    _ = Ledger.changed(key).wait_until(() => not Ledger.is_saving(key, at))
-  }
-}
-
-// A success has to be saved even during a shutdown, or the next run would repeat it.
-fn save(entry: HandlerResult, on_result: fn(HandlerResult)) { as_cleanup(() => on_result(entry)) }

@@ -27,9 +27,6 @@ internal shared port Ledger = Books {
   must_wait_for_turn,
   begin_turn,
   end_turn,
-  queue_save,
-  next_save,
-  is_saving,
   report,
 }
 
@@ -61,13 +58,6 @@ internal type Books {
     each_job(old @passes, @passes, (before, after) => after.is_in_turn == before.is_in_turn)
   }
 
-  // A result that's waiting to be saved stays in line.
-  claim every method except [queue_save, next_save] {
-    each_job(old @passes, @passes, (before, after) => {
-      after.is_saving == before.is_saving and after.unsaved == before.unsaved
-    })
-  }
-
   // A number stands for one schedule.
   claim every method except [begin, replace, put_in_force] {
     @number == old @number and identical(@plan, old @plan)
@@ -87,16 +77,8 @@ type Record {
 // What a read found, and when it began.
 internal data Found { files: List<File>, began_at: Moment }
 
-// `unsaved` has the results that are waiting for the save that's under way, oldest first.
-type Job {
-  name: Text,
-  progress: Progress,
-  is_in_turn: Bool = false,
-  is_saving: Bool = false,
-  unsaved: List<HandlerResult> = [],
-}
+type Job { name: Text, progress: Progress, is_in_turn: Bool = false }
   claim if @is_in_turn { @progress.outcome is :unfinished }
-  claim @is_saving or @unsaved.is_empty()
 
 internal type Owed = Progress where it.outcome is :unfinished
 
@@ -327,49 +309,6 @@ fn Books.end_turn(edit self, key: PassKey, at: Size, take progress: Progress) {
   if record.jobs.all(job => job.progress.is_settled()) { record.found = none }
   record.changed.wake_all()
 }
-
-// Returns true if the caller is to save `entry` now. Otherwise it's left for the task that's
-// saving.
-fn Books.queue_save(edit self, key: PassKey, at: Size, entry: HandlerResult) -> Bool {
-  spec before = (old @passes)[key].jobs[at]
-
-  claim result == not before.is_saving and @passes[key].jobs[at].is_saving
-  claim @passes[key].jobs[at].unsaved
-    == if result { before.unsaved } else { before.unsaved + [entry] }
-  claim changes_only(key, at, old @passes, @passes)
-
-  edit job = @passes[key].jobs[at]
-  if job.is_saving {
-    job.unsaved.push(entry)
-    return false
-  }
-
-  job.is_saving = true
-  true
-}
-
-// Notes that a save has ended, and returns the result to save next.
-fn Books.next_save(edit self, key: PassKey, at: Size) -> HandlerResult? {
-  spec before = (old @passes)[key].jobs[at]
-
-  claim match result {
-    some(next) =>
-      before.unsaved == [next] + @passes[key].jobs[at].unsaved and @passes[key].jobs[at].is_saving
-    none => before.unsaved.is_empty() and not @passes[key].jobs[at].is_saving
-  }
-
-  claim changes_only(key, at, old @passes, @passes)
-
-  edit record = @passes[key]
-  edit job = record.jobs[at]
-  if not job.unsaved.is_empty() { return job.unsaved.remove(0) }
-
-  job.is_saving = false
-  record.changed.wake_all()
-  none
-}
-
-fn Books.is_saving(self, key: PassKey, at: Size) -> Bool { @passes[key].jobs[at].is_saving }
 
 fn Books.report(self) -> Report {
   // The report has each pass once, in order.

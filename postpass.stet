@@ -11,6 +11,7 @@ import ./history { History }
 import ./ledger { Books, Ledger }
 import ./progress
 import ./report
+import ./saves { Lines, Saves }
 import ./schedule
 
 pub type Range = chunks.Range
@@ -80,24 +81,28 @@ pub fn run<E: Shown>(
       register(edit registered)
       Ledger.begin(registered.names(), plan, Clock.now())
 
-      // The second starts first, so if it has nothing to give, that's known before any attempt.
-      _ = tasks.all(
-        () => follow_schedules(
-          0,
-          Int.max_value(),
-          registered,
-          past,
-          spacing,
-          settling,
-          pass => read_files(pass) catch problem { fail ReadFailure { reason: "{problem}" } },
-          on_result,
-        ),
-        () => {
-          new_schedules(Schedules { replace: next => Ledger.replace(next, Clock.now()) })
-          Ledger.close()
-        },
-      )
+      var lines = Lines.new()
+      with Saves = edit lines {
+        // The second starts first, so if it has nothing to give, that's known before any attempt.
+        _ = tasks.all(
+          () => follow_schedules(
+            0,
+            Int.max_value(),
+            registered,
+            past,
+            spacing,
+            settling,
+            pass => read_files(pass) catch problem { fail ReadFailure { reason: "{problem}" } },
+            on_result,
+          ),
+          () => {
+            new_schedules(Schedules { replace: next => Ledger.replace(next, Clock.now()) })
+            Ledger.close()
+          },
+        )
+      }
 
+      saves.save_what_is_left(lines, on_result)
       Ledger.report()
     })
   }
