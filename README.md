@@ -135,11 +135,13 @@ test "a pass that's moved is followed up at its new time" with postpass {
 - **Retries.** The rule for what a handler does next says "run" exactly when it's still owed, its window is open, and the spacing since its last failure has passed. A read waits for its settling time too. For one that's owed, it says "expired" exactly when the next pass has opened. The loop makes an attempt only when that rule says so, for handlers and reads alike, and counts each one that began. The times that it works out for canceling and stopping an attempt are no later than the end of the window.
 - **Settling.** A read's settling time is the one that's given, or zero exactly when that wouldn't be over more than 200 ms before the window ends. So it's always over inside the window, if there is one. A handler has no settling time of its own to wait out, and the wait isn't counted as an attempt.
 - **The report** has each listed or kept pass once, with its latest times, in the order that they open, and with exactly its satellite's handlers, as the run last recorded them. A handler is recorded as succeeded only if it returned, or `earlier` says so.
-- **Saving.** A turn that ends with a final result hands over that result exactly once, and last. Any before it say `unfinished`, and nothing is handed over outside a turn. Each goes straight to `on_result`, or joins the line behind that handler's save for that pass, and the task that's saving empties the line in order. The retry loop announces each failed attempt before it waits, tries again or returns.
+- **Saving.** In a whole run, whatever schedules it's given, each new final result is handed to `on_result` exactly once. The run makes one token for it as it records it, the compiler refuses code that copies or drops a token, and saving one calls `on_result` once. Each final result in the report is the last that got a token, or else what the run took from `earlier`. No other gets one after a success, a `cut_short` or an expiry with attempts, whether that's this run's or an earlier one's.
+- **The order of saves.** A turn hands over its final result last, and any before it say `unfinished`. Each goes straight to `on_result`, or joins the line behind that handler's save for that pass, and the task that's saving empties the line in order. The retry loop announces each failed attempt before it waits, tries again or returns.
 
 ### Where the proofs stop
-- Apart from the rule on what `earlier` has settled, they begin below `run`, once the handlers are registered. That `run` passes on its arguments and the time at which each schedule comes, and its default spacing and settling time, are only tested.
-- A run keeps its results in a ledger that its tasks share. What each of the ledger's methods does is proved, and so is what a turn asks of it. No one claim joins the two, so that they add up over a whole run is only tested.
+- In "exactly once", one step isn't proved: that no code but the save changes a token or uses it up. The compiler only lets saves.stet do either, and there just one line takes a token apart.
+- Apart from that rule and the one on what `earlier` has settled, they begin below `run`, once the handlers are registered. That `run` passes on its arguments and the time at which each schedule comes, and its default spacing and settling time, are only tested.
+- Those two rules hold however the run's tasks interleave. For the others that rest on what the tasks share, such as the order of saves, or not repeating a success of the same run, each change to the shared state is proved, and so is what a turn asks of it. That those add up over a whole run is only tested.
 - Spacing, settling and success are proved for one pass at a time. That the spacing and the settling time reach each pass is only tested.
 - They name the small helpers that call a handler and `on_result`, and wouldn't see new code that went around those.
 - They're about when a handler starts, and not how long it goes on, or whether it's held up. They assume that every task gets to run.

@@ -3,7 +3,7 @@
 import tasks
 import ./chunks { File }
 import ./handlers { Arrival, Handler, HandlerFailure, Handlers }
-import ./history { History, says }
+import ./history { History }
 import ./ledger { Found, Ledger }
 import ./progress { Failure, Progress, Settling, Spacing }
 import ./report { HandlerResult, unread_reason }
@@ -86,14 +86,7 @@ fn follow_schedule(
       and plan.is_follow_up_time(arrival.pass, started_at)
   }
 
-  // Nothing but a handler's turn changes its result or hands one over. So what `follow_handler`
-  // claims of those holds for the whole run.
   claim never uses follow_handler except [follow_pass]
-  claim never uses hand_over except [follow_handler]
-  claim never uses saves.save except [hand_over]
-  claim never uses Ledger.begin_turn except [follow_handler]
-  claim never uses Ledger.end_turn except [follow_handler]
-  claim never uses saves.Saves except [hand_over]
 
   // Each satellite has a task of its own, so one's retries never hold up another's handlers.
   _ = tasks.map(plan.windows_by_satellite(), windows => {
@@ -285,10 +278,10 @@ fn follow_handler(
       and (ending.outcome is not :succeeded or call_handler(_, handler.name) returned _)
   }
 
-  // A new final result is handed over once, and last. Until then it's only said that the handler is
-  // still owed.
-  claim after Ledger.end_turn(_, _, ending) returned _ {
-    ending.outcome is :unfinished or any hand_over(saved) returned _ { says(saved.entry, ending) }
+  // The final result that the Ledger issues is handed over once, and last. Until then it's only
+  // said that the handler is still owed.
+  claim after Ledger.end_turn returned some(final) {
+    any hand_over(saved) returned _ { saved == final }
   }
 
   claim before hand_over() {
@@ -297,11 +290,14 @@ fn follow_handler(
 
   claim before hand_over(saved, saved_at) {
     Ledger.begin_turn returned some(_)
-      and last Ledger.latest(window.pass.key()) returned saved.entry.pass
-      and saved.entry.name == handler.name
       and saved_at == at
-      and (saved.entry.outcome is :unfinished
-        or (last Ledger.end_turn(_, _, ending) returned _ and says(saved.entry, ending)))
+      and if Ledger.end_turn called {
+        any Ledger.end_turn returned some(final) { saved == final }
+      } else {
+        last Ledger.latest(window.pass.key()) returned saved.entry.pass
+          and saved.entry.name == handler.name
+          and saved.entry.outcome is :unfinished
+      }
   }
 
   // The Ledger would refuse it a turn too, but a proof knows nothing of what shared state holds.
@@ -332,14 +328,7 @@ fn follow_handler(
     }
   }
 
-  Ledger.end_turn(key, at, progress)
-  if progress.outcome is not :unfinished {
-    hand_over(
-      Unsaved.new(HandlerResult.new(Ledger.latest(key), handler.name, progress)),
-      at,
-      on_result,
-    )
-  }
+  if take Ledger.end_turn(key, at, progress) is some(final) { hand_over(final, at, on_result) }
 }
 
 // Claims can't look at a function, so they go by the name and the time that are passed here.

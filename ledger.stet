@@ -6,6 +6,7 @@ import ./history { History, says }
 import ./progress { Failure, Progress }
 import ./report { HandlerResult, PassReport, Report }
 import ./retry { Outlook }
+import ./saves { Unsaved }
 import ./schedule { Pass, PassKey, Schedule, ScheduleError, Window }
 
 internal shared port Ledger = Books {
@@ -43,6 +44,7 @@ internal type Books {
   passes: Map<PassKey, Record> = Map(),
 }
   claim every key, record in @passes { has_names(record.jobs, names_in(@names, key.satellite)) }
+  claim every key, record in @passes { record.window.pass.key() == key }
 
   // Whatever schedules come, no job is lost, and a settled result never changes.
   claim every method {
@@ -56,6 +58,13 @@ internal type Books {
 
   claim every method except [begin_turn, end_turn] {
     each_job(old @passes, @passes, (before, after) => after.is_in_turn == before.is_in_turn)
+  }
+
+  // Only the end of a turn issues a result to be saved, and none is forgotten.
+  claim every method except [end_turn] {
+    each_job(old @passes, @passes, (before, after) => {
+      after.issued == before.issued and after.inherited == before.inherited
+    })
   }
 
   // A number stands for one schedule.
@@ -77,8 +86,39 @@ type Record {
 // What a read found, and when it began.
 internal data Found { files: List<File>, began_at: Moment }
 
-type Job { name: Text, progress: Progress, is_in_turn: Bool = false }
+// `inherited` is what the run took from earlier ones. `issued` has each final result for which it
+// has made an Unsaved, oldest first.
+type Job {
+  name: Text,
+  progress: Progress,
+  is_in_turn: Bool = false,
+  inherited: ProofOnly<Progress>,
+  issued: ProofOnly<List<Progress>> = proof_only([]),
+}
   claim if @is_in_turn { @progress.outcome is :unfinished }
+
+  // The latest result is the one that stands, unless it was an expiry that has been undone.
+  claim stands_or_is_owed(@issued.last() else @inherited, @progress)
+
+  // Nothing is issued after a settled result, so none is issued twice.
+  claim @issued.is_empty() or is_unsettled(@inherited)
+  claim every at in 0..@issued.size - 1 { is_untried_expiry(@issued[at]) }
+  claim every final in @issued { final.outcome is not :unfinished }
+
+fn Job.new(name: Str, progress: Progress) -> Job {
+  Job { name, progress, inherited: proof_only(progress) }
+}
+
+fn Job.end_turn(edit self, pass: Pass, take progress: Progress) -> Unsaved? {
+  proved require @is_in_turn
+
+  @is_in_turn = false
+  @progress = progress
+  if @progress.outcome is :unfinished { return none }
+
+  @issued = proof_only(@issued + [@progress])
+  Unsaved.new(HandlerResult.new(pass, @name, @progress))
+}
 
 internal type Owed = Progress where it.outcome is :unfinished
 
@@ -99,7 +139,7 @@ fn Record.read_failure(self) -> Failure? {
 
 // An expiry after 0 attempts only stands if the next pass has opened by the new schedule.
 fn Record.move_to(edit self, take window: Window, now: Moment) {
-  claim @jobs.size == (old @jobs).size
+  claim @window == window and @jobs.size == (old @jobs).size
   claim every at, job in old @jobs { @jobs[at] == reconsidered(job, window.has_expired(now)) }
 
   if not window.has_expired(now) {
@@ -167,6 +207,7 @@ fn Books.put_in_force(edit self, take plan: Schedule, now: Moment) {
     invariant identical(@names, old @names)
       and identical(@past, old @past)
       and @number == old @number
+    invariant every key, record in @passes { record.window.pass.key() == key }
     invariant every i in 0..at {
       @passes.get(windows[i].pass.key()) is some(record)
         and carries_on(
@@ -190,10 +231,7 @@ fn Books.put_in_force(edit self, take plan: Schedule, now: Moment) {
       record.move_to(window, now)
     } else {
       added: [Text] = @names.get(key.satellite) else []
-      jobs = added.map(name => Job {
-        name,
-        progress: @past.progress_of(window.pass, name, has_next_opened),
-      })
+      jobs = added.map(name => Job.new(name, @past.progress_of(window.pass, name, has_next_opened)))
 
       @passes[key] = Record { window, changed: Notify.new(), jobs }
     }
@@ -298,16 +336,30 @@ fn Books.begin_turn(edit self, key: PassKey, at: Size, number: Int) -> Owed? {
   job.progress
 }
 
-fn Books.end_turn(edit self, key: PassKey, at: Size, take progress: Progress) {
+// Returns the result to save, if it's final.
+fn Books.end_turn(edit self, key: PassKey, at: Size, take progress: Progress) -> Unsaved? {
   require @passes[key].jobs[at].is_in_turn
+  spec before = (old @passes)[key].jobs[at]
+
   claim @passes[key].jobs[at].progress == progress and not @passes[key].jobs[at].is_in_turn
+  claim @passes[key].jobs[at].inherited == before.inherited
   claim changes_only(key, at, old @passes, @passes)
 
+  // What's noted as issued is just what's returned.
+  claim (result is none) == (progress.outcome is :unfinished)
+  claim @passes[key].jobs[at].issued
+    == if result is none { before.issued } else { before.issued + [progress] }
+  claim if result is some(unsaved) {
+    unsaved.entry.pass == (old @passes)[key].window.pass
+      and unsaved.entry.name == before.name
+      and says(unsaved.entry, progress)
+  }
+
   edit record = @passes[key]
-  record.jobs[at].is_in_turn = false
-  record.jobs[at].progress = progress
+  final = record.jobs[at].end_turn(record.window.pass, progress)
   if record.jobs.all(job => job.progress.is_settled()) { record.found = none }
   record.changed.wake_all()
+  final
 }
 
 fn Books.report(self) -> Report {
@@ -325,6 +377,14 @@ fn Books.report(self) -> Report {
   claim every entry in result.passes {
     every at, line in entry.handlers {
       line.pass == entry.pass and says(line, @passes[entry.pass.key()].jobs[at].progress)
+    }
+  }
+
+  // Each final result is the last that was issued to be saved, or else it's an earlier run's.
+  claim every entry in result.passes {
+    every at, line in entry.handlers {
+      job = @passes[entry.pass.key()].jobs[at]
+      line.outcome is :unfinished or says(line, job.issued.last() else job.inherited)
     }
   }
 
@@ -359,11 +419,7 @@ spec fn each_job(
 }
 
 spec fn keeps_settled(before: Map<PassKey, Record>, after: Map<PassKey, Record>) -> Bool {
-  each_job(before, after, (was, job) => {
-    was.progress.outcome is :unfinished
-      or is_untried_expiry(was.progress)
-      or job.progress == was.progress
-  })
+  each_job(before, after, (was, job) => is_unsettled(was.progress) or job.progress == was.progress)
 }
 
 spec fn changes_only(
@@ -383,6 +439,14 @@ spec fn changes_only(
 
 spec fn is_untried_expiry(progress: Progress) -> Bool {
   progress.outcome is :expired and progress.attempts == 0
+}
+
+spec fn is_unsettled(progress: Progress) -> Bool {
+  progress.outcome is :unfinished or is_untried_expiry(progress)
+}
+
+spec fn stands_or_is_owed(latest: Progress, progress: Progress) -> Bool {
+  progress == latest or (is_unsettled(latest) and progress.outcome is :unfinished)
 }
 
 spec fn reconsidered(job: Job, has_next_opened: Bool) -> Job {
@@ -429,7 +493,10 @@ spec fn carries_on(
     some(was) => jobs.size == was.jobs.size
       and every at, job in was.jobs { jobs[at] == reconsidered(job, has_next_opened) }
     none => every job in jobs {
-      job == Job { name: job.name, progress: past.progress_of(pass, job.name, has_next_opened) }
+      job.progress == past.progress_of(pass, job.name, has_next_opened)
+        and job.inherited == job.progress
+        and job.issued.is_empty()
+        and not job.is_in_turn
     }
   }
 }

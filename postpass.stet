@@ -74,6 +74,16 @@ pub fn run<E: Shown>(
     not history.is_settled(earlier, arrival.pass, name)
   }
 
+  // Each new final result reaches `on_result` exactly once. The Ledger issues one Unsaved for it as
+  // its turn ends, and that can only end by being saved. These rule out every other route.
+  claim never uses Ledger.begin_turn except [follow.follow_handler]
+  claim never uses Ledger.end_turn except [follow.follow_handler]
+  claim never uses saves.Unsaved.new except [follow.follow_handler]
+  claim never uses saves.hand_over except [follow.follow_handler]
+  claim never uses Saves except [saves.hand_over]
+  claim never uses saves.save except [saves.hand_over, saves.save_what_is_left]
+  claim never uses saves.call_on_result except [saves.save]
+
   past = Frozen.of(History.new(earlier))
   with Ledger = Books.new(past) {
     runs.keeping(() => {
