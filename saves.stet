@@ -52,7 +52,9 @@ internal fn hand_over(take unsaved: Unsaved, at: Size, on_result: fn(HandlerResu
       save(own, on_result)
       while take Saves.next(key) is some(next) { save(next, on_result) }
     }
-    :in_line(emptied) => { _ = emptied.wait_until(() => not Saves.is_saving(key)) }
+    :in_line(emptied) => {
+      _ = emptied.wait_until(() => not Saves.has_line(key, emptied))
+    }
   }
 }
 
@@ -70,7 +72,8 @@ internal port Saves {
   // Notes that a save has ended, and returns the result to save next.
   next(key: LineKey) -> Unsaved?
 
-  is_saving(key: LineKey) readonly -> Bool
+  // Whether the line that will wake `emptied` is still there, and not just a later one.
+  has_line(key: LineKey, emptied: Notify) readonly -> Bool
 }
 
 // There's a line for each save that's under way.
@@ -117,7 +120,9 @@ pub Lines is Saves {
     none
   }
 
-  fn is_saving(self, key: LineKey) -> Bool { @lines.has(key) }
+  fn has_line(self, key: LineKey, emptied: Notify) -> Bool {
+    @lines.get(key) is some(line) and line.emptied == emptied
+  }
 }
 
 // A task that's saving empties its line, so nothing is left once they've all ended. But no proof

@@ -45,3 +45,22 @@ test "a result that no task took from its line would still be saved" {
   save_what_is_left(lines, result => Saved.add(result))
   expect Saved.all() == [1, 2, 3]
 }
+
+test "a task whose result was saved from the line goes on, though another save begins at once" {
+  var lines = Lines.new()
+  with Saves = edit lines {
+    tasks.each_index(2, at => {
+      _ = tasks.sleep(at * 1m)
+      hand_over(failure(at + 1), 0, save_slowly)
+      if at == 0 { hand_over(failure(3), 0, save_slowly) }
+    })
+  }
+
+  save_what_is_left(lines, save_slowly)
+  expect Saved.all() == [1, 2, 3]
+}
+
+fn save_slowly(result: HandlerResult) {
+  _ = tasks.sleep(10m)
+  Saved.add(result)
+}
