@@ -64,7 +64,7 @@ report = postpass.run(schedule, read_files, register: add_handlers, new_schedule
 - **Final results stand,** even for a pass that's dropped and comes back, except that each expiry after 0 attempts is looked at again, as at a restart (below). A change of times alone hands nothing to `on_result`.
 - **From a schedule's end on,** nothing runs, but the run waits for the next one, and then carries on what's owed. `run` waits for `new_schedules` to return, even after a cancel, and a panic there isn't isolated.
 
-**While more schedules may come, long work has to call `tasks.yield_now()`, or have a CPU limit of its own.** An attempt has no deadline then, since a package can't move one, so `tasks.deadline_left()` tells it nothing. One that computes without waiting is stopped only once it has done so, at a stretch, for as much CPU time as its window had left when it started. That's about on time if it never waited and the machine isn't busy. If it waited first, the stop can come during the next pass, or too soon if a new schedule gave it more time.
+**While more schedules may come, long work has to call `tasks.yield_now()`, or have a CPU limit of its own.** An attempt has no deadline then, since a package can't move one, so `tasks.deadline_left()` tells it nothing. One that computes without waiting is stopped only once it has done so, at a stretch, for as much CPU time as its window had left when it started. That's about on time if it never waited and the machine isn't busy. If it waited first, the stop can come during the next pass, or too soon if a new schedule gave it more time. The time from a cancel to the stop is fixed as an attempt starts, too. It's under 100 ms for one that began in a window's last 400 ms, and the stop can come just inside a pass that's moved to open in under 100 ms.
 
 ## The report
 `report.passes` has each listed or kept pass once, with its latest times, in the order that they open, and for each of its handlers the `outcome`, the number of `attempts` and the `last_failure`. It can be printed, or written as JSON.
@@ -157,4 +157,4 @@ test "a pass that's moved is followed up at its new time" with postpass {
 - That the files are read once, or again if the pass closes later, and reach each handler, what happens if they can't be read, and noticing that the clock was set.
 - The report's text and JSON, and the fakes.
 
-The tests compare generated schedules with a plain model, with and without restarts, crashes, slow saves, new schedules and settling, try generated `earlier` results, and simulate lost calls, races and stopped tasks. A script tries handlers that overrun or compute for long on the real clock. It also tries a file of 8,000,000 chunks and a schedule of 100,000 passes of 20 satellites, which each take well under a second, such a schedule with slow saves, replacing one, and 100,000 new schedules.
+The tests compare generated schedules with a plain model, with and without restarts, crashes, slow saves, new schedules and settling, try generated `earlier` results, and simulate lost calls, races and stopped tasks. A script tries handlers that overrun or compute for long on the real clock. It also tries a file of 8,000,000 chunks and a schedule of 100,000 passes of 20 satellites, which each take well under a second, such a schedule with settling or slow saves, replacing one, and 100,000 new schedules.

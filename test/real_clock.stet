@@ -1,7 +1,7 @@
 // What only a built program on the real clock shows: handlers that overrun or compute for long, and
 // large inputs.
 
-import postpass { File, Pass, Schedule }
+import postpass { File, Pass, Schedule, Settling }
 import tasks
 
 data WrongAnswer { about: Text }
@@ -12,7 +12,8 @@ fn main() {
   stop_a_handler_before_it_acts_in_the_next_pass()
   give_others_a_turn_during_long_work()
   split_a_large_file()
-  catch_up_on_a_long_schedule()
+  catch_up_on_a_long_schedule(settling: 0s)
+  catch_up_on_a_long_schedule(settling: 1s)
   begin_a_long_schedule_with_slow_saves()
   replace_a_long_schedule()
   take_many_schedules()
@@ -137,20 +138,24 @@ fn split_a_large_file() {
 }
 
 // Twenty satellites have had 5,000 passes each, and only the last ones can still be followed up.
-fn catch_up_on_a_long_schedule() {
+fn catch_up_on_a_long_schedule(settling: Settling) {
   start = Clock.now()
   passes = List.filled_by(100_000, at => {
     closes = start - (at / 20) * 90m
     Pass { satellite: "sat{at % 20}", id: at, opens: closes - 10m, closes }
   })
 
-  report = postpass.run(Schedule.new(passes, until: start + 1h), no_files, register: handlers => {
+  plan = Schedule.new(passes, until: start + 1h)
+  report = postpass.run(plan, no_files, settling: settling, register: handlers => {
     for satellite in 0..20 {
       handlers.add("sat{satellite}", "acknowledge", _ => {})
     }
   })
 
-  Console.print("100,000 passes took {Clock.now() - start}")
+  took = Clock.now() - start
+  Console.print("100,000 passes that settle for {settling} took {took}")
+  if took < settling { fail WrongAnswer { about: "the settling time" } }
+
   results = report.results()
   succeeded = results.count(result => result.outcome is :succeeded)
   expired = results.count(result => result.outcome is :expired)
