@@ -128,29 +128,29 @@ test "a pass that's moved is followed up at its new time" with postpass {
 ## What's proved
 - **Chunks.** A file's received ranges are sorted and disjoint, hold exactly the chunks whose bits are set, and have a total length equal to the number of set bits. Its missing ranges are sorted and disjoint too, and hold exactly the other chunks below the chunk count. A bitmap is refused exactly when it marks a chunk that the file doesn't have.
 - **Schedules.** One is refused exactly when a pass doesn't open before it closes, or two passes of one satellite overlap or share an id. Otherwise it keeps all of its passes. A handler is refused exactly when its satellite already has one of that name.
-- **Taking a new schedule.** It's refused exactly when a pass that it lists overlaps a kept one, and then nothing changes. Otherwise what's in force is its end, its passes, and those that it leaves out and that have opened. Every handler of a pass that the run already knew keeps its outcome, attempts and last failure, apart from an expiry after 0 attempts.
-- **Never starting during a pass.** A handler only starts for a listed or kept pass of its own satellite, at a clock reading by which that pass has closed, and neither the next one has opened nor the schedule ended. That holds, and that schedule is still in force, because both are checked on every call, just before the handler starts.
-- **Once per pass.** In a whole call of `run`, whatever schedules it's given, a handler never starts for a pass that `earlier` has settled for it. That's checked before each turn, against `earlier` itself. A success, a `cut_short` or an expiry after one or more attempts never changes, whatever schedules follow. If `earlier` has one, the run takes it up when a schedule brings its pass in, matched by satellite, pass id and name. A handler only runs in a *turn*, which it gets only while it's owed, and one at a time. A turn goes through the retry loop at most once, and the loop makes no attempt after one has succeeded, been cut short or returned too late.
-- **An expiry after 0 attempts.** If `earlier` has no attempts for a handler, and doesn't settle it, its expiry stands if the next pass has opened as its own is brought in. If not, what the run takes from `earlier` is the same as if nothing had been saved. Each new schedule that has the pass undoes such an expiry exactly when the next pass hasn't opened.
-- **Retries.** The rule for what a handler does next says "run" exactly when it's still owed, its window is open, and the spacing since its last failure has passed. A read waits for its settling time too. For one that's owed, it says "expired" exactly when the next pass has opened. The loop makes an attempt only when that rule says so, for handlers and reads alike, and counts each one that began. The times that it works out for canceling and stopping an attempt are no later than the end of the window.
-- **Settling.** A read's settling time is the one that's given, or zero exactly when that wouldn't be over more than 200 ms before the window ends. So it's always over inside the window, if there is one. A handler has no settling time of its own to wait out, and the wait isn't counted as an attempt.
-- **The report** has each listed or kept pass once, with its latest times, in the order that they open, and with exactly its satellite's handlers, as the run last recorded them. A handler is recorded as succeeded only if it returned, or `earlier` says so.
-- **Saving.** In a whole run, whatever schedules it's given, each new final result is handed to `on_result` exactly once. The run makes one token for it as it records it, the compiler refuses code that copies or drops a token, and saving one calls `on_result` once. Each final result in the report is the last that got a token, or else what the run took from `earlier`. No other gets one after a success, a `cut_short` or an expiry with attempts, whether that's this run's or an earlier one's.
-- **The order of saves.** A turn hands over its final result last, and any before it say `unfinished`. Each goes straight to `on_result`, or joins the line behind that handler's save for that pass, and the task that's saving empties the line in order. The retry loop announces each failed attempt before it waits, tries again or returns.
+- **Taking a new schedule.** It's refused exactly when a pass that it lists overlaps a kept one, and then nothing changes. Otherwise the run has the new end, the new passes, and the old ones that were left out but have already opened. Taking it changes no handler's outcome, attempts or last failure, apart from an expiry after 0 attempts.
+- **Never starting during a pass.** A handler only starts for a listed or kept pass of its own satellite, after that pass has closed, and before the next one opens or the schedule ends. That's checked on every call, just before the handler starts, by the clock and the schedule then in force.
+- **Once per pass.** A handler is *done* with a pass once it's recorded as succeeded, cut short, or expired after one or more attempts. That result never changes, whatever schedules follow, and the handler isn't tried again. Nor does it run twice at once for one pass.
+- **Not repeating an earlier run.** If `earlier` says that a handler is done with a pass, the run takes up that result, matched by satellite, pass id and name. It never starts that handler for that pass, whatever schedules it's given, because it checks `earlier` first.
+- **An expiry after 0 attempts.** If the handler has never been tried for that pass, the expiry stands if the satellite's next pass has opened. Otherwise it's undone, as if nothing had been saved. That's decided when a schedule first brings the pass in, and again by each new schedule that has it.
+- **Retries.** A handler or a read is only tried when the retry rule says so, and each attempt that began is counted. The rule says so exactly when it's still owed, its window is open, the spacing since its last failure has passed and, for a read, its settling time is over. It says that an owed one has expired exactly when the next pass has opened. The times that are worked out for canceling and stopping an attempt are no later than the end of the window.
+- **Settling.** A read's settling time is the one that's given, if that would be over more than 200 ms before the window ends, and otherwise zero. Handlers have no settling time of their own, and the wait isn't counted as an attempt.
+- **The report** has each listed or kept pass once, with its latest times, in the order that they open, and with exactly its satellite's handlers, as the run last recorded them. A handler is recorded as succeeded only if the call to it returned, or `earlier` says so.
+- **Saving.** In a run that returns, whatever schedules it's given, each new final result reaches the step that calls `on_result` exactly once. Each final result in the report got there, or came from `earlier`. Once a handler is done with a pass, in this run or an earlier one, no other final result follows.
+- **The order of saves.** A handler's results for a pass are saved one at a time, in order. Each failed attempt is announced before the handler waits or is tried again.
 
 ### Where the proofs stop
-- In "exactly once", one step isn't proved: that no code but the save changes a token or uses it up. The compiler only lets saves.stet do either, and there just one line takes a token apart.
-- Apart from that rule and the one on what `earlier` has settled, they begin below `run`, once the handlers are registered. That `run` passes on its arguments and the time at which each schedule comes, and its default spacing and settling time, are only tested.
-- Those two rules hold however the run's tasks interleave. For the others that rest on what the tasks share, such as the order of saves, or not repeating a success of the same run, each change to the shared state is proved, and so is what a turn asks of it. That those add up over a whole run is only tested.
-- Spacing, settling and success are proved for one pass at a time. That the spacing and the settling time reach each pass is only tested.
-- They name the small helpers that call a handler and `on_result`, and wouldn't see new code that went around those.
-- They're about when a handler starts, and not how long it goes on, or whether it's held up. They assume that every task gets to run.
-- They're made for the failure types and closures in this repository, and suppose that your handlers don't call `run` themselves.
-- "Exactly once" is about a run that returns.
+- **They can't follow a function that you pass in.** It's only tested that your handlers and `on_result` are really called, once each time, and that a handler's failure is passed back. The proofs end at the small helpers that make those calls, and wouldn't see new code that went around them.
+- **A success is never made up, but one could be missed.** It's only tested that a handler which returns in time is recorded as succeeded, and so isn't run again.
+- **The retry rule is proved for what it's told.** It's only tested that it's told the true time, the spacing and settling time that you gave or their defaults, and the attempts and last failure from before a restart or a new schedule.
+- **Most rules are proved a step at a time,** including the order of saves, and not repeating a success of the same run. It's only tested that the steps add up when tasks run side by side, and that `run` passes on its arguments and the time at which each schedule comes. Two things are proved of a whole run, however its tasks interleave: that a handler which `earlier` says is done never starts, and that each new final result is saved exactly once.
+- **"Exactly once" trusts saves.stet.** The compiler refuses code that copies or drops a result on its way to be saved. Only that file can change one or use it up, and it isn't proved that only the save does.
+- **They're about when a handler starts,** and not how long it goes on, or whether it's held up.
+- **They assume** that every task gets to run, and that your handlers don't call `run` themselves. They're made for the failure types and closures in this repository.
 
 ## What's only tested
-- That an owed handler does run, on time, and is retried until it expires, with each failure's time and reason recorded. Also that each announced failure reaches `on_result`, that it does so only once, and that an unfinished handler carries its attempts and spacing over a restart or a crash.
-- That a new schedule leaves a running handler or read alone while it has time, moves its cancel or cancels it, and that each owed handler then gets a turn. Also that a result which is handed over has its pass's latest times, which passes a refusal names, and when the run returns.
+- That an owed handler does run, on time, and is retried until it expires, with each failure's time and reason recorded. Also that each announced failure reaches `on_result`, and only once.
+- That a new schedule leaves a running handler or read alone while it has time, moves its cancel or cancels it, and that each owed handler then gets to run. Also that a result which is handed over has its pass's latest times, which passes a refusal names, and when the run returns.
 - That files are read as soon as they've settled, and that settling leaves no failure behind and holds up no other pass.
 - That a slow save holds up nothing but its own handler's retry and results for that pass, and that `run` waits for it.
 - That a running handler is canceled and stopped in time, that one which returns too late is reported as expired, and that one which is stopped just after it has returned isn't run again.
