@@ -28,8 +28,9 @@
    that's owed for a pass that it keeps.
 9. With no settling time, nothing is put off. Settling is never counted as an attempt or a failure,
    and holds up no other pass.
+10. No read, no handler and no result of an attempt waits for another pass's save.
 
-The owner accepts these limits to rules 1, 2 and 8, so long as README.md warns of them:
+The owner accepts these limits to rules 1, 2, 8 and 10, so long as README.md warns of them:
 - There's no default limit on how long a handler computes. One that computes without waiting, or
   blocks, holds up every other handler, of any satellite. One that's held up for its whole window
   expires after 0 attempts, and one that had already begun can resume for a moment during its pass.
@@ -92,4 +93,6 @@ The owner accepts these limits to rules 1, 2 and 8, so long as README.md warns o
   very instant, and even if that was after the old schedule's end.
 - If a new schedule ends a running handler's window in under 200 ms, it's canceled at once.
 - If a second read fails and every handler then returns, it's given up, and isn't a `read_failure`.
+- An expiry after 0 attempts goes at once, outside the eight, if any later result has to follow it,
+  even another such expiry. One that's already among the eight keeps its place until its save ends.
 - A result that's handed over has the pass's times as they were when the result became known.

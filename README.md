@@ -87,9 +87,11 @@ Passes are matched by satellite and id, so their times may be corrected.
 
 To survive a crash, pass `on_result: result => …`, which gets each result as soon as it's known: an `unfinished` one after each attempt that fails, and then the final one. If an expiry after 0 attempts is undone, more follow it. Save them there, and pass them as `earlier`, oldest first. You only need each handler's latest for a pass. If the program dies before an attempt's result is saved, that attempt isn't counted, and is made again even if it had succeeded.
 
-Keep `on_result` quick, since that handler's retry waits for its failure to be saved, and can expire meanwhile. No read and no other handler waits for it, and nor does the same handler for another pass, or one that's owed afresh. One handler's results for one pass are handed over one after another, but other calls may overlap while one waits: after a late start, there can be one for every handler of every missed pass. `run` returns only once every save has ended.
+Keep `on_result` quick, since that handler's retry waits for its failure to be saved, and can expire meanwhile. No read and no other handler waits for it, and nor does the same handler for another pass, or one that's owed afresh. One handler's results for one pass are handed over one after another, but other calls may overlap while one waits. `run` returns only once every save has ended.
 
-That's for a save that waits, as one over the network does. One that computes or blocks holds up everything, as a handler would, and most calls on files block. So if your disk may stall, save inside `cores.without_blocking(() => …)`. Once the run is canceled, `on_result` has 5 s to save. It mustn't panic, since only handlers and reads are isolated.
+After a late start, every handler of every missed pass has an expiry after 0 attempts. Those are handed over at most eight at a time, in any order, so that they can't crowd out the results that keep a handler from running twice. One that a later result has to follow goes at once, outside the eight. The result of an attempt never waits for another pass's save.
+
+All of that is for a save that waits, as one over the network does. One that computes or blocks holds up everything, as a handler would, and most calls on files block. So if your disk may stall, save inside `cores.without_blocking(() => …)`. Once the run is canceled, `on_result` has 5 s for all of its saves. Expiries that are left after that are still handed over, but their waits and file calls fail at once. A restart expires those handlers again. `on_result` mustn't panic, since only handlers and reads are isolated.
 
 ## Testing your handlers
 In a .tests file, `with postpass` gives a test a fake clock, on which hours pass at once.
@@ -138,12 +140,13 @@ test "a pass that's moved is followed up at its new time" with postpass {
 - **The report** has each listed or kept pass once, with its latest times, in the order that they open, and with exactly its satellite's handlers, as the run last recorded them. A handler is recorded as succeeded only if the call to it returned, or `earlier` says so.
 - **Saving.** In a run that returns, whatever schedules it's given, each new final result reaches the step that calls `on_result` exactly once. Each final result in the report got there, or came from `earlier`. Once a handler is done with a pass, in this run or an earlier one, no other final result follows.
 - **The order of saves.** A handler's results for a pass are saved one at a time, in order. Each failed attempt is announced before the handler waits or is tried again.
+- **The backlog.** Only an expiry after 0 attempts is put off, and only while no later result has to follow it. At most eight such expiries are handed over at a time, and one is refused a place only if all eight are in use.
 
 ### Where the proofs stop
 - **They can't follow a function that you pass in.** It's only tested that your handlers and `on_result` are really called, once each time, and that a handler's failure is passed back. The proofs end at the small helpers that make those calls, and wouldn't see new code that went around them.
 - **A success is never made up, but one could be missed.** It's only tested that a handler which returns in time is recorded as succeeded, and so isn't run again.
 - **The retry rule is proved for what it's told.** It's only tested that it's told the true time, the spacing and settling time that you gave or their defaults, and the attempts and last failure from before a restart or a new schedule.
-- **Most rules are proved a step at a time,** including the order of saves, and not repeating a success of the same run. It's only tested that the steps add up when tasks run side by side, and that `run` passes on its arguments and the time at which each schedule comes. Two things are proved of a whole run, however its tasks interleave: that a handler which `earlier` says is done never starts, and that each new final result is saved exactly once.
+- **Most rules are proved a step at a time,** including the order of saves, the backlog, and not repeating a success of the same run. It's only tested that the steps add up when tasks run side by side, and that `run` passes on its arguments and the time at which each schedule comes. Two things are proved of a whole run, however its tasks interleave: that a handler which `earlier` says is done never starts, and that each new final result is saved exactly once.
 - **"Exactly once" trusts saves.stet.** The compiler refuses code that copies or drops a result on its way to be saved. Only that file can change one or use it up, and it isn't proved that only the save does.
 - **They're about when a handler starts,** and not how long it goes on, or whether it's held up.
 - **They assume** that every task gets to run, and that your handlers don't call `run` themselves. They're made for the failure types and closures in this repository.
@@ -152,9 +155,9 @@ test "a pass that's moved is followed up at its new time" with postpass {
 - That an owed handler does run, on time, and is retried until it expires, with each failure's time and reason recorded. Also that each announced failure reaches `on_result`, and only once.
 - That a new schedule leaves a running handler or read alone while it has time, moves its cancel or cancels it, and that each owed handler then gets to run. Also that a result which is handed over has its pass's latest times, which passes a refusal names, and when the run returns.
 - That files are read as soon as they've settled, and that settling leaves no failure behind and holds up no other pass.
-- That a slow save holds up nothing but its own handler's retry and results for that pass, and that `run` waits for it.
+- That a slow save holds up nothing but the backlog, and its own handler's retry and results for that pass, and that `run` waits for it. Also that each expiry in the backlog starts as soon as there's a place for it, even after a cancel.
 - That a running handler is canceled and stopped in time, that one which returns too late is reported as expired, and that one which is stopped just after it has returned isn't run again.
 - That the files are read once, or again if the pass closes later, and reach each handler, what happens if they can't be read, and noticing that the clock was set.
 - The report's text and JSON, and the fakes.
 
-The tests compare generated schedules with a plain model, with and without restarts, crashes, slow saves, new schedules and settling, try generated `earlier` results, and simulate lost calls, races and stopped tasks. A script tries handlers that overrun or compute for long on the real clock. It also tries a file of 8,000,000 chunks and a schedule of 100,000 passes of 20 satellites, which each take well under a second, such a schedule with settling or slow saves, replacing one, and 100,000 new schedules.
+The tests compare generated schedules with a plain model, with and without restarts, crashes, slow saves, new schedules and settling, try generated `earlier` results, and simulate lost calls, races and stopped tasks. A script tries handlers that overrun or compute for long on the real clock. It also tries a file of 8,000,000 chunks and a schedule of 100,000 passes of 20 satellites, which each take well under a second, such a schedule with settling or slow saves, replacing one, and 100,000 new schedules. Another saves a week's missed passes to a real log, with a cancel, and with only 1,024 open files.

@@ -64,3 +64,16 @@ fn save_slowly(result: HandlerResult) {
   _ = tasks.sleep(10m)
   Saved.add(result)
 }
+
+test "an expiry that no task took from the backlog would still be saved" {
+  var lines = Lines.new()
+  pass = Pass { satellite: "heron", id: 1, opens: Moment.epoch(), closes: Moment.epoch() + 10m }
+  expiry = Unsaved.new(HandlerResult.new(pass, "ack", Progress { outcome: :expired }))
+  with Saves = edit lines {
+    join_line(LineKey { pass: pass.key(), at: 0 }, expiry, save_slowly)
+  }
+
+  expect Saved.all().is_empty()
+  save_what_is_left(lines, save_slowly)
+  expect Saved.all() == [0]
+}

@@ -1,7 +1,7 @@
 // A run starts after an outage, with many expiries to save. Heron's passes last 10 minutes, open
 // every 90, and have one handler, `ack`.
 
-import postpass { File, HandlerResult, Report, Schedule }
+import postpass { File, HandlerResult, Outcome, Pass, Report, Schedule }
 import postpass { fake_elapsed, fake_schedule, fake_wait_until }
 import tasks
 
@@ -24,7 +24,7 @@ fn heron(passes: Size, until: Duration) -> Schedule {
   fake_schedule(listed, until)
 }
 
-fn no_files(_pass: postpass.Pass) -> List<File> { [] }
+fn no_files(_pass: Pass) -> List<File> { [] }
 
 fn save_for_a_minute(result: HandlerResult) {
   Station.begin_save(result)
@@ -40,7 +40,7 @@ fn catch_up(plan: Schedule) -> Report {
   )
 }
 
-fn times_of(outcome: postpass.Outcome) -> List<Duration> {
+fn times_of(outcome: Outcome) -> List<Duration> {
   Station.saves().filter(save => save.result.outcome == outcome).map(save => save.began)
 }
 
@@ -59,6 +59,45 @@ test "missed passes' expiries are handed over eight at a time, and a success at 
 test "expiries that are still to be saved at a cancel are each handed over once" {
   passes = each(21, 20_000)
   _ = fake_wait_until(passes * 90m - 75m)
-  report = tasks.limit_waits(30s, () => catch_up(heron(passes, until: passes * 90m + 110m)))
+  plan = heron(passes, until: passes * 90m + 110m)
+
+  // Unlike main, a unit of work is stopped if one of its tasks goes on waiting after a cancel.
+  report = tasks.isolated(f: () => tasks.limit_waits(30s, () => catch_up(plan)))
   expect times_of(:expired).size == passes - 1 and saved_by_pass() == report.results()
+}
+
+data Refused {}
+
+test "an expiry that a failure has to follow goes at once, and the retry waits for no other" {
+  _ = fake_wait_until(6000m)
+
+  // The last expiry is one of those that wait, and pass 3's is being saved.
+  id = each(3, 65)
+  missed = heron(66, until: 7000m)
+  corrected = Schedule.new(
+    missed.passes.map(pass => if pass.id <= id {
+      pass
+    } else {
+      Pass { ..pass, opens: pass.opens + 7000m, closes: pass.closes + 7000m }
+    }),
+    missed.until,
+  )
+
+  _ = postpass.run(
+    missed,
+    no_files,
+    on_result: save_for_a_minute,
+    register: handlers => handlers.add("heron", "ack", arrival => {
+      if arrival.pass.id == id and fake_elapsed() < 6001m { fail Refused {} }
+    }),
+    new_schedules: schedules => if tasks.sleep(10s) is :woke {
+      expect schedules.give(corrected) succeeds
+    },
+  )
+
+  first = if id == 3 { 6000m } else { 6000m + 10s }
+  own = Station.saves().filter(save => save.result.pass.id == id)
+  expect own.map(save => (save.result.outcome, save.began))
+    == [(:expired, first), (:unfinished, first + 1m), (:succeeded, first + 2m)]
+  expect times_of(:expired).count(time => time == 6001m) == 8
 }
