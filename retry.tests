@@ -184,3 +184,31 @@ test "setting the clock back inside its window gives a running job no more time"
   progress = progress_of(() => { _ = tasks.sleep(1h) })
   expect progress.outcome is :cut_short and elapsed() == 18m - 200ms
 }
+
+type Millis = Int where 0 <= it <= 400
+type Blocks = List<Millis> where it.size <= 8
+
+// It blocks for each of these times in turn, again and again, and may have waited first. These are
+// README.md's two remedies, and what it says of each.
+test "a job that sleeps or yields before each blocking call is canceled in time" (
+  blocks: Blocks,
+  waits_first: Millis,
+  extra_time: Millis,
+  does_sleep: Bool,
+) {
+  Clock.ms = (20m - 400ms - extra_time * 10ms).ms()
+  progress = progress_of(() => {
+    _ = tasks.sleep(waits_first * 10ms)
+    loop {
+      for block in blocks + [10] {
+        may_go_on = if does_sleep { tasks.sleep(1ms) is :woke } else { tasks.yield_now() }
+        if not may_go_on { fail Trouble.jammed }
+        Calls.note()
+        sim.block_core((block + 1) * 1ms)
+      }
+    }
+  })
+
+  expect Calls.times.count(time => time > 20m - 200ms) <= if does_sleep { 0 } else { 1 }
+  expect progress.outcome is :expired and progress.attempts == 1
+}
