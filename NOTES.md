@@ -37,6 +37,9 @@ The owner accepts these limits to rules 1, 2, 8 and 10, so long as README.md war
   A save or a read that blocks or computes holds up the rest in the same way.
 - A blocking call, a cleanup and `tasks.uncanceled` can't be interrupted, so they can reach into the
   next pass. The handler is then reported as expired.
+- A handler that makes many blocking calls, and never waits or yields, isn't stopped in time. While
+  more schedules may come, it may not be stopped at all. README.md only gives remedies that have
+  been tried on such a handler.
 - While more schedules may come, the stop of a handler that computes without waiting can't move. If
   it waited first, it can compute into the next pass, or be stopped though it was given more time.
 - The time from an attempt's cancel to its stop is fixed as it starts: 100 ms, or less in a window's

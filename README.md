@@ -35,8 +35,9 @@ demo/main.stet adds a second satellite, retries and an expiry. Build it with `st
 - **The schedule** has to list every pass that's open before `until`, in any order. Nothing runs from `until` on, since a pass that isn't listed could be open by then. `run` returns once there's no more to do and no more schedules will come, or when it's canceled.
 - **A bitmap** has chunk n in bit `n % 8` of byte `n / 8`, counted from the lowest bit. Chunks are numbered from 0, and a range leaves out its `end`. If a file takes several passes, include the chunks from the earlier ones, or they'll count as missing.
 - **A handler** may use your ports, wait, panic, and fail with any type that can be printed. A pass's handlers run side by side, so put steps that need an order in one handler. A retry starts from the top, so make each step safe to repeat.
-- **One handler can hold up all the rest,** even other satellites', since they share a thread and take turns only when one waits. While it computes or blocks, another can miss its whole window and expire after 0 attempts, or be canceled too late to keep out of its pass. So in long work, call `tasks.yield_now()` often, and fail when that returns false. If the work might never end, put it in `tasks.isolated(tasks.Limits { cpu: :per_slice(1s) }, f: () => …)`, which fails the attempt instead. `read_files`, `on_result` and `new_schedules` run on that thread too, so a read or a save that blocks or computes holds up the rest in the same way.
+- **One handler can hold up all the rest,** even other satellites', since they share a thread and take turns only when one waits. While it computes or blocks, another can miss its whole window and expire after 0 attempts, or be canceled too late to keep out of its pass. So in long work, call `tasks.yield_now()` often, and fail when that returns false. If it only computes, and might never end, put it in `tasks.isolated(tasks.Limits { cpu: :per_slice(1s) }, f: () => …)`, which fails the attempt instead. That doesn't count time spent blocking, and doesn't keep a handler out of its pass. `read_files`, `on_result` and `new_schedules` run on that thread too, so a read or a save that blocks or computes holds up the rest in the same way.
 - **200 ms before the next pass opens,** a handler that's still running is canceled, which ends its waits at once. It should then fail. If it's still going 100 ms later, it's stopped. But it isn't stopped inside a cleanup, which gets 5 s, or inside `tasks.uncanceled`, which gets all the time that it asks for, so don't transmit from either. A call that blocks, such as a write to a stuck disk, can't be interrupted.
+- **A handler that blocks again and again isn't stopped in time,** however short each call is, as when it prints or logs to a slow link. A stop goes by CPU time, and blocking uses next to none. One whose writes took 10 ms each wrote on for up to about a second of the next pass, and slower writes go on for longer. While more schedules may come there's in effect no limit, and it can write through the whole pass. **So wait before each such call,** with `if tasks.sleep(1ms) is not :woke { fail Canceled {} }`. Then none begins once the cancel is due. Failing when `tasks.yield_now()` returns false also works for writes of 10 ms, but it can let one more call begin. A CPU limit or `tasks.is_canceled()` isn't enough.
 
 ## Letting files settle
 If chunks are still being written after a pass closes, give the run a `settling` time. Each pass's files are then read that long after it closes, and its handlers follow the read. It's zero unless it's given, and can't be negative.
@@ -64,7 +65,7 @@ report = postpass.run(schedule, read_files, register: add_handlers, new_schedule
 - **Final results stand,** even for a pass that's dropped and comes back, except that each expiry after 0 attempts is looked at again, as at a restart (below). A change of times alone hands nothing to `on_result`.
 - **From a schedule's end on,** nothing runs, but the run waits for the next one, and then carries on what's owed. `run` waits for `new_schedules` to return, even after a cancel, and a panic there isn't isolated.
 
-**While more schedules may come, long work has to call `tasks.yield_now()`, or have a CPU limit of its own.** An attempt has no deadline then, since a package can't move one, so `tasks.deadline_left()` tells it nothing. One that computes without waiting is stopped only once it has done so, at a stretch, for as much CPU time as its window had left when it started. That's about on time if it never waited and the machine isn't busy. If it waited first, the stop can come during the next pass, or too soon if a new schedule gave it more time. The time from a cancel to the stop is fixed as an attempt starts, too. It's under 100 ms for one that began in a window's last 400 ms, and the stop can come just inside a pass that's moved to open in under 100 ms.
+**While more schedules may come, long work has to wait or yield often, as above.** An attempt has no deadline then, since a package can't move one, so `tasks.deadline_left()` tells it nothing. One that never waits is stopped only once it has used, at a stretch, as much CPU time as its window had left when it started. Time spent blocking doesn't count, so one that mostly blocks may never be stopped. If it waited first, or the machine is busy, the stop can come during the next pass too. It can come too soon if a new schedule gave it more time. The time from a cancel to the stop is fixed as an attempt starts, too. It's under 100 ms for one that began in a window's last 400 ms, and the stop can come just inside a pass that's moved to open in under 100 ms.
 
 ## The report
 `report.passes` has each listed or kept pass once, with its latest times, in the order that they open, and for each of its handlers the `outcome`, the number of `attempts` and the `last_failure`. It can be printed, or written as JSON.
@@ -156,8 +157,8 @@ test "a pass that's moved is followed up at its new time" with postpass {
 - That a new schedule leaves a running handler or read alone while it has time, moves its cancel or cancels it, and that each owed handler then gets to run. Also that a result which is handed over has its pass's latest times, which passes a refusal names, and when the run returns.
 - That files are read as soon as they've settled, and that settling leaves no failure behind and holds up no other pass.
 - That a slow save holds up nothing but the backlog, and its own handler's retry and results for that pass, and that `run` waits for it. Also that each expiry in the backlog starts as soon as there's a place for it, even after a cancel.
-- That a running handler is canceled and stopped in time, that one which returns too late is reported as expired, and that one which is stopped just after it has returned isn't run again.
+- That a running handler is canceled and stopped in time, that one which returns too late is reported as expired, and that one which is stopped just after it has returned isn't run again. Also that one which waits before each blocking call begins none during its pass.
 - That the files are read once, or again if the pass closes later, and reach each handler, what happens if they can't be read, and noticing that the clock was set.
 - The report's text and JSON, and the fakes.
 
-The tests compare generated schedules with a plain model, with and without restarts, crashes, slow saves, new schedules and settling, try generated `earlier` results, and simulate lost calls, races and stopped tasks. A script tries handlers that overrun or compute for long on the real clock. It also tries a file of 8,000,000 chunks and a schedule of 100,000 passes of 20 satellites, which each take well under a second, such a schedule with settling or slow saves, replacing one, and 100,000 new schedules. Another saves a week's missed passes to a real log, with a cancel, and with only 1,024 open files.
+The tests compare generated schedules with a plain model, with and without restarts, crashes, slow saves, new schedules and settling, try generated `earlier` results, and simulate lost calls, races and stopped tasks. A script tries handlers that overrun or compute for long on the real clock. It also tries a file of 8,000,000 chunks and a schedule of 100,000 passes of 20 satellites, which each take well under a second, such a schedule with settling or slow saves, replacing one, and 100,000 new schedules. Another saves a week's missed passes to a real log, with a cancel, and with only 1,024 open files. A third tries both remedies on a handler that logs to a slow pipe, with and without new schedules.

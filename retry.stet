@@ -200,7 +200,7 @@ fn attempt<T: Copy + Owned, E: Shown>(
 
   // Work that never waits gives the watcher no turn, so only a deadline or a limit on CPU time
   // stops it. A deadline is exact, but can't be moved. A stop for CPU time is too rough for a short
-  // window.
+  // window. Blocking uses next to no CPU time, so work that mostly blocks outruns that limit.
   (time, cpu): (Duration, tasks.Cpu) = if look().may_move {
     (forever, :per_slice(max(cancel_at + grace - now, notice / 2)))
   } else {
@@ -222,7 +222,8 @@ fn StageLog.begin(edit self) { @stage = :begun }
 fn StageLog.finish(edit self) { @stage = :returned }
 fn StageLog.current(self) -> Stage { @stage }
 
-// A task can be stopped at any call, even one to the Tracker, but its cleanups still run.
+// A task can be stopped at any call, even one to the Tracker, but its cleanups still run. For
+// their sake, a stop is put off for about 1 ms of CPU time, in which work can block many times.
 unique type Returned {} cleanup Tracker.finish()
 
 // A panic in `work` is just a failure. If it goes on computing after a cancel, it's stopped.

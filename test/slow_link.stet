@@ -8,7 +8,7 @@ import tasks
 data WrongAnswer { about: Text }
 data Canceled {}
 
-type Remedy = yield_now | cpu_limit
+type Remedy = sleep | yield_now
 
 fn main() {
   if Env.args() is [remedy, source] {
@@ -24,10 +24,15 @@ fn main() {
 }
 
 // Each line is about 4,000 bytes, and begins with the milliseconds that are left until the pass.
-fn write_lines(opens: Moment, may_go_on: fn() -> Bool) {
+fn write_lines(opens: Moment, remedy: Remedy) {
   part = "x".repeat(996)  // The log cuts a longer value short.
   for _ in 0..1000 {
-    if not may_go_on() { fail Canceled {} }
+    may_go_on = match remedy {
+      :sleep => tasks.sleep(1ms) is :woke
+      :yield_now => tasks.yield_now()
+    }
+
+    if not may_go_on { fail Canceled {} }
     Log.line("{(opens - Clock.now()).ms()} {part} {part} {part} {part}")
   }
 }
@@ -43,13 +48,7 @@ fn transmit(remedy: Remedy, has_source: Bool) {
   report = postpass.run(
     Schedule.new(passes, until: opens),
     _ => List<File>(),
-    register: handlers => handlers.add("heron", "ack", _ => match remedy {
-      :yield_now => write_lines(opens, () => tasks.yield_now())
-      :cpu_limit => tasks.isolated(
-        tasks.Limits { cpu: :per_slice(1s) },
-        f: () => write_lines(opens, () => true),
-      )
-    }),
+    register: handlers => handlers.add("heron", "ack", _ => write_lines(opens, remedy)),
     new_schedules: _ => if has_source { _ = tasks.sleep(2s) },
   )
 
