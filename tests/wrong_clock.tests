@@ -1,0 +1,138 @@
+// The clock is wrong, and is put right. Times are true times, whatever the clock says. Unless a
+// test says otherwise, Heron has passes at 0–10 and 90–100, and one handler, `ack`.
+
+import clock { FakeClock }
+import postpass { Arrival, Failure, File, HandlerResult, Pass, Report, Schedule }
+import postpass { fake_schedule_with_ids, fake_time }
+import sim
+import tasks
+
+shared port Station = Records { note, times, elapsed }
+type Records { began: MonotonicTime, events: List<(Text, Duration)> = [] }
+
+fn Records.elapsed(self) -> Duration { Clock.monotonic() - @began }
+fn Records.note(edit self, event: Str) { @events.push((event, @elapsed())) }
+
+fn Records.times(self, event: Str) -> List<Duration> {
+  @events.filter(it => it.0 == event).map(it => it.1)
+}
+
+with Clock = exact_clock(), Station = Records { began: Clock.monotonic() }
+
+fn exact_clock() -> FakeClock {
+  sim.set_max_delay(0ms)
+  FakeClock { ms: fake_time(0m).ms() }
+}
+
+fn wait_until(time: Duration) { _ = tasks.sleep(time - Station.elapsed()) }
+
+// The clock is this much ahead from now until `put_right_at`.
+fn set_clock_fast(by: Duration, put_right_at: Duration) {
+  Clock.ms += by.ms()
+  Clock.jump_after(put_right_at - Station.elapsed(), -by)
+}
+
+data Refused {}
+
+fn heron(opens: Duration = 0m) -> Schedule {
+  fake_schedule_with_ids(
+    [("heron", 1, opens, opens + 10m), ("heron", 2, opens + 90m, opens + 100m)],
+    until: 240m,
+  )
+}
+
+fn no_files() -> List<File> { [] }
+
+fn run_ack<E: Shown>(
+  first: Schedule = heron(),
+  later: [(Duration, Schedule)] = [],
+  earlier: [HandlerResult] = [],
+  save_time: Duration = 0s,
+  read: scope concurrent fn() -> List<File> fails E,
+  ack: scope concurrent fn(Arrival) fails E,
+) -> Report {
+  postpass.run(
+    first,
+    pass => if pass.id == 1 {
+      Station.note("read")
+      read()
+    } else {
+      no_files()
+    },
+    earlier: earlier,
+    on_result: _ => { _ = tasks.sleep(save_time) },
+    register: handlers => handlers.add("heron", "ack", arrival => if arrival.pass.id == 1 {
+      Station.note("ack")
+      ack(arrival)
+    }),
+    new_schedules: schedules => for (time, next) in later {
+      wait_until(time)
+      expect schedules.give(next) succeeds
+    },
+  )
+}
+
+fn given_again(times: [Duration], plan: Schedule = heron()) -> List<(Duration, Schedule)> {
+  times.map(time => (time, plan))
+}
+
+fn failed_ten_times(last_at: Duration) -> HandlerResult {
+  HandlerResult {
+    pass: heron().passes[0],
+    name: "ack",
+    outcome: :unfinished,
+    attempts: 10,
+    last_failure: Failure { at: fake_time(last_at), reason: "Refused" },
+  }
+}
+
+test "a failure that's dated in the future waits out its spacing from the start of the run" {
+  (failed_at, retried_at) = each((89m + 30s, 30m + 30s), (29m + 50s, 30m + 20s))
+  later = given_again(each(List<Duration>(), [30m + 10s, 30m + 20s].list()))
+  earlier = failed_ten_times(failed_at)
+  wait_until(30m)
+  report = run_ack(later: later, earlier: [earlier], read: no_files, ack: _ => {})
+  expect Station.times("ack") == [retried_at]
+  expect report.results()[0] == HandlerResult { ..earlier, outcome: :succeeded, attempts: 11 }
+}
+
+test "it does so even if only a later schedule brings its pass in" {
+  wait_until(30m)
+  _ = run_ack(
+    fake_schedule_with_ids([], until: 240m),
+    given_again([30m + 20s]),
+    [failed_ten_times(89m + 30s)],
+    read: no_files,
+    ack: _ => {},
+  )
+
+  expect Station.times("ack") == [30m + 30s]
+}
+
+test "a read that failed under a fast clock waits out its spacing from the next schedule" {
+  wait_until(25m)
+  set_clock_fast(1h, put_right_at: 29m + 45s)
+  report = run_ack(
+    later: given_again([29m + 50s]),
+    read: () => if Station.elapsed() < 29m + 40s { fail Refused {} } else { no_files() },
+    ack: _ => {},
+  )
+
+  expect Station.times("read").last_items(2) == [29m + 30s, 30m + 20s]
+  expect Station.times("ack") == [30m + 20s]
+  expect "{report.results()[0]}" == "ack: succeeded after 1 attempt"
+}
+
+test "a failure that's still being saved as the schedule comes is no different" {
+  (save_time, retried_at) = each((20s, 25m + 45s), (50s, 25m + 50s))
+  wait_until(25m)
+  set_clock_fast(1h, put_right_at: 25m + 10s)
+  _ = run_ack(
+    later: given_again([25m + 15s, 25m + 18s]),
+    save_time: save_time,
+    read: no_files,
+    ack: _ => if Station.times("ack").size == 1 { fail Refused {} },
+  )
+
+  expect Station.times("ack") == [25m, retried_at]
+}
