@@ -136,3 +136,77 @@ test "a failure that's still being saved as the schedule comes is no different" 
 
   expect Station.times("ack") == [25m, retried_at]
 }
+
+type Seconds = Int where 0 <= it <= 40
+type Failures = Int where 0 <= it <= 3
+
+// A schedule is given `after` the one before it, just as the clock is set back.
+data Correction { after: Seconds, back_by: Seconds, and_an_hour: Bool }
+type Corrections = List<Correction> where it.size <= 5
+
+// When each is made, and by how much. The odd milliseconds keep them apart from anything else.
+fn lay_out(corrections: [Correction]) -> List<(Duration, Duration)> {
+  List.filled_by(corrections.size, at => {
+    Correction { back_by, and_an_hour, .. } = corrections[at]
+    time = corrections[..at + 1].sum(it => it.after) * 1s + 2.pow(at) * 1ms
+    (time, back_by * 1s + if and_an_hour { 1h } else { 0s })
+  })
+}
+
+// The clock starts out as fast as all the corrections together.
+fn plan_corrections(corrections: [(Duration, Duration)]) {
+  for (time, back_by) in corrections { set_clock_fast(back_by, put_right_at: time) }
+}
+
+// When the attempt after a failure should start. Setting the clock back puts it off, but never to
+// more than the spacing after a schedule.
+fn retry_time(
+  failed_at: Duration,
+  save_time: Duration,
+  corrections: [(Duration, Duration)],
+) -> Duration {
+  var due = failed_at + 30s
+  for (time, back_by) in corrections {
+    if failed_at < time < max(due, failed_at + save_time) { due = min(due + back_by, time + 30s) }
+  }
+
+  max(due, failed_at + save_time)
+}
+
+test "a retry keeps its spacing, and waits no longer than that after a schedule" (
+  drawn: Corrections,
+  failed_reads: Failures,
+  failed_acks: Failures,
+  fails_after: Seconds,
+  save_time: Seconds,
+) {
+  corrections = lay_out(drawn)
+  plan_corrections(corrections)
+  plan = fake_schedule_with_ids([("heron", 1, -10m, 0m)], until: 24h)
+  _ = run_ack(
+    plan,
+    given_again(corrections.map(it => it.0), plan),
+    save_time: save_time * 1s,
+    read: () => {
+      if Station.times("read").size > failed_reads { return no_files() }
+      _ = tasks.sleep(fails_after * 1s)
+      fail Refused {}
+    },
+    ack: _ => if Station.times("ack").size <= failed_acks {
+      _ = tasks.sleep(fails_after * 1s)
+      fail Refused {}
+    },
+  )
+
+  var time = 0s
+  for at in 0..failed_reads {
+    expect Station.times("read")[at] == time
+    time = retry_time(time + fails_after * 1s, 0s, corrections)
+  }
+
+  expect Station.times("ack").size == failed_acks + 1
+  for start in Station.times("ack") {
+    expect start == time
+    time = retry_time(time + fails_after * 1s, save_time * 1s, corrections)
+  }
+}
