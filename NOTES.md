@@ -29,6 +29,8 @@
 9. With no settling time, nothing is put off. Settling is never counted as an attempt or a failure,
    and holds up no other pass.
 10. No read, no handler and no result of an attempt waits for another pass's save.
+11. Once a run starts or takes a schedule, no earlier failure holds back a retry for longer than the
+    spacing.
 
 The owner accepts these limits to rules 1, 2, 8 and 10, so long as README.md warns of them:
 - There's no default limit on how long a handler computes. One that computes without waiting, or
@@ -58,6 +60,9 @@ The owner accepts these limits to rules 1, 2, 8 and 10, so long as README.md war
   overlap or share an id. Passes of different satellites may overlap.
 - Spacing is 30 s unless it's given, has to be above zero, and counts from the end of the failed
   attempt. There's no limit on the number of attempts, or on how long one takes inside its window.
+- A failure that's dated in the future counts from the earliest moment at which the run then started
+  or took a schedule, even if its pass wasn't listed yet. A refused schedule doesn't count, and a
+  restart begins that wait afresh.
 - The end of the schedule cancels a running handler as early as a pass does. An attempt that starts
   in a window's last 400 ms is canceled halfway to the end, and stopped at three quarters.
 - If the run is canceled, so is each running handler, and one that's still going 100 ms later is

@@ -86,6 +86,8 @@ Passes are matched by satellite and id, so their times may be corrected.
 
 **If the clock or the schedule was wrong, put it right, and restart or give the run a new schedule.** Either looks again at each expiry that came after 0 attempts. If, by the clock and the schedule then, the satellite's next pass has opened, that result stands, and isn't handed to `on_result` again. Otherwise the handler is owed afresh, with no last failure and no spacing to wait out. A result with any attempts outranks such an expiry, in whatever order they're given. An expiry after one or more attempts is final, and so is a success, even if a wrong clock brought it about.
 
+A failed attempt or read that's dated in the future, as the run starts or takes a schedule, waits out its spacing from that moment. Further schedules don't put it off again, and the failure keeps its date in results and the report.
+
 To survive a crash, pass `on_result: result => …`, which gets each result as soon as it's known: an `unfinished` one after each attempt that fails, and then the final one. If an expiry after 0 attempts is undone, more follow it. Save them there, and pass them as `earlier`, oldest first. You only need each handler's latest for a pass. If the program dies before an attempt's result is saved, that attempt isn't counted, and is made again even if it had succeeded.
 
 Keep `on_result` quick, since that handler's retry waits for its failure to be saved, and can expire meanwhile. No read and no other handler waits for it, and nor does the same handler for another pass, or one that's owed afresh. One handler's results for one pass are handed over one after another, but other calls may overlap while one waits. `run` returns only once every save has ended.

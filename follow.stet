@@ -216,7 +216,9 @@ fn follow_pass(
       spacing,
       () => Ledger.outlook(key, number),
       is_repeatable: true,
+      on_failure: failed => Ledger.note_failure(key, :read, failed),
       settling: retry.settling_in(window, settling),
+      failed_by: Ledger.failed_by(key, :read),
       work: now => Found { files: read_files(pass), began_at: now },
     )
 
@@ -314,11 +316,12 @@ fn follow_handler(
       window,
       spacing,
       () => Ledger.outlook(key, number),
-      on_failure: so_far => hand_over(
-        Unsaved.new(HandlerResult.new(Ledger.latest(key), handler.name, so_far)),
-        at,
-        on_result,
-      ),
+      on_failure: so_far => {
+        Ledger.note_failure(key, :handler(at), so_far)
+        failure = Unsaved.new(HandlerResult.new(Ledger.latest(key), handler.name, so_far))
+        hand_over(failure, at, on_result)
+      },
+      failed_by: Ledger.failed_by(key, :handler(at)),
       work: now => call_handler(handler.handle, handler.name, arrived, now),
     )
   } else if reading.outcome is :expired {

@@ -28,17 +28,21 @@ internal shared port Ledger = Books {
   must_wait_for_turn,
   begin_turn,
   end_turn,
+  note_failure,
+  failed_by,
   report,
 }
 
 // A run's schedules are numbered from 0, and `plan` is the one in force, with the passes that it
 // keeps. `names` has each satellite's handlers, in the order that they were added. `passes` has the
-// dropped ones too, since they may come back.
+// dropped ones too, since they may come back. `began_by` is the earliest that the clock has read as
+// a schedule was taken, so whatever earlier runs did had happened by then.
 internal type Books {
   past: Frozen<History>,
   plan: Schedule = Schedule.empty(),
   number: Int = 0,
   is_last: Bool = false,
+  began_by: Moment? = none,
   plan_changed: Notify,
   names: Map<Text, List<Text>> = Map(),
   passes: Map<PassKey, Record> = Map(),
@@ -74,6 +78,8 @@ internal type Books {
 
 // There's a job for each of the satellite's handlers, which is named by its position. A turn or a
 // read can outlast the schedule that it began under, and the next one's then has to wait for it.
+// `failed_by` has a time by which each last failure of this run had happened. That's its date,
+// unless a schedule was then taken at an earlier time.
 type Record {
   window: Window,
   changed: Notify,
@@ -81,7 +87,11 @@ type Record {
   reading: Progress = Progress {},
   is_reading: Bool = false,
   found: Found? = none,
+  failed_by: Map<Work, Moment> = Map(),
 }
+
+// What can fail and be retried: the read, or the handler at this position.
+internal type Work = read | handler(Size)
 
 // What a read found, and when it began.
 internal data Found { files: List<File>, began_at: Moment }
@@ -154,6 +164,19 @@ fn Record.move_to(edit self, take window: Window, now: Moment) {
   @window = window
 }
 
+fn Record.correct_dates(edit self, now: Moment) {
+  claim @is_all_dated_by(now) and @jobs == old @jobs and @window == old @window
+
+  // A later schedule never puts a retry off again.
+  claim every work, time in old @failed_by { @failed_by.get(work) == some(min(time, now)) }
+
+  for _, edit time in @failed_by { time = min(time, now) }
+}
+
+spec fn Record.is_all_dated_by(self, now: Moment) -> Bool {
+  every _, time in @failed_by { time <= now }
+}
+
 internal fn Books.new(take past: Frozen<History>) -> Books {
   Books { past, plan_changed: Notify.new() }
 }
@@ -163,9 +186,11 @@ fn Books.begin(edit self, take names: Map<Text, List<Text>>, take plan: Schedule
   require @passes.is_empty()
   claim identical(@names, names) and identical(@plan, plan) and @number == old @number
   claim is_taken_up(plan, now, old @passes, @passes, @past)
+  claim @began_by == some(now)
 
   @names = names
   @put_in_force(plan, now)
+  @began_by = now
 }
 
 // Takes a new schedule.
@@ -179,6 +204,7 @@ fn Books.replace(edit self, next: Schedule, now: Moment) fails ScheduleError {
   }
 
   claim fails == (old @plan).clashes_with(next, now)
+  claim if succeeds { @is_all_dated_by(now) }
 
   plan = @plan.replaced_by(next, now)
 
@@ -190,8 +216,28 @@ fn Books.replace(edit self, next: Schedule, now: Moment) fails ScheduleError {
   }
 
   @put_in_force(plan, now)
+  @correct_dates(now)
   @number += 1
   @plan_changed.wake_all()
+}
+
+// All that has happened so far did so by `now`, even if a fast clock dated it later. A pass that
+// has been dropped is no different, since it may come back.
+fn Books.correct_dates(edit self, now: Moment) {
+  claim @is_all_dated_by(now)
+  claim identical(self, Books { ..old self, passes: @passes, began_by: @began_by })
+  claim every key, record in old @passes {
+    @passes.get(key) is some(same) and same.jobs == record.jobs
+  }
+
+  @began_by = min(@began_by else now, now)
+  for _, edit record in @passes { record.correct_dates(now) }
+}
+
+spec fn Books.is_all_dated_by(self, now: Moment) -> Bool {
+  @began_by is some(time)
+    and time <= now
+    and every _, record in @passes { record.is_all_dated_by(now) }
 }
 
 fn Books.put_in_force(edit self, take plan: Schedule, now: Moment) {
@@ -360,6 +406,19 @@ fn Books.end_turn(edit self, key: PassKey, at: Size, take progress: Progress) ->
   if record.jobs.all(job => job.progress.is_settled()) { record.found = none }
   record.changed.wake_all()
   final
+}
+
+fn Books.note_failure(edit self, key: PassKey, work: Work, so_far: Progress) {
+  if so_far.last_failure is some(failure) { @passes[key].failed_by[work] = failure.at }
+}
+
+// A time by which the last failure had happened, whether in this run or an earlier one.
+fn Books.failed_by(self, key: PassKey, work: Work) -> Moment? {
+  claim every now: Moment {
+    if @is_all_dated_by(now) { result is some(time) and time <= now }
+  }
+
+  @passes[key].failed_by.get(work) else @began_by
 }
 
 fn Books.report(self) -> Report {

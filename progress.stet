@@ -31,16 +31,23 @@ pub type Settling = Duration where it >= 0s
 
 pub type Step = attempt | wait_until(Moment) | stop(Outcome)
 
-// No attempt is made until `settling` after the pass has closed.
+// No attempt is made until `settling` after the pass has closed. If the last failure is known to
+// have happened by `failed_by`, a later date came from a wrong clock, and doesn't count.
 internal fn Progress.next_step(
   self,
   window: Window,
   spacing: Spacing,
   now: Moment,
   settling: Settling = 0s,
+  failed_by: Moment? = none,
 ) -> Step {
   spec is_owed = @outcome is :unfinished
-  spec is_spaced = if @last_failure is some(failure) { now >= failure.at + spacing } else { true }
+  spec is_spaced = if @last_failure is some(failure) {
+    now >= failure.at + spacing or (failed_by is some(latest) and now >= latest + spacing)
+  } else {
+    true
+  }
+
   spec has_settled = now >= window.pass.closes + settling
   spec has_next_begun = window.next_opens is some(opens) and now >= opens
 
@@ -53,11 +60,19 @@ internal fn Progress.next_step(
   claim (result is :stop(:succeeded)) == (@outcome is :succeeded)
   claim if result is :wait_until(then) { now < then <= window.ends() }
 
+  // However a failure is dated, it holds back a retry for no longer than the spacing.
+  claim if result is :wait_until(then) and failed_by is some(latest) {
+    then <= latest + spacing or then <= window.pass.closes + settling
+  }
+
   if @outcome is not :unfinished { return :stop(@outcome) }
   if window.has_expired(now) { return :stop(:expired) }
   if now >= window.until { return :stop(:unfinished) }
 
   var due = window.pass.closes + settling
-  if @last_failure is some(failure) { due = max(due, failure.at + spacing) }
+  if @last_failure is some(failure) {
+    due = max(due, min(failure.at, failed_by else failure.at) + spacing)
+  }
+
   if now >= due { :attempt } else { :wait_until(min(due, window.ends())) }
 }

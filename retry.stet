@@ -31,6 +31,7 @@ type Attempt<T> =
 // time at which its window was found to be open. `on_failure` hears of each attempt that fails.
 // Once `look` says that the job isn't wanted, it's left as it is. An attempt that's under way then
 // goes on, for as long as its new window lets it. None starts until `settling` after the close.
+// `failed_by` is about the failure that `progress` comes with, and not those of this call.
 internal fn run<T: Copy + Owned, E: Shown>(
   edit progress: Progress,
   window: Window,
@@ -39,6 +40,7 @@ internal fn run<T: Copy + Owned, E: Shown>(
   is_repeatable: Bool = false,
   on_failure: fn(Progress) = ignore,
   settling: Settling = 0s,
+  failed_by: Moment? = none,
   work: concurrent fn(Moment) -> T fails E,
 ) -> T? {
   claim if (old progress).outcome is not :unfinished { attempt never called }
@@ -73,8 +75,8 @@ internal fn run<T: Copy + Owned, E: Shown>(
   }
 
   // An owed job never waits, runs again or is left with an attempt that hasn't been announced.
-  claim before Progress.next_step(so_far) { is_repeatable or is_known(so_far, old progress) }
-  claim is_repeatable or is_known(progress, old progress)
+  claim before Progress.next_step(so_far) { is_known(so_far, old progress) }
+  claim is_known(progress, old progress)
 
   // It only leaves a job owed if the rule says so, it isn't wanted, or where a cancel can show.
   claim if progress.outcome is :unfinished {
@@ -84,9 +86,11 @@ internal fn run<T: Copy + Owned, E: Shown>(
       or last attempt<T> returned :not_started
   }
 
+  earlier_attempts = progress.attempts
   loop {
     if not is_wanted(look) { return none }
-    match progress.next_step(window, spacing, Clock.now(), settling) {
+    latest = if progress.attempts == earlier_attempts { failed_by } else { none }
+    match progress.next_step(window, spacing, Clock.now(), settling, latest) {
       :stop(outcome) => {
         progress.outcome = outcome
         return none
@@ -107,7 +111,9 @@ internal fn run<T: Copy + Owned, E: Shown>(
           now = Clock.now()
           progress.attempts += 1
           progress.last_failure = Failure { at: now, reason: "it was cut short" }
-          if not is_repeatable {
+          if is_repeatable {
+            announce(progress, on_failure)
+          } else {
             is_due = latest_window(look).has_expired(now + notice)
             progress.outcome = if is_due { :expired } else { :cut_short }
           }

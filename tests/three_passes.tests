@@ -212,14 +212,12 @@ type PassId = Int where 1 <= it <= 3
 type Attempts = Int where 0 <= it <= 2
 type Hours = Int where 0 <= it <= 24
 
-// Any result at all. One that has been tried failed, if it did, as its pass closed. The failure of
-// one that hasn't may be dated by any clock.
+// Any result at all. Its failure may be dated by any clock.
 data Drawn { id: PassId, outcome: Outcome, attempts: Attempts, failed_at: Hours? }
 type DrawnResults = List<Drawn> where it.size <= 8
 
 fn Drawn.result(self) -> HandlerResult {
-  failed_at = @failed_at.map(hours => if @attempts == 0 { hours * 1h } else { @id * 90m - 80m })
-  saved_as(@id, @outcome, @attempts, failed_at)
+  saved_as(@id, @outcome, @attempts, @failed_at.map(hours => hours * 1h))
 }
 
 test "whatever was saved, a handler gets its turn if it never had one, and no second turn" (
