@@ -3,7 +3,7 @@
 
 import clock { FakeClock }
 import postpass { Arrival, Failure, File, HandlerResult, Pass, Report, Schedule }
-import postpass { fake_schedule_with_ids, fake_time }
+import postpass { fake_file, fake_schedule_with_ids, fake_time }
 import sim
 import tasks
 
@@ -135,6 +135,55 @@ test "a failure that's still being saved as the schedule comes is no different" 
   )
 
   expect Station.times("ack") == [25m, retried_at]
+}
+
+// The file's five chunks arrive during a pass at 30–40.
+fn read_chunks() -> List<File> {
+  [fake_file("photo", if Station.elapsed() < 40m { "....." } else { "#####" })]
+}
+
+fn note_chunks(arrival: Arrival) {
+  Station.note("has {arrival.files[0].received}, lacks {arrival.files[0].missing}")
+}
+
+test "files that a fast clock had read before their pass are read again after it" {
+  set_clock_fast(1h, put_right_at: 10s)
+  report = run_ack(heron(30m), given_again([15s], heron(30m)), read: read_chunks, ack: arrival => {
+    note_chunks(arrival)
+    if Station.times("ack").size == 1 { fail Refused {} }
+  })
+
+  expect Station.times("read") == [0m, 40m] and Station.times("ack") == [0m, 40m]
+  expect Station.times("has [0..5], lacks []") == [40m]
+  expect "{report.results()[0]}" == "ack: succeeded after 2 attempts (last failure: Refused)"
+}
+
+test "so are those of a read that's still under way as the schedule comes" {
+  wait_until(39m)
+  set_clock_fast(1h, put_right_at: 40m + 10s)
+  _ = run_ack(
+    heron(30m),
+    given_again([40m + 15s], heron(30m)),
+    read: () => {
+      files = read_chunks()
+      _ = tasks.sleep(2m)
+      files
+    },
+    ack: note_chunks,
+  )
+
+  expect Station.times("read") == [39m, 41m] and Station.times("has [0..5], lacks []") == [43m]
+}
+
+test "so are those of a pass that's dropped, and comes back after the date of their read" {
+  set_clock_fast(1h, put_right_at: 10s)
+  later = [(15s, fake_schedule_with_ids([], until: 240m)), (70m, heron(30m))]
+  _ = run_ack(heron(30m), later, read: read_chunks, ack: arrival => {
+    note_chunks(arrival)
+    if Station.times("ack").size == 1 { fail Refused {} }
+  })
+
+  expect Station.times("read") == [0m, 70m] and Station.times("has [0..5], lacks []") == [70m]
 }
 
 type Seconds = Int where 0 <= it <= 40
