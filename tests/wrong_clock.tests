@@ -2,7 +2,7 @@
 // test says otherwise, Heron has passes at 0–10 and 90–100, and one handler, `ack`.
 
 import clock { FakeClock }
-import postpass { Arrival, Failure, File, HandlerResult, Pass, Report, Schedule }
+import postpass { Arrival, Failure, File, HandlerResult, Pass, Report, Schedule, Settling }
 import postpass { fake_file, fake_schedule_with_ids, fake_time }
 import sim
 import tasks
@@ -48,6 +48,7 @@ fn run_ack<E: Shown>(
   later: [(Duration, Schedule)] = [],
   earlier: [HandlerResult] = [],
   save_time: Duration = 0s,
+  settling: Settling = 0s,
   read: scope concurrent fn() -> List<File> fails E,
   ack: scope concurrent fn(Arrival) fails E,
 ) -> Report {
@@ -69,6 +70,7 @@ fn run_ack<E: Shown>(
       wait_until(time)
       expect schedules.give(next) succeeds
     },
+    settling: settling,
   )
 }
 
@@ -257,5 +259,53 @@ test "a retry keeps its spacing, and waits no longer than that after a schedule"
   for start in Station.times("ack") {
     expect start == time
     time = retry_time(time + fails_after * 1s, save_time * 1s, corrections)
+  }
+}
+
+// What the clock reads at this true time.
+fn date_of(time: Duration, corrections: [(Duration, Duration)]) -> Duration {
+  time + corrections.filter(it => it.0 > time).sum(it => it.1)
+}
+
+// Whether, by `time`, a schedule has come while the clock was behind this read's date.
+fn is_misdated(read_at: Duration, time: Duration, corrections: [(Duration, Duration)]) -> Bool {
+  corrections.any(((given_at, _)) => {
+    read_at < given_at <= time and date_of(given_at, corrections) < date_of(read_at, corrections)
+  })
+}
+
+test "files are read again just when their read is seen to be misdated, and no attempt gets those" (
+  drawn: Corrections,
+  closes: Seconds,
+  settling: Seconds,
+  read_time: Seconds,
+  failed_acks: Failures,
+) {
+  corrections = lay_out(drawn)
+  plan_corrections(corrections)
+  plan = fake_schedule_with_ids([("heron", 1, -10m, closes * 3s)], until: 24h)
+  report = run_ack(
+    plan,
+    given_again(corrections.map(it => it.0), plan),
+    settling: settling * 1s,
+    read: () => {
+      name = "{Station.times("read").size - 1}"
+      _ = tasks.sleep(read_time * 1s)
+      [fake_file(name, "#")].list()
+    },
+    ack: arrival => {
+      Station.note("got read {arrival.files[0].name}")
+      if Station.times("ack").size <= failed_acks { fail Refused {} }
+    },
+  )
+
+  expect report.results()[0].outcome is :succeeded
+  reads = Station.times("read")
+  for at, read_at in reads {
+    expect date_of(read_at, corrections) >= closes * 3s + settling * 1s
+    if reads.get(at + 1) is some(again) { expect is_misdated(read_at, again, corrections) }
+    for time in Station.times("got read {at}") {
+      expect not is_misdated(read_at, time, corrections)
+    }
   }
 }
