@@ -75,9 +75,10 @@ The owner accepts these limits to rules 1, 2, 8 and 10, so long as README.md war
   close, by the schedule in force, and only ever puts off a read. So if a new schedule moves the
   close after a read has failed, the next one waits for both its spacing and the new settling.
 - A run reads the files again only if a new schedule has the pass close later than that read began,
-  whether or not they had settled by the new times. The new read lets them settle too, and no
-  attempt starts until it has worked. A handler that's running counts as owed, and keeps the files
-  that it was given.
+  whether or not they had settled by the new times, or is taken while that read is dated in the
+  future. A misdated read that's still under way goes on, and its files aren't used. The new read
+  lets them settle too, and no attempt starts until it has worked. A handler that's running counts
+  as owed, and keeps the files that it was given.
 - Only a read that failed in the run that expires a handler becomes its last failure. Reads that
   failed before a restart aren't saved.
 - If a run starts late, a pass whose next pass has already opened is reported with its handlers

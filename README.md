@@ -46,7 +46,7 @@ report = postpass.run(schedule, read_files, register: add_handlers, settling: 2m
 ```
 - **It counts from the pass's close,** by its latest times. A run that starts later waits only for what's left of it. Reports and results still have the schedule's times.
 - **It only puts off reads.** It isn't an attempt or a failure, and holds up no other pass. A failed read or attempt waits out only its spacing.
-- **A second read lets the files settle too.** One is only made if a new schedule has the pass close later than the first began (below), so a smaller correction doesn't bring one on.
+- **A second read lets the files settle too.** One is only made if a new schedule has the pass close later than the first began, or finds the first dated in the future (below). A smaller correction doesn't bring one on.
 - **A window that's too short isn't left to settle,** since its handlers would never run. If the files wouldn't have settled more than 200 ms before the next pass opens or the schedule ends, they're read as if there were no settling time. Otherwise the wait comes out of the window, so leave enough for your read and your handlers.
 
 ## New schedules during a run
@@ -61,7 +61,7 @@ report = postpass.run(schedule, read_files, register: add_handlers, new_schedule
 - **It takes effect at once,** with its own `until`, and `give` never waits. Passes are matched by satellite and id, and take their new times. One that's left out is kept if it has already opened. Otherwise it's dropped, and isn't followed up or reported.
 - **It's refused** if a pass that it lists overlaps a kept one of the same satellite. `give` then fails with `:overlap(first, second)`, and the run goes on as it was.
 - **A handler or read that's running** goes on if the present moment is still inside its window, and its cancel and stop move with the window's end. Otherwise it's canceled at once, and stopped 100 ms later. It's then expired if the next pass has opened. If not, a handler that fails is still owed, and one that returns is `cut_short`.
-- **An owed handler** keeps its attempts, last failure and spacing. If its pass now closes later than the read of its files began, they're read again once it has closed and they've settled, and later attempts get those.
+- **An owed handler** keeps its attempts, last failure and spacing. If its pass now closes later than the read of its files began, they're read again once it has closed and they've settled, and later attempts get those. So are files whose read is dated in the future, as after a fast clock is put right.
 - **Final results stand,** even for a pass that's dropped and comes back, except that each expiry after 0 attempts is looked at again, as at a restart (below). A change of times alone hands nothing to `on_result`.
 - **From a schedule's end on,** nothing runs, but the run waits for the next one, and then carries on what's owed. `run` waits for `new_schedules` to return, even after a cancel, and a panic there isn't isolated.
 
@@ -86,7 +86,9 @@ Passes are matched by satellite and id, so their times may be corrected.
 
 **If the clock or the schedule was wrong, put it right, and restart or give the run a new schedule.** Either looks again at each expiry that came after 0 attempts. If, by the clock and the schedule then, the satellite's next pass has opened, that result stands, and isn't handed to `on_result` again. Otherwise the handler is owed afresh, with no last failure and no spacing to wait out. A result with any attempts outranks such an expiry, in whatever order they're given. An expiry after one or more attempts is final, and so is a success, even if a wrong clock brought it about.
 
-A failed attempt or read that's dated in the future, as the run starts or takes a schedule, waits out its spacing from that moment. Further schedules don't put it off again, and the failure keeps its date in results and the report.
+A failed attempt or read that's dated in the future, as the run starts or takes a schedule, waits out its spacing from that moment. Further schedules don't put it off again, and the failure keeps its date in results and the report. Files whose read is dated in the future are read again for any handler that's owed, once the pass has closed and they've settled.
+
+**A run only notices a fast clock by a date that's still in the future as it takes a schedule.** So give the schedule as soon as you've put the clock right. Until then, retries may wait for as long as the clock was fast. If no schedule comes before the true time reaches a read's date, that read passes for a good one, and handlers get its files even if it was made before their pass. A restart always reads them again.
 
 To survive a crash, pass `on_result: result => …`, which gets each result as soon as it's known: an `unfinished` one after each attempt that fails, and then the final one. If an expiry after 0 attempts is undone, more follow it. Save them there, and pass them as `earlier`, oldest first. You only need each handler's latest for a pass. If the program dies before an attempt's result is saved, that attempt isn't counted, and is made again even if it had succeeded.
 
@@ -160,7 +162,7 @@ test "a pass that's moved is followed up at its new time" with postpass {
 - That files are read as soon as they've settled, and that settling leaves no failure behind and holds up no other pass.
 - That a slow save holds up nothing but the backlog, and its own handler's retry and results for that pass, and that `run` waits for it. Also that each expiry in the backlog starts as soon as there's a place for it, even after a cancel.
 - That a running handler is canceled and stopped in time, that one which returns too late is reported as expired, and that one which is stopped just after it has returned isn't run again. Also that one which waits before each blocking call begins none during its pass.
-- That the files are read once, or again if the pass closes later, and reach each handler, what happens if they can't be read, and noticing that the clock was set.
+- That the files are read once, or again if the pass closes later or their read was misdated, and reach each handler, what happens if they can't be read, and noticing that the clock was set.
 - The report's text and JSON, and the fakes.
 
-The tests compare generated schedules with a plain model, with and without restarts, crashes, slow saves, new schedules and settling, try generated `earlier` results, and simulate lost calls, races and stopped tasks. A script tries handlers that overrun or compute for long on the real clock. It also tries a file of 8,000,000 chunks and a schedule of 100,000 passes of 20 satellites, which each take well under a second, such a schedule with settling or slow saves, replacing one, and 100,000 new schedules. Another saves a week's missed passes to a real log, with a cancel, and with only 1,024 open files. A third tries both remedies on a handler that logs to a slow pipe, with and without new schedules.
+The tests compare generated schedules with a plain model, with and without restarts, crashes, slow saves, new schedules, settling and a clock that's set back, try generated `earlier` results, and simulate lost calls, races and stopped tasks. A script tries handlers that overrun or compute for long on the real clock. It also tries a file of 8,000,000 chunks and a schedule of 100,000 passes of 20 satellites, which each take well under a second, such a schedule with settling or slow saves, replacing one, and 100,000 new schedules. Another saves a week's missed passes to a real log, with a cancel, and with only 1,024 open files. A third tries both remedies on a handler that logs to a slow pipe, with and without new schedules.

@@ -204,8 +204,8 @@ fn follow_pass(
   if not Ledger.is_wanted(key, number) { return }
   changed = Ledger.changed(key)
 
-  // The files are only read again if the pass now closes later, so that otherwise every handler and
-  // every retry sees the same chunks.
+  // The files are only read again if the pass now closes later or the clock was fast, so that
+  // otherwise every handler and every retry sees the same chunks.
   var reading = Progress {}
   _ = changed.wait_until(() => not Ledger.must_wait_to_read(key, number))
   if Ledger.begin_read(key, number) is some(so_far) {

@@ -79,13 +79,15 @@ internal type Books {
 // There's a job for each of the satellite's handlers, which is named by its position. A turn or a
 // read can outlast the schedule that it began under, and the next one's then has to wait for it.
 // `failed_by` has a time by which each last failure of this run had happened. That's its date,
-// unless a schedule was then taken at an earlier time.
+// unless a schedule was then taken at an earlier time. `read_began_by` is such a time for a read
+// that's under way, once a schedule has come during it.
 type Record {
   window: Window,
   changed: Notify,
   jobs: List<Job>,
   reading: Progress = Progress {},
   is_reading: Bool = false,
+  read_began_by: Moment? = none,
   found: Found? = none,
   failed_by: Map<Work, Moment> = Map(),
 }
@@ -170,11 +172,22 @@ fn Record.correct_dates(edit self, now: Moment) {
   // A later schedule never puts a retry off again.
   claim every work, time in old @failed_by { @failed_by.get(work) == some(min(time, now)) }
 
+  // Files are given up just if their read is dated in the future, since it may have come before the
+  // pass.
+  claim identical(
+    @found,
+    if (old @found) is some(found) and found.began_at <= now { old @found } else { none },
+  )
+
   for _, edit time in @failed_by { time = min(time, now) }
+  if @found is some(found) and found.began_at > now { @found = none }
+  if @is_reading { @read_began_by = min(@read_began_by else now, now) }
 }
 
 spec fn Record.is_all_dated_by(self, now: Moment) -> Bool {
-  every _, time in @failed_by { time <= now }
+  (every _, time in @failed_by { time <= now })
+    and (if @found is some(found) { found.began_at <= now })
+    and if @is_reading { @read_began_by is some(time) and time <= now }
 }
 
 internal fn Books.new(take past: Frozen<History>) -> Books {
@@ -350,10 +363,26 @@ fn Books.begin_read(edit self, key: PassKey, number: Int) -> Progress? {
 }
 
 fn Books.end_read(edit self, key: PassKey, take reading: Progress, take found: Found?) {
+  spec before = (old @passes)[key]
+
+  // What a read found is kept, unless a schedule came during it and showed that it was misdated.
+  claim identical(
+    @passes[key].found,
+    if found is some(read) and read.began_at <= (before.read_began_by else read.began_at) {
+      found
+    } else {
+      before.found
+    },
+  )
+
   edit record = @passes[key]
   record.reading = if found is none { reading } else { Progress {} }
-  if found is not none { record.found = found }
+  if take found is some(read) and read.began_at <= (record.read_began_by else read.began_at) {
+    record.found = read
+  }
+
   record.is_reading = false
+  record.read_began_by = none
   record.changed.wake_all()
 }
 
