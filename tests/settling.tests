@@ -35,6 +35,7 @@ fn run_ack<E: Shown>(
   later: [(Duration, Schedule)] = [],
   settling: Settling = 2m,
   failed_reads: Int = 0,
+  read_time: Duration = 0s,
   ack: scope concurrent fn(Arrival) fails E,
 ) -> Report {
   postpass.run(
@@ -42,7 +43,9 @@ fn run_ack<E: Shown>(
     pass => {
       Station.note("read")
       if Station.times("read").size <= failed_reads { fail Refused {} }
-      read_files(pass)
+      files = read_files(pass)
+      _ = tasks.sleep(read_time)
+      files
     },
     on_result: result => Station.save(result),
     register: handlers => handlers.add("heron", "ack", arrival => {
@@ -176,6 +179,20 @@ test "a window that's too short for its files to settle in still gives its handl
 
   report = run_ack(each(heron(next_opens: ends), heron(until: ends)), ack: _ => {})
   expect Station.times("read")[0] == read_at and Station.times("ack")[0] == read_at
+  expect first_result(report) == "ack: succeeded after 1 attempt"
+}
+
+test "settling doesn't cost a slow read its only turn" {
+  (next_opens, read_at) = each((12m + 5s, 10m), (13m + 59s, 10m), (14m, 12m))
+  report = run_ack(heron(next_opens: next_opens), read_time: 10s, ack: _ => {})
+  expect Station.times("read")[0] == read_at and Station.times("ack")[0] == read_at + 10s
+  expect first_result(report) == "ack: succeeded after 1 attempt"
+}
+
+test "settling doesn't have a slow handler cut short by the end of the schedule" {
+  plan = fake_schedule_with_ids([("heron", 1, 0m, 10m)], until: 12m + 3s)
+  report = run_ack(plan, ack: _ => { _ = tasks.sleep(5s) })
+  expect Station.times("ack") == [10m] and fake_elapsed() == 10m + 5s
   expect first_result(report) == "ack: succeeded after 1 attempt"
 }
 
