@@ -139,6 +139,9 @@ internal fn settling_in(window: Window, wanted: Settling) -> Settling {
   // Settling never leaves a window with no time to run in.
   claim if window.has(closes) { window.has(closes + result) }
 
+  // Whatever fits in the time that settling takes still fits in what it leaves.
+  claim result == 0s or window.ends() - (closes + result) >= result
+
   if window.pass.closes + wanted < window.ends() - notice { wanted } else { 0s }
 }
 
