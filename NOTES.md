@@ -1,13 +1,7 @@
 # Notes
 
 ## Open questions
-- **Should a window that's too short for the settling time be read at the close?** Waiting would
-  cost its handlers their turn (rule 2) or their retries (rule 3), and those rules outrank settling.
-  So if the files wouldn't have settled more than 200 ms before the next pass opens or the schedule
-  ends, they aren't left to settle at all. That can ask for chunks again, but leaves the handlers
-  the whole window. Otherwise they settle in full, even if that leaves too little time for a slow
-  read or handler, or a new schedule then says that the window is already over. If you know how long
-  yours need, that could take the place of the 200 ms.
+None.
 
 ## Rules that must always hold
 1. A handler never runs while a pass of its satellite is open, and never starts then by the schedule
@@ -31,6 +25,7 @@
 10. No read, no handler and no result of an attempt waits for another pass's save.
 11. Once a run starts or takes a schedule, no earlier failure holds back a retry for longer than the
     spacing.
+12. Settling never takes more than half of a window.
 
 The owner accepts these limits to rules 1, 2, 8 and 10, so long as README.md warns of them:
 - There's no default limit on how long a handler computes. One that computes without waiting, or
@@ -74,6 +69,8 @@ The owner accepts these limits to rules 1, 2, 8 and 10, so long as README.md war
 - The settling time is zero unless it's given, and can't be negative. It counts from the pass's
   close, by the schedule in force, and only ever puts off a read. So if a new schedule moves the
   close after a read has failed, the next one waits for both its spacing and the new settling.
+- The window that settling may take half of is the one in the schedule that's in force. If a new
+  schedule leaves too little, the files are read at once, though the wait so far can't be undone.
 - A run reads the files again only if a new schedule has the pass close later than that read began,
   whether or not they had settled by the new times, or is taken while that read is dated in the
   future. A misdated read that's still under way goes on, and its files aren't used. The new read

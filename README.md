@@ -47,7 +47,8 @@ report = postpass.run(schedule, read_files, register: add_handlers, settling: 2m
 - **It counts from the pass's close,** by its latest times. A run that starts later waits only for what's left of it. Reports and results still have the schedule's times.
 - **It only puts off reads.** It isn't an attempt or a failure, and holds up no other pass. A failed read or attempt waits out only its spacing.
 - **A second read lets the files settle too.** One is only made if a new schedule has the pass close later than the first began, or finds the first dated in the future (below). A smaller correction doesn't bring one on.
-- **A window that's too short isn't left to settle,** since its handlers would never run. If the files wouldn't have settled more than 200 ms before the next pass opens or the schedule ends, they're read as if there were no settling time. Otherwise the wait comes out of the window, so leave enough for your read and your handlers.
+- **A window that's too short isn't left to settle,** since its handlers might not finish. Files settle only if the settling time is at most half of the window, from the close until the next pass opens or the schedule ends. Otherwise they're read as if there were no settling time.
+- **The wait comes out of the window.** A read and handlers that need longer than what's left may still expire or be cut short, though they'd have finished with no settling. So may any work, if a new schedule shortens the window after some of it has gone on settling.
 
 ## New schedules during a run
 Pass `new_schedules`, which runs alongside the handlers and can `give` the run any number of schedules. It says that no more will come by returning. Here `wait_for_orbit_data` is your own, and returns none when there's no more, or once it's canceled.
@@ -141,7 +142,7 @@ test "a pass that's moved is followed up at its new time" with postpass {
 - **Not repeating an earlier run.** If `earlier` says that a handler is done with a pass, the run takes up that result, matched by satellite, pass id and name. It never starts that handler for that pass, whatever schedules it's given, because it checks `earlier` first.
 - **An expiry after 0 attempts.** If the handler has never been tried for that pass, the expiry stands if the satellite's next pass has opened. Otherwise it's undone, as if nothing had been saved. That's decided when a schedule first brings the pass in, and again by each new schedule that has it.
 - **Retries.** A handler or a read is only tried when the retry rule says so, and each attempt that began is counted. The rule says so exactly when it's still owed, its window is open, the spacing since its last failure has passed and, for a read, its settling time is over. It says that an owed one has expired exactly when the next pass has opened. The times that are worked out for canceling and stopping an attempt are no later than the end of the window.
-- **Settling.** A read's settling time is the one that's given, if that would be over more than 200 ms before the window ends, and otherwise zero. Handlers have no settling time of their own, and the wait isn't counted as an attempt.
+- **Settling.** A read's settling time is the one that's given, if that's at most half of the window, and otherwise zero. Handlers have no settling time of their own, and the wait isn't counted as an attempt.
 - **The report** has each listed or kept pass once, with its latest times, in the order that they open, and with exactly its satellite's handlers, as the run last recorded them. A handler is recorded as succeeded only if the call to it returned, or `earlier` says so.
 - **Saving.** In a run that returns, whatever schedules it's given, each new final result reaches the step that calls `on_result` exactly once. Each final result in the report got there, or came from `earlier`. Once a handler is done with a pass, in this run or an earlier one, no other final result follows.
 - **The order of saves.** A handler's results for a pass are saved one at a time, in order. Each failed attempt is announced before the handler waits or is tried again.

@@ -58,7 +58,7 @@ pub fn Schedules.give(self, next: Schedule) fails ScheduleError uses tasks { @re
 // on.
 //
 // If chunks are still being written after a pass closes, give them a `settling` time. The files are
-// then read that long after the close, unless that would leave the handlers no time to run.
+// then read that long after the close, unless that's over half of the time that the handlers have.
 pub fn run<E: Shown>(
   plan: Schedule,
   read_files: scope concurrent fn(Pass) -> List<File> fails E,

@@ -129,12 +129,12 @@ internal fn run<T: Copy + Owned, E: Shown>(
   }
 }
 
-// How long a pass's files are left to settle. If that would use up the window, its handlers would
-// never run, which is worse than asking for chunks again.
+// How long a pass's files are left to settle. If that would take most of the window, its handlers
+// might not finish, which is worse than asking for chunks again.
 internal fn settling_in(window: Window, wanted: Settling) -> Settling {
   spec closes = window.pass.closes
 
-  claim result == if closes + wanted < window.ends() - 200ms { wanted } else { 0s }
+  claim result == if 2 * wanted.micros() <= (window.ends() - closes).micros() { wanted } else { 0s }
 
   // Settling never leaves a window with no time to run in.
   claim if window.has(closes) { window.has(closes + result) }
@@ -142,7 +142,7 @@ internal fn settling_in(window: Window, wanted: Settling) -> Settling {
   // Whatever fits in the time that settling takes still fits in what it leaves.
   claim result == 0s or window.ends() - (closes + result) >= result
 
-  if window.pass.closes + wanted < window.ends() - notice { wanted } else { 0s }
+  if wanted <= (window.ends() - window.pass.closes) / 2 { wanted } else { 0s }
 }
 
 // Returns whether it slept until `moment`.

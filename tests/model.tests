@@ -145,14 +145,15 @@ test "whatever the settling time, each handler whose window opens gets its turn,
     expect result.outcome == outcome and result.attempts == unsettled.size
     expect result.last_failure is none
 
-    // It's put off by just its own pass's settling, or not at all if that would be too late.
+    // It's put off by just its own pass's settling, or not at all if that's over half of the
+    // window.
     expected = unsettled.map(closes => {
-      settled = closes + settling * 10s
-      is_in_time = settled < until
+      needed = closes + settling * 20s
+      has_time = needed <= until
         and passes.all(
-          other => other.0 != result.pass.satellite or not (closes <= other.1 <= settled)
+          other => other.0 != result.pass.satellite or not (closes <= other.1 < needed)
         )
-      if is_in_time { settled } else { closes }
+      if has_time { closes + settling * 10s } else { closes }
     })
 
     expect Starts.of_job(result.pass.id, 0) == expected

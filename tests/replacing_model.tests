@@ -124,7 +124,7 @@ fn Model.step(
   job = copy @jobs[pass.id][handler]
   if job.outcome is not :unfinished { return }
 
-  is_settling = now < pass.closes + @settling and pass.closes + @settling < ends
+  is_settling = now < pass.closes + @settling and pass.closes + @settling * 2 <= ends
   if is_inside and not @has_files(pass) and not is_settling {
     @read_at[pass.id] = now
     @diary.note("reads {pass.id}", now, "")

@@ -174,8 +174,15 @@ test "a cancel while files settle ends the run at once, and counts as no attempt
 }
 
 test "a window that's too short for its files to settle in still gives its handler a turn" {
-  (ends, read_at) =
-    each((10m + 1s, 10m), (11m, 10m), (12m, 10m), (12m + 200ms, 10m), (12m + 201ms, 12m))
+  (ends, read_at) = each(
+    (10m + 1s, 10m),
+    (11m, 10m),
+    (12m, 10m),
+    (12m + 200ms, 10m),
+    (12m + 201ms, 10m),
+    (14m - 1ms, 10m),
+    (14m, 12m),
+  )
 
   report = run_ack(each(heron(next_opens: ends), heron(until: ends)), ack: _ => {})
   expect Station.times("read")[0] == read_at and Station.times("ack")[0] == read_at
