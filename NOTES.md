@@ -39,6 +39,7 @@ The owner accepts these limits to rules 1, 2, 8 and 10, so long as README.md war
   been tried on such a handler.
 - While more schedules may come, the stop of a handler that computes without waiting can't move. If
   it waited first, it can compute into the next pass, or be stopped though it was given more time.
+- A read and handlers that need longer than what settling leaves of a window may expire.
 - The time from an attempt's cancel to its stop is fixed as it starts: 100 ms, or less in a window's
   last 400 ms.
 

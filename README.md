@@ -91,7 +91,7 @@ A failed attempt or read that's dated in the future, as the run starts or takes 
 
 **A run only notices a fast clock by a date that's still in the future as it takes a schedule.** So give the schedule as soon as you've put the clock right. Until then, retries may wait for as long as the clock was fast. If no schedule comes before the true time reaches a read's date, that read passes for a good one, and handlers get its files even if it was made before their pass. A restart always reads them again.
 
-To survive a crash, pass `on_result: result => …`, which gets each result as soon as it's known: an `unfinished` one after each attempt that fails, and then the final one. If an expiry after 0 attempts is undone, more follow it. Save them there, and pass them as `earlier`, oldest first. You only need each handler's latest for a pass. If the program dies before an attempt's result is saved, that attempt isn't counted, and is made again even if it had succeeded.
+To survive a crash, pass `on_result: result => …`, which gets each result as soon as it's known, apart from a backlog of expiries (below): an `unfinished` one after each attempt that fails, and then the final one. If an expiry after 0 attempts is undone, more follow it. Save them there, and pass them as `earlier`, oldest first. You only need each handler's latest for a pass. If the program dies before an attempt's result is saved, that attempt isn't counted, and is made again even if it had succeeded.
 
 Keep `on_result` quick, since that handler's retry waits for its failure to be saved, and can expire meanwhile. No read and no other handler waits for it, and nor does the same handler for another pass, or one that's owed afresh. One handler's results for one pass are handed over one after another, but other calls may overlap while one waits. `run` returns only once every save has ended.
 
@@ -141,7 +141,8 @@ test "a pass that's moved is followed up at its new time" with postpass {
 - **Once per pass.** A handler is *done* with a pass once it's recorded as succeeded, cut short, or expired after one or more attempts. That result never changes, whatever schedules follow, and the handler isn't tried again. Nor does it run twice at once for one pass.
 - **Not repeating an earlier run.** If `earlier` says that a handler is done with a pass, the run takes up that result, matched by satellite, pass id and name. It never starts that handler for that pass, whatever schedules it's given, because it checks `earlier` first.
 - **An expiry after 0 attempts.** If the handler has never been tried for that pass, the expiry stands if the satellite's next pass has opened. Otherwise it's undone, as if nothing had been saved. That's decided when a schedule first brings the pass in, and again by each new schedule that has it.
-- **Retries.** A handler or a read is only tried when the retry rule says so, and each attempt that began is counted. The rule says so exactly when it's still owed, its window is open, the spacing since its last failure has passed and, for a read, its settling time is over. It says that an owed one has expired exactly when the next pass has opened. The times that are worked out for canceling and stopping an attempt are no later than the end of the window.
+- **Retries.** A handler or a read is only tried when the retry rule says so, and each attempt that began is counted. The rule says so exactly when it's still owed, its window is open, the spacing since its last failure has passed and, for a read, its settling time is over. The spacing counts from the failure's date, or from a time by which it's known to have happened, if that's earlier. The rule says that an owed one has expired exactly when the next pass has opened. The times that are worked out for canceling and stopping an attempt are no later than the end of the window.
+- **A corrected clock.** Just after a run takes a new schedule, every failure so far counts as having happened by then, and no files are kept whose read is dated later. It's only tested that further schedules don't put a retry off, and that a misdated read which is still under way isn't used.
 - **Settling.** A read's settling time is the one that's given, if that's at most half of the window, and otherwise zero. Handlers have no settling time of their own, and the wait isn't counted as an attempt.
 - **The report** has each listed or kept pass once, with its latest times, in the order that they open, and with exactly its satellite's handlers, as the run last recorded them. A handler is recorded as succeeded only if the call to it returned, or `earlier` says so.
 - **Saving.** In a run that returns, whatever schedules it's given, each new final result reaches the step that calls `on_result` exactly once. Each final result in the report got there, or came from `earlier`. Once a handler is done with a pass, in this run or an earlier one, no other final result follows.
@@ -151,7 +152,7 @@ test "a pass that's moved is followed up at its new time" with postpass {
 ### Where the proofs stop
 - **They can't follow a function that you pass in.** It's only tested that your handlers and `on_result` are really called, once each time, and that a handler's failure is passed back. The proofs end at the small helpers that make those calls, and wouldn't see new code that went around them.
 - **A success is never made up, but one could be missed.** It's only tested that a handler which returns in time is recorded as succeeded, and so isn't run again.
-- **The retry rule is proved for what it's told.** It's only tested that it's told the true time, the spacing and settling time that you gave or their defaults, and the attempts and last failure from before a restart or a new schedule.
+- **The retry rule is proved for what it's told.** It's only tested that it's told the true time, the spacing and settling time that you gave or their defaults, the attempts and last failure from before a restart or a new schedule, and the time by which that failure had happened.
 - **Most rules are proved a step at a time,** including the order of saves, the backlog, and not repeating a success of the same run. It's only tested that the steps add up when tasks run side by side, and that `run` passes on its arguments and the time at which each schedule comes. Two things are proved of a whole run, however its tasks interleave: that a handler which `earlier` says is done never starts, and that each new final result is saved exactly once.
 - **"Exactly once" trusts saves.stet.** The compiler refuses code that copies or drops a result on its way to be saved. Only that file can change one or use it up, and it isn't proved that only the save does.
 - **They're about when a handler starts,** and not how long it goes on, or whether it's held up.

@@ -50,8 +50,9 @@ pub fn Schedules.give(self, next: Schedule) fails ScheduleError uses tasks { @re
 //
 // To carry on after a restart or with a new schedule, pass the results so far as `earlier`. Each
 // new one is given to `on_result` as soon as it's known, so that it can be saved. That includes an
-// unfinished one after each attempt that fails. A handler that had expired after 0 attempts is owed
-// afresh, unless its satellite's next pass has opened.
+// unfinished one after each attempt that fails. But expiries after 0 attempts are handed over eight
+// at a time. A handler that had expired after 0 attempts is owed afresh, unless its satellite's
+// next pass has opened.
 //
 // `new_schedules` runs alongside, and may give the run any number of schedules. It says that no
 // more will come by returning, which it also has to do once it's canceled. Until then the run goes
