@@ -3,8 +3,10 @@
 // Unless a test says otherwise, Heron has passes at 0–10 and 90–100 minutes, and one handler,
 // `ack`, and every schedule ends at 240. Times are true times, whatever the clock says.
 
+import clock { FakeClock }
 import postpass { Arrival, File, HandlerResult, Pass, Report, Schedule, Schedules }
-import postpass { Settling, Spacing, fake_file, fake_schedule_with_ids }
+import postpass { Settling, Spacing, fake_file, fake_schedule_with_ids, fake_time }
+import sim
 import tasks
 
 // What happened and when, and what `on_result` was given.
@@ -29,6 +31,12 @@ fn Records.save(edit self, take result: HandlerResult) {
 
 fn Records.saves(self) -> List<Save> { @calls }
 fn Records.saved(self) -> List<HandlerResult> { @calls.map(call => call.result) }
+
+// The clock that `with postpass` gives, for a test that has to set it.
+pub fn exact_clock() -> FakeClock {
+  sim.set_max_delay(0ms)
+  FakeClock { ms: fake_time(0m).ms() }
+}
 
 // Returns false if it's canceled first.
 pub fn wait_until(time: Duration) -> Bool {

@@ -1,30 +1,11 @@
-// The clock is wrong, and is put right. Times are true times, whatever the clock says. Unless a
-// test says otherwise, Heron has passes at 0–10 and 90–100, and one handler, `ack`.
+// The clock is wrong, and is put right.
 
-import clock { FakeClock }
-import postpass { Arrival, Failure, File, HandlerResult, Pass, Report, Schedule, Settling }
-import postpass { fake_file, fake_schedule_with_ids, fake_time }
-import sim
+import postpass { Failure, File, HandlerResult, Pass, Schedule, fake_file, fake_time }
 import tasks
+import ./station { Records, Refused, Station, exact_clock, first_result, heron, no_files }
+import ./station { note_chunks, photo, run_ack, usual, wait_until }
 
-shared port Station = Records { note, times, elapsed }
-type Records { began: MonotonicTime, events: List<(Text, Duration)> = [] }
-
-fn Records.elapsed(self) -> Duration { Clock.monotonic() - @began }
-fn Records.note(edit self, event: Str) { @events.push((event, @elapsed())) }
-
-fn Records.times(self, event: Str) -> List<Duration> {
-  @events.filter(it => it.0 == event).map(it => it.1)
-}
-
-with Clock = exact_clock(), Station = Records { began: Clock.monotonic() }
-
-fn exact_clock() -> FakeClock {
-  sim.set_max_delay(0ms)
-  FakeClock { ms: fake_time(0m).ms() }
-}
-
-fn wait_until(time: Duration) { _ = tasks.sleep(time - Station.elapsed()) }
+with Clock = exact_clock(), Station = Records.new()
 
 // The clock is this much ahead from now until `put_right_at`.
 fn set_clock_fast(by: Duration, put_right_at: Duration) {
@@ -32,55 +13,13 @@ fn set_clock_fast(by: Duration, put_right_at: Duration) {
   Clock.jump_after(put_right_at - Station.elapsed(), -by)
 }
 
-data Refused {}
-
-fn heron(opens: Duration = 0m) -> Schedule {
-  fake_schedule_with_ids(
-    [("heron", 1, opens, opens + 10m), ("heron", 2, opens + 90m, opens + 100m)],
-    until: 240m,
-  )
-}
-
-fn no_files() -> List<File> { [] }
-
-fn run_ack<E: Shown>(
-  first: Schedule = heron(),
-  later: [(Duration, Schedule)] = [],
-  earlier: [HandlerResult] = [],
-  save_time: Duration = 0s,
-  settling: Settling = 0s,
-  read: scope concurrent fn() -> List<File> fails E,
-  ack: scope concurrent fn(Arrival) fails E,
-) -> Report {
-  postpass.run(
-    first,
-    pass => if pass.id == 1 {
-      Station.note("read")
-      read()
-    } else {
-      no_files()
-    },
-    earlier: earlier,
-    on_result: _ => { _ = tasks.sleep(save_time) },
-    register: handlers => handlers.add("heron", "ack", arrival => if arrival.pass.id == 1 {
-      Station.note("ack")
-      ack(arrival)
-    }),
-    new_schedules: schedules => for (time, next) in later {
-      wait_until(time)
-      expect schedules.give(next) succeeds
-    },
-    settling: settling,
-  )
-}
-
-fn given_again(times: [Duration], plan: Schedule = heron()) -> List<(Duration, Schedule)> {
+fn given_again(times: [Duration], plan: Schedule = usual()) -> List<(Duration, Schedule)> {
   times.map(time => (time, plan))
 }
 
 fn failed_ten_times(last_at: Duration) -> HandlerResult {
   HandlerResult {
-    pass: heron().passes[0],
+    pass: usual().passes[0],
     name: "ack",
     outcome: :unfinished,
     attempts: 10,
@@ -92,100 +31,95 @@ test "a failure that's dated in the future waits out its spacing from the start 
   (failed_at, retried_at) = each((89m + 30s, 30m + 30s), (29m + 50s, 30m + 20s))
   later = given_again(each(List<Duration>(), [30m + 10s, 30m + 20s].list()))
   earlier = failed_ten_times(failed_at)
-  wait_until(30m)
-  report = run_ack(later: later, earlier: [earlier], read: no_files, ack: _ => {})
-  expect Station.times("ack") == [retried_at]
+  _ = wait_until(30m)
+  report = run_ack(later: later, earlier: [earlier])
+  expect Station.times("ack") == [retried_at, 100m]
   expect report.results()[0] == HandlerResult { ..earlier, outcome: :succeeded, attempts: 11 }
 }
 
 test "it does so even if only a later schedule brings its pass in" {
-  wait_until(30m)
-  _ = run_ack(
-    fake_schedule_with_ids([], until: 240m),
-    given_again([30m + 20s]),
-    [failed_ten_times(89m + 30s)],
-    read: no_files,
-    ack: _ => {},
-  )
+  _ = wait_until(30m)
+  _ = run_ack(heron([]), given_again([30m + 20s]), earlier: [failed_ten_times(89m + 30s)])
 
-  expect Station.times("ack") == [30m + 30s]
+  expect Station.times("ack") == [30m + 30s, 100m]
 }
 
 test "a read that failed under a fast clock waits out its spacing from the next schedule" {
-  wait_until(25m)
+  _ = wait_until(25m)
   set_clock_fast(1h, put_right_at: 29m + 45s)
-  report = run_ack(
-    later: given_again([29m + 50s]),
-    read: () => if Station.elapsed() < 29m + 40s { fail Refused {} } else { no_files() },
-    ack: _ => {},
-  )
+  report = run_ack(later: given_again([29m + 50s]), read: pass => if Station.elapsed() < 29m + 40s {
+    fail Refused {}
+  } else {
+    no_files(pass)
+  })
 
-  expect Station.times("read").last_items(2) == [29m + 30s, 30m + 20s]
-  expect Station.times("ack") == [30m + 20s]
-  expect "{report.results()[0]}" == "ack: succeeded after 1 attempt"
+  expect Station.times("read").last_items(3) == [29m + 30s, 30m + 20s, 100m]
+  expect Station.times("ack") == [30m + 20s, 100m]
+  expect first_result(report) == "ack: succeeded after 1 attempt"
 }
 
 test "a failure that's still being saved as the schedule comes is no different" {
   (save_time, retried_at) = each((20s, 25m + 45s), (50s, 25m + 50s))
-  wait_until(25m)
+  _ = wait_until(25m)
   set_clock_fast(1h, put_right_at: 25m + 10s)
   _ = run_ack(
     later: given_again([25m + 15s, 25m + 18s]),
     save_time: save_time,
-    read: no_files,
     ack: _ => if Station.times("ack").size == 1 { fail Refused {} },
   )
 
-  expect Station.times("ack") == [25m, retried_at]
+  expect Station.times("ack") == [25m, retried_at, 100m]
 }
 
-// The file's five chunks arrive during a pass at 30–40.
-fn read_chunks() -> List<File> {
-  [fake_file("photo", if Station.elapsed() < 40m { "....." } else { "#####" })]
-}
-
-fn note_chunks(arrival: Arrival) {
-  Station.note("has {arrival.files[0].received}, lacks {arrival.files[0].missing}")
-}
+// Pass 1 is at 30–40, and the file's five chunks arrive during it.
+fn later_passes() -> Schedule { heron([(1, 30m, 40m), (2, 120m, 130m)]) }
+fn read_photo(_pass: Pass) -> List<File> { photo(".....", whole_at: 40m) }
 
 test "files that a fast clock had read before their pass are read again after it" {
   set_clock_fast(1h, put_right_at: 10s)
-  report = run_ack(heron(30m), given_again([15s], heron(30m)), read: read_chunks, ack: arrival => {
-    note_chunks(arrival)
-    if Station.times("ack").size == 1 { fail Refused {} }
-  })
+  report = run_ack(
+    later_passes(),
+    given_again([15s], later_passes()),
+    read: read_photo,
+    ack: arrival => {
+      note_chunks(arrival)
+      if Station.times("ack").size == 1 { fail Refused {} }
+    },
+  )
 
-  expect Station.times("read") == [0m, 40m] and Station.times("ack") == [0m, 40m]
-  expect Station.times("has [0..5], lacks []") == [40m]
-  expect "{report.results()[0]}" == "ack: succeeded after 2 attempts (last failure: Refused)"
+  expect Station.times("read") == [0m, 40m, 130m] and Station.times("ack") == [0m, 40m, 130m]
+  expect Station.times("has [0..5], lacks []") == [40m, 130m]
+  expect first_result(report) == "ack: succeeded after 2 attempts (last failure: Refused)"
 }
 
 test "so are those of a read that's still under way as the schedule comes" {
-  wait_until(39m)
+  _ = wait_until(39m)
   set_clock_fast(1h, put_right_at: 40m + 10s)
   _ = run_ack(
-    heron(30m),
-    given_again([40m + 15s], heron(30m)),
-    read: () => {
-      files = read_chunks()
+    later_passes(),
+    given_again([40m + 15s], later_passes()),
+    read: pass => {
+      files = read_photo(pass)
       _ = tasks.sleep(2m)
       files
     },
     ack: note_chunks,
   )
 
-  expect Station.times("read") == [39m, 41m] and Station.times("has [0..5], lacks []") == [43m]
+  expect Station.times("read") == [39m, 41m, 130m]
+  expect Station.times("has [0..5], lacks []") == [43m, 132m]
 }
 
 test "so are those of a pass that's dropped, and comes back after the date of their read" {
   set_clock_fast(1h, put_right_at: 10s)
-  later = [(15s, fake_schedule_with_ids([], until: 240m)), (70m, heron(30m))]
-  _ = run_ack(heron(30m), later, read: read_chunks, ack: arrival => {
+  later = [(15s, heron([])), (70m, later_passes())]
+  _ = run_ack(later_passes(), later, read: read_photo, ack: arrival => {
     note_chunks(arrival)
     if Station.times("ack").size == 1 { fail Refused {} }
   })
 
-  expect Station.times("read") == [0m, 70m] and Station.times("has [0..5], lacks []") == [70m]
+  expect Station.times("read") == [0m, 70m, 130m]
+  expect Station.times("has [0..5], lacks []") == [70m, 130m]
 }
 
 type Seconds = Int where 0 <= it <= 40
@@ -233,13 +167,13 @@ test "a retry keeps its spacing, and waits no longer than that after a schedule"
 ) {
   corrections = lay_out(drawn)
   plan_corrections(corrections)
-  plan = fake_schedule_with_ids([("heron", 1, -10m, 0m)], until: 24h)
+  plan = heron([(1, -10m, 0m)], until: 24h)
   _ = run_ack(
     plan,
     given_again(corrections.map(it => it.0), plan),
     save_time: save_time * 1s,
-    read: () => {
-      if Station.times("read").size > failed_reads { return no_files() }
+    read: pass => {
+      if Station.times("read").size > failed_reads { return no_files(pass) }
       _ = tasks.sleep(fails_after * 1s)
       fail Refused {}
     },
@@ -283,12 +217,12 @@ test "files are read again just when their read is seen to be misdated, and no a
 ) {
   corrections = lay_out(drawn)
   plan_corrections(corrections)
-  plan = fake_schedule_with_ids([("heron", 1, -10m, closes * 3s)], until: 24h)
+  plan = heron([(1, -10m, closes * 3s)], until: 24h)
   report = run_ack(
     plan,
     given_again(corrections.map(it => it.0), plan),
     settling: settling * 1s,
-    read: () => {
+    read: _ => {
       name = "{Station.times("read").size - 1}"
       _ = tasks.sleep(read_time * 1s)
       [fake_file(name, "#")].list()
