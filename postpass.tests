@@ -1,5 +1,6 @@
 import json
 import tasks
+import ./tests/station { Records, Station, regular_passes, run_ack }
 
 port Journal {
   note(event: Str)
@@ -17,7 +18,7 @@ type SavedResults { results: List<HandlerResult> = [] }
 fn SavedResults.add(edit self, take result: HandlerResult) { @results.push(result) }
 fn SavedResults.all(self) -> List<HandlerResult> { @results }
 
-with postpass, Journal = TimedJournal {}, Saved = SavedResults {}
+with postpass, Station = Records.new(), Journal = TimedJournal {}, Saved = SavedResults {}
 
 type Trouble = radio_busy | disk_busy
 
@@ -418,4 +419,10 @@ test "a run that's already canceled starts nothing, and leaves its handlers owed
     tasks.limit_waits(0s, () => run(two_heron_passes(), no_files, register: add_steady_and_flaky))
   expect Journal.events.is_empty() and made.results().size == 4
   expect made.results().all(result => result.outcome is :unfinished and result.attempts == 0)
+}
+
+// If every future pass watched the clock, this would take minutes.
+test "two months of passes go by quickly on a fake clock" {
+  _ = run_ack(regular_passes(1000, until: 1000 * 90m))
+  expect Station.times("ack") == List.filled_by(1000, at => at * 90m + 10m)
 }

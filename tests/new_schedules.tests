@@ -1,11 +1,11 @@
 // A run is given new schedules as it goes on.
 
-import postpass {
-  File, HandlerResult, Pass, Report, Schedule, fake_elapsed, fake_schedule_with_ids,
-}
+import postpass { File, Pass, Report, Schedule, fake_elapsed, fake_schedule_with_ids }
 import postpass { fake_time }
 import tasks
-import ./station { Records, Refused, Station, first_result, give_in_turn, heron, no_files }
+import ./station {
+  Records, Refused, Station, ack_result, first_result, give_in_turn, heron, no_files,
+}
 import ./station { note_chunks, photo, run_ack, save_summaries, summaries, usual, wait_until }
 import ./station { work_for }
 
@@ -43,21 +43,12 @@ test "a schedule that overlaps a kept pass is refused, and a later one is still 
 
 test "an earlier result counts once a schedule brings its pass in, and a cancel ends the wait" {
   _ = tasks.sleep(105m)
-  pass = usual().passes[1]
-  earlier = HandlerResult {
-    pass,
-    name: "ack",
-    outcome: :succeeded,
-    attempts: 1,
-    last_failure: none,
-  }
-
   report = tasks.limit_waits(
     195m,
     () => postpass.run(
       heron([(3, 180m, 190m)]),
       no_files,
-      earlier: [earlier],
+      earlier: [ack_result(2, :succeeded, 1)],
       on_result: result => Station.save(result),
       register: handlers => handlers.add("heron", "ack", _ => Station.note("ack")),
       new_schedules: schedules => {
@@ -124,9 +115,7 @@ test "an expiry after an attempt stands, whatever a new schedule says" {
 
 test "an earlier expiry after 0 attempts is judged by the schedule that brings its pass in" {
   (time, ending, saves) = each((15m, "1 ack succeeded 1", 2), (95m, "1 ack expired 0", 1))
-  pass = usual().passes[0]
-  expiry = HandlerResult { pass, name: "ack", outcome: :expired, attempts: 0, last_failure: none }
-  report = run_ack(heron([]), [(time, usual())], earlier: [expiry])
+  report = run_ack(heron([]), [(time, usual())], earlier: [ack_result(1, :expired, 0)])
   expect summaries(report)[0] == ending and Station.saved().size == saves
 }
 
@@ -366,19 +355,10 @@ test "a second read that fails holds up retries, and is given up once no handler
     (false, "expired after 1 attempt (last failure: its files couldn't be read: Refused)", 30m),
   )
 
-  pass = usual().passes[1]
-  success = HandlerResult {
-    pass,
-    name: "ack",
-    outcome: :succeeded,
-    attempts: 1,
-    last_failure: none,
-  }
-
   report = run_ack(
     usual(),
     [(12m, heron([(1, 0m, 11m), (2, 30m, 40m)]))],
-    earlier: [success],
+    earlier: [ack_result(2, :succeeded, 1)],
     read: asked => if fake_elapsed() > 10m { fail Refused {} } else { no_files(asked) },
     ack: _ => {
       work_for(10m + 10s)

@@ -4,13 +4,13 @@
 // `ack`, and every schedule ends at 240. Times are true times, whatever the clock says.
 
 import clock { FakeClock }
-import postpass { Arrival, File, HandlerResult, Pass, Report, Schedule, Schedules }
-import postpass { Settling, Spacing, fake_file, fake_schedule_with_ids, fake_time }
+import postpass { Arrival, Failure, File, HandlerResult, Outcome, Pass, Report, Schedule }
+import postpass { Schedules, Settling, Spacing, fake_file, fake_schedule_with_ids, fake_time }
 import sim
 import tasks
 
 // What happened and when, and what `on_result` was given.
-pub shared port Station = Records { elapsed, note, times, save, saves, saved }
+pub shared port Station = Records { elapsed, restart_at, note, times, save, saves, saved }
 pub type Records { began: MonotonicTime, events: List<Event> = [], calls: List<Save> = [] }
 
 data Event { what: Text, at: Duration }
@@ -19,6 +19,12 @@ pub data Save { result: HandlerResult, at: Duration }
 pub fn Records.new() -> Records { Records { began: Clock.monotonic() } }
 
 fn Records.elapsed(self) -> Duration { Clock.monotonic() - @began }
+
+// Forgets what has happened so far, and takes it that the true time is `time`.
+fn Records.restart_at(edit self, time: Duration) {
+  self = Records { began: Clock.monotonic() - time }
+}
+
 fn Records.note(edit self, what: Str) { @events.push(Event { what, at: @elapsed() }) }
 
 fn Records.times(self, what: Str) -> List<Duration> {
@@ -52,9 +58,28 @@ pub fn heron(passes: [(Int, Duration, Duration)], until: Duration = 240m) -> Sch
 
 pub fn usual() -> Schedule { heron([(1, 0m, 10m), (2, 90m, 100m)]) }
 
+// Heron has this many passes, which open every 90 minutes and last 10.
+pub fn regular_passes(count: Size, until: Duration) -> Schedule {
+  heron(List.filled_by(count, at => (at + 1, at * 90m, at * 90m + 10m)), until)
+}
+
+// What a run would have saved of `ack` for one of those.
+pub fn ack_result(
+  id: Int,
+  outcome: Outcome,
+  attempts: Size,
+  last_failure: Failure? = none,
+) -> HandlerResult {
+  opens = fake_time((id - 1) * 90m)
+  pass = Pass { satellite: "heron", id, opens, closes: opens + 10m }
+  HandlerResult { pass, name: "ack", outcome, attempts, last_failure }
+}
+
 pub data Refused {}
+pub data DiskOffline {}
 
 pub fn no_files(_pass: Pass) -> List<File> { [] }
+pub fn unreadable(_pass: Pass) -> List<File> { fail DiskOffline {} }
 
 // One file of five chunks, which is named for the time of this read. Until `whole_at` it only has
 // those that are drawn in `so_far`.
@@ -96,7 +121,7 @@ pub fn run_ack(
   spacing: Spacing = 30s,
   settling: Settling = 0s,
   save_time: Duration = 0s,
-  read: scope concurrent fn(Pass) -> List<File> fails Refused = no_files,
+  read: scope concurrent fn(Pass) -> List<File> fails DiskOffline | Refused = no_files,
   ack: scope concurrent fn(Arrival) fails Refused = return_at_once,
 ) -> Report {
   postpass.run(

@@ -2,8 +2,8 @@
 
 import postpass { Failure, File, HandlerResult, Pass, Schedule, fake_file, fake_time }
 import tasks
-import ./station { Records, Refused, Station, exact_clock, first_result, heron, no_files }
-import ./station { note_chunks, photo, run_ack, usual, wait_until }
+import ./station { Records, Refused, Station, ack_result, exact_clock, first_result, heron }
+import ./station { no_files, note_chunks, photo, run_ack, usual, wait_until }
 
 with Clock = exact_clock(), Station = Records.new()
 
@@ -18,13 +18,7 @@ fn given_again(times: [Duration], plan: Schedule = usual()) -> List<(Duration, S
 }
 
 fn failed_ten_times(last_at: Duration) -> HandlerResult {
-  HandlerResult {
-    pass: usual().passes[0],
-    name: "ack",
-    outcome: :unfinished,
-    attempts: 10,
-    last_failure: Failure { at: fake_time(last_at), reason: "Refused" },
-  }
+  ack_result(1, :unfinished, 10, Failure { at: fake_time(last_at), reason: "Refused" })
 }
 
 test "a failure that's dated in the future waits out its spacing from the start of the run" {
