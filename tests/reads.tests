@@ -1,9 +1,91 @@
 // When a pass's files are read, and what happens if they can't be.
 
-import postpass { Failure, fake_time }
-import ./station { Records, Station, ack_result, regular_passes, run_ack, unreadable, wait_until }
+import postpass { Failure, File, HandlerResult, Pass, fake_elapsed, fake_file, fake_time }
+import tasks
+import ./station { DiskOffline, Records, Refused, Station, ack_result, add_steady_and_flaky, heron }
+import ./station { regular_passes, run_ack, short_window, unreadable, wait_until }
 
 with postpass, Station = Records.new()
+
+test "the files are read once, as the pass closes, and every attempt sees the same ones" {
+  _ = postpass.run(
+    heron([(1, 0m, 10m)], until: 16m),
+    _ => {
+      Station.note("read")
+      [fake_file("read at {fake_elapsed() / 1m}m", "#.")].list()
+    },
+    spacing: 5m,
+    register: added => for name in ["acknowledge", "resend"] {
+      added.add("heron", name, arrival => {
+        Station.note("sees {arrival.files[0].name}")
+        fail Refused {}
+      })
+    },
+  )
+
+  expect Station.journal() == [
+    "10m read",
+    "10m sees read at 10m",
+    "10m sees read at 10m",
+    "15m sees read at 10m",
+    "15m sees read at 10m",
+  ]
+}
+
+test "reading the files is retried, and no handler runs without them" {
+  made = postpass.run(
+    short_window(),
+    _ => if fake_elapsed() < 41m { fail DiskOffline {} } else { List<File>() },
+    register: added => added.add("heron", "note", arrival => Station.note("{arrival.pass}")),
+  )
+
+  expect Station.journal() == ["41m heron pass 2"]
+  expect made.passes.map(entry => entry.read_failure?.reason else "") == ["DiskOffline", ""]
+  expect "{made}".contains(
+    "its files couldn't be read: DiskOffline\n  note: expired after 0 attempts"
+  )
+}
+
+fn read_slowly_and_fail(_pass: Pass) -> List<File> {
+  Station.note("read")
+  _ = tasks.sleep(1m)
+  fail DiskOffline {}
+}
+
+test "a failed read waits for the spacing, as a handler does" {
+  plan = heron([(1, 0m, 10m)], until: 30m)
+  _ = postpass.run(plan, read_slowly_and_fail, spacing: 7m, register: add_steady_and_flaky)
+  expect Station.journal() == ["10m read", "18m read", "26m read"]
+}
+
+test "after a cancel, a read that was cut short is repeated, and a handler isn't" {
+  plan = heron([(1, 0m, 10m)], until: 1h)
+  var earlier = List<HandlerResult>()
+  for _ in 0..3 {
+    so_far = earlier
+    earlier = tasks
+      .limit_waits(
+        if fake_elapsed() == 0s { 11m } else { 3m },
+        () => postpass.run(
+          plan,
+          _ => {
+            Station.note("read")
+            _ = tasks.sleep(2m)
+            List<File>()
+          },
+          earlier: so_far,
+          register: added => added.add("heron", "slow", _ => {
+            Station.note("slow")
+            _ = tasks.sleep(2m)
+          }),
+        ),
+      )
+      .results()
+  }
+
+  expect Station.journal() == ["10m read", "11m read", "13m slow"]
+  expect earlier.map(result => result.outcome) == [:cut_short]
+}
 
 test "an expiry for want of files says so, is handed over once, and survives a restart" {
   plan = regular_passes(2, until: 95m)

@@ -1,9 +1,149 @@
 // A run is given the results of earlier ones, and carries on from them.
 
-import postpass { Failure, HandlerResult, Outcome, Report, Schedule, fake_elapsed, fake_time }
-import ./station { Records, Station, ack_result, exact_clock, heron, regular_passes, run_ack }
+import json
+import postpass { Failure, File, HandlerResult, Outcome, Pass, Report, Schedule }
+import postpass { fake_elapsed, fake_time }
+import tasks
+import ./station {
+  Records, Station, ack_result, add_steady_and_flaky, exact_clock, heron, no_files,
+}
+import ./station { regular_passes, results_in, run_ack, short_window, unreadable }
 
 with Clock = exact_clock(), Station = Records.new()
+
+test "a new schedule carries on where the last one ended, even if a pass's times were corrected" {
+  plan = heron([(1, 0m, 10m)], until: 17m)
+  first = postpass.run(plan, no_files, spacing: 5m, register: add_steady_and_flaky)
+  earlier = json.decode<Report>(json.encode(first)).results()
+
+  corrected = heron([(1, 1m, 11m), (2, 30m, 40m)], until: 1h)
+  second =
+    postpass.run(corrected, no_files, spacing: 5m, earlier: earlier, register: add_steady_and_flaky)
+  expect Station.journal().sorted()
+    == ["10m flaky", "10m steady", "15m flaky", "20m flaky", "40m flaky", "40m steady"]
+  expect results_in(second)[..2] == [
+    "heron pass 1 steady: succeeded after 1 attempt",
+    "heron pass 1 flaky: succeeded after 3 attempts (last failure: Refused)",
+  ]
+}
+
+test "a second run reads nothing and repeats nothing, whatever order the results come in" {
+  plan = heron([(1, 0m, 10m)], until: 1h)
+  stale = tasks.limit_waits(15m, () => postpass.run(plan, no_files, register: add_steady_and_flaky))
+  done = postpass.run(plan, no_files, earlier: stale.results(), register: add_steady_and_flaky)
+  events = Station.journal()
+
+  again = postpass.run(
+    plan,
+    _ => {
+      Station.note("read")
+      List<File>()
+    },
+    earlier: each(stale.results() + done.results(), done.results() + stale.results()),
+    on_result: result => Station.note("{result}"),
+    register: add_steady_and_flaky,
+  )
+
+  expect again == done and Station.journal() == events
+}
+
+test "a success skips no handler of another satellite, even with the same pass id and name" {
+  heron = Pass { satellite: "heron", id: 1, opens: fake_time(0m), closes: fake_time(10m) }
+  tern = Pass { satellite: "tern", id: 1, opens: fake_time(20m), closes: fake_time(30m) }
+  var earlier = List<HandlerResult>()
+  for until in [15m, 1h] {
+    plan = Schedule.new([heron, tern], fake_time(until))
+    earlier = postpass
+      .run(plan, no_files, earlier: earlier, register: added => {
+        for satellite in ["heron", "tern"] {
+          added.add(satellite, "note", arrival => Station.note("{arrival.pass}"))
+        }
+      })
+      .results()
+  }
+
+  expect Station.journal() == ["10m heron pass 1", "30m tern pass 1"]
+}
+
+test "a success is still reported after a restart that can never read the files" {
+  (plan, ending, reason) = each(
+    (short_window(), "expired", "its files couldn't be read: DiskOffline"),
+    (heron([(1, 0m, 10m)], until: 1h), "unfinished", "Refused"),
+  )
+  first = tasks.limit_waits(11m, () => {
+    postpass.run(plan, no_files, spacing: 5m, register: add_steady_and_flaky)
+  })
+
+  second = postpass.run(
+    plan,
+    unreadable,
+    earlier: first.results(),
+    on_result: result => if result.name == "steady" and result.pass.id == 1 {
+      Station.note("saved again")
+    },
+    register: add_steady_and_flaky,
+  )
+
+  expect results_in(second)[..2] == [
+    "heron pass 1 steady: succeeded after 1 attempt",
+    "heron pass 1 flaky: {ending} after 1 attempt (last failure: {reason})",
+  ]
+  expect Station.journal().sorted() == ["10m flaky", "10m steady"]
+}
+
+test "what on_result saved keeps an unfinished handler's attempts and spacing" {
+  plan = heron([(1, 0m, 10m)], until: 1h)
+  for lasts in [11m, 5m, 1h] {
+    _ = tasks.limit_waits(
+      lasts,
+      () => postpass.run(
+        plan,
+        no_files,
+        spacing: 5m,
+        earlier: Station.saved(),
+        on_result: result => Station.save(result),
+        register: add_steady_and_flaky,
+      ),
+    )
+  }
+
+  expect Station.journal().sorted() == ["10m flaky", "10m steady", "15m flaky", "20m flaky"]
+  expect Station.saved().filter(result => result.name == "flaky").map(result => "{result}") == [
+    "flaky: unfinished after 1 attempt (last failure: Refused)",
+    "flaky: unfinished after 2 attempts (last failure: Refused)",
+    "flaky: succeeded after 3 attempts (last failure: Refused)",
+  ]
+}
+
+test "a crash between retries loses neither the attempts nor their spacing" {
+  crash = 16m
+  _ = tasks.limit_waits(
+    crash,
+    () => postpass.run(
+      short_window(),
+      no_files,
+      spacing: 5m,
+      on_result: result => if fake_elapsed() < crash { Station.save(result) },
+      register: add_steady_and_flaky,
+    ),
+  )
+
+  (down_for, ending, last_try) =
+    each((0m, "succeeded after 3", "20m flaky"), (15m, "expired after 2", "15m flaky"))
+  _ = tasks.sleep(down_for)
+  made = tasks.limit_waits(5m, () => {
+    postpass.run(
+      short_window(),
+      no_files,
+      5m,
+      earlier: Station.saved(),
+      register: add_steady_and_flaky,
+    )
+  })
+
+  expect "{made.results()[1]}" == "flaky: {ending} attempts (last failure: Refused)"
+  expect Station.journal().last() == last_try and not Station.journal().has("16m flaky")
+}
 
 fn three_passes() -> Schedule { regular_passes(3, until: 240m) }
 

@@ -2,9 +2,54 @@
 
 import postpass { Report, fake_elapsed }
 import tasks
-import ./station { Records, Refused, Station, ack_result, no_files, regular_passes, run_ack }
+import ./station { Records, Refused, Station, ack_result, add_steady_and_flaky, heron, no_files }
+import ./station { regular_passes, run_ack, short_window }
 
 with postpass, Station = Records.new()
+
+test "each result is handed over as soon as it's known, and can be saved after a cancel" {
+  save = 2s
+  _ = tasks.limit_waits(
+    40m + 1s,
+    () => postpass.run(
+      short_window(),
+      no_files,
+      spacing: 8m,
+      on_result: result => if tasks.sleep(save) is :woke {
+        Station.note("{result.name} {result.outcome}")
+      },
+      register: added => {
+        added.add("heron", "steady", _ => {})
+        added.add("heron", "broken", _ => if fake_elapsed() < 30m { fail Refused {} })
+      },
+    ),
+  )
+
+  expect Station.journal().sorted() == [
+    "10m broken unfinished",
+    "10m steady succeeded",
+    "18m broken unfinished",
+    "26m broken unfinished",
+    "30m broken expired",
+    "40m broken succeeded",
+    "40m steady succeeded",
+  ]
+}
+
+test "a retry waits for its failure to be saved, but never starts during the next pass" {
+  (save, tries) =
+    each((4m, "10m flaky, 15m flaky, 20m flaky"), (12m, "10m flaky, 22m flaky"), (21m, "10m flaky"))
+
+  _ = postpass.run(
+    heron([(1, 0m, 10m), (2, 30m, 40m)], until: 35m),
+    no_files,
+    spacing: 5m,
+    on_result: _ => { _ = tasks.sleep(save) },
+    register: add_steady_and_flaky,
+  )
+
+  expect Station.journal().filter(event => event.ends_with("flaky")).join(", ") == tries
+}
 
 // The first result takes `save_time` to save, and the rest take none. Each is noted as it's handed
 // over.

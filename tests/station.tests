@@ -4,13 +4,15 @@
 // `ack`, and every schedule ends at 240. Times are true times, whatever the clock says.
 
 import clock { FakeClock }
-import postpass { Arrival, Failure, File, HandlerResult, Outcome, Pass, Report, Schedule }
-import postpass { Schedules, Settling, Spacing, fake_file, fake_schedule_with_ids, fake_time }
+import postpass { Arrival, Failure, File, HandlerResult, Handlers, Outcome, Pass, Report }
+import postpass {
+  Schedule, Schedules, Settling, Spacing, fake_file, fake_schedule_with_ids, fake_time,
+}
 import sim
 import tasks
 
 // What happened and when, and what `on_result` was given.
-pub shared port Station = Records { elapsed, restart_at, note, times, save, saves, saved }
+pub shared port Station = Records { elapsed, restart_at, note, times, journal, save, saves, saved }
 pub type Records { began: MonotonicTime, events: List<Event> = [], calls: List<Save> = [] }
 
 data Event { what: Text, at: Duration }
@@ -30,6 +32,9 @@ fn Records.note(edit self, what: Str) { @events.push(Event { what, at: @elapsed(
 fn Records.times(self, what: Str) -> List<Duration> {
   @events.filter(event => event.what == what).map(event => event.at)
 }
+
+// Each event, after the minute in which it happened.
+fn Records.journal(self) -> List<Text> { @events.map(event => "{event.at / 1m}m {event.what}") }
 
 fn Records.save(edit self, take result: HandlerResult) {
   @calls.push(Save { result, at: @elapsed() })
@@ -57,6 +62,7 @@ pub fn heron(passes: [(Int, Duration, Duration)], until: Duration = 240m) -> Sch
 }
 
 pub fn usual() -> Schedule { heron([(1, 0m, 10m), (2, 90m, 100m)]) }
+pub fn short_window() -> Schedule { heron([(1, 0m, 10m), (2, 30m, 40m)], until: 55m) }
 
 // Heron has this many passes, which open every 90 minutes and last 10.
 pub fn regular_passes(count: Size, until: Duration) -> Schedule {
@@ -98,6 +104,15 @@ pub fn work_for(time: Duration) {
     Station.note("canceled")
     fail Refused {}
   }
+}
+
+// Two handlers that note their names. The second fails until minute 20.
+pub fn add_steady_and_flaky(edit added: Handlers) {
+  added.add("heron", "steady", _ => Station.note("steady"))
+  added.add("heron", "flaky", _ => {
+    Station.note("flaky")
+    if Station.elapsed() < 20m { fail Refused {} }
+  })
 }
 
 // Gives each schedule at its time. A refusal fails the test, unless it's expected and is noted.
@@ -149,6 +164,11 @@ pub fn return_at_once(_arrival: Arrival) {}
 
 // What the report says of the first pass's first handler.
 pub fn first_result(report: Report) -> Text { "{report.results()[0]}" }
+
+// Each result in full, after its pass.
+pub fn results_in(report: Report) -> List<Text> {
+  report.results().map(result => "{result.pass} {result}")
+}
 
 // Each result's pass, handler, outcome and attempts.
 pub fn summaries(report: Report) -> List<Text> { report.results().map(summary) }
