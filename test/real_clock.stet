@@ -1,7 +1,7 @@
 // What only a built program on the real clock shows: handlers that overrun or compute for long, and
 // large inputs.
 
-import postpass { File, Pass, Schedule, Settling }
+import postpass { File, Handlers, Pass, Schedule, Settling }
 import tasks
 
 data WrongAnswer { about: Text }
@@ -137,20 +137,26 @@ fn split_a_large_file() {
   }
 }
 
-// Twenty satellites have had 5,000 passes each, and only the last ones can still be followed up.
-fn catch_up_on_a_long_schedule(settling: Settling) {
-  start = Clock.now()
-  passes = List.filled_by(100_000, at => {
-    closes = start - (at / 20) * 90m
+// Twenty satellites have 5,000 passes each, 90 minutes apart.
+fn many_passes(last_closes: Moment) -> List<Pass> {
+  List.filled_by(100_000, at => {
+    closes = last_closes - (4999 - at / 20) * 90m
     Pass { satellite: "sat{at % 20}", id: at, opens: closes - 10m, closes }
   })
+}
 
+fn add_acknowledgments(edit handlers: Handlers) {
+  for satellite in 0..20 {
+    handlers.add("sat{satellite}", "acknowledge", _ => {})
+  }
+}
+
+// Only each satellite's last pass can still be followed up.
+fn catch_up_on_a_long_schedule(settling: Settling) {
+  start = Clock.now()
+  passes = many_passes(last_closes: start).reversed()  // A schedule may be in any order.
   plan = Schedule.new(passes, until: start + 1h)
-  report = postpass.run(plan, no_files, settling: settling, register: handlers => {
-    for satellite in 0..20 {
-      handlers.add("sat{satellite}", "acknowledge", _ => {})
-    }
-  })
+  report = postpass.run(plan, no_files, settling: settling, register: add_acknowledgments)
 
   took = Clock.now() - start
   Console.print("100,000 passes that settle for {settling} took {took}")
@@ -165,20 +171,14 @@ fn catch_up_on_a_long_schedule(settling: Settling) {
 // Half of the passes have been missed, and saving each result takes longer than the run is given.
 fn begin_a_long_schedule_with_slow_saves() {
   start = Clock.now()
-  passes = List.filled_by(100_000, at => {
-    closes = start + (at / 20 - 2500) * 90m
-    Pass { satellite: "sat{at % 20}", id: at, opens: closes - 10m, closes }
-  })
-
+  passes = many_passes(last_closes: start + 2499 * 90m)
   report = tasks.limit_waits(
     4s,
     () => postpass.run(
       Schedule.new(passes, until: start + 4000h),
       no_files,
       on_result: _ => { _ = tasks.sleep(5s) },
-      register: handlers => for satellite in 0..20 {
-        handlers.add("sat{satellite}", "acknowledge", _ => {})
-      },
+      register: add_acknowledgments,
     ),
   )
 
@@ -192,19 +192,13 @@ fn begin_a_long_schedule_with_slow_saves() {
 // Every pass is moved by a minute, after half of them have been missed.
 fn replace_a_long_schedule() {
   start = Clock.now()
-  passes = List.filled_by(100_000, at => {
-    closes = start + (at / 20 - 2500) * 90m
-    Pass { satellite: "sat{at % 20}", id: at, opens: closes - 10m, closes }
-  })
-
+  passes = many_passes(last_closes: start + 2499 * 90m)
   moved = passes.map(pass => Pass { ..pass, opens: pass.opens - 1m, closes: pass.closes - 1m })
   next = Schedule.new(moved, until: start)
   report = postpass.run(
     Schedule.new(passes, until: start + 4000h),
     no_files,
-    register: handlers => for satellite in 0..20 {
-      handlers.add("sat{satellite}", "acknowledge", _ => {})
-    },
+    register: add_acknowledgments,
     new_schedules: schedules => if tasks.sleep(2s) is :woke {
       given_at = Clock.now()
       schedules.give(next) catch _ { panic("no pass is left out") }

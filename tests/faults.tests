@@ -1,9 +1,10 @@
 // Runs two satellites' handlers over a radio that loses and delays calls, with a restart on the
 // way.
 
-import postpass { Arrival, HandlerResult, fake_file, fake_schedule }
+import postpass { Arrival, fake_file, fake_schedule, fake_time }
 import sim
 import tasks
+import ./station { Records, Station }
 
 port Radio {
   send(message: Str) within 20s -> sent | busy
@@ -17,30 +18,14 @@ FakeRadio is Radio {
   }
 }
 
-// What really happened, and the results that the operator's software saved.
-shared port Ledger = Entries { note_start, note_done, save, starts, done, saved }
-
-type Entries {
-  start_times: List<(Text, Moment)> = [],
-  done_jobs: List<Text> = [],
-  results: List<HandlerResult> = [],
-}
-
-fn Entries.note_start(edit self, satellite: Str) { @start_times.push((satellite, Clock.now())) }
-fn Entries.note_done(edit self, job: Str) { @done_jobs.push(job) }
-fn Entries.save(edit self, take result: HandlerResult) { @results.push(result) }
-fn Entries.starts(self) -> List<(Text, Moment)> { @start_times }
-fn Entries.done(self) -> List<Text> { @done_jobs }
-fn Entries.saved(self) -> List<HandlerResult> { @results }
-
-with postpass, Radio = FakeRadio {}, Ledger = Entries {}
+with postpass, Radio = FakeRadio {}, Station = Records.new()
 
 data NotSent {}
 
 fn transmit(arrival: Arrival, name: Str) {
-  Ledger.note_start(arrival.pass.satellite)
+  Station.note(arrival.pass.satellite)
   if Radio.send(name) is not :sent { fail NotSent {} }
-  Ledger.note_done("{arrival.pass} {name}")
+  Station.note("{arrival.pass} sent {name}")
 }
 
 fn run_station(plan: postpass.Schedule) -> postpass.Report {
@@ -48,8 +33,8 @@ fn run_station(plan: postpass.Schedule) -> postpass.Report {
     plan,
     _ => [fake_file("photo", "#.#")].list(),
     spacing: 10s,
-    earlier: Ledger.saved(),
-    on_result: result => Ledger.save(result),
+    earlier: Station.saved(),
+    on_result: result => Station.save(result),
     register: handlers => for satellite in ["heron", "tern"] {
       handlers.add(satellite, "acknowledge", arrival => transmit(arrival, "acknowledge"))
       handlers.add(satellite, "resend", arrival => transmit(arrival, "resend"))
@@ -68,17 +53,17 @@ test "whatever fails, no handler starts during a pass or succeeds twice, and the
     run_station(plan)
   })
 
-  for (satellite, at) in Ledger.starts() {
-    expect not plan.passes.any(it => it.satellite == satellite and it.opens <= at < it.closes)
+  for pass in plan.passes {
+    expect not Station.times(pass.satellite).any(at => pass.opens <= fake_time(at) < pass.closes)
   }
 
   expect report.results().size == 6
   for result in report.results() {
-    times_done = Ledger.done().count(job => job == "{result.pass} {result.name}")
+    times_sent = Station.times("{result.pass} sent {result.name}").size
 
     // These handlers only return once they've sent, even if a cancel has reached them.
     has_returned = result.outcome is :succeeded or result.last_failure?.reason == "it was cut short"
-    expect times_done == if has_returned { 1 } else { 0 }
+    expect times_sent == if has_returned { 1 } else { 0 }
     expect result.outcome != if result.pass.id == 1 { :unfinished } else { :expired }
   }
 }
@@ -93,7 +78,7 @@ test "whatever fails, saves that overlap lose no turn, and each final result is 
       _ => [fake_file("photo", "#.#")].list(),
       on_result: result => {
         _ = tasks.sleep(10m)
-        Ledger.save(result)
+        Station.save(result)
       },
       register: handlers => for name in ["acknowledge", "resend"] {
         handlers.add("heron", name, arrival => transmit(arrival, name))
@@ -103,7 +88,7 @@ test "whatever fails, saves that overlap lose no turn, and each final result is 
 
   expect report.results().size == 6
   for result in report.results() {
-    expect result.attempts == 1 and Ledger.saved().count(saved => saved == result) == 1
+    expect result.attempts == 1 and Station.saved().count(saved => saved == result) == 1
   }
 }
 
@@ -142,7 +127,7 @@ test "whatever fails, schedules from two sources start nothing in a pass, and re
       spacing: 10s,
       on_result: result => {
         _ = tasks.sleep(if result.outcome is :expired { 40s } else { 1s })
-        Ledger.save(result)
+        Station.save(result)
       },
       register: handlers => for name in ["acknowledge", "resend"] {
         handlers.add("heron", name, arrival => {
@@ -161,11 +146,11 @@ test "whatever fails, schedules from two sources start nothing in a pass, and re
   expect report.passes.map(entry => entry.pass) == InForce.get().passes
   for result in report.results() {
     has_returned = result.outcome is :succeeded or result.last_failure?.reason == "it was cut short"
-    expect Ledger.done().count(job => job == "{result.pass} {result.name}")
+    expect Station.times("{result.pass} sent {result.name}").size
       == if has_returned { 1 } else { 0 }
 
     // Only an expiry after 0 attempts is followed by another final result.
-    own = Ledger.saved().filter(it => it.pass.id == result.pass.id and it.name == result.name)
+    own = Station.saved().filter(it => it.pass.id == result.pass.id and it.name == result.name)
     finals = own.filter(it => it.outcome is not :unfinished and it.attempts > 0)
     expect own.map(it => it.attempts).is_sorted()
     if result.outcome is not :unfinished and result.attempts > 0 {

@@ -1,8 +1,9 @@
 // Gives a run generated schedules, and compares it with a model that steps from moment to moment.
 
 import postpass { File, HandlerResult, Outcome, Schedule, Settling }
-import postpass { fake_elapsed, fake_file, fake_schedule_with_ids, fake_time, fake_wait_until }
+import postpass { fake_elapsed, fake_file, fake_time, fake_wait_until }
 import tasks
+import ./station { Refused, heron }
 
 type Minutes = Int where 0 <= it <= 6
 type Failures = Int where 0 <= it <= 3
@@ -40,9 +41,7 @@ fn Plan.listed(self) -> List<Times> {
 fn Plan.until(self) -> Duration { 45m - (@ends_early else 0) * 1m }
 
 fn Plan.schedule(self) -> Schedule {
-  listed: List<(Text, Int, Duration, Duration)> =
-    @listed().map(pass => ("heron", pass.id, pass.opens, pass.closes))
-  fake_schedule_with_ids(listed, @until())
+  heron(@listed().map(pass => (pass.id, pass.opens, pass.closes)), @until())
 }
 
 fn times_given(later: [Plan]) -> List<Duration> {
@@ -60,7 +59,7 @@ fn Entries.note(edit self, topic: Str, time: Duration, line: Str) {
 fn Entries.count(self, topic: Str) -> Size { @lines.get(topic)?.size else 0 }
 fn Entries.all(self) -> Map<Text, List<Text>> { @lines }
 
-type Job {
+type Handler {
   outcome: Outcome = :unfinished,
   attempts: Int = 0,
   ready_at: Duration = 0s,
@@ -71,7 +70,7 @@ type Model {
   passes: List<Times>,
   until: Duration,
   settling: Duration,
-  jobs: List<List<Job>> = List.filled(4, List.filled(2, Job {})),
+  handlers: List<List<Handler>> = List.filled(4, List.filled(2, Handler {})),
   read_at: List<Duration?> = [none, none, none, none],
   diary: Entries = Entries {},
 }
@@ -95,8 +94,8 @@ fn Model.give(edit self, plan: Plan, now: Duration) -> Bool {
   @until = plan.until()
   for pass in copy @passes {
     if now >= @next_opens(pass) { continue }
-    for edit job in @jobs[pass.id] {
-      if job.outcome is :expired and job.attempts == 0 { job = Job {} }
+    for edit state in @handlers[pass.id] {
+      if state.outcome is :expired and state.attempts == 0 { state = Handler {} }
     }
   }
 
@@ -104,9 +103,9 @@ fn Model.give(edit self, plan: Plan, now: Duration) -> Bool {
 }
 
 fn Model.record(edit self, pass: Times, handler: Int, now: Duration, outcome: Outcome) {
-  edit job = @jobs[pass.id][handler]
-  job = Job { outcome, attempts: job.attempts, ready_at: now + spacing }
-  @diary.note("saves {pass.id} {handler}", now, "{outcome} {job.attempts} of {pass.closes}")
+  edit state = @handlers[pass.id][handler]
+  state = Handler { outcome, attempts: state.attempts, ready_at: now + spacing }
+  @diary.note("saves {pass.id} {handler}", now, "{outcome} {state.attempts} of {pass.closes}")
 }
 
 // Does what's due for one handler and pass.
@@ -121,8 +120,8 @@ fn Model.step(
   next_opens = @next_opens(pass)
   ends = min(next_opens, @until)
   is_inside = pass.closes <= now < ends
-  job = copy @jobs[pass.id][handler]
-  if job.outcome is not :unfinished { return }
+  state = copy @handlers[pass.id][handler]
+  if state.outcome is not :unfinished { return }
 
   is_settling = now < pass.closes + @settling and pass.closes + @settling * 2 <= ends
   if is_inside and not @has_files(pass) and not is_settling {
@@ -130,22 +129,22 @@ fn Model.step(
     @diary.note("reads {pass.id}", now, "")
   }
 
-  if job.finishes_at == some(now) {
+  if state.finishes_at == some(now) {
     @record(
       pass,
       handler,
       now,
-      if job.attempts > behavior.failures { :succeeded } else { :unfinished },
+      if state.attempts > behavior.failures { :succeeded } else { :unfinished },
     )
-  } else if job.finishes_at is not none {
+  } else if state.finishes_at is not none {
     if is_inside and now < ends - 200ms { return }
     returned: Outcome = if now + 200ms >= next_opens { :expired } else { :cut_short }
     @record(pass, handler, now, if behavior.returns_if_canceled { returned } else { :unfinished })
   } else if now >= next_opens and (is_new or now <= @until) {
     @record(pass, handler, now, :expired)
-  } else if is_inside and @has_files(pass) and now >= job.ready_at {
-    @jobs[pass.id][handler].attempts += 1
-    @jobs[pass.id][handler].finishes_at = now + if behavior.is_slow { slow_time } else { 0s }
+  } else if is_inside and @has_files(pass) and now >= state.ready_at {
+    @handlers[pass.id][handler].attempts += 1
+    @handlers[pass.id][handler].finishes_at = now + if behavior.is_slow { slow_time } else { 0s }
     @diary.note("starts {pass.id} {handler}", now, "read at {@read_at[pass.id] else 24h}")
   } else {
     return
@@ -161,8 +160,8 @@ fn Model.moments(self) -> List<Duration> {
     moments.extend([pass.opens - 200ms, pass.opens, pass.closes, pass.closes + @settling])
   }
 
-  for jobs in @jobs {
-    for job in jobs { moments.push(job.finishes_at else job.ready_at) }
+  for handlers in @handlers {
+    for state in handlers { moments.push(state.finishes_at else state.ready_at) }
   }
 
   moments
@@ -180,8 +179,6 @@ fn model_of(first: Plan, later: [Plan], behaviors: Behaviors, settling: Duration
     now = (model.moments() + given).filter(time => time > now).min() else return model
   }
 }
-
-data Refused {}
 
 fn note_save(result: HandlerResult) {
   line = "{result.outcome} {result.attempts} of {result.pass.closes - fake_time(0s)}"
@@ -240,6 +237,6 @@ fn compare_with_model(first: Plan, later: [Plan], behaviors: Behaviors, settling
     expect (entry.pass.id, entry.pass.opens, entry.pass.closes)
       == (pass.id, fake_time(pass.opens), fake_time(pass.closes))
     expect entry.handlers.map(it => (it.outcome, Int(it.attempts)))
-      == model.jobs[pass.id].map(job => (job.outcome, job.attempts))
+      == model.handlers[pass.id].map(state => (state.outcome, state.attempts))
   }
 }

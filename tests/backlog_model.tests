@@ -1,9 +1,10 @@
 // Draws slow saves, a cancel, and schedules that expire many handlers and undo that. Then checks
 // when each result was handed over.
 
-import postpass { File, Outcome, Schedule }
+import postpass { Outcome, Schedule }
 import postpass { fake_elapsed, fake_schedule_with_ids, fake_wait_until }
 import tasks
+import ./station { no_files }
 
 const satellites = 14
 
@@ -74,7 +75,7 @@ fn run_station(first: Plan, later: [Plan], save_times: SaveTimes) {
   Diary.note_plan(first)
   _ = postpass.run(
     first.schedule(),
-    _ => List<File>(),
+    no_files,
     on_result: result => {
       satellite = result.pass.satellite.to_int() else panic("a satellite is named by its position")
       began = fake_elapsed()

@@ -4,6 +4,9 @@
 import postpass { Failure, HandlerResult, Outcome, Pass, Schedule }
 import postpass { fake_elapsed, fake_schedule, fake_time }
 import tasks
+import ./station { Records, Refused, Station, no_files }
+
+with postpass, Starts = StartLog {}, Station = Records.new()
 
 type Minutes = Int where 0 <= it <= 6
 type Satellite = heron | tern
@@ -23,16 +26,14 @@ const spacing = 1m
 
 data Start { pass_id: Int, handler: Int, at: Duration }
 
-shared port Starts = StartLog { add, of_job }
+shared port Starts = StartLog { add, of_handler }
 type StartLog { starts: List<Start> = [] }
 
 fn StartLog.add(edit self, take start: Start) { @starts.push(start) }
 
-fn StartLog.of_job(self, pass_id: Int, handler: Int) -> List<Duration> {
+fn StartLog.of_handler(self, pass_id: Int, handler: Int) -> List<Duration> {
   @starts.filter(it => it.pass_id == pass_id and it.handler == handler).map(it => it.at)
 }
-
-data Refused {}
 
 fn lay_out(planned: [PlannedPass]) -> List<(Text, Duration, Duration)> {
   var passes = List<(Text, Duration, Duration)>(), free_from = [0s, 0s]
@@ -82,23 +83,18 @@ test "handlers start and end as the model says" (
   planned: PlannedPasses,
   behaviors: Behaviors,
   horizon: Horizon,
-) with postpass, Starts = StartLog {} {
+) {
   passes = lay_out(planned)
   until = horizon * 1m
-  report = postpass.run(
-    fake_schedule(passes, until),
-    _ => List<postpass.File>(),
-    spacing,
-    register: handlers => {
-      for handler, behavior in behaviors {
-        handlers.add(behavior.satellite.name, "{handler}", arrival => {
-          Starts.add(Start { pass_id: arrival.pass.id, handler, at: fake_elapsed() })
-          if behavior.is_slow and tasks.sleep(slow_time) is not :woke { fail Refused {} }
-          if Starts.of_job(arrival.pass.id, handler).size <= behavior.failures { fail Refused {} }
-        })
-      }
-    },
-  )
+  report = postpass.run(fake_schedule(passes, until), no_files, spacing, register: handlers => {
+    for handler, behavior in behaviors {
+      handlers.add(behavior.satellite.name, "{handler}", arrival => {
+        Starts.add(Start { pass_id: arrival.pass.id, handler, at: fake_elapsed() })
+        if behavior.is_slow and tasks.sleep(slow_time) is not :woke { fail Refused {} }
+        if Starts.of_handler(arrival.pass.id, handler).size <= behavior.failures { fail Refused {} }
+      })
+    }
+  })
 
   expect report.passes.size == passes.size
   expect report.passes.map(entry => entry.pass.opens).is_sorted()
@@ -106,12 +102,12 @@ test "handlers start and end as the model says" (
     var expected = List<(Text, Outcome, Int)>()
     for handler, behavior in behaviors {
       if behavior.satellite.name != satellite {
-        expect Starts.of_job(at + 1, handler).is_empty()
+        expect Starts.of_handler(at + 1, handler).is_empty()
         continue
       }
 
       (starts, outcome) = model(passes, at, behavior, until)
-      expect Starts.of_job(at + 1, handler) == starts
+      expect Starts.of_handler(at + 1, handler) == starts
       expected.push(("{handler}", outcome, starts.size))
     }
 
@@ -124,12 +120,12 @@ test "whatever the settling time, each handler whose window opens gets its turn,
   planned: PlannedPasses,
   horizon: Horizon,
   settling: Horizon,
-) with postpass, Starts = StartLog {} {
+) {
   passes = lay_out(planned)
   until = horizon * 1m
   report = postpass.run(
     fake_schedule(passes, until),
-    _ => List<postpass.File>(),
+    no_files,
     settling: settling * 10s,
     register: handlers => for satellite in Satellite.all {
       handlers.add(satellite.name, "ack", arrival => {
@@ -141,13 +137,13 @@ test "whatever the settling time, each handler whose window opens gets its turn,
   for result in report.results() {
     at = result.pass.id - 1
     behavior = Behavior { satellite: planned[at].satellite, failures: 0, is_slow: false }
-    (unsettled, outcome) = model(passes, at, behavior, until)
-    expect result.outcome == outcome and result.attempts == unsettled.size
+    (at_close, outcome) = model(passes, at, behavior, until)
+    expect result.outcome == outcome and result.attempts == at_close.size
     expect result.last_failure is none
 
     // It's put off by just its own pass's settling, or not at all if that's over half of the
     // window.
-    expected = unsettled.map(closes => {
+    expected = at_close.map(closes => {
       needed = closes + settling * 20s
       has_time = needed <= until
         and passes.all(
@@ -156,7 +152,7 @@ test "whatever the settling time, each handler whose window opens gets its turn,
       if has_time { closes + settling * 10s } else { closes }
     })
 
-    expect Starts.of_job(result.pass.id, 0) == expected
+    expect Starts.of_handler(result.pass.id, 0) == expected
   }
 }
 
@@ -165,12 +161,6 @@ type HalfMinutes = Int where 0 <= it <= 20
 data Restart { after: HalfMinutes, by: Ending }
 type Ending = cancel | end_of_schedule | crash
 type Restarts = List<Restart> where it.size <= 4
-
-shared port Saved = SavedResults { add, all }
-type SavedResults { results: List<HandlerResult> = [] }
-
-fn SavedResults.add(edit self, take result: HandlerResult) { @results.push(result) }
-fn SavedResults.all(self) -> List<HandlerResult> { @results }
 
 // Each satellite numbers its own passes, so they share ids.
 fn number_by_satellite(passes: [(Text, Duration, Duration)]) -> List<Pass> {
@@ -191,17 +181,17 @@ fn carry_on(
 ) -> postpass.Report {
   postpass.run(
     Schedule.new(listed, fake_time(until)),
-    _ => List<postpass.File>(),
+    no_files,
     spacing,
-    earlier: Saved.all(),
-    on_result: result => if fake_elapsed() < dies_at { Saved.add(result) },
+    earlier: Station.saved(),
+    on_result: result => if fake_elapsed() < dies_at { Station.save(result) },
     register: handlers => for satellite in Satellite.all {
       for handler, behavior in behaviors {
         failures = behavior.failures
         handlers.add(satellite.name, "{handler}", arrival => {
           pass_id = arrival.pass.id * 2 + Int(satellite)
           Starts.add(Start { pass_id, handler, at: fake_elapsed() })
-          if Starts.of_job(pass_id, handler).size <= failures { fail Refused {} }
+          if Starts.of_handler(pass_id, handler).size <= failures { fail Refused {} }
         })
       }
     },
@@ -212,7 +202,7 @@ test "restarts and crashes change neither when handlers start nor what's reporte
   planned: PlannedPasses,
   behaviors: Behaviors,
   restarts: Restarts,
-) with postpass, Starts = StartLog {}, Saved = SavedResults {} {
+) {
   passes = lay_out(planned)
   listed = number_by_satellite(passes)
   until = 45m
@@ -236,7 +226,7 @@ test "restarts and crashes change neither when handlers start nor what's reporte
     expect entry.handlers.size == behaviors.size
     for handler, behavior in behaviors {
       (starts, outcome) = model(passes, at, Behavior { ..behavior, is_slow: false }, until)
-      expect Starts.of_job(pass.id * 2 + Int(planned[at].satellite), handler) == starts
+      expect Starts.of_handler(pass.id * 2 + Int(planned[at].satellite), handler) == starts
 
       result = entry.handlers[handler]
       expect result.outcome == outcome and result.attempts == starts.size
@@ -253,26 +243,27 @@ test "however long saves take, they hold up nothing but their own handler's retr
   planned: PlannedPasses,
   behaviors: Behaviors,
   save_times: SaveTimes,
-) with postpass, Starts = StartLog {}, Saved = SavedResults {} {
+) {
   passes = lay_out(planned)
   until = 70m
   report = postpass.run(
     fake_schedule(passes, until),
-    _ => List<postpass.File>(),
+    no_files,
     spacing,
     on_result: result => {
       // The handler's earlier results for this pass, one for each failure, have all been saved.
       failures = result.attempts - if result.outcome is :expired { 0 } else { 1 }
-      expect Saved.all().count(it => it.pass == result.pass and it.name == result.name) == failures
+      expect Station.saved().count(it => it.pass == result.pass and it.name == result.name)
+        == failures
 
       _ = tasks.sleep(save_times[result.pass.id - 1] * 1m)
-      Saved.add(result)
+      Station.save(result)
     },
     register: handlers => for handler, behavior in behaviors {
       failures = behavior.failures
       handlers.add(behavior.satellite.name, "{handler}", arrival => {
         Starts.add(Start { pass_id: arrival.pass.id, handler, at: fake_elapsed() })
-        if Starts.of_job(arrival.pass.id, handler).size <= failures { fail Refused {} }
+        if Starts.of_handler(arrival.pass.id, handler).size <= failures { fail Refused {} }
       })
     },
   )
@@ -282,10 +273,10 @@ test "however long saves take, they hold up nothing but their own handler's retr
     handler = result.name.to_int() else panic("a handler is named by its position")
     behavior = Behavior { ..behaviors[handler], is_slow: false }
     (starts, outcome) = model(passes, at, behavior, until, save_times[at] * 1m)
-    expect Starts.of_job(result.pass.id, handler) == starts and result.outcome == outcome
+    expect Starts.of_handler(result.pass.id, handler) == starts and result.outcome == outcome
 
     // By the time that the run returns, a final result has been saved, once.
-    own = Saved.all().filter(it => it.pass == result.pass and it.name == result.name)
+    own = Station.saved().filter(it => it.pass == result.pass and it.name == result.name)
     expect own.filter(it => it.outcome is not :unfinished)
       == [result].filter(it => it.outcome is not :unfinished)
   }
@@ -304,7 +295,7 @@ test "what's saved says why a handler never got its files, and changes nothing e
   read_failures: ReadFailures,
   attempts: Minutes,
   horizon: Horizon,
-) with postpass, Starts = StartLog {}, Saved = SavedResults {} {
+) {
   passes = lay_out(planned)
   until = horizon * 1m
   plan = fake_schedule(passes, until)
@@ -322,13 +313,13 @@ test "what's saved says why a handler never got its files, and changes nothing e
     plan,
     pass => {
       Starts.add(Start { pass_id: pass.id, handler: 0, at: fake_elapsed() })
-      tries = Starts.of_job(pass.id, 0).size
+      tries = Starts.of_handler(pass.id, 0).size
       if tries <= read_failures[pass.id - 1] { fail Unreadable { tries } }
-      List<postpass.File>()
+      no_files(pass)
     },
     spacing,
     earlier: earlier,
-    on_result: result => Saved.add(result),
+    on_result: result => Station.save(result),
     register: handlers => for satellite in Satellite.all {
       handlers.add(satellite.name, "ack", _ => {})
     },
@@ -351,7 +342,7 @@ test "what's saved says why a handler never got its files, and changes nothing e
     }
 
     expect report.results().filter(it => it.pass == before.pass) == [expected]
-    expect Saved.all().filter(it => it.pass == before.pass)
+    expect Station.saved().filter(it => it.pass == before.pass)
       == [expected].filter(it => it.outcome is not :unfinished)
   }
 }
