@@ -1,9 +1,12 @@
 // The fakes, registering handlers, and the report. tests/ has a file for each of a run's other
 // rules.
 
+import json
 import tasks
-import ./tests/station { DiskOffline, Records, Refused, Station, add_steady_and_flaky, heron }
-import ./tests/station { no_files, regular_passes, results_in, run_ack, short_window }
+import ./tests/station {
+  DiskOffline, Records, Refused, Station, ack_result, add_steady_and_flaky, heron, no_files,
+  regular_passes, results_in, run_ack, short_window, usual,
+}
 
 with postpass, Station = Records.new()
 
@@ -142,4 +145,19 @@ test "a run that's already canceled starts nothing, and leaves its handlers owed
 test "two months of passes go by quickly on a fake clock" {
   _ = run_ack(regular_passes(1000, until: 1000 * 90m))
   expect Station.times("ack") == List.filled_by(1000, at => at * 90m + 10m)
+}
+
+test "a saved result is this line of JSON, and reads back the same" {
+  result = ack_result(1, :unfinished, 10, Failure { at: fake_time(89m + 30s), reason: "Refused" })
+  line = `{"pass":{"satellite":"heron","id":1,"opens":"2027-01-15T08:00:00.000Z",`
+    + `"closes":"2027-01-15T08:10:00.000Z"},"name":"ack","outcome":"unfinished","attempts":10,`
+    + `"last_failure":{"at":"2027-01-15T09:29:30.000Z","reason":"Refused"}}`
+
+  expect json.encode(result) == line and json.decode<HandlerResult>(line) == result
+}
+
+test "a handler never runs for a satellite whose name only differs in case" {
+  made =
+    run(usual(), no_files, register: added => added.add("Heron", "ack", _ => Station.note("ack")))
+  expect Station.journal().is_empty() and made.results().is_empty() and made.passes.size == 2
 }

@@ -1,8 +1,7 @@
 // Draws slow saves, a cancel, and schedules that expire many handlers and undo that. Then checks
 // when each result was handed over.
 
-import postpass { Outcome, Schedule }
-import postpass { fake_elapsed, fake_schedule_with_ids, fake_wait_until }
+import postpass { Outcome, Schedule, fake_elapsed, fake_schedule_with_ids, fake_wait_until }
 import tasks
 import ./station { no_files }
 

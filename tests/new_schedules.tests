@@ -1,13 +1,11 @@
 // A run is given new schedules as it goes on.
 
-import postpass { File, Pass, Report, Schedule, fake_elapsed, fake_schedule_with_ids }
-import postpass { fake_time }
+import postpass { File, Pass, Report, Schedule, fake_elapsed, fake_schedule_with_ids, fake_time }
 import tasks
 import ./station {
-  Records, Refused, Station, ack_result, first_result, give_in_turn, heron, no_files,
+  Records, Refused, Station, ack_result, first_result, give_in_turn, heron, no_files, note_chunks,
+  photo, run_ack, save_summaries, summaries, usual, wait_until, work_for,
 }
-import ./station { note_chunks, photo, run_ack, save_summaries, summaries, usual, wait_until }
-import ./station { work_for }
 
 with postpass, Station = Records.new()
 
@@ -368,4 +366,23 @@ test "a second read that fails holds up retries, and is given up once no handler
 
   expect first_result(report) == "ack: {ending}" and fake_elapsed() == returns_at
   expect (report.passes[0].read_failure is none) == does_work
+}
+
+test "a running handler is cut short if the next schedule only comes as this one ends" {
+  (given, outcome, ends) = each((19m + 59s, "succeeded", 25m), (20m, "cut_short", 20m - 200ms))
+  first = heron([(1, 0m, 10m), (2, 90m, 100m)], until: 20m)
+  report = run_ack(first, [(given, usual())], ack: _ => { _ = tasks.sleep(15m) })
+  expect summaries(report)[0] == "1 ack {outcome} 1" and Station.saves()[0].at == ends
+  expect Station.times("ack") == [10m, 100m]
+}
+
+test "a pass is skipped if it's given the id of one that its handler is done with" {
+  (next, starts) = each(
+    (heron([(1, 90m, 100m), (2, 180m, 190m)]), [10m, 190m].list()),
+    (heron([(2, 90m, 100m), (3, 180m, 190m)]), [10m, 100m, 190m].list()),
+  )
+
+  report = run_ack(usual(), [(20m, next)])
+  expect Station.times("ack") == starts
+  expect report.results().all(result => result.outcome is :succeeded)
 }

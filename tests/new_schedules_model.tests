@@ -1,7 +1,9 @@
 // Gives a run generated schedules, and compares it with a model that steps from moment to moment.
 
-import postpass { File, HandlerResult, Outcome, Schedule, Settling }
-import postpass { fake_elapsed, fake_file, fake_time, fake_wait_until }
+import postpass {
+  File, HandlerResult, Outcome, Schedule, Settling, fake_elapsed, fake_file, fake_time,
+  fake_wait_until,
+}
 import tasks
 import ./station { Refused, heron }
 

@@ -1,9 +1,12 @@
 // When a pass's files are read, and what happens if they can't be.
 
 import postpass { Failure, File, HandlerResult, Pass, fake_elapsed, fake_file, fake_time }
+import sim
 import tasks
-import ./station { DiskOffline, Records, Refused, Station, ack_result, add_steady_and_flaky, heron }
-import ./station { regular_passes, run_ack, short_window, unreadable, wait_until }
+import ./station {
+  DiskOffline, Records, Refused, Station, ack_result, add_steady_and_flaky, first_result, heron,
+  no_files, photo, regular_passes, run_ack, short_window, unreadable, wait_until, work_for,
+}
 
 with postpass, Station = Records.new()
 
@@ -101,4 +104,35 @@ test "an expiry for want of files says so, is handed over once, and survives a r
 
   _ = wait_until(95m)
   expect run_ack(plan, earlier: saved).results()[0] == saved[0] and Station.saved() == saved
+}
+
+test "a read that panics is tried again, and leaves no failure behind" {
+  sim.allow_panics(1)
+  report =
+    run_ack(read: pass => if Station.elapsed() == 10m { panic("a bug") } else { no_files(pass) })
+  expect Station.times("read") == [10m, 10m + 30s, 100m]
+    and Station.times("ack") == [10m + 30s, 100m]
+  expect first_result(report) == "ack: succeeded after 1 attempt"
+  expect report.passes[0].read_failure is none
+}
+
+test "a read that a correction cancels waits out the spacing, whether it fails or returns" {
+  does_fail = each(true, false)
+  report = run_ack(
+    later: [(11m, heron([(1, 0m, 12m), (2, 90m, 100m)]))],
+    spacing: 10m,
+    read: _ => {
+      files = photo("##...", whole_at: 12m)
+      work_for(2m) catch refusal {
+        if does_fail { fail refusal }
+      }
+
+      files
+    },
+    ack: arrival => Station.note(arrival.files[0].name),
+  )
+
+  expect Station.times("read") == [10m, 21m, 100m] and Station.times("canceled") == [11m]
+  expect Station.times("ack") == [23m, 102m] and Station.times("read at {21m}") == [23m]
+  expect first_result(report) == "ack: succeeded after 1 attempt"
 }

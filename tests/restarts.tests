@@ -1,13 +1,14 @@
 // A run is given the results of earlier ones, and carries on from them.
 
 import json
-import postpass { Failure, File, HandlerResult, Outcome, Pass, Report, Schedule }
-import postpass { fake_elapsed, fake_time }
+import postpass {
+  Failure, File, HandlerResult, Outcome, Pass, Report, Schedule, fake_elapsed, fake_time,
+}
 import tasks
 import ./station {
-  Records, Station, ack_result, add_steady_and_flaky, exact_clock, heron, no_files,
+  Records, Station, ack_result, add_steady_and_flaky, exact_clock, heron, no_files, regular_passes,
+  results_in, run_ack, short_window, unreadable,
 }
-import ./station { regular_passes, results_in, run_ack, short_window, unreadable }
 
 with Clock = exact_clock(), Station = Records.new()
 

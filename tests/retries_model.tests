@@ -1,8 +1,9 @@
 // Runs generated schedules and handlers, and compares them with a model that ticks through the
 // time.
 
-import postpass { Failure, HandlerResult, Outcome, Pass, Schedule }
-import postpass { fake_elapsed, fake_schedule, fake_time }
+import postpass {
+  Failure, HandlerResult, Outcome, Pass, Schedule, fake_elapsed, fake_schedule, fake_time,
+}
 import tasks
 import ./station { Records, Refused, Station, no_files }
 

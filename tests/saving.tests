@@ -2,8 +2,10 @@
 
 import postpass { Report, fake_elapsed }
 import tasks
-import ./station { Records, Refused, Station, ack_result, add_steady_and_flaky, heron, no_files }
-import ./station { regular_passes, run_ack, short_window }
+import ./station {
+  Records, Refused, Station, ack_result, add_steady_and_flaky, heron, no_files, regular_passes,
+  run_ack, short_window,
+}
 
 with postpass, Station = Records.new()
 

@@ -2,8 +2,10 @@
 
 import postpass { Arrival, File, Pass, Settling, fake_elapsed, fake_schedule_with_ids, fake_time }
 import tasks
-import ./station { Records, Refused, Station, first_result, heron, no_files, note_chunks, photo }
-import ./station { run_ack, usual, wait_until }
+import ./station {
+  Records, Refused, Station, first_result, heron, no_files, note_chunks, photo, run_ack, usual,
+  wait_until,
+}
 
 with postpass, Station = Records.new()
 
@@ -183,4 +185,23 @@ test "a second read that has no time to settle doesn't cost a handler its retrie
   report = run_ack(later: [(13m + 10s, next)], settling: 2m, read: read_photo, ack: fail_until_14)
   expect Station.times("read") == [12m, 15m, 102m]
   expect first_result(report) == "ack: succeeded after 4 attempts (last failure: Refused)"
+}
+
+test "files only settle if the schedule that leaves time for it comes before they're read" {
+  (given, read_at, attempts) = each((9m, 12m, 2), (11m, 10m, 6))
+  report = run_ack(
+    heron([(1, 0m, 10m), (2, 90m, 100m)], until: 13m),
+    [(given, usual())],
+    settling: 2m,
+    read: read_photo,
+    ack: arrival => {
+      Station.note(arrival.files[0].name)
+      if fake_elapsed() < 12m + 15s { fail Refused {} }
+    },
+  )
+
+  starts = List.filled_by(attempts, at => read_at + at * 30s)
+  expect Station.times("read") == [read_at, 102m] and starts.last() == 12m + 30s
+  expect Station.times("ack") == starts + [102m] and Station.times("read at {read_at}") == starts
+  expect first_result(report) == "ack: succeeded after {attempts} attempts (last failure: Refused)"
 }

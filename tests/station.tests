@@ -4,9 +4,9 @@
 // `ack`, and every schedule ends at 240. Times are true times, whatever the clock says.
 
 import clock { FakeClock }
-import postpass { Arrival, Failure, File, HandlerResult, Handlers, Outcome, Pass, Report }
 import postpass {
-  Schedule, Schedules, Settling, Spacing, fake_file, fake_schedule_with_ids, fake_time,
+  Arrival, Failure, File, HandlerResult, Handlers, Outcome, Pass, Report, Schedule, Schedules,
+  Settling, Spacing, fake_file, fake_schedule_with_ids, fake_time,
 }
 import sim
 import tasks

@@ -2,8 +2,10 @@
 
 import postpass { Failure, File, HandlerResult, Pass, Schedule, fake_file, fake_time }
 import tasks
-import ./station { Records, Refused, Station, ack_result, exact_clock, first_result, heron }
-import ./station { no_files, note_chunks, photo, run_ack, usual, wait_until }
+import ./station {
+  Records, Refused, Station, ack_result, exact_clock, first_result, heron, no_files, note_chunks,
+  photo, run_ack, usual, wait_until,
+}
 
 with Clock = exact_clock(), Station = Records.new()
 
@@ -36,6 +38,32 @@ test "it does so even if only a later schedule brings its pass in" {
   _ = run_ack(heron([]), given_again([30m + 20s]), earlier: [failed_ten_times(89m + 30s)])
 
   expect Station.times("ack") == [30m + 30s, 100m]
+}
+
+test "a restart begins that wait afresh, and the failure keeps its date" {
+  earlier = failed_ten_times(89m + 30s)
+  _ = wait_until(30m)
+  first = tasks.limit_waits(20s, () => run_ack(earlier: [earlier]))
+  expect first.results()[0] == earlier and Station.saved().is_empty()
+
+  second = run_ack(earlier: first.results())
+  expect Station.times("ack") == [30m + 50s, 100m]
+  expect second.results()[0] == HandlerResult { ..earlier, outcome: :succeeded, attempts: 11 }
+}
+
+test "a refused schedule corrects no date" {
+  _ = wait_until(25m)
+  set_clock_fast(1h, put_right_at: 25m + 10s)
+  report = run_ack(
+    later: [(25m + 15s, heron([(7, 5m, 12m)])), (27m, usual())],
+    may_refuse: true,
+    ack: _ => if Station.times("ack").size == 1 { fail Refused {} },
+  )
+
+  expect Station.times("heron pass 7 opens before heron pass 1 has closed") == [25m + 15s]
+  expect Station.times("read") == [25m, 27m, 100m]
+    and Station.times("ack") == [25m, 27m + 30s, 100m]
+  expect first_result(report) == "ack: succeeded after 2 attempts (last failure: Refused)"
 }
 
 test "a read that failed under a fast clock waits out its spacing from the next schedule" {
