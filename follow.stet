@@ -32,7 +32,7 @@ internal fn follow_schedules(
   read_files: later fn(Pass) -> List<File> fails ReadFailure,
   on_result: later fn(HandlerResult),
 ) {
-  claim before call_handler(_, name, arrival, _) { not past.settles(arrival.pass, name) }
+  claim before call_handler(_, name, arrival, _) { not past.is_done(arrival.pass, name) }
 
   // What `follow_schedule` claims of a plan holds of the one that the Ledger has under that number.
   claim before follow_schedule(plan, number) {
@@ -109,7 +109,7 @@ fn follow_satellite(
 ) {
   claim before call_handler(_, name, given, started_at) {
     registered.names_of(given.pass.satellite).has(name)
-      and not past.settles(given.pass, name)
+      and not past.is_done(given.pass, name)
       and any window in windows { window.pass == given.pass and window.has(started_at) }
   }
 
@@ -179,7 +179,7 @@ fn follow_pass(
     given.pass == window.pass
       and window.has(started_at)
       and (any handler in added { handler.name == name })
-      and not past.settles(given.pass, name)
+      and not past.is_done(given.pass, name)
   }
 
   // Each handler is offered one turn, unless there's nothing to do under this schedule.
@@ -249,7 +249,7 @@ fn follow_handler(
 ) {
   claim before call_handler(_, name, given, started_at) {
     name == handler.name
-      and not past.settles(window.pass, name)
+      and not past.is_done(window.pass, name)
       and arrival == some(given)
       and window.has(started_at)
       and last Ledger.begin_turn(window.pass.key(), at, number) returned some(_)
@@ -271,7 +271,7 @@ fn follow_handler(
   claim before retry.run(_, _, _, _, is_repeatable) { not is_repeatable }
 
   // A turn that begins is ended once, and a success is never made up.
-  claim Ledger.begin_turn.calls.size == if past.settles(window.pass, handler.name) { 0 } else { 1 }
+  claim Ledger.begin_turn.calls.size == if past.is_done(window.pass, handler.name) { 0 } else { 1 }
   claim Ledger.end_turn.calls.size <= 1
   claim (Ledger.end_turn called) == (Ledger.begin_turn returned some(_))
   claim before Ledger.end_turn(ended_key, ended_at, ending) {
@@ -303,7 +303,7 @@ fn follow_handler(
   }
 
   // The Ledger would refuse it a turn too, but a proof knows nothing of what shared state holds.
-  if past.settles(window.pass, handler.name) { return }
+  if past.is_done(window.pass, handler.name) { return }
 
   key = window.pass.key()
   owed = Ledger.begin_turn(key, at, number) else return

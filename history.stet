@@ -1,20 +1,20 @@
-// What earlier runs did, so that a restart or a new schedule doesn't do it again.
+// What earlier runs did, so that a restart doesn't do it again.
 
 import ./progress { Progress }
 import ./report { HandlerResult }
 import ./schedule { Pass }
 
 // A pass's times are left out, since a new schedule may have corrected them.
-data Job { satellite: Text, pass_id: Int, handler: Text }
+data HandlerKey { satellite: Text, pass_id: Int, handler: Text }
 
-// Each job's results, in the order that they were given to the run.
-internal type History { jobs: Map<Job, List<HandlerResult>> }
+// Each handler's results for each pass, in the order that they were given to the run.
+internal type History { results: Map<HandlerKey, List<HandlerResult>> }
 
 internal fn History.new(results: [HandlerResult]) -> History {
   claim result.follows(results)
   claim every pass: Pass {
     every handler: Text {
-      result.settles(pass, handler) == is_settled(results, pass, handler)
+      result.is_done(pass, handler) == is_done_in(results, pass, handler)
     }
   }
 
@@ -36,16 +36,16 @@ internal fn History.new(results: [HandlerResult]) -> History {
   // Nothing that was saved holds up a handler that has never been tried, if there's still time.
   claim every pass: Pass {
     every handler: Text {
-      if is_untried(results, pass, handler) {
+      if has_no_attempts(results, pass, handler) {
         result.progress_of(pass, handler, false) == Progress {}
       }
     }
   }
 
-  past = History { jobs: results.group_by(earlier => job_of(earlier.pass, earlier.name)) }
+  past = History { results: results.group_by(earlier => key_of(earlier.pass, earlier.name)) }
   prove every pass: Pass {
     every handler: Text {
-      own: [HandlerResult] = past.jobs.get(job_of(pass, handler)) else []
+      own: [HandlerResult] = past.results.get(key_of(pass, handler)) else []
       own == results.filter(earlier => is_about(earlier, pass, handler))
     }
   }
@@ -55,11 +55,13 @@ internal fn History.new(results: [HandlerResult]) -> History {
 
 // Where a handler stands, as a schedule brings its pass in.
 internal fn History.progress_of(self, pass: Pass, handler: Str, has_next_opened: Bool) -> Progress {
-  own: [HandlerResult] = @jobs.get(job_of(pass, handler)) else []
+  own: [HandlerResult] = @results.get(key_of(pass, handler)) else []
   latest = own.last() else return Progress {}
-  if own.first_where(is_final) is some(final) { return progress_in(final) }
+  if own.first_where(earlier => earlier.progress().is_done()) is some(done) {
+    return done.progress()
+  }
 
-  // An expiry after 0 attempts gives way to a result with attempts, and to nothing else.
+  // An untried expiry gives way to a result with attempts, and to nothing else.
   counted = match own.last_where(earlier => earlier.outcome is :expired) {
     some(expiry) => own.last_where(earlier => earlier.attempts > 0) else expiry
     none => latest
@@ -67,23 +69,17 @@ internal fn History.progress_of(self, pass: Pass, handler: Str, has_next_opened:
 
   // A wrong clock or schedule can expire a handler before its turn, and misdate a failed read.
   if counted.attempts == 0 and not has_next_opened { return Progress {} }
-  progress_in(counted)
+  counted.progress()
 }
 
-// Whether no schedule can have this handler run for this pass.
-internal fn History.settles(self, pass: Pass, handler: Str) -> Bool {
-  @jobs.get(job_of(pass, handler)) is some(own) and own.any(is_final)
+// Whether an earlier run says that this handler is done with this pass.
+internal fn History.is_done(self, pass: Pass, handler: Str) -> Bool {
+  @results.get(key_of(pass, handler)) is some(own)
+    and own.any(earlier => earlier.progress().is_done())
 }
 
-fn is_final(earlier: HandlerResult) -> Bool { progress_in(earlier).is_settled() }
-
-fn progress_in(earlier: HandlerResult) -> Progress {
-  HandlerResult { outcome, attempts, last_failure, .. } = earlier
-  Progress { outcome, attempts, last_failure }
-}
-
-fn job_of(pass: Pass, handler: Str) -> Job {
-  Job { satellite: pass.satellite, pass_id: pass.id, handler }
+fn key_of(pass: Pass, handler: Str) -> HandlerKey {
+  HandlerKey { satellite: pass.satellite, pass_id: pass.id, handler }
 }
 
 // A handler is let off exactly when a result of its own still stands.
@@ -109,12 +105,12 @@ internal spec fn standing(
   has_next_opened: Bool,
 ) -> HandlerResult? {
   claim if result is some(kept) { kept.outcome is not :unfinished }
-  claim if is_settled(results, pass, handler) { result is not none }
+  claim if is_done_in(results, pass, handler) { result is not none }
 
-  if is_untried(results, pass, handler) and has_next_opened {
+  if has_no_attempts(results, pass, handler) and has_next_opened {
     results.last_where(earlier => is_about(earlier, pass, handler) and earlier.outcome is :expired)
   } else {
-    results.first_where(earlier => is_about(earlier, pass, handler) and settles(earlier))
+    results.first_where(earlier => is_about(earlier, pass, handler) and is_done(earlier))
   }
 }
 
@@ -129,17 +125,17 @@ spec fn left_at(results: [HandlerResult], pass: Pass, handler: Text) -> HandlerR
   )
 }
 
-internal spec fn is_settled(results: [HandlerResult], pass: Pass, handler: Text) -> Bool {
-  any earlier in results { is_about(earlier, pass, handler) and settles(earlier) }
+internal spec fn is_done_in(results: [HandlerResult], pass: Pass, handler: Text) -> Bool {
+  any earlier in results { is_about(earlier, pass, handler) and is_done(earlier) }
 }
 
-spec fn is_untried(results: [HandlerResult], pass: Pass, handler: Text) -> Bool {
-  not is_settled(results, pass, handler) and every earlier in results {
+spec fn has_no_attempts(results: [HandlerResult], pass: Pass, handler: Text) -> Bool {
+  not is_done_in(results, pass, handler) and every earlier in results {
     if is_about(earlier, pass, handler) { earlier.attempts == 0 }
   }
 }
 
-spec fn settles(earlier: HandlerResult) -> Bool {
+spec fn is_done(earlier: HandlerResult) -> Bool {
   earlier.outcome is not :unfinished and not (earlier.outcome is :expired and earlier.attempts == 0)
 }
 

@@ -45,28 +45,28 @@ internal type Books {
   began_by: Moment? = none,
   plan_changed: Notify,
   names: Map<Text, List<Text>> = Map(),
-  passes: Map<PassKey, Record> = Map(),
+  passes: Map<PassKey, PassRecord> = Map(),
 }
-  claim every key, record in @passes { has_names(record.jobs, names_in(@names, key.satellite)) }
+  claim every key, record in @passes { has_names(record.handlers, names_in(@names, key.satellite)) }
   claim every key, record in @passes { record.window.pass.key() == key }
 
-  // Whatever schedules come, no job is lost, and a settled result never changes.
+  // Whatever schedules come, no handler is lost, and the result of one that's done never changes.
   claim every method {
-    keeps_settled(old @passes, @passes) and identical(@past, old @past)
+    keeps_done(old @passes, @passes) and identical(@past, old @past)
   }
 
   // Only a turn or a schedule changes a result, and only a turn says when it begins or ends.
   claim every method except [begin, replace, put_in_force, end_turn] {
-    each_job(old @passes, @passes, (before, after) => after.progress == before.progress)
+    each_handler(old @passes, @passes, (before, after) => after.progress == before.progress)
   }
 
   claim every method except [begin_turn, end_turn] {
-    each_job(old @passes, @passes, (before, after) => after.is_in_turn == before.is_in_turn)
+    each_handler(old @passes, @passes, (before, after) => after.is_in_turn == before.is_in_turn)
   }
 
   // Only the end of a turn issues a result to be saved, and none is forgotten.
   claim every method except [end_turn] {
-    each_job(old @passes, @passes, (before, after) => {
+    each_handler(old @passes, @passes, (before, after) => {
       after.issued == before.issued and after.inherited == before.inherited
     })
   }
@@ -76,15 +76,15 @@ internal type Books {
     @number == old @number and identical(@plan, old @plan)
   }
 
-// There's a job for each of the satellite's handlers, which is named by its position. A turn or a
-// read can outlast the schedule that it began under, and the next one's then has to wait for it.
+// There's a record for each of the satellite's handlers, which is found by its position. A turn or
+// a read can outlast the schedule that it began under, and the next one's then has to wait for it.
 // `failed_by` has a time by which each last failure of this run had happened. That's its date,
 // unless a schedule was then taken at an earlier time. `read_began_by` is such a time for a read
 // that's under way, once a schedule has come during it.
-type Record {
+type PassRecord {
   window: Window,
   changed: Notify,
-  jobs: List<Job>,
+  handlers: List<HandlerRecord>,
   reading: Progress = Progress {},
   is_reading: Bool = false,
   read_began_by: Moment? = none,
@@ -100,7 +100,7 @@ internal data Found { files: List<File>, began_at: Moment }
 
 // `inherited` is what the run took from earlier ones. `issued` has each final result for which it
 // has made an Unsaved, oldest first.
-type Job {
+type HandlerRecord {
   name: Text,
   progress: Progress,
   is_in_turn: Bool = false,
@@ -112,16 +112,16 @@ type Job {
   // The latest result is the one that stands, unless it was an expiry that has been undone.
   claim stands_or_is_owed(@issued.last() else @inherited, @progress)
 
-  // Nothing is issued after a settled result, so none is issued twice.
-  claim @issued.is_empty() or is_unsettled(@inherited)
+  // Nothing is issued once the handler is done, so none is issued twice.
+  claim @issued.is_empty() or may_run_again(@inherited)
   claim every at in 0..@issued.size - 1 { is_untried_expiry(@issued[at]) }
   claim every final in @issued { final.outcome is not :unfinished }
 
-fn Job.new(name: Str, progress: Progress) -> Job {
-  Job { name, progress, inherited: proof_only(progress) }
+fn HandlerRecord.new(name: Str, progress: Progress) -> HandlerRecord {
+  HandlerRecord { name, progress, inherited: proof_only(progress) }
 }
 
-fn Job.end_turn(edit self, pass: Pass, take progress: Progress) -> Unsaved? {
+fn HandlerRecord.end_turn(edit self, pass: Pass, take progress: Progress) -> Unsaved? {
   proved require @is_in_turn
 
   @is_in_turn = false
@@ -134,31 +134,35 @@ fn Job.end_turn(edit self, pass: Pass, take progress: Progress) -> Unsaved? {
 
 internal type Owed = Progress where it.outcome is :unfinished
 
-fn Record.is_owed(self) -> Bool { @jobs.any(job => job.progress.outcome is :unfinished) }
+fn PassRecord.is_owed(self) -> Bool {
+  @handlers.any(handler => handler.progress.outcome is :unfinished)
+}
 
 // A read that began before the pass closed may have missed chunks.
-fn Record.has_files(self) -> Bool {
+fn PassRecord.has_files(self) -> Bool {
   @found is some(found) and found.began_at >= @window.pass.closes
 }
 
-fn Record.needs_files(self) -> Bool { not @has_files() and @is_owed() }
+fn PassRecord.needs_files(self) -> Bool { not @has_files() and @is_owed() }
 
 // A second read may have failed and then not been needed.
-fn Record.read_failure(self) -> Failure? {
-  have_all_returned = @jobs.all(job => job.progress.outcome is :succeeded | :cut_short)
+fn PassRecord.read_failure(self) -> Failure? {
+  have_all_returned = @handlers.all(handler => handler.progress.outcome is :succeeded | :cut_short)
   if @has_files() or have_all_returned { none } else { @reading.last_failure }
 }
 
-// An expiry after 0 attempts only stands if the next pass has opened by the new schedule.
-fn Record.move_to(edit self, take window: Window, now: Moment) {
-  claim @window == window and @jobs.size == (old @jobs).size
-  claim every at, job in old @jobs { @jobs[at] == reconsidered(job, window.has_expired(now)) }
+// An untried expiry only stands if the next pass has opened by the new schedule.
+fn PassRecord.move_to(edit self, take window: Window, now: Moment) {
+  claim @window == window and @handlers.size == (old @handlers).size
+  claim every at, handler in old @handlers {
+    @handlers[at] == reconsidered(handler, window.has_expired(now))
+  }
 
   if not window.has_expired(now) {
     if @reading.outcome is :expired { @reading = Progress {} }
-    for edit job in @jobs {
-      if job.progress.outcome is :expired and job.progress.attempts == 0 {
-        job.progress = Progress {}
+    for edit handler in @handlers {
+      if handler.progress.outcome is :expired and handler.progress.attempts == 0 {
+        handler.progress = Progress {}
       }
     }
   }
@@ -166,8 +170,8 @@ fn Record.move_to(edit self, take window: Window, now: Moment) {
   @window = window
 }
 
-fn Record.correct_dates(edit self, now: Moment) {
-  claim @is_all_dated_by(now) and @jobs == old @jobs and @window == old @window
+fn PassRecord.correct_dates(edit self, now: Moment) {
+  claim @is_all_dated_by(now) and @handlers == old @handlers and @window == old @window
 
   // A later schedule never puts a retry off again.
   claim every work, time in old @failed_by { @failed_by.get(work) == some(min(time, now)) }
@@ -184,7 +188,7 @@ fn Record.correct_dates(edit self, now: Moment) {
   if @is_reading { @read_began_by = min(@read_began_by else now, now) }
 }
 
-spec fn Record.is_all_dated_by(self, now: Moment) -> Bool {
+spec fn PassRecord.is_all_dated_by(self, now: Moment) -> Bool {
   (every _, time in @failed_by { time <= now })
     and (if @found is some(found) { found.began_at <= now })
     and if @is_reading { @read_began_by is some(time) and time <= now }
@@ -240,7 +244,7 @@ fn Books.correct_dates(edit self, now: Moment) {
   claim @is_all_dated_by(now)
   claim identical(self, Books { ..old self, passes: @passes, began_by: @began_by })
   claim every key, record in old @passes {
-    @passes.get(key) is some(same) and same.jobs == record.jobs
+    @passes.get(key) is some(same) and same.handlers == record.handlers
   }
 
   @began_by = min(@began_by else now, now)
@@ -270,7 +274,7 @@ fn Books.put_in_force(edit self, take plan: Schedule, now: Moment) {
     invariant every i in 0..at {
       @passes.get(windows[i].pass.key()) is some(record)
         and carries_on(
-          record.jobs,
+          record.handlers,
           (old @passes).get(windows[i].pass.key()),
           windows[i].pass,
           windows[i].has_expired(now),
@@ -290,9 +294,11 @@ fn Books.put_in_force(edit self, take plan: Schedule, now: Moment) {
       record.move_to(window, now)
     } else {
       added: [Text] = @names.get(key.satellite) else []
-      jobs = added.map(name => Job.new(name, @past.progress_of(window.pass, name, has_next_opened)))
+      handlers = added.map(
+        name => HandlerRecord.new(name, @past.progress_of(window.pass, name, has_next_opened))
+      )
 
-      @passes[key] = Record { window, changed: Notify.new(), jobs }
+      @passes[key] = PassRecord { window, changed: Notify.new(), handlers }
     }
   }
 
@@ -325,7 +331,8 @@ fn Books.changed(self, key: PassKey) -> Notify { @passes[key].changed }
 // Whether there's anything to do for this pass under the schedule with this number.
 fn Books.is_wanted(self, key: PassKey, number: Int) -> Bool {
   claim result
-    == (number == @number and any job in @passes[key].jobs { job.progress.outcome is :unfinished })
+    == (number == @number
+      and any handler in @passes[key].handlers { handler.progress.outcome is :unfinished })
 
   @is_in_force(number) and @passes[key].is_owed()
 }
@@ -387,42 +394,42 @@ fn Books.end_read(edit self, key: PassKey, take reading: Progress, take found: F
 }
 
 fn Books.must_wait_for_turn(self, key: PassKey, at: Size, number: Int) -> Bool {
-  @passes[key].jobs[at].is_in_turn and @is_in_force(number)
+  @passes[key].handlers[at].is_in_turn and @is_in_force(number)
 }
 
 // How far the handler at this position has got, or none if it can't have a turn.
 fn Books.begin_turn(edit self, key: PassKey, at: Size, number: Int) -> Owed? {
-  spec before = (old @passes)[key].jobs[at]
+  spec before = (old @passes)[key].handlers[at]
 
   // An owed handler has one turn at a time, and carries on from where it was left.
   claim (result is not none)
     == (number == @number and not before.is_in_turn and before.progress.outcome is :unfinished)
   claim if result is some(progress) {
-    progress == before.progress and @passes[key].jobs[at].is_in_turn
+    progress == before.progress and @passes[key].handlers[at].is_in_turn
   }
 
   claim changes_only(key, at, old @passes, @passes)
 
   if not @is_in_force(number) { return none }
-  edit job = @passes[key].jobs[at]
-  if job.is_in_turn or job.progress.outcome is not :unfinished { return none }
+  edit handler = @passes[key].handlers[at]
+  if handler.is_in_turn or handler.progress.outcome is not :unfinished { return none }
 
-  job.is_in_turn = true
-  job.progress
+  handler.is_in_turn = true
+  handler.progress
 }
 
 // Returns the result to save, if it's final.
 fn Books.end_turn(edit self, key: PassKey, at: Size, take progress: Progress) -> Unsaved? {
-  require @passes[key].jobs[at].is_in_turn
-  spec before = (old @passes)[key].jobs[at]
+  require @passes[key].handlers[at].is_in_turn
+  spec before = (old @passes)[key].handlers[at]
 
-  claim @passes[key].jobs[at].progress == progress and not @passes[key].jobs[at].is_in_turn
-  claim @passes[key].jobs[at].inherited == before.inherited
+  claim @passes[key].handlers[at].progress == progress and not @passes[key].handlers[at].is_in_turn
+  claim @passes[key].handlers[at].inherited == before.inherited
   claim changes_only(key, at, old @passes, @passes)
 
   // What's noted as issued is just what's returned.
   claim (result is none) == (progress.outcome is :unfinished)
-  claim @passes[key].jobs[at].issued
+  claim @passes[key].handlers[at].issued
     == if result is none { before.issued } else { before.issued + [progress] }
   claim if result is some(unsaved) {
     unsaved.entry.pass == (old @passes)[key].window.pass
@@ -431,8 +438,8 @@ fn Books.end_turn(edit self, key: PassKey, at: Size, take progress: Progress) ->
   }
 
   edit record = @passes[key]
-  final = record.jobs[at].end_turn(record.window.pass, progress)
-  if record.jobs.all(job => job.progress.is_settled()) { record.found = none }
+  final = record.handlers[at].end_turn(record.window.pass, progress)
+  if record.handlers.all(handler => handler.progress.is_done()) { record.found = none }
   record.changed.wake_all()
   final
 }
@@ -464,21 +471,22 @@ fn Books.report(self) -> Report {
 
   claim every entry in result.passes {
     every at, line in entry.handlers {
-      line.pass == entry.pass and says(line, @passes[entry.pass.key()].jobs[at].progress)
+      line.pass == entry.pass and says(line, @passes[entry.pass.key()].handlers[at].progress)
     }
   }
 
   // Each final result is the last that was issued to be saved, or else it's an earlier run's.
   claim every entry in result.passes {
     every at, line in entry.handlers {
-      job = @passes[entry.pass.key()].jobs[at]
-      line.outcome is :unfinished or says(line, job.issued.last() else job.inherited)
+      handler = @passes[entry.pass.key()].handlers[at]
+      line.outcome is :unfinished or says(line, handler.issued.last() else handler.inherited)
     }
   }
 
   passes = @plan.in_report_order().map(pass => {
     record = @passes[pass.key()]
-    handlers = record.jobs.map(job => HandlerResult.new(pass, job.name, job.progress))
+    handlers =
+      record.handlers.map(handler => HandlerResult.new(pass, handler.name, handler.progress))
     PassReport { pass, handlers, read_failure: record.read_failure() }
   })
 
@@ -489,38 +497,42 @@ internal spec fn names_in(names: Map<Text, List<Text>>, satellite: Text) -> [Tex
   names.get(satellite) else []
 }
 
-spec fn has_names(jobs: [Job], names: [Text]) -> Bool {
-  jobs.size == names.size and every at, job in jobs { job.name == names[at] }
+spec fn has_names(handlers: [HandlerRecord], names: [Text]) -> Bool {
+  handlers.size == names.size and every at, handler in handlers { handler.name == names[at] }
 }
 
-// Every job is still there, and `holds` is true of what it was and what it is.
-spec fn each_job(
-  before: Map<PassKey, Record>,
-  after: Map<PassKey, Record>,
-  holds: fn(Job, Job) -> Bool,
+// Every handler is still there, and `holds` is true of what it was and what it is.
+spec fn each_handler(
+  before: Map<PassKey, PassRecord>,
+  after: Map<PassKey, PassRecord>,
+  holds: fn(HandlerRecord, HandlerRecord) -> Bool,
 ) -> Bool {
   every key, record in before {
     after.get(key) is some(same)
-      and same.jobs.size == record.jobs.size
-      and every at, job in record.jobs { holds(job, same.jobs[at]) }
+      and same.handlers.size == record.handlers.size
+      and every at, handler in record.handlers { holds(handler, same.handlers[at]) }
   }
 }
 
-spec fn keeps_settled(before: Map<PassKey, Record>, after: Map<PassKey, Record>) -> Bool {
-  each_job(before, after, (was, job) => is_unsettled(was.progress) or job.progress == was.progress)
+spec fn keeps_done(before: Map<PassKey, PassRecord>, after: Map<PassKey, PassRecord>) -> Bool {
+  each_handler(
+    before,
+    after,
+    (was, handler) => may_run_again(was.progress) or handler.progress == was.progress,
+  )
 }
 
 spec fn changes_only(
   key: PassKey,
   at: Int,
-  before: Map<PassKey, Record>,
-  after: Map<PassKey, Record>,
+  before: Map<PassKey, PassRecord>,
+  after: Map<PassKey, PassRecord>,
 ) -> Bool {
   every other, record in before {
     after.get(other) is some(same)
-      and same.jobs.size == record.jobs.size
-      and every place, job in record.jobs {
-        (other == key and place == at) or same.jobs[place] == job
+      and same.handlers.size == record.handlers.size
+      and every place, handler in record.handlers {
+        (other == key and place == at) or same.handlers[place] == handler
       }
   }
 }
@@ -529,19 +541,19 @@ spec fn is_untried_expiry(progress: Progress) -> Bool {
   progress.outcome is :expired and progress.attempts == 0
 }
 
-spec fn is_unsettled(progress: Progress) -> Bool {
+spec fn may_run_again(progress: Progress) -> Bool {
   progress.outcome is :unfinished or is_untried_expiry(progress)
 }
 
 spec fn stands_or_is_owed(latest: Progress, progress: Progress) -> Bool {
-  progress == latest or (is_unsettled(latest) and progress.outcome is :unfinished)
+  progress == latest or (may_run_again(latest) and progress.outcome is :unfinished)
 }
 
-spec fn reconsidered(job: Job, has_next_opened: Bool) -> Job {
-  if is_untried_expiry(job.progress) and not has_next_opened {
-    Job { ..job, progress: Progress {} }
+spec fn reconsidered(handler: HandlerRecord, has_next_opened: Bool) -> HandlerRecord {
+  if is_untried_expiry(handler.progress) and not has_next_opened {
+    HandlerRecord { ..handler, progress: Progress {} }
   } else {
-    job
+    handler
   }
 }
 
@@ -550,14 +562,14 @@ spec fn reconsidered(job: Job, has_next_opened: Bool) -> Job {
 spec fn is_taken_up(
   plan: Schedule,
   now: Moment,
-  before: Map<PassKey, Record>,
-  after: Map<PassKey, Record>,
+  before: Map<PassKey, PassRecord>,
+  after: Map<PassKey, PassRecord>,
   past: History,
 ) -> Bool {
   (every pass in plan.passes {
     after.get(pass.key()) is some(record)
       and carries_on(
-        record.jobs,
+        record.handlers,
         before.get(pass.key()),
         pass,
         plan.has_next_opened(pass, now),
@@ -566,25 +578,26 @@ spec fn is_taken_up(
   })
     and every key, record in before {
       (any pass in plan.passes { pass.key() == key })
-        or (after.get(key) is some(same) and same.jobs == record.jobs)
+        or (after.get(key) is some(same) and same.handlers == record.handlers)
     }
 }
 
 spec fn carries_on(
-  jobs: [Job],
-  before: Record?,
+  handlers: [HandlerRecord],
+  before: PassRecord?,
   pass: Pass,
   has_next_opened: Bool,
   past: History,
 ) -> Bool {
   match before {
-    some(was) => jobs.size == was.jobs.size
-      and every at, job in was.jobs { jobs[at] == reconsidered(job, has_next_opened) }
-    none => every job in jobs {
-      job.progress == past.progress_of(pass, job.name, has_next_opened)
-        and job.inherited == job.progress
-        and job.issued.is_empty()
-        and not job.is_in_turn
+    some(was) => handlers.size == was.handlers.size and every at, handler in was.handlers {
+      handlers[at] == reconsidered(handler, has_next_opened)
+    }
+    none => every handler in handlers {
+      handler.progress == past.progress_of(pass, handler.name, has_next_opened)
+        and handler.inherited == handler.progress
+        and handler.issued.is_empty()
+        and not handler.is_in_turn
     }
   }
 }

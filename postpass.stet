@@ -70,9 +70,9 @@ pub fn run<E: Shown>(
   new_schedules: scope concurrent fn(Schedules) = give_none,
   settling: Settling = 0s,
 ) -> Report fails RepeatedHandler uses Clock, tasks, Timer {
-  // What an earlier run has settled is never run again, whatever schedules come.
+  // A handler that an earlier run says is done never runs again, whatever schedules come.
   claim before follow.call_handler(_, name, arrival, _) {
-    not history.is_settled(earlier, arrival.pass, name)
+    not history.is_done_in(earlier, arrival.pass, name)
   }
 
   // Each new final result reaches `on_result` exactly once. The Ledger issues one Unsaved for it as

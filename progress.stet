@@ -1,8 +1,11 @@
-// How far a job has got, and the rule for what it does next.
+// How far a job has got, and the rule for what it does next. A *job* is what's retried after a
+// pass: the read of its files, or one of its handlers.
 
 import ./schedule { Window }
 
-// Only an unfinished job is ever run again. One that expired after 0 attempts may be owed afresh.
+// An unfinished handler is still *owed*, and any other outcome is *final*. An *untried expiry* is
+// one after 0 attempts. It's the only final outcome that can be undone, so with any other the
+// handler is *done* with that pass.
 pub type Outcome =
   | succeeded
   | expired     // It hadn't finished in time for its satellite's next pass.
@@ -18,7 +21,7 @@ pub data Progress {
 }
 
 // Whether no schedule or restart can have it run again.
-internal fn Progress.is_settled(self) -> Bool {
+internal fn Progress.is_done(self) -> Bool {
   match @outcome {
     :succeeded | :cut_short => true
     :expired => @attempts > 0

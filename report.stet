@@ -29,6 +29,10 @@ internal fn HandlerResult.new(pass: Pass, name: Str, so_far: Progress) -> Handle
   HandlerResult { pass, name, outcome, attempts, last_failure }
 }
 
+internal fn HandlerResult.progress(self) -> Progress {
+  Progress { outcome: @outcome, attempts: @attempts, last_failure: @last_failure }
+}
+
 // Every handler's result for every pass, as the next run takes them.
 pub fn Report.results(self) -> List<HandlerResult> { @passes.flat_map(entry => entry.handlers) }
 

@@ -20,14 +20,14 @@ internal data Outlook {
 }
 
 type Attempt<T> =
-  | done(T)
+  | succeeded(T)
   | failed(Text)
   | cut_short  // It returned normally, but a cancel had reached it, or it was then stopped.
   | overran    // It returned normally, but only after the next pass had opened.
   | not_started
 
 // Returns what `work` returned, or none if it didn't succeed in this call. Work that was cut short
-// may have done all of its job, so it's only tried again if it `is_repeatable`. `work` is given the
+// may have finished, so it's only tried again if it `is_repeatable`. `work` is given the
 // time at which its window was found to be open. `on_failure` hears of each attempt that fails.
 // Once `look` says that the job isn't wanted, it's left as it is. An attempt that's under way then
 // goes on, for as long as its new window lets it. None starts until `settling` after the close.
@@ -46,15 +46,15 @@ internal fn run<T: Copy + Owned, E: Shown>(
   claim if (old progress).outcome is not :unfinished { attempt never called }
   claim if (old progress).outcome is not :unfinished { progress == old progress }
   claim before attempt() {
-    not attempt<T> returned :done(_) and not attempt<T> returned :overran
+    not attempt<T> returned :succeeded(_) and not attempt<T> returned :overran
   }
 
   claim before attempt() { is_repeatable or not attempt<T> returned :cut_short }
   claim if (old progress).outcome is :unfinished {
-    (progress.outcome is :succeeded) == attempt<T> returned :done(_)
+    (progress.outcome is :succeeded) == attempt<T> returned :succeeded(_)
   }
 
-  claim (result is not none) == attempt<T> returned :done(_)
+  claim (result is not none) == attempt<T> returned :succeeded(_)
   claim if is_repeatable and (old progress).outcome is :unfinished and result is none {
     progress.outcome is :expired | :unfinished
   }
@@ -97,7 +97,7 @@ internal fn run<T: Copy + Owned, E: Shown>(
       }
       :wait_until(moment) => if not sleep_while_wanted(moment, look) { return none }
       :attempt => match attempt(window, look, work) {
-        :done(value) => {
+        :succeeded(value) => {
           progress.attempts += 1
           progress.outcome = :succeeded
           return value
@@ -197,7 +197,7 @@ fn attempt<T: Copy + Owned, E: Shown>(
   work: concurrent fn(Moment) -> T fails E,
 ) -> Attempt<T> {
   claim mark_if_returned.calls.size <= 1
-  claim if result is :done(_) { mark_if_returned returned _ }
+  claim if result is :succeeded(_) { mark_if_returned returned _ }
   claim before isolate(_, given_grace, _) {
     any Cutoff.new(ends, _) returned cutoff {
       ends == window.ends() and given_grace == cutoff.grace
@@ -303,7 +303,7 @@ fn start<T, E: Shown>(
   if Clock.monotonic() - began > cancel_at + grace - now { return :cut_short }
 
   // No cancel may have reached it, if it never waited or the clock has just been set.
-  if window.has_expired(Clock.now()) { :overran } else { :done(value) }
+  if window.has_expired(Clock.now()) { :overran } else { :succeeded(value) }
 }
 
 fn mark_if_returned<T, E>(now: Moment, work: fn(Moment) -> T fails E) -> T fails E {

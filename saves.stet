@@ -21,9 +21,10 @@ fn save(take unsaved: Unsaved, on_result: fn(HandlerResult)) {
 // A claim can't name a parameter's calls, so it names this.
 fn call_on_result(entry: HandlerResult, on_result: fn(HandlerResult)) { on_result(entry) }
 
-// An outage can leave thousands of expiries to save. If they all began at once, they'd use up the
-// disk's time or the open files, and the results that keep a handler from running twice would be
-// lost among them. So they go in a backlog, and only this many are taken from it at a time.
+// An outage can leave thousands of untried expiries to save. If they all began at once, they'd use
+// up the disk's time or the open files, and the results that keep a handler from running twice
+// would be lost among them. So they go in a backlog, and only this many are taken from it at a
+// time.
 const max_expiries = 8
 
 fn can_be_put_off(entry: HandlerResult) -> Bool {
@@ -34,7 +35,7 @@ fn can_be_put_off(entry: HandlerResult) -> Bool {
 internal fn hand_over(take unsaved: Unsaved, at: Size, on_result: concurrent fn(HandlerResult)) {
   claim join_line.calls.size == 1
     and join_line(LineKey { pass: unsaved.entry.pass.key(), at }, unsaved) called
-  claim (save_backlog called) == is_untried(unsaved)
+  claim (save_backlog called) == is_untried_expiry(unsaved)
 
   is_expiry = can_be_put_off(unsaved.entry)
   join_line(LineKey { pass: unsaved.entry.pass.key(), at }, unsaved, on_result)
@@ -163,7 +164,7 @@ internal shared type Lines {
   claim @places.size <= 8
 
   // No result of an attempt is ever put off, and nor is an expiry that one has to follow.
-  claim every key, unsaved in @backlog { is_untried(unsaved) and not @lines.has(key) }
+  claim every key, unsaved in @backlog { is_untried_expiry(unsaved) and not @lines.has(key) }
 
 // `waiting` has the oldest first.
 type Line { waiting: List<Unsaved>, emptied: Notify }
@@ -176,7 +177,7 @@ pub Lines is Saves {
 
     claim (result is :in_line(_)) == (old @lines).has(key)
     claim (result is :put_off)
-      == (all.size == 1 and not (old @lines).has(key) and is_untried(unsaved))
+      == (all.size == 1 and not (old @lines).has(key) and is_untried_expiry(unsaved))
     claim @lines.has(key) == (result is not :put_off)
     claim all
       == if result is :go_ahead(first) { [first] + @waiting_at(key) } else { @waiting_at(key) }
@@ -204,7 +205,8 @@ pub Lines is Saves {
   fn next(edit self, key: LineKey) -> Unsaved? {
     spec waited = (old @lines)[key].waiting
 
-    claim (result is none) == (waited.is_empty() or (waited.size == 1 and is_untried(waited[0])))
+    claim (result is none)
+      == (waited.is_empty() or (waited.size == 1 and is_untried_expiry(waited[0])))
     claim match result {
       some(next) => @lines.has(key) and (old self).waiting_at(key) == [next] + @waiting_at(key)
       none => not @lines.has(key) and (old self).waiting_at(key) == @waiting_at(key)
@@ -287,7 +289,7 @@ internal fn save_what_is_left(take left: Lines, on_result: fn(HandlerResult)) {
   for _, expiry in take backlog { save(expiry, on_result) }
 }
 
-spec fn is_untried(unsaved: Unsaved) -> Bool {
+spec fn is_untried_expiry(unsaved: Unsaved) -> Bool {
   unsaved.entry.outcome is :expired and unsaved.entry.attempts == 0
 }
 

@@ -93,9 +93,9 @@ fn save_everything(log: Path, may_stall: Bool) {
   Console.print("1,680 saves took {Clock.now() - start}")
 
   saved = saved_in(log)
-  if saved.size != 1680 or Set.of(saved.map(job_of)) != Set.of(results.map(job_of)) {
+  if saved.size != 1680 or Set.of(saved.map(describe)) != Set.of(results.map(describe)) {
     fail WrongAnswer { about: "{saved.size} results were saved" }
   }
 }
 
-fn job_of(result: HandlerResult) -> Text { "{result.pass} {result}" }
+fn describe(result: HandlerResult) -> Text { "{result.pass} {result}" }
