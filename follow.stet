@@ -1,10 +1,12 @@
 // Follows a schedule: each satellite, each of its passes, and each of their handlers.
 
 import tasks
+import ./attempt
 import ./chunks { File }
 import ./handlers { Arrival, Handler, HandlerFailure, Handlers }
 import ./history { History }
 import ./ledger { Found, Ledger }
+import ./outlook { sleep_while_wanted }
 import ./progress { Failure, Progress, Settling, Spacing }
 import ./report { HandlerResult, unread_reason }
 import ./retry
@@ -162,7 +164,7 @@ fn follow_satellite(
 fn wait_if_owed(window: Window, number: Int) {
   key = window.pass.key()
   due = min(window.pass.closes, window.until)
-  _ = retry.sleep_while_wanted(due, () => Ledger.outlook(key, number))
+  _ = sleep_while_wanted(due, () => Ledger.outlook(key, number))
 }
 
 fn follow_pass(
@@ -256,7 +258,7 @@ fn follow_handler(
   }
 
   claim before call_handler(_, _, _, started_at) {
-    retry.time_if_open(window) returned some(started_at)
+    attempt.time_if_open(window) returned some(started_at)
   }
 
   // Each look is at this handler's own pass and schedule. The retry loop takes one as it starts.

@@ -3,9 +3,9 @@
 import tasks { Notify }
 import ./chunks { File }
 import ./history { History, says }
+import ./outlook { Outlook }
 import ./progress { Failure, Progress }
 import ./report { HandlerResult, PassReport, Report }
-import ./retry { Outlook }
 import ./saves { Unsaved }
 import ./schedule { Pass, PassKey, Schedule, ScheduleError, Window }
 
