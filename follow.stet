@@ -7,9 +7,10 @@ import ./handlers { Arrival, Handler, HandlerFailure, Handlers }
 import ./history { History }
 import ./ledger { Found, Ledger }
 import ./outlook { sleep_while_wanted }
-import ./progress { Failure, Progress, Settling, Spacing }
+import ./progress { Failure, Progress }
 import ./report { HandlerResult, unread_reason }
 import ./retry
+import ./retry_rule { RetryRule, Settling, Spacing }
 import ./saves { Unsaved, hand_over }
 import ./schedule { Pass, Schedule, Window }
 
@@ -191,14 +192,9 @@ fn follow_pass(
 
   claim before follow_handler(_, given_number, at) { given_number == number and at < added.size }
 
-  // Each handler and the read are retried in this window with this spacing.
-  claim before retry.run(_, given_window, given_spacing) {
-    given_window == window and given_spacing == spacing
-  }
-
-  // Only the read waits for the files to settle.
-  claim before retry.run(is_repeatable: is_read, settling: given) {
-    given == if is_read { retry.settling_in(window, settling) } else { 0s }
+  // Each handler and the read are retried in this window, with this spacing and settling time.
+  claim before retry.run(_, rule) {
+    rule.window == window and rule.spacing == spacing and rule.settling == settling
   }
 
   pass = window.pass
@@ -214,12 +210,9 @@ fn follow_pass(
     reading = so_far
     found = retry.run(
       edit reading,
-      window,
-      spacing,
+      RetryRule { job: :read, window, spacing, settling },
       () => Ledger.outlook(key, number),
-      is_repeatable: true,
       on_failure: failed => Ledger.note_failure(key, :read, failed),
-      settling: retry.settling_in(window, settling),
       failed_by: Ledger.failed_by(key, :read),
       work: now => Found { files: read_files(pass), began_at: now },
     )
@@ -232,7 +225,18 @@ fn follow_pass(
 
   tasks.each_index(added.size, at => {
     _ = changed.wait_until(() => not Ledger.must_wait_for_turn(key, at, number))
-    follow_handler(window, number, at, added[at], past, arrival, reading, spacing, on_result)
+    follow_handler(
+      window,
+      number,
+      at,
+      added[at],
+      past,
+      arrival,
+      reading,
+      spacing,
+      settling,
+      on_result,
+    )
   })
 }
 
@@ -247,6 +251,7 @@ fn follow_handler(
   arrival: Arrival?,
   reading: Progress,
   spacing: Spacing,
+  settling: Settling,
   on_result: concurrent fn(HandlerResult),
 ) {
   claim before call_handler(_, name, given, started_at) {
@@ -270,7 +275,7 @@ fn follow_handler(
   // returns.
   claim retry.run.calls.size <= 1
   claim (retry.run called) == (arrival is not none and Ledger.begin_turn returned some(_))
-  claim before retry.run(_, _, _, _, is_repeatable) { not is_repeatable }
+  claim before retry.run(_, rule) { rule.job == :handler(at) }
 
   // A turn that begins is ended once, and a success is never made up.
   claim Ledger.begin_turn.calls.size == if past.is_done(window.pass, handler.name) { 0 } else { 1 }
@@ -315,8 +320,7 @@ fn follow_handler(
   if arrival is some(arrived) {
     _ = retry.run(
       edit progress,
-      window,
-      spacing,
+      RetryRule { job: :handler(at), window, spacing, settling },
       () => Ledger.outlook(key, number),
       on_failure: so_far => {
         Ledger.note_failure(key, :handler(at), so_far)

@@ -4,7 +4,7 @@ import tasks { Notify }
 import ./chunks { File }
 import ./history { History, says }
 import ./outlook { Outlook }
-import ./progress { Failure, Progress }
+import ./progress { Failure, Job, Progress }
 import ./report { HandlerResult, PassReport, Report }
 import ./saves { Unsaved }
 import ./schedule { Pass, PassKey, Schedule, ScheduleError, Window }
@@ -89,11 +89,8 @@ type PassRecord {
   is_reading: Bool = false,
   read_began_by: Moment? = none,
   found: Found? = none,
-  failed_by: Map<Work, Moment> = Map(),
+  failed_by: Map<Job, Moment> = Map(),
 }
-
-// What can fail and be retried: the read, or the handler at this position.
-internal type Work = read | handler(Size)
 
 // What a read found, and when it began.
 internal data Found { files: List<File>, began_at: Moment }
@@ -174,7 +171,7 @@ fn PassRecord.correct_dates(edit self, now: Moment) {
   claim @is_all_dated_by(now) and @handlers == old @handlers and @window == old @window
 
   // A later schedule never puts a retry off again.
-  claim every work, time in old @failed_by { @failed_by.get(work) == some(min(time, now)) }
+  claim every job, time in old @failed_by { @failed_by.get(job) == some(min(time, now)) }
 
   // Files are given up just if their read is dated in the future, since it may have come before the
   // pass.
@@ -444,17 +441,17 @@ fn Books.end_turn(edit self, key: PassKey, at: Size, take progress: Progress) ->
   final
 }
 
-fn Books.note_failure(edit self, key: PassKey, work: Work, so_far: Progress) {
-  if so_far.last_failure is some(failure) { @passes[key].failed_by[work] = failure.at }
+fn Books.note_failure(edit self, key: PassKey, job: Job, so_far: Progress) {
+  if so_far.last_failure is some(failure) { @passes[key].failed_by[job] = failure.at }
 }
 
 // A time by which the last failure had happened, whether in this run or an earlier one.
-fn Books.failed_by(self, key: PassKey, work: Work) -> Moment? {
+fn Books.failed_by(self, key: PassKey, job: Job) -> Moment? {
   claim every now: Moment {
     if @is_all_dated_by(now) { result is some(time) and time <= now }
   }
 
-  @passes[key].failed_by.get(work) else @began_by
+  @passes[key].failed_by.get(job) else @began_by
 }
 
 fn Books.report(self) -> Report {

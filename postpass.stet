@@ -11,6 +11,7 @@ import ./history { History }
 import ./ledger { Books, Ledger }
 import ./progress
 import ./report
+import ./retry_rule
 import ./saves { Lines, Saves }
 import ./schedule
 
@@ -25,8 +26,8 @@ pub type ScheduleError = schedule.ScheduleError
 pub type Arrival = handlers.Arrival
 pub type Handlers = handlers.Handlers
 pub type RepeatedHandler = handlers.RepeatedHandler
-pub type Spacing = progress.Spacing
-pub type Settling = progress.Settling
+pub type Spacing = retry_rule.Spacing
+pub type Settling = retry_rule.Settling
 
 pub type Report = report.Report
 pub type PassReport = report.PassReport

@@ -1,6 +1,6 @@
 import clock { FakeClock }
 import sim
-import ./schedule { Pass }
+import ./schedule { Pass, Window }
 
 // Notes the time of each call.
 pub port Calls {
@@ -19,31 +19,31 @@ pub type Trouble = jammed
 
 pub fn elapsed() -> Duration { Clock.now() - Moment.epoch() }
 
-fn outlook_of(window: Window, may_move: Bool) -> Outlook {
-  Outlook { is_wanted: true, window, may_move, changed: tasks.Notify.new() }
-}
-
-// The window is from 10m to 20m, and the spacing is 3m. It makes no difference whether another
-// schedule may come.
-pub fn progress_of<E: Shown>(work: concurrent fn() fails E) -> Progress {
+// The spacing is 3m. It makes no difference whether another schedule may come.
+fn progress_in<E: Shown>(window: Window, work: concurrent fn() fails E) -> Progress {
   sim.set_max_delay(0ms)
-  zero = Moment.epoch()
-  pass = Pass { satellite: "heron", id: 1, opens: zero, closes: zero + 10m }
-  var progress = Progress {}
-  window = Window { pass, next_opens: zero + 20m, until: zero + 1h }
-  outlook = outlook_of(window, may_move: each(false, true))
-  _ = run(
-    edit progress,
+  rule = RetryRule { job: :handler(0), window, spacing: 3m, settling: 0s }
+  outlook = Outlook {
+    is_wanted: true,
     window,
-    3m,
-    () => outlook,
-    _ => {
-      Calls.note()
-      work()
-    },
-  )
+    may_move: each(false, true),
+    changed: tasks.Notify.new(),
+  }
+
+  var progress = Progress {}
+  _ = run(edit progress, rule, () => outlook, _ => {}, none, _ => {
+    Calls.note()
+    work()
+  })
 
   progress
+}
+
+// The window is from 10m to 20m.
+pub fn progress_of<E: Shown>(work: concurrent fn() fails E) -> Progress {
+  zero = Moment.epoch()
+  pass = Pass { satellite: "heron", id: 1, opens: zero, closes: zero + 10m }
+  progress_in(Window { pass, next_opens: zero + 20m, until: zero + 1h }, work)
 }
 
 test "a job runs once, when its pass closes" {
@@ -101,9 +101,6 @@ test "a job that's cut short by the end of the schedule hasn't expired" {
   zero = Moment.epoch()
   pass = Pass { satellite: "heron", id: 1, opens: zero - 1m, closes: zero }
   window = Window { pass, next_opens: each(none, some(zero + 11m)), until: zero + 10m }
-  sim.set_max_delay(0ms)
-  var progress = Progress {}
-  outlook = outlook_of(window, may_move: each(false, true))
-  _ = run(edit progress, window, 3m, () => outlook, _ => { _ = tasks.sleep(1h) })
+  progress = progress_in(window, () => { _ = tasks.sleep(1h) })
   expect progress.outcome is :cut_short and elapsed() == 10m - 200ms
 }

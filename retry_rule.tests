@@ -1,3 +1,4 @@
+import ./progress { Failure }
 import ./schedule { Pass }
 
 fn minute(count: Int) -> Moment { Moment.epoch() + count * 1m }
@@ -7,7 +8,8 @@ fn step_at(now: Int, failed_at: Int?, next_opens: Int?) -> Step {
   pass = Pass { satellite: "heron", id: 1, opens: minute(0), closes: minute(10) }
   window = Window { pass, next_opens: next_opens.map(minute), until: minute(200) }
   progress = Progress { last_failure: failed_at.map(at => Failure { at: minute(at), reason: "" }) }
-  progress.next_step(window, 5m, minute(now))
+  rule = RetryRule { job: :handler(0), window, spacing: 5m, settling: 0s }
+  rule.next_step(progress, minute(now), failed_by: none)
 }
 
 test step_at {
