@@ -8,7 +8,7 @@
 // - `run_and_note_return` records that it returned, in case it's stopped just afterward.
 
 import tasks
-import ./outlook { Outlook, is_wanted, latest_window }
+import ./outlook { Outlook, latest_window, look_if_wanted }
 import ./schedule { Window }
 
 // While a job runs, this is how soon we notice that the clock was set to outside its window.
@@ -119,9 +119,9 @@ fn run_if_still_open<T, E: Shown>(
     last time_if_open(window) returned some(now) and now == started_at
   }
 
-  claim before run_and_note_return() { last is_wanted returned true }
+  claim before run_and_note_return() { last look_if_wanted returned some(_) }
 
-  if tasks.is_canceled() or not is_wanted(look) { return :not_started }
+  if tasks.is_canceled() or look_if_wanted(look) is none { return :not_started }
   started_at = time_if_open(window) else return :not_started
   Tracker.begin()
   run_and_check_timing(started_at, look, work)

@@ -3,6 +3,7 @@
 import tasks
 import ./attempt
 import ./chunks { File }
+import ./dates { JobKey }
 import ./handlers { Arrival, Handler, HandlerFailure, Handlers }
 import ./history { History }
 import ./ledger { Found, Ledger }
@@ -163,9 +164,9 @@ fn follow_satellite(
 
 // Waits no longer than `follow_pass` would before it did anything.
 fn wait_if_owed(window: Window, number: Int) {
-  key = window.pass.key()
+  read = JobKey { pass: window.pass.key(), job: :read }
   due = min(window.pass.closes, window.until)
-  _ = sleep_while_wanted(due, () => Ledger.outlook(key, number))
+  _ = sleep_while_wanted(due, () => Ledger.outlook(read, number))
 }
 
 fn follow_pass(
@@ -208,13 +209,16 @@ fn follow_pass(
   _ = changed.wait_until(() => not Ledger.must_wait_to_read(key, number))
   if Ledger.begin_read(key, number) is some(so_far) {
     reading = so_far
+    read = JobKey { pass: key, job: :read }
     found = retry.run(
       edit reading,
       RetryRule { job: :read, window, spacing, settling },
-      () => Ledger.outlook(key, number),
-      on_failure: failed => Ledger.note_failure(key, :read, failed),
-      failed_by: Ledger.failed_by(key, :read),
-      work: now => Found { files: read_files(pass), began_at: now },
+      () => Ledger.outlook(read, number),
+      on_failure: failed => note_failure(read, failed),
+      work: now => {
+        Ledger.note_date(read, now)
+        Found { files: read_files(pass), began_at: now }
+      },
     )
 
     Ledger.end_read(key, reading, found)
@@ -268,7 +272,7 @@ fn follow_handler(
 
   // Each look is at this handler's own pass and schedule. The retry loop takes one as it starts.
   claim before Ledger.outlook(asked_key, asked_number) {
-    asked_key == window.pass.key() and asked_number == number
+    asked_key.pass == window.pass.key() and asked_key.job == :handler(at) and asked_number == number
   }
 
   // With a turn and the files, it goes through the retry loop once, and isn't repeated if it
@@ -318,16 +322,16 @@ fn follow_handler(
 
   // Failures are handed over as they come, since a crash leaves no chance to save them afterward.
   if arrival is some(arrived) {
+    job = JobKey { pass: key, job: :handler(at) }
     _ = retry.run(
       edit progress,
       RetryRule { job: :handler(at), window, spacing, settling },
-      () => Ledger.outlook(key, number),
+      () => Ledger.outlook(job, number),
       on_failure: so_far => {
-        Ledger.note_failure(key, :handler(at), so_far)
+        note_failure(job, so_far)
         failure = Unsaved.new(HandlerResult.new(Ledger.latest(key), handler.name, so_far))
         hand_over(failure, at, on_result)
       },
-      failed_by: Ledger.failed_by(key, :handler(at)),
       work: now => call_handler(handler.handle, handler.name, arrived, now),
     )
   } else if reading.outcome is :expired {
@@ -338,6 +342,10 @@ fn follow_handler(
   }
 
   if take Ledger.end_turn(key, at, progress) is some(final) { hand_over(final, at, on_result) }
+}
+
+fn note_failure(job: JobKey, so_far: Progress) {
+  if so_far.last_failure is some(failure) { Ledger.note_date(job, failure.at) }
 }
 
 // Claims can't look at a function, so they go by the name and the time that are passed here.

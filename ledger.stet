@@ -2,9 +2,10 @@
 
 import tasks { Notify }
 import ./chunks { File }
+import ./dates { Dates, JobKey }
 import ./history { History, says }
 import ./outlook { Outlook }
-import ./progress { Failure, Job, Progress }
+import ./progress { Failure, Progress }
 import ./report { HandlerResult, PassReport, Report }
 import ./saves { Unsaved }
 import ./schedule { Pass, PassKey, Schedule, ScheduleError, Window }
@@ -28,21 +29,19 @@ internal shared port Ledger = Books {
   must_wait_for_turn,
   begin_turn,
   end_turn,
-  note_failure,
-  failed_by,
+  note_date,
   report,
 }
 
 // A run's schedules are numbered from 0, and `plan` is the one in force, with the passes that it
 // keeps. `names` has each satellite's handlers, in the order that they were added. `passes` has the
-// dropped ones too, since they may come back. `began_by` is the earliest that the clock has read as
-// a schedule was taken, so whatever earlier runs did had happened by then.
+// dropped ones too, since they may come back.
 internal type Books {
   past: Frozen<History>,
   plan: Schedule = Schedule.empty(),
   number: Int = 0,
   is_last: Bool = false,
-  began_by: Moment? = none,
+  dates: Dates = Dates.new(Moment.epoch()),
   plan_changed: Notify,
   names: Map<Text, List<Text>> = Map(),
   passes: Map<PassKey, PassRecord> = Map(),
@@ -78,18 +77,13 @@ internal type Books {
 
 // There's a record for each of the satellite's handlers, which is found by its position. A turn or
 // a read can outlast the schedule that it began under, and the next one's then has to wait for it.
-// `failed_by` has a time by which each last failure of this run had happened. That's its date,
-// unless a schedule was then taken at an earlier time. `read_began_by` is such a time for a read
-// that's under way, once a schedule has come during it.
 type PassRecord {
   window: Window,
   changed: Notify,
   handlers: List<HandlerRecord>,
   reading: Progress = Progress {},
   is_reading: Bool = false,
-  read_began_by: Moment? = none,
   found: Found? = none,
-  failed_by: Map<Job, Moment> = Map(),
 }
 
 // What a read found, and when it began.
@@ -167,28 +161,15 @@ fn PassRecord.move_to(edit self, take window: Window, now: Moment) {
   @window = window
 }
 
-fn PassRecord.correct_dates(edit self, now: Moment) {
-  claim @is_all_dated_by(now) and @handlers == old @handlers and @window == old @window
-
-  // A later schedule never puts a retry off again.
-  claim every job, time in old @failed_by { @failed_by.get(job) == some(min(time, now)) }
-
-  // Files are given up just if their read is dated in the future, since it may have come before the
-  // pass.
+// A read that's dated in the future may have come before the pass.
+fn PassRecord.drop_misdated_files(edit self, now: Moment) {
+  claim @handlers == old @handlers and @window == old @window
   claim identical(
     @found,
     if (old @found) is some(found) and found.began_at <= now { old @found } else { none },
   )
 
-  for _, edit time in @failed_by { time = min(time, now) }
   if @found is some(found) and found.began_at > now { @found = none }
-  if @is_reading { @read_began_by = min(@read_began_by else now, now) }
-}
-
-spec fn PassRecord.is_all_dated_by(self, now: Moment) -> Bool {
-  (every _, time in @failed_by { time <= now })
-    and (if @found is some(found) { found.began_at <= now })
-    and if @is_reading { @read_began_by is some(time) and time <= now }
 }
 
 internal fn Books.new(take past: Frozen<History>) -> Books {
@@ -200,11 +181,11 @@ fn Books.begin(edit self, take names: Map<Text, List<Text>>, take plan: Schedule
   require @passes.is_empty()
   claim identical(@names, names) and identical(@plan, plan) and @number == old @number
   claim is_taken_up(plan, now, old @passes, @passes, @past)
-  claim @began_by == some(now)
+  claim @dates.earlier_runs == now and @dates.are_all_by(now)
 
   @names = names
   @put_in_force(plan, now)
-  @began_by = now
+  @dates = Dates.new(now)
 }
 
 // Takes a new schedule.
@@ -239,19 +220,19 @@ fn Books.replace(edit self, next: Schedule, now: Moment) fails ScheduleError {
 // has been dropped is no different, since it may come back.
 fn Books.correct_dates(edit self, now: Moment) {
   claim @is_all_dated_by(now)
-  claim identical(self, Books { ..old self, passes: @passes, began_by: @began_by })
+  claim identical(self, Books { ..old self, passes: @passes, dates: @dates })
   claim every key, record in old @passes {
     @passes.get(key) is some(same) and same.handlers == record.handlers
   }
 
-  @began_by = min(@began_by else now, now)
-  for _, edit record in @passes { record.correct_dates(now) }
+  @dates.correct(now)
+  for _, edit record in @passes { record.drop_misdated_files(now) }
 }
 
 spec fn Books.is_all_dated_by(self, now: Moment) -> Bool {
-  @began_by is some(time)
-    and time <= now
-    and every _, record in @passes { record.is_all_dated_by(now) }
+  @dates.are_all_by(now) and every _, record in @passes {
+    if record.found is some(found) { found.began_at <= now }
+  }
 }
 
 fn Books.put_in_force(edit self, take plan: Schedule, now: Moment) {
@@ -335,12 +316,18 @@ fn Books.is_wanted(self, key: PassKey, number: Int) -> Bool {
 }
 
 // For a job that began under the schedule with this number.
-fn Books.outlook(self, key: PassKey, number: Int) -> Outlook {
+fn Books.outlook(self, job: JobKey, number: Int) -> Outlook {
   claim if result.is_wanted { number == @number }
+  claim result.happened_by == @dates.happened_by(job)
 
-  record = @passes[key]
-  is_wanted = @is_wanted(key, number)
-  Outlook { is_wanted, window: record.window, may_move: not @is_last, changed: record.changed }
+  record = @passes[job.pass]
+  Outlook {
+    is_wanted: @is_in_force(number) and record.is_owed(),
+    window: record.window,
+    may_move: not @is_last,
+    happened_by: @dates.happened_by(job),
+    changed: record.changed,
+  }
 }
 
 // The pass with its latest times.
@@ -368,25 +355,22 @@ fn Books.begin_read(edit self, key: PassKey, number: Int) -> Progress? {
 
 fn Books.end_read(edit self, key: PassKey, take reading: Progress, take found: Found?) {
   spec before = (old @passes)[key]
+  spec happened_by = (old @dates).happened_by(JobKey { pass: key, job: :read })
 
   // What a read found is kept, unless a schedule came during it and showed that it was misdated.
   claim identical(
     @passes[key].found,
-    if found is some(read) and read.began_at <= (before.read_began_by else read.began_at) {
-      found
-    } else {
-      before.found
-    },
+    if found is some(read) and read.began_at <= happened_by { found } else { before.found },
   )
 
   edit record = @passes[key]
   record.reading = if found is none { reading } else { Progress {} }
-  if take found is some(read) and read.began_at <= (record.read_began_by else read.began_at) {
+  if take found is some(read)
+      and read.began_at <= @dates.happened_by(JobKey { pass: key, job: :read }) {
     record.found = read
   }
 
   record.is_reading = false
-  record.read_began_by = none
   record.changed.wake_all()
 }
 
@@ -441,18 +425,7 @@ fn Books.end_turn(edit self, key: PassKey, at: Size, take progress: Progress) ->
   final
 }
 
-fn Books.note_failure(edit self, key: PassKey, job: Job, so_far: Progress) {
-  if so_far.last_failure is some(failure) { @passes[key].failed_by[job] = failure.at }
-}
-
-// A time by which the last failure had happened, whether in this run or an earlier one.
-fn Books.failed_by(self, key: PassKey, job: Job) -> Moment? {
-  claim every now: Moment {
-    if @is_all_dated_by(now) { result is some(time) and time <= now }
-  }
-
-  @passes[key].failed_by.get(job) else @began_by
-}
+fn Books.note_date(edit self, job: JobKey, date: Moment) { @dates.note(job, date) }
 
 fn Books.report(self) -> Report {
   // The report has each pass once, in order.

@@ -2,20 +2,18 @@
 
 import tasks
 import ./attempt { notice, run_until_cutoff }
-import ./outlook { Outlook, is_wanted, latest_window, sleep_while_wanted }
+import ./outlook { Outlook, latest_window, look_if_wanted, sleep_while_wanted }
 import ./progress { Failure, Progress }
 import ./retry_rule { RetryRule }
 
 // Returns what `work` returned, or none if it didn't succeed in this call. `on_failure` hears of
 // each attempt that fails. Once `look` says that the job isn't wanted, it's left as it is. An
 // attempt that's under way then goes on, for as long as its new window lets it.
-// `failed_by` is about the failure that `progress` comes with, and not those of this call.
 internal fn run<T: Copy + Owned, E: Shown>(
   edit progress: Progress,
   rule: RetryRule,
   look: concurrent fn() -> Outlook,
   on_failure: fn(Progress),
-  failed_by: Moment?,
   work: concurrent fn(Moment) -> T fails E,
 ) -> T? {
   claim if (old progress).outcome is not :unfinished { run_until_cutoff never called }
@@ -58,16 +56,14 @@ internal fn run<T: Copy + Owned, E: Shown>(
   // It only leaves a job owed if the rule says so, it isn't wanted, or where a cancel can show.
   claim if progress.outcome is :unfinished {
     last RetryRule.next_step returned :stop(:unfinished)
-      or is_wanted returned false
+      or look_if_wanted returned none
       or last sleep_while_wanted returned false
       or last run_until_cutoff<T> returned :not_started
   }
 
-  earlier_attempts = progress.attempts
   loop {
-    if not is_wanted(look) { return none }
-    latest = if progress.attempts == earlier_attempts { failed_by } else { none }
-    match rule.next_step(progress, Clock.now(), latest) {
+    Outlook { happened_by, .. } = look_if_wanted(look) else return none
+    match rule.next_step(progress, Clock.now(), happened_by) {
       :stop(outcome) => {
         progress.outcome = outcome
         return none

@@ -27,14 +27,21 @@ fn progress_in<E: Shown>(window: Window, work: concurrent fn() fails E) -> Progr
     is_wanted: true,
     window,
     may_move: each(false, true),
+    happened_by: window.until,  // No schedule comes to correct a date.
     changed: tasks.Notify.new(),
   }
 
   var progress = Progress {}
-  _ = run(edit progress, rule, () => outlook, _ => {}, none, _ => {
-    Calls.note()
-    work()
-  })
+  _ = run(
+    edit progress,
+    rule,
+    () => outlook,
+    _ => {},
+    _ => {
+      Calls.note()
+      work()
+    },
+  )
 
   progress
 }

@@ -11,12 +11,12 @@ internal data RetryRule { job: Job, window: Window, spacing: Spacing, settling: 
 
 internal type Step = attempt | wait_until(Moment) | stop(Outcome)
 
-// If the last failure is known to have happened by `failed_by`, a later date came from a wrong
-// clock, and doesn't count.
-internal fn RetryRule.next_step(self, so_far: Progress, now: Moment, failed_by: Moment?) -> Step {
+// The spacing counts from the last failure. That had happened by `happened_by`, so if its date is
+// any later, it came from a fast clock and doesn't count.
+internal fn RetryRule.next_step(self, so_far: Progress, now: Moment, happened_by: Moment) -> Step {
   spec is_owed = so_far.outcome is :unfinished
   spec is_spaced = if so_far.last_failure is some(failure) {
-    now >= failure.at + @spacing or (failed_by is some(latest) and now >= latest + @spacing)
+    now >= failure.at + @spacing or now >= happened_by + @spacing
   } else {
     true
   }
@@ -35,9 +35,7 @@ internal fn RetryRule.next_step(self, so_far: Progress, now: Moment, failed_by: 
   claim if result is :wait_until(then) { now < then <= @window.ends() }
 
   // However a failure is dated, it holds back a retry for no longer than the spacing.
-  claim if result is :wait_until(then) and failed_by is some(latest) {
-    then <= latest + @spacing or then <= settled_at
-  }
+  claim if result is :wait_until(then) { then <= happened_by + @spacing or then <= settled_at }
 
   if so_far.outcome is not :unfinished { return :stop(so_far.outcome) }
   if @window.has_expired(now) { return :stop(:expired) }
@@ -46,7 +44,7 @@ internal fn RetryRule.next_step(self, so_far: Progress, now: Moment, failed_by: 
   var due = @window.pass.closes
   if @job is :read { due += settling_in(@window, @settling) }
   if so_far.last_failure is some(failure) {
-    due = max(due, min(failure.at, failed_by else failure.at) + @spacing)
+    due = max(due, min(failure.at, happened_by) + @spacing)
   }
 
   if now >= due { :attempt } else { :wait_until(min(due, @window.ends())) }

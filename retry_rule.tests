@@ -9,7 +9,7 @@ fn step_at(now: Int, failed_at: Int?, next_opens: Int?) -> Step {
   window = Window { pass, next_opens: next_opens.map(minute), until: minute(200) }
   progress = Progress { last_failure: failed_at.map(at => Failure { at: minute(at), reason: "" }) }
   rule = RetryRule { job: :handler(0), window, spacing: 5m, settling: 0s }
-  rule.next_step(progress, minute(now), failed_by: none)
+  rule.next_step(progress, minute(now), happened_by: minute(failed_at else now))
 }
 
 test step_at {
