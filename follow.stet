@@ -6,9 +6,10 @@ import ./chunks { File }
 import ./dates { JobKey }
 import ./handlers { Arrival, Handler, HandlerFailure, Handlers }
 import ./history { History }
-import ./ledger { Found, Ledger }
+import ./ledger { Ledger }
 import ./outlook { sleep_while_wanted }
 import ./progress { Failure, Progress }
+import ./read_record { Found }
 import ./report { HandlerResult, unread_reason }
 import ./retry
 import ./retry_rule { RetryRule, Settling, Spacing }
@@ -201,15 +202,14 @@ fn follow_pass(
   pass = window.pass
   key = pass.key()
   if not Ledger.is_wanted(key, number) { return }
-  changed = Ledger.changed(key)
 
   // The files are only read again if the pass now closes later or the clock was fast, so that
   // otherwise every handler and every retry sees the same chunks.
   var reading = Progress {}
-  _ = changed.wait_until(() => not Ledger.must_wait_to_read(key, number))
+  read = JobKey { pass: key, job: :read }
+  wait_if_held_up(read, number)
   if Ledger.begin_read(key, number) is some(so_far) {
     reading = so_far
-    read = JobKey { pass: key, job: :read }
     found = retry.run(
       edit reading,
       RetryRule { job: :read, window, spacing, settling },
@@ -228,7 +228,7 @@ fn follow_pass(
   if take Ledger.files(key) is some(files) { arrival = Arrival { pass, files } }
 
   tasks.each_index(added.size, at => {
-    _ = changed.wait_until(() => not Ledger.must_wait_for_turn(key, at, number))
+    wait_if_held_up(JobKey { pass: key, job: :handler(at) }, number)
     follow_handler(
       window,
       number,
@@ -342,6 +342,11 @@ fn follow_handler(
   }
 
   if take Ledger.end_turn(key, at, progress) is some(final) { hand_over(final, at, on_result) }
+}
+
+fn wait_if_held_up(job: JobKey, number: Int) {
+  changed = Ledger.held_up(job, number) else return
+  _ = changed.wait_until(() => Ledger.held_up(job, number) is none)
 }
 
 fn note_failure(job: JobKey, so_far: Progress) {

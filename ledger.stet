@@ -3,10 +3,13 @@
 import tasks { Notify }
 import ./chunks { File }
 import ./dates { Dates, JobKey }
+import ./handler_record { HandlerRecord, Owed, may_run_again, reconsidered }
 import ./history { History, says }
 import ./outlook { Outlook }
-import ./progress { Failure, Progress }
-import ./report { HandlerResult, PassReport, Report }
+import ./pass_record { PassRecord }
+import ./progress { Progress }
+import ./read_record { Found }
+import ./report { Report }
 import ./saves { Unsaved }
 import ./schedule { Pass, PassKey, Schedule, ScheduleError, Window }
 
@@ -18,15 +21,13 @@ internal shared port Ledger = Books {
   plan_if_in_force,
   has_reached,
   replaced,
-  changed,
   is_wanted,
   outlook,
   latest,
   files,
-  must_wait_to_read,
+  held_up,
   begin_read,
   end_read,
-  must_wait_for_turn,
   begin_turn,
   end_turn,
   note_date,
@@ -75,103 +76,6 @@ internal type Books {
     @number == old @number and identical(@plan, old @plan)
   }
 
-// There's a record for each of the satellite's handlers, which is found by its position. A turn or
-// a read can outlast the schedule that it began under, and the next one's then has to wait for it.
-type PassRecord {
-  window: Window,
-  changed: Notify,
-  handlers: List<HandlerRecord>,
-  reading: Progress = Progress {},
-  is_reading: Bool = false,
-  found: Found? = none,
-}
-
-// What a read found, and when it began.
-internal data Found { files: List<File>, began_at: Moment }
-
-// `inherited` is what the run took from earlier ones. `issued` has each final result for which it
-// has made an Unsaved, oldest first.
-type HandlerRecord {
-  name: Text,
-  progress: Progress,
-  is_in_turn: Bool = false,
-  inherited: ProofOnly<Progress>,
-  issued: ProofOnly<List<Progress>> = proof_only([]),
-}
-  claim if @is_in_turn { @progress.outcome is :unfinished }
-
-  // The latest result is the one that stands, unless it was an expiry that has been undone.
-  claim stands_or_is_owed(@issued.last() else @inherited, @progress)
-
-  // Nothing is issued once the handler is done, so none is issued twice.
-  claim @issued.is_empty() or may_run_again(@inherited)
-  claim every at in 0..@issued.size - 1 { is_untried_expiry(@issued[at]) }
-  claim every final in @issued { final.outcome is not :unfinished }
-
-fn HandlerRecord.new(name: Str, progress: Progress) -> HandlerRecord {
-  HandlerRecord { name, progress, inherited: proof_only(progress) }
-}
-
-fn HandlerRecord.end_turn(edit self, pass: Pass, take progress: Progress) -> Unsaved? {
-  proved require @is_in_turn
-
-  @is_in_turn = false
-  @progress = progress
-  if @progress.outcome is :unfinished { return none }
-
-  @issued = proof_only(@issued + [@progress])
-  Unsaved.new(HandlerResult.new(pass, @name, @progress))
-}
-
-internal type Owed = Progress where it.outcome is :unfinished
-
-fn PassRecord.is_owed(self) -> Bool {
-  @handlers.any(handler => handler.progress.outcome is :unfinished)
-}
-
-// A read that began before the pass closed may have missed chunks.
-fn PassRecord.has_files(self) -> Bool {
-  @found is some(found) and found.began_at >= @window.pass.closes
-}
-
-fn PassRecord.needs_files(self) -> Bool { not @has_files() and @is_owed() }
-
-// A second read may have failed and then not been needed.
-fn PassRecord.read_failure(self) -> Failure? {
-  have_all_returned = @handlers.all(handler => handler.progress.outcome is :succeeded | :cut_short)
-  if @has_files() or have_all_returned { none } else { @reading.last_failure }
-}
-
-// An untried expiry only stands if the next pass has opened by the new schedule.
-fn PassRecord.move_to(edit self, take window: Window, now: Moment) {
-  claim @window == window and @handlers.size == (old @handlers).size
-  claim every at, handler in old @handlers {
-    @handlers[at] == reconsidered(handler, window.has_expired(now))
-  }
-
-  if not window.has_expired(now) {
-    if @reading.outcome is :expired { @reading = Progress {} }
-    for edit handler in @handlers {
-      if handler.progress.outcome is :expired and handler.progress.attempts == 0 {
-        handler.progress = Progress {}
-      }
-    }
-  }
-
-  @window = window
-}
-
-// A read that's dated in the future may have come before the pass.
-fn PassRecord.drop_misdated_files(edit self, now: Moment) {
-  claim @handlers == old @handlers and @window == old @window
-  claim identical(
-    @found,
-    if (old @found) is some(found) and found.began_at <= now { old @found } else { none },
-  )
-
-  if @found is some(found) and found.began_at > now { @found = none }
-}
-
 internal fn Books.new(take past: Frozen<History>) -> Books {
   Books { past, plan_changed: Notify.new() }
 }
@@ -204,11 +108,7 @@ fn Books.replace(edit self, next: Schedule, now: Moment) fails ScheduleError {
   plan = @plan.replaced_by(next, now)
 
   // Every window ends here, and those of the passes that stay are then set again.
-  for pass in @plan.passes {
-    edit record = @passes[pass.key()]
-    record.window = Window { pass, next_opens: none, until: now }
-    record.changed.wake_all()
-  }
+  for pass in @plan.passes { @passes[pass.key()].end_window(pass, now) }
 
   @put_in_force(plan, now)
   @correct_dates(now)
@@ -231,7 +131,7 @@ fn Books.correct_dates(edit self, now: Moment) {
 
 spec fn Books.is_all_dated_by(self, now: Moment) -> Bool {
   @dates.are_all_by(now) and every _, record in @passes {
-    if record.found is some(found) { found.began_at <= now }
+    if record.reading.found is some(found) { found.began_at <= now }
   }
 }
 
@@ -267,16 +167,11 @@ fn Books.put_in_force(edit self, take plan: Schedule, now: Moment) {
 
     prove every i in 0..at { windows[i].pass.key() != window.pass.key() }
     key = window.pass.key()
-    has_next_opened = window.has_expired(now)
     if edit @passes.get(key) is some(record) {
       record.move_to(window, now)
     } else {
       added: [Text] = @names.get(key.satellite) else []
-      handlers = added.map(
-        name => HandlerRecord.new(name, @past.progress_of(window.pass, name, has_next_opened))
-      )
-
-      @passes[key] = PassRecord { window, changed: Notify.new(), handlers }
+      @passes[key] = PassRecord.new(window, added, @past, now)
     }
   }
 
@@ -303,8 +198,6 @@ fn Books.has_reached(self, number: Int) -> Bool? {
 }
 
 fn Books.replaced(self) -> Notify { @plan_changed }
-
-fn Books.changed(self, key: PassKey) -> Notify { @passes[key].changed }
 
 // Whether there's anything to do for this pass under the schedule with this number.
 fn Books.is_wanted(self, key: PassKey, number: Int) -> Bool {
@@ -333,24 +226,18 @@ fn Books.outlook(self, job: JobKey, number: Int) -> Outlook {
 // The pass with its latest times.
 fn Books.latest(self, key: PassKey) -> Pass { @passes[key].window.pass }
 
-fn Books.files(self, key: PassKey) -> List<File>? {
-  record = @passes[key]
-  if record.has_files() { record.found?.files } else { none }
-}
+fn Books.files(self, key: PassKey) -> List<File>? { @passes[key].files() }
 
-fn Books.must_wait_to_read(self, key: PassKey, number: Int) -> Bool {
-  record = @passes[key]
-  record.is_reading and @is_in_force(number) and record.needs_files()
+// What to wait on, if the job can't begin under this schedule until it has ended under an earlier
+// one.
+fn Books.held_up(self, job: JobKey, number: Int) -> Notify? {
+  record = @passes[job.pass]
+  if @is_in_force(number) and record.is_busy_with(job.job) { record.changed } else { none }
 }
 
 // How far reading the files has got, or none if there's no call for it.
 fn Books.begin_read(edit self, key: PassKey, number: Int) -> Progress? {
-  if not @is_in_force(number) { return none }
-  edit record = @passes[key]
-  if record.is_reading or not record.needs_files() { return none }
-
-  record.is_reading = true
-  Progress { ..record.reading, outcome: :unfinished }
+  if @is_in_force(number) { @passes[key].begin_read() } else { none }
 }
 
 fn Books.end_read(edit self, key: PassKey, take reading: Progress, take found: Found?) {
@@ -359,23 +246,11 @@ fn Books.end_read(edit self, key: PassKey, take reading: Progress, take found: F
 
   // What a read found is kept, unless a schedule came during it and showed that it was misdated.
   claim identical(
-    @passes[key].found,
-    if found is some(read) and read.began_at <= happened_by { found } else { before.found },
+    @passes[key].reading.found,
+    if found is some(read) and read.began_at <= happened_by { found } else { before.reading.found },
   )
 
-  edit record = @passes[key]
-  record.reading = if found is none { reading } else { Progress {} }
-  if take found is some(read)
-      and read.began_at <= @dates.happened_by(JobKey { pass: key, job: :read }) {
-    record.found = read
-  }
-
-  record.is_reading = false
-  record.changed.wake_all()
-}
-
-fn Books.must_wait_for_turn(self, key: PassKey, at: Size, number: Int) -> Bool {
-  @passes[key].handlers[at].is_in_turn and @is_in_force(number)
+  @passes[key].end_read(reading, found, @dates.happened_by(JobKey { pass: key, job: :read }))
 }
 
 // How far the handler at this position has got, or none if it can't have a turn.
@@ -391,12 +266,7 @@ fn Books.begin_turn(edit self, key: PassKey, at: Size, number: Int) -> Owed? {
 
   claim changes_only(key, at, old @passes, @passes)
 
-  if not @is_in_force(number) { return none }
-  edit handler = @passes[key].handlers[at]
-  if handler.is_in_turn or handler.progress.outcome is not :unfinished { return none }
-
-  handler.is_in_turn = true
-  handler.progress
+  if @is_in_force(number) { @passes[key].begin_turn(at) } else { none }
 }
 
 // Returns the result to save, if it's final.
@@ -418,11 +288,7 @@ fn Books.end_turn(edit self, key: PassKey, at: Size, take progress: Progress) ->
       and says(unsaved.entry, progress)
   }
 
-  edit record = @passes[key]
-  final = record.handlers[at].end_turn(record.window.pass, progress)
-  if record.handlers.all(handler => handler.progress.is_done()) { record.found = none }
-  record.changed.wake_all()
-  final
+  @passes[key].end_turn(at, progress)
 }
 
 fn Books.note_date(edit self, job: JobKey, date: Moment) { @dates.note(job, date) }
@@ -453,14 +319,7 @@ fn Books.report(self) -> Report {
     }
   }
 
-  passes = @plan.in_report_order().map(pass => {
-    record = @passes[pass.key()]
-    handlers =
-      record.handlers.map(handler => HandlerResult.new(pass, handler.name, handler.progress))
-    PassReport { pass, handlers, read_failure: record.read_failure() }
-  })
-
-  Report { passes }
+  Report { passes: @plan.in_report_order().map(pass => @passes[pass.key()].report(pass)) }
 }
 
 internal spec fn names_in(names: Map<Text, List<Text>>, satellite: Text) -> [Text] {
@@ -501,29 +360,9 @@ spec fn changes_only(
   every other, record in before {
     after.get(other) is some(same)
       and same.handlers.size == record.handlers.size
-      and every place, handler in record.handlers {
-        (other == key and place == at) or same.handlers[place] == handler
+      and every position, handler in record.handlers {
+        (other == key and position == at) or same.handlers[position] == handler
       }
-  }
-}
-
-spec fn is_untried_expiry(progress: Progress) -> Bool {
-  progress.outcome is :expired and progress.attempts == 0
-}
-
-spec fn may_run_again(progress: Progress) -> Bool {
-  progress.outcome is :unfinished or is_untried_expiry(progress)
-}
-
-spec fn stands_or_is_owed(latest: Progress, progress: Progress) -> Bool {
-  progress == latest or (may_run_again(latest) and progress.outcome is :unfinished)
-}
-
-spec fn reconsidered(handler: HandlerRecord, has_next_opened: Bool) -> HandlerRecord {
-  if is_untried_expiry(handler.progress) and not has_next_opened {
-    HandlerRecord { ..handler, progress: Progress {} }
-  } else {
-    handler
   }
 }
 
