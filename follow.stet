@@ -68,8 +68,8 @@ internal fn follow_schedules(
 
 // Returns false if it will never come, or the run is canceled.
 fn wait_for_schedule(number: Int) -> Bool {
-  _ = Ledger.replaced().wait_until(() => Ledger.has_reached(number) is not none)
-  Ledger.has_reached(number) == some(true)
+  _ = Ledger.numbering().changed.wait_until(() => not Ledger.numbering().is_awaiting(number))
+  Ledger.numbering().has_reached(number)
 }
 
 // Follows each pass that has a handler owed, and leaves what came of it in the Ledger. Once this
@@ -119,10 +119,11 @@ fn follow_satellite(
   }
 
   claim if succeeds {
-    follow_pass.calls.size == windows.size or Ledger.is_in_force(number) returned false
+    follow_pass.calls.size == windows.size
+      or any Ledger.numbering returned seen { seen.in_force != number }
   }
 
-  if not Ledger.is_in_force(number) { return }
+  if Ledger.numbering().in_force != number { return }
 
   now = Clock.now()
   closed = windows.count(window => window.pass.closes <= now)
@@ -307,7 +308,8 @@ fn follow_handler(
       and if Ledger.end_turn called {
         any Ledger.end_turn returned some(final) { saved == final }
       } else {
-        last Ledger.latest(window.pass.key()) returned saved.entry.pass
+        last Ledger.outlook returned seen
+          and saved.entry.pass == seen.window.pass
           and saved.entry.name == handler.name
           and saved.entry.outcome is :unfinished
       }
@@ -329,7 +331,8 @@ fn follow_handler(
       () => Ledger.outlook(job, number),
       on_failure: so_far => {
         note_failure(job, so_far)
-        failure = Unsaved.new(HandlerResult.new(Ledger.latest(key), handler.name, so_far))
+        latest = Ledger.outlook(job, number).window.pass
+        failure = Unsaved.new(HandlerResult.new(latest, handler.name, so_far))
         hand_over(failure, at, on_result)
       },
       work: now => call_handler(handler.handle, handler.name, arrived, now),
