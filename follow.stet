@@ -2,45 +2,27 @@
 
 import tasks
 import ./attempt
-import ./chunks { File }
 import ./dates { JobKey }
-import ./handlers { Arrival, Handler, HandlerFailure, Handlers }
-import ./history { History }
+import ./handlers { Arrival, HandlerFailure }
 import ./ledger { Ledger }
 import ./outlook { sleep_while_wanted }
 import ./progress { Failure, Progress }
 import ./read_record { Found }
 import ./report { HandlerResult, unread_reason }
 import ./retry
-import ./retry_rule { RetryRule, Settling, Spacing }
 import ./saves { Unsaved, hand_over }
-import ./schedule { Pass, Schedule, Window }
-
-// `read_files` may fail with any type, so only the text is kept.
-internal data ReadFailure { reason: Text }
-
-ReadFailure is Shown {
-  fn text(self) -> Text { @reason }
-}
+import ./schedule { Schedule, Window }
+import ./setup { Setup }
 
 // Follows each schedule as it comes, from number `first` up to `end`. Each has a task of its own,
 // since an attempt or a save can outlast it. A task ends only after those that it started, so the
 // numbers are split in parts, or there would be one left over for every schedule.
 // allow(may-not-terminate): both parts are shorter.
-internal fn follow_schedules(
-  first: Int,
-  end: Int,
-  registered: Handlers,
-  past: History,
-  spacing: Spacing,
-  settling: Settling,
-  read_files: later fn(Pass) -> List<File> fails ReadFailure,
-  on_result: later fn(HandlerResult),
-) {
-  claim before call_handler(_, name, arrival, _) { not past.is_done(arrival.pass, name) }
+internal fn follow_schedules(setup: Setup, first: Int, end: Int) {
+  claim before call_handler(_, name, arrival, _) { not setup.past.is_done(arrival.pass, name) }
 
   // What `follow_schedule` claims of a plan holds of the one that the Ledger has under that number.
-  claim before follow_schedule(plan, number) {
+  claim before follow_schedule(_, plan, number) {
     any Ledger.plan_if_in_force(asked) returned some(found) {
       asked == number and identical(found, plan)
     }
@@ -51,18 +33,14 @@ internal fn follow_schedules(
 
   if end - first == 1 {
     plan = Ledger.plan_if_in_force(first) else return
-    follow_schedule(plan, first, registered, past, spacing, settling, read_files, on_result)
+    follow_schedule(setup, plan, first)
     return
   }
 
   split = first + min(first + 1, (end - first) / 2)
   _ = tasks.all(
-    () => follow_schedules(
-      first, split, registered, past, spacing, settling, read_files, on_result,
-    ),
-    () => if wait_for_schedule(split) {
-      follow_schedules(split, end, registered, past, spacing, settling, read_files, on_result)
-    },
+    () => follow_schedules(setup, first, split),
+    () => if wait_for_schedule(split) { follow_schedules(setup, split, end) },
   )
 }
 
@@ -74,20 +52,11 @@ fn wait_for_schedule(number: Int) -> Bool {
 
 // Follows each pass that has a handler owed, and leaves what came of it in the Ledger. Once this
 // schedule is replaced, it only finishes the attempts and saves that are under way.
-fn follow_schedule(
-  plan: Schedule,
-  number: Int,
-  registered: Handlers,
-  past: History,
-  spacing: Spacing,
-  settling: Settling,
-  read_files: later fn(Pass) -> List<File> fails ReadFailure,
-  on_result: later fn(HandlerResult),
-) {
+fn follow_schedule(setup: Setup, plan: Schedule, number: Int) {
   // A handler only starts after a pass of its own satellite, while that's out of contact.
   claim before call_handler(_, name, arrival, started_at) {
     plan.passes.has(arrival.pass)
-      and registered.names_of(arrival.pass.satellite).has(name)
+      and setup.handlers.names_of(arrival.pass.satellite).has(name)
       and plan.is_follow_up_time(arrival.pass, started_at)
   }
 
@@ -95,26 +64,17 @@ fn follow_schedule(
 
   // Each satellite has a task of its own, so one's retries never hold up another's handlers.
   _ = tasks.map(plan.windows_by_satellite(), windows => {
-    follow_satellite(windows, number, registered, past, spacing, settling, read_files, on_result)
+    follow_satellite(setup, windows, number)
   })
 }
 
 // Each pass has a task of its own, so that none waits for another's saves. If they all began at
 // once, every future pass would be watching the clock, so the later half is put off until it's due.
 // allow(may-not-terminate): both parts are shorter, and one that's split again is a half.
-fn follow_satellite(
-  windows: [Window],
-  number: Int,
-  registered: Handlers,
-  past: History,
-  spacing: Spacing,
-  settling: Settling,
-  read_files: later fn(Pass) -> List<File> fails ReadFailure,
-  on_result: later fn(HandlerResult),
-) {
+fn follow_satellite(setup: Setup, windows: [Window], number: Int) {
   claim before call_handler(_, name, given, started_at) {
-    registered.names_of(given.pass.satellite).has(name)
-      and not past.is_done(given.pass, name)
+    setup.handlers.names_of(given.pass.satellite).has(name)
+      and not setup.past.is_done(given.pass, name)
       and any window in windows { window.pass == given.pass and window.has(started_at) }
   }
 
@@ -129,37 +89,15 @@ fn follow_satellite(
   closed = windows.count(window => window.pass.closes <= now)
   split = max(closed, windows.size.ceil_div(2))
   if split == windows.size or tasks.is_canceled() {
-    _ = tasks.map(windows, window => {
-      added = registered.of_satellite(window.pass.satellite)
-      follow_pass(window, number, added, past, spacing, settling, read_files, on_result)
-    })
-
+    _ = tasks.map(windows, window => follow_pass(setup, window, number))
     return
   }
 
   _ = tasks.all(
-    () => follow_satellite(
-      windows[..split],
-      number,
-      registered,
-      past,
-      spacing,
-      settling,
-      read_files,
-      on_result,
-    ),
+    () => follow_satellite(setup, windows[..split], number),
     () => {
       wait_if_owed(windows[split], number)
-      follow_satellite(
-        windows[split..],
-        number,
-        registered,
-        past,
-        spacing,
-        settling,
-        read_files,
-        on_result,
-      )
+      follow_satellite(setup, windows[split..], number)
     },
   )
 }
@@ -171,98 +109,77 @@ fn wait_if_owed(window: Window, number: Int) {
   _ = sleep_while_wanted(due, () => Ledger.outlook(read, number))
 }
 
-fn follow_pass(
-  window: Window,
-  number: Int,
-  added: [Handler],
-  past: History,
-  spacing: Spacing,
-  settling: Settling,
-  read_files: later fn(Pass) -> List<File> fails ReadFailure,
-  on_result: concurrent fn(HandlerResult),
-) {
+// Reads the pass's files, and then offers each of its handlers a turn, side by side.
+fn follow_pass(setup: Setup, window: Window, number: Int) {
+  spec names = setup.handlers.names_of(window.pass.satellite)
+
   claim before call_handler(_, name, given, started_at) {
     given.pass == window.pass
       and window.has(started_at)
-      and (any handler in added { handler.name == name })
-      and not past.is_done(given.pass, name)
+      and names.has(name)
+      and not setup.past.is_done(given.pass, name)
   }
 
   // Each handler is offered one turn, unless there's nothing to do under this schedule.
   claim if succeeds {
-    follow_handler.calls.size == added.size or Ledger.is_wanted returned false
+    follow_handler.calls.size == names.size or Ledger.is_wanted returned false
   }
 
-  claim before follow_handler(_, given_number, at) { given_number == number and at < added.size }
+  claim before follow_handler(_, _, given_number, at) { given_number == number and at < names.size }
 
   // Each handler and the read are retried in this window, with this spacing and settling time.
   claim before retry.run(_, rule) {
-    rule.window == window and rule.spacing == spacing and rule.settling == settling
+    rule.window == window and rule.spacing == setup.spacing and rule.settling == setup.settling
   }
 
-  pass = window.pass
-  key = pass.key()
+  key = window.pass.key()
   if not Ledger.is_wanted(key, number) { return }
 
-  // The files are only read again if the pass now closes later or the clock was fast, so that
-  // otherwise every handler and every retry sees the same chunks.
-  var reading = Progress {}
-  read = JobKey { pass: key, job: :read }
-  wait_if_held_up(read, number)
-  if Ledger.begin_read(key, number) is some(so_far) {
-    reading = so_far
-    found = retry.run(
-      edit reading,
-      RetryRule { job: :read, window, spacing, settling },
-      () => Ledger.outlook(read, number),
-      on_failure: failed => note_failure(read, failed),
-      work: now => {
-        Ledger.note_date(read, now)
-        Found { files: read_files(pass), began_at: now }
-      },
-    )
-
-    Ledger.end_read(key, reading, found)
+  reading = read_if_needed(setup, window, number)
+  files: Files = match take Ledger.files(key) {
+    some(found) => :arrived(Arrival { pass: window.pass, files: found })
+    none => :unread(reading)
   }
 
-  var arrival: Arrival? = none
-  if take Ledger.files(key) is some(files) { arrival = Arrival { pass, files } }
-
-  tasks.each_index(added.size, at => {
-    wait_if_held_up(JobKey { pass: key, job: :handler(at) }, number)
-    follow_handler(
-      window,
-      number,
-      at,
-      added[at],
-      past,
-      arrival,
-      reading,
-      spacing,
-      settling,
-      on_result,
-    )
-  })
+  added = setup.handlers.of_satellite(window.pass.satellite)
+  tasks.each_index(added.size, at => follow_handler(setup, window, number, at, files))
 }
 
-// One turn of the handler at this position. If there's no `arrival`, it can't run, and ends as the
-// reading of the files did.
-fn follow_handler(
-  window: Window,
-  number: Int,
-  at: Size,
-  handler: Handler,
-  past: History,
-  arrival: Arrival?,
-  reading: Progress,
-  spacing: Spacing,
-  settling: Settling,
-  on_result: concurrent fn(HandlerResult),
-) {
+// What a pass's handlers are given, or else how the read ended.
+type Files = arrived(Arrival) | unread(Progress)
+
+// The files are only read again if the pass now closes later or the clock was fast, so that
+// otherwise every handler and every retry sees the same chunks. The Ledger keeps what's found.
+fn read_if_needed(setup: Setup, window: Window, number: Int) -> Progress {
+  claim before retry.run(_, rule) { rule.job is :read }
+
+  job = JobKey { pass: window.pass.key(), job: :read }
+  wait_if_held_up(job, number)
+  var progress = Ledger.begin_read(job.pass, number) else return Progress {}
+
+  found = retry.run(
+    edit progress,
+    setup.rule_for(:read, window),
+    () => Ledger.outlook(job, number),
+    on_failure: so_far => note_failure(job, so_far),
+    work: now => {
+      Ledger.note_date(job, now)
+      Found { files: setup.read_files(window.pass), began_at: now }
+    },
+  )
+
+  Ledger.end_read(job.pass, progress, found)
+  progress
+}
+
+// One turn of the handler at this position.
+fn follow_handler(setup: Setup, window: Window, number: Int, at: Size, files: Files) {
+  spec own_name = setup.handlers.of_satellite(window.pass.satellite)[at].name
+
   claim before call_handler(_, name, given, started_at) {
-    name == handler.name
-      and not past.is_done(window.pass, name)
-      and arrival == some(given)
+    name == own_name
+      and not setup.past.is_done(window.pass, name)
+      and files == :arrived(given)
       and window.has(started_at)
       and last Ledger.begin_turn(window.pass.key(), at, number) returned some(_)
   }
@@ -279,17 +196,18 @@ fn follow_handler(
   // With a turn and the files, it goes through the retry loop once, and isn't repeated if it
   // returns.
   claim retry.run.calls.size <= 1
-  claim (retry.run called) == (arrival is not none and Ledger.begin_turn returned some(_))
+  claim (retry.run called) == (files is :arrived(_) and Ledger.begin_turn returned some(_))
   claim before retry.run(_, rule) { rule.job == :handler(at) }
 
   // A turn that begins is ended once, and a success is never made up.
-  claim Ledger.begin_turn.calls.size == if past.is_done(window.pass, handler.name) { 0 } else { 1 }
+  claim Ledger.begin_turn.calls.size
+    == if setup.past.is_done(window.pass, own_name) { 0 } else { 1 }
   claim Ledger.end_turn.calls.size <= 1
   claim (Ledger.end_turn called) == (Ledger.begin_turn returned some(_))
   claim before Ledger.end_turn(ended_key, ended_at, ending) {
     ended_key == window.pass.key()
       and ended_at == at
-      and (ending.outcome is not :succeeded or call_handler(_, handler.name) returned _)
+      and (ending.outcome is not :succeeded or call_handler(_, own_name) returned _)
   }
 
   // The final result that the Ledger issues is handed over once, and last. Until then it's only
@@ -310,41 +228,54 @@ fn follow_handler(
       } else {
         last Ledger.outlook returned seen
           and saved.entry.pass == seen.window.pass
-          and saved.entry.name == handler.name
+          and saved.entry.name == own_name
           and saved.entry.outcome is :unfinished
       }
   }
 
+  handler = setup.handlers.of_satellite(window.pass.satellite)[at]
+  job = JobKey { pass: window.pass.key(), job: :handler(at) }
+  wait_if_held_up(job, number)
+
   // The Ledger would refuse it a turn too, but a proof knows nothing of what shared state holds.
-  if past.is_done(window.pass, handler.name) { return }
+  if setup.past.is_done(window.pass, handler.name) { return }
+  var progress: Progress = Ledger.begin_turn(job.pass, at, number) else return
 
-  key = window.pass.key()
-  owed = Ledger.begin_turn(key, at, number) else return
-  var progress: Progress = owed
-
-  // Failures are handed over as they come, since a crash leaves no chance to save them afterward.
-  if arrival is some(arrived) {
-    job = JobKey { pass: key, job: :handler(at) }
-    _ = retry.run(
-      edit progress,
-      RetryRule { job: :handler(at), window, spacing, settling },
-      () => Ledger.outlook(job, number),
-      on_failure: so_far => {
-        note_failure(job, so_far)
-        latest = Ledger.outlook(job, number).window.pass
-        failure = Unsaved.new(HandlerResult.new(latest, handler.name, so_far))
-        hand_over(failure, at, on_result)
-      },
-      work: now => call_handler(handler.handle, handler.name, arrived, now),
-    )
-  } else if reading.outcome is :expired {
-    progress.outcome = :expired
-    if reading.last_failure is some(failure) {
-      progress.last_failure = Failure { at: failure.at, reason: unread_reason(failure) }
+  match files {
+    :unread(reading) => expire_with_read(edit progress, reading)
+    :arrived(arrival) => {
+      _ = retry.run(
+        edit progress,
+        setup.rule_for(job.job, window),
+        () => Ledger.outlook(job, number),
+        on_failure: so_far => {
+          // It's handed over at once, since a crash leaves no chance to save it afterward.
+          note_failure(job, so_far)
+          latest = Ledger.outlook(job, number).window.pass
+          hand_over(
+            Unsaved.new(HandlerResult.new(latest, handler.name, so_far)),
+            at,
+            setup.on_result,
+          )
+        },
+        work: now => call_handler(handler.handle, handler.name, arrival, now),
+      )
     }
   }
 
-  if take Ledger.end_turn(key, at, progress) is some(final) { hand_over(final, at, on_result) }
+  if take Ledger.end_turn(job.pass, at, progress) is some(final) {
+    hand_over(final, at, setup.on_result)
+  }
+}
+
+// A handler can't run without the files, so if their read has expired, it has too.
+fn expire_with_read(edit progress: Progress, reading: Progress) {
+  if reading.outcome is not :expired { return }
+
+  progress.outcome = :expired
+  if reading.last_failure is some(failure) {
+    progress.last_failure = Failure { at: failure.at, reason: unread_reason(failure) }
+  }
 }
 
 fn wait_if_held_up(job: JobKey, number: Int) {

@@ -5,7 +5,7 @@ pub module
 import runs
 import tasks
 import ./chunks
-import ./follow { ReadFailure, follow_schedules }
+import ./follow { follow_schedules }
 import ./handlers
 import ./history { History }
 import ./ledger { Books, Ledger }
@@ -14,6 +14,7 @@ import ./report
 import ./retry_rule
 import ./saves { Lines, Saves }
 import ./schedule
+import ./setup { ReadFailure, Setup }
 
 pub type Range = chunks.Range
 pub type File = chunks.File
@@ -93,20 +94,22 @@ pub fn run<E: Shown>(
       register(edit registered)
       Ledger.begin(registered.names(), plan, Clock.now())
 
+      setup = Setup {
+        handlers: registered,
+        past,
+        spacing,
+        settling,
+        read_files: pass => read_files(pass) catch problem {
+          fail ReadFailure { reason: "{problem}" }
+        },
+        on_result: result => on_result(result),
+      }
+
       var lines = Lines.new()
       with Saves = edit lines {
         // The second starts first, so if it has nothing to give, that's known before any attempt.
         _ = tasks.all(
-          () => follow_schedules(
-            0,
-            Int.max_value(),
-            registered,
-            past,
-            spacing,
-            settling,
-            pass => read_files(pass) catch problem { fail ReadFailure { reason: "{problem}" } },
-            on_result,
-          ),
+          () => follow_schedules(setup, 0, Int.max_value()),
           () => {
             new_schedules(Schedules { replace: next => Ledger.replace(next, Clock.now()) })
             Ledger.close()
