@@ -1,16 +1,11 @@
-// Follows a schedule: each satellite, each of its passes, and each of their handlers.
+// Follows a run's schedules, and gives each of their passes a task when it's due.
 
 import tasks
-import ./attempt
 import ./dates { JobKey }
-import ./handlers { Arrival, HandlerFailure }
+import ./follow_up { follow_pass }
 import ./ledger { Ledger }
 import ./outlook { sleep_while_wanted }
-import ./progress { Failure, Progress }
-import ./read_record { Found }
-import ./report { HandlerResult, unread_reason }
-import ./retry
-import ./saves { Unsaved, hand_over }
+import ./saves
 import ./schedule { Schedule, Window }
 import ./setup { Setup }
 
@@ -19,7 +14,9 @@ import ./setup { Setup }
 // numbers are split in parts, or there would be one left over for every schedule.
 // allow(may-not-terminate): both parts are shorter.
 internal fn follow_schedules(setup: Setup, first: Int, end: Int) {
-  claim before call_handler(_, name, arrival, _) { not setup.past.is_done(arrival.pass, name) }
+  claim before follow_up.call_handler(_, name, arrival, _) {
+    not setup.past.is_done(arrival.pass, name)
+  }
 
   // What `follow_schedule` claims of a plan holds of the one that the Ledger has under that number.
   claim before follow_schedule(_, plan, number) {
@@ -28,8 +25,8 @@ internal fn follow_schedules(setup: Setup, first: Int, end: Int) {
     }
   }
 
-  claim never uses call_handler except [follow_schedule]
-  claim never uses hand_over except [follow_schedule]
+  claim never uses follow_up.call_handler except [follow_schedule]
+  claim never uses saves.hand_over except [follow_schedule]
 
   if end - first == 1 {
     plan = Ledger.plan_if_in_force(first) else return
@@ -54,13 +51,13 @@ fn wait_for_schedule(number: Int) -> Bool {
 // schedule is replaced, it only finishes the attempts and saves that are under way.
 fn follow_schedule(setup: Setup, plan: Schedule, number: Int) {
   // A handler only starts after a pass of its own satellite, while that's out of contact.
-  claim before call_handler(_, name, arrival, started_at) {
+  claim before follow_up.call_handler(_, name, arrival, started_at) {
     plan.passes.has(arrival.pass)
       and setup.handlers.names_of(arrival.pass.satellite).has(name)
       and plan.is_follow_up_time(arrival.pass, started_at)
   }
 
-  claim never uses follow_handler except [follow_pass]
+  claim never uses follow_up.follow_handler except [follow_pass]
 
   // Each satellite has a task of its own, so one's retries never hold up another's handlers.
   _ = tasks.map(plan.windows_by_satellite(), windows => {
@@ -72,7 +69,7 @@ fn follow_schedule(setup: Setup, plan: Schedule, number: Int) {
 // once, every future pass would be watching the clock, so the later half is put off until it's due.
 // allow(may-not-terminate): both parts are shorter, and one that's split again is a half.
 fn follow_satellite(setup: Setup, windows: [Window], number: Int) {
-  claim before call_handler(_, name, given, started_at) {
+  claim before follow_up.call_handler(_, name, given, started_at) {
     setup.handlers.names_of(given.pass.satellite).has(name)
       and not setup.past.is_done(given.pass, name)
       and any window in windows { window.pass == given.pass and window.has(started_at) }
@@ -107,192 +104,4 @@ fn wait_if_owed(window: Window, number: Int) {
   read = JobKey { pass: window.pass.key(), job: :read }
   due = min(window.pass.closes, window.until)
   _ = sleep_while_wanted(due, () => Ledger.outlook(read, number))
-}
-
-// Reads the pass's files, and then offers each of its handlers a turn, side by side.
-fn follow_pass(setup: Setup, window: Window, number: Int) {
-  spec names = setup.handlers.names_of(window.pass.satellite)
-
-  claim before call_handler(_, name, given, started_at) {
-    given.pass == window.pass
-      and window.has(started_at)
-      and names.has(name)
-      and not setup.past.is_done(given.pass, name)
-  }
-
-  // Each handler is offered one turn, unless there's nothing to do under this schedule.
-  claim if succeeds {
-    follow_handler.calls.size == names.size or Ledger.is_wanted returned false
-  }
-
-  claim before follow_handler(_, _, given_number, at) { given_number == number and at < names.size }
-
-  // Each handler and the read are retried in this window, with this spacing and settling time.
-  claim before retry.run(_, rule) {
-    rule.window == window and rule.spacing == setup.spacing and rule.settling == setup.settling
-  }
-
-  key = window.pass.key()
-  if not Ledger.is_wanted(key, number) { return }
-
-  reading = read_if_needed(setup, window, number)
-  files: Files = match take Ledger.files(key) {
-    some(found) => :arrived(Arrival { pass: window.pass, files: found })
-    none => :unread(reading)
-  }
-
-  added = setup.handlers.of_satellite(window.pass.satellite)
-  tasks.each_index(added.size, at => follow_handler(setup, window, number, at, files))
-}
-
-// What a pass's handlers are given, or else how the read ended.
-type Files = arrived(Arrival) | unread(Progress)
-
-// The files are only read again if the pass now closes later or the clock was fast, so that
-// otherwise every handler and every retry sees the same chunks. The Ledger keeps what's found.
-fn read_if_needed(setup: Setup, window: Window, number: Int) -> Progress {
-  claim before retry.run(_, rule) { rule.job is :read }
-
-  job = JobKey { pass: window.pass.key(), job: :read }
-  wait_if_held_up(job, number)
-  var progress = Ledger.begin_read(job.pass, number) else return Progress {}
-
-  found = retry.run(
-    edit progress,
-    setup.rule_for(:read, window),
-    () => Ledger.outlook(job, number),
-    on_failure: so_far => note_failure(job, so_far),
-    work: now => {
-      Ledger.note_date(job, now)
-      Found { files: setup.read_files(window.pass), began_at: now }
-    },
-  )
-
-  Ledger.end_read(job.pass, progress, found)
-  progress
-}
-
-// One turn of the handler at this position.
-fn follow_handler(setup: Setup, window: Window, number: Int, at: Size, files: Files) {
-  spec own_name = setup.handlers.of_satellite(window.pass.satellite)[at].name
-
-  claim before call_handler(_, name, given, started_at) {
-    name == own_name
-      and not setup.past.is_done(window.pass, name)
-      and files == :arrived(given)
-      and window.has(started_at)
-      and last Ledger.begin_turn(window.pass.key(), at, number) returned some(_)
-  }
-
-  claim before call_handler(_, _, _, started_at) {
-    attempt.time_if_open(window) returned some(started_at)
-  }
-
-  // Each look is at this handler's own pass and schedule. The retry loop takes one as it starts.
-  claim before Ledger.outlook(asked_key, asked_number) {
-    asked_key.pass == window.pass.key() and asked_key.job == :handler(at) and asked_number == number
-  }
-
-  // With a turn and the files, it goes through the retry loop once, and isn't repeated if it
-  // returns.
-  claim retry.run.calls.size <= 1
-  claim (retry.run called) == (files is :arrived(_) and Ledger.begin_turn returned some(_))
-  claim before retry.run(_, rule) { rule.job == :handler(at) }
-
-  // A turn that begins is ended once, and a success is never made up.
-  claim Ledger.begin_turn.calls.size
-    == if setup.past.is_done(window.pass, own_name) { 0 } else { 1 }
-  claim Ledger.end_turn.calls.size <= 1
-  claim (Ledger.end_turn called) == (Ledger.begin_turn returned some(_))
-  claim before Ledger.end_turn(ended_key, ended_at, ending) {
-    ended_key == window.pass.key()
-      and ended_at == at
-      and (ending.outcome is not :succeeded or call_handler(_, own_name) returned _)
-  }
-
-  // The final result that the Ledger issues is handed over once, and last. Until then it's only
-  // said that the handler is still owed.
-  claim after Ledger.end_turn returned some(final) {
-    any hand_over(saved) returned _ { saved == final }
-  }
-
-  claim before hand_over() {
-    every hand_over(saved) returned _ { saved.entry.outcome is :unfinished }
-  }
-
-  claim before hand_over(saved, saved_at) {
-    Ledger.begin_turn returned some(_)
-      and saved_at == at
-      and if Ledger.end_turn called {
-        any Ledger.end_turn returned some(final) { saved == final }
-      } else {
-        last Ledger.outlook returned seen
-          and saved.entry.pass == seen.window.pass
-          and saved.entry.name == own_name
-          and saved.entry.outcome is :unfinished
-      }
-  }
-
-  handler = setup.handlers.of_satellite(window.pass.satellite)[at]
-  job = JobKey { pass: window.pass.key(), job: :handler(at) }
-  wait_if_held_up(job, number)
-
-  // The Ledger would refuse it a turn too, but a proof knows nothing of what shared state holds.
-  if setup.past.is_done(window.pass, handler.name) { return }
-  var progress: Progress = Ledger.begin_turn(job.pass, at, number) else return
-
-  match files {
-    :unread(reading) => expire_with_read(edit progress, reading)
-    :arrived(arrival) => {
-      _ = retry.run(
-        edit progress,
-        setup.rule_for(job.job, window),
-        () => Ledger.outlook(job, number),
-        on_failure: so_far => {
-          // It's handed over at once, since a crash leaves no chance to save it afterward.
-          note_failure(job, so_far)
-          latest = Ledger.outlook(job, number).window.pass
-          hand_over(
-            Unsaved.new(HandlerResult.new(latest, handler.name, so_far)),
-            at,
-            setup.on_result,
-          )
-        },
-        work: now => call_handler(handler.handle, handler.name, arrival, now),
-      )
-    }
-  }
-
-  if take Ledger.end_turn(job.pass, at, progress) is some(final) {
-    hand_over(final, at, setup.on_result)
-  }
-}
-
-// A handler can't run without the files, so if their read has expired, it has too.
-fn expire_with_read(edit progress: Progress, reading: Progress) {
-  if reading.outcome is not :expired { return }
-
-  progress.outcome = :expired
-  if reading.last_failure is some(failure) {
-    progress.last_failure = Failure { at: failure.at, reason: unread_reason(failure) }
-  }
-}
-
-fn wait_if_held_up(job: JobKey, number: Int) {
-  changed = Ledger.held_up(job, number) else return
-  _ = changed.wait_until(() => Ledger.held_up(job, number) is none)
-}
-
-fn note_failure(job: JobKey, so_far: Progress) {
-  if so_far.last_failure is some(failure) { Ledger.note_date(job, failure.at) }
-}
-
-// Claims can't look at a function, so they go by the name and the time that are passed here.
-fn call_handler(
-  handle: fn(Arrival) fails HandlerFailure,
-  _name: Str,
-  arrival: Arrival,
-  _started_at: Moment,
-) {
-  handle(arrival)
 }

@@ -6,6 +6,7 @@ import runs
 import tasks
 import ./chunks
 import ./follow { follow_schedules }
+import ./follow_up
 import ./handlers
 import ./history { History }
 import ./ledger { Books, Ledger }
@@ -73,16 +74,16 @@ pub fn run<E: Shown>(
   settling: Settling = 0s,
 ) -> Report fails RepeatedHandler uses Clock, tasks, Timer {
   // A handler that an earlier run says is done never runs again, whatever schedules come.
-  claim before follow.call_handler(_, name, arrival, _) {
+  claim before follow_up.call_handler(_, name, arrival, _) {
     not history.is_done_in(earlier, arrival.pass, name)
   }
 
   // Each new final result reaches `on_result` exactly once. The Ledger issues one Unsaved for it as
   // its turn ends, and that can only end by being saved. These rule out every other route.
-  claim never uses Ledger.begin_turn except [follow.follow_handler]
-  claim never uses Ledger.end_turn except [follow.follow_handler]
-  claim never uses saves.Unsaved.new except [follow.follow_handler]
-  claim never uses saves.hand_over except [follow.follow_handler]
+  claim never uses Ledger.begin_turn except [follow_up.follow_handler]
+  claim never uses Ledger.end_turn except [follow_up.follow_handler]
+  claim never uses saves.Unsaved.new except [follow_up.follow_handler]
+  claim never uses saves.hand_over except [follow_up.follow_handler]
   claim never uses Saves except [saves.hand_over]
   claim never uses saves.save except [saves.hand_over, saves.save_what_is_left]
   claim never uses saves.call_on_result except [saves.save]
