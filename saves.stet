@@ -1,4 +1,8 @@
 // Gets each result to `on_result` exactly once, and a handler's results for a pass in order.
+//
+// While one of a handler's results for a pass is being saved, its later ones wait in a *line*. An
+// untried expiry that has nothing behind it is put off to the *backlog* instead, and is only saved
+// once it has one of eight *slots*.
 
 import tasks { Notify }
 import ./report { HandlerResult }
@@ -23,15 +27,15 @@ fn call_on_result(entry: HandlerResult, on_result: fn(HandlerResult)) { on_resul
 
 // An outage can leave thousands of untried expiries to save. If they all began at once, they'd use
 // up the disk's time or the open files, and the results that keep a handler from running twice
-// would be lost among them. So they go in a backlog, and only this many are taken from it at a
-// time.
-const max_expiries = 8
+// would be lost among them. So only this many are saved at a time.
+const slot_count = 8
 
 fn can_be_put_off(entry: HandlerResult) -> Bool {
   entry.outcome is :expired and entry.attempts == 0
 }
 
-// Only a task that brings an expiry works on the backlog, since any other may have a retry to make.
+// Only a task that brings an untried expiry works on the backlog, since any other may have a retry
+// to make.
 internal fn hand_over(take unsaved: Unsaved, at: Size, on_result: concurrent fn(HandlerResult)) {
   claim join_line.calls.size == 1
     and join_line(LineKey { pass: unsaved.entry.pass.key(), at }, unsaved) called
@@ -82,38 +86,38 @@ fn save_rest_of_line(key: LineKey, on_result: fn(HandlerResult)) {
   while take Saves.next(key) is some(next) { save(next, on_result) }
 }
 
-// No task waits for a place, since a cancel would end that wait. The one that frees a place fills
-// it. If results have lined up behind its expiry, neither they nor the backlog wait for the other.
+// No task waits for a slot, since a cancel would end that wait. The one that frees a slot fills it.
+// If results have lined up behind its expiry, neither they nor the backlog wait for the other.
 // allow(may-not-terminate): it only goes on once it has saved an expiry.
 fn save_backlog(on_result: concurrent fn(HandlerResult)) {
-  save_expiries(on_result) catch pause {
-    :followed(key) = pause else return
-    _ = tasks.all(
-      () => save_backlog(on_result),
-      () => {
-        save_rest_of_line(key, on_result)
-        save_backlog(on_result)
-      },
-    )
-  }
+  :rest_of_line(key) = save_expiries(Int.max_value(), on_result) else return
+  _ = tasks.all(
+    () => save_backlog(on_result),
+    () => {
+      save_rest_of_line(key, on_result)
+      save_backlog(on_result)
+    },
+  )
 }
 
-// A task that waits 1,000 times after a cancel can be stopped. So in a long backlog nearly every
-// save has a task of its own, and this one waits for them in batches that double.
-fn save_expiries(on_result: concurrent fn(HandlerResult)) fails Pause {
-  var batch = 0
-  loop {
-    save_an_expiry(on_result)
-    tasks.each_index(batch, max_tasks: 1, _ => save_an_expiry(on_result))
-    batch = batch * 2 + 1
+// Saves up to `limit` expiries, one after another, and returns what's to be saved next.
+//
+// A plain loop won't do, since a task that waits 1,000 times after a cancel can be stopped, even if
+// it only waits for other tasks. So this one saves one expiry, and hands on batches that double.
+// allow(may-not-terminate): each batch has a lower limit.
+fn save_expiries(limit: Int, on_result: concurrent fn(HandlerResult)) -> NextSave {
+  var next = save_an_expiry(on_result), saved = 1
+  while next is :another_expiry and saved < limit {
+    batch = saved
+    (_, next) = tasks.all(() => {}, () => save_expiries(batch, on_result))
+    saved += batch
   }
+
+  next
 }
 
-// Why a task doesn't go straight on to another expiry.
-type Pause = nothing_to_begin | followed(LineKey)
-
-fn save_an_expiry(on_result: fn(HandlerResult)) fails Pause {
-  // It's saved once, and holds its place for just that long.
+fn save_an_expiry(on_result: fn(HandlerResult)) -> NextSave {
+  // It's saved once, and holds its slot for just that long.
   claim Saves.begin_expiry.calls.size == 1
   claim before save(saved) {
     any Saves.begin_expiry returned some(next) { next.unsaved == saved }
@@ -124,23 +128,32 @@ fn save_an_expiry(on_result: fn(HandlerResult)) fails Pause {
   }
 
   claim Saves.end_expiry.calls.size == if Saves.begin_expiry returned none { 0 } else { 1 }
-  claim succeeds == (Saves.end_expiry returned false)
+  claim if Saves.begin_expiry returned none {
+    result is :nothing
+  } else {
+    any Saves.end_expiry returned next { next == result }
+  }
 
-  Expiry { key, unsaved } = Saves.begin_expiry() else fail :nothing_to_begin
+  Expiry { key, unsaved } = Saves.begin_expiry() else return :nothing
   save(unsaved, on_result)
-  if Saves.end_expiry(key) { fail :followed(key) }
+  Saves.end_expiry(key)
 }
 
 // A pass, and a handler's position.
 internal data LineKey { pass: PassKey, at: Size }
 
-internal type Place = go_ahead(Unsaved) | in_line(Notify) | put_off
+// What became of a result that was queued.
+internal type Queued = go_ahead(Unsaved) | in_line(Notify) | put_off
+
+// What a task that has been working on the backlog has to save next.
+internal type NextSave = another_expiry | rest_of_line(LineKey) | nothing
+
 internal data Expiry { key: LineKey, unsaved: Unsaved }
 
 internal port Saves {
   // Gives back a result if the caller is to save it now. That's this one, or the expiry from the
   // backlog that it has to follow. Otherwise it's left for the task that's saving, or put off.
-  queue(key: LineKey, take unsaved: Unsaved) -> Place
+  queue(key: LineKey, take unsaved: Unsaved) -> Queued
 
   // Notes that a save has ended, and returns the result to save next.
   next(key: LineKey) -> Unsaved?
@@ -148,20 +161,20 @@ internal port Saves {
   // Whether the line that will wake `emptied` is still there, and not just a later one.
   has_line(key: LineKey, emptied: Notify) readonly -> Bool
 
-  // Takes an expiry from the backlog, if there's a place for it.
+  // Takes an expiry from the backlog, if there's a free slot.
   begin_expiry() -> Expiry?
 
-  // Frees its place. Returns true if results have lined up behind it, which the caller has to save.
-  end_expiry(key: LineKey) -> Bool
+  // Frees its slot. Any results that have lined up behind it are the caller's to save.
+  end_expiry(key: LineKey) -> NextSave
 }
 
-// There's a line for each save that's under way, and `places` has those that hold a place.
+// There's a line for each save that's under way, and `slots` has those that hold a slot.
 internal shared type Lines {
   lines: Map<LineKey, Line>,
   backlog: Map<LineKey, Unsaved>,
-  places: Set<LineKey>,
+  slots: Set<LineKey>,
 }
-  claim @places.size <= 8
+  claim @slots.size <= 8
 
   // No result of an attempt is ever put off, and nor is an expiry that one has to follow.
   claim every key, unsaved in @backlog { is_untried_expiry(unsaved) and not @lines.has(key) }
@@ -169,10 +182,10 @@ internal shared type Lines {
 // `waiting` has the oldest first.
 type Line { waiting: List<Unsaved>, emptied: Notify }
 
-internal fn Lines.new() -> Lines { Lines { lines: Map(), backlog: Map(), places: Set() } }
+internal fn Lines.new() -> Lines { Lines { lines: Map(), backlog: Map(), slots: Set() } }
 
 pub Lines is Saves {
-  fn queue(edit self, key: LineKey, take unsaved: Unsaved) -> Place {
+  fn queue(edit self, key: LineKey, take unsaved: Unsaved) -> Queued {
     spec all = (old self).waiting_at(key) + [old unsaved]
 
     claim (result is :in_line(_)) == (old @lines).has(key)
@@ -181,7 +194,7 @@ pub Lines is Saves {
     claim @lines.has(key) == (result is not :put_off)
     claim all
       == if result is :go_ahead(first) { [first] + @waiting_at(key) } else { @waiting_at(key) }
-    claim changes_only(key, old self, self) and @places == old @places
+    claim changes_only(key, old self, self) and @slots == old @slots
 
     if edit @lines.get(key) is some(line) {
       line.waiting.push(unsaved)
@@ -212,7 +225,7 @@ pub Lines is Saves {
       none => not @lines.has(key) and (old self).waiting_at(key) == @waiting_at(key)
     }
 
-    claim changes_only(key, old self, self) and @places == old @places
+    claim changes_only(key, old self, self) and @slots == old @slots
 
     edit line = @lines[key]
     if not line.waiting.is_empty() {
@@ -230,35 +243,45 @@ pub Lines is Saves {
   }
 
   fn begin_expiry(edit self) -> Expiry? {
-    claim (result is none) == ((old @backlog).is_empty() or (old @places).size == 8)
+    claim (result is none) == ((old @backlog).is_empty() or (old @slots).size == 8)
     claim match result {
       some(next) => (old @backlog).get(next.key) == some(next.unsaved)
         and @lines.has(next.key)
         and @waiting_at(next.key).is_empty()
-        and @places.has(next.key)
+        and @slots.has(next.key)
         and changes_only(next.key, old self, self)
       none => @lines == old @lines and @backlog == old @backlog
     }
 
-    if @backlog.is_empty() or @places.size >= max_expiries { return none }
+    if @backlog.is_empty() or @slots.size >= slot_count { return none }
 
     key = copy @backlog.key_at(0)
     unsaved = @backlog.swap_remove(key) else panic("it's the first entry")
     open_line(edit @lines, key, [])
-    _ = @places.add(key)
+    _ = @slots.add(key)
     Expiry { key, unsaved }
   }
 
-  fn end_expiry(edit self, key: LineKey) -> Bool {
-    claim result == not (old self).waiting_at(key).is_empty()
-    claim @lines.has(key) == result and @waiting_at(key) == (old self).waiting_at(key)
-    claim changes_only(key, old self, self) and not @places.has(key)
+  fn end_expiry(edit self, key: LineKey) -> NextSave {
+    spec is_followed = not (old self).waiting_at(key).is_empty()
 
-    _ = @places.swap_remove(key)
-    if not @lines[key].waiting.is_empty() { return true }
+    claim result
+      == if is_followed {
+        :rest_of_line(key)
+      } else if @backlog.is_empty() {
+        :nothing
+      } else {
+        :another_expiry
+      }
+
+    claim @lines.has(key) == is_followed and @waiting_at(key) == (old self).waiting_at(key)
+    claim changes_only(key, old self, self) and not @slots.has(key)
+
+    _ = @slots.swap_remove(key)
+    if not @lines[key].waiting.is_empty() { return :rest_of_line(key) }
 
     close_line(edit @lines, key)
-    false
+    if @backlog.is_empty() { :nothing } else { :another_expiry }
   }
 }
 
@@ -303,6 +326,6 @@ spec fn changes_only(key: LineKey, before: Lines, after: Lines) -> Bool {
     other == key
       or (after.lines.get(other) == before.lines.get(other)
         and after.backlog.get(other) == before.backlog.get(other)
-        and after.places.has(other) == before.places.has(other))
+        and after.slots.has(other) == before.slots.has(other))
   }
 }
