@@ -131,11 +131,19 @@ fn follow_handler(setup: Setup, window: Window, number: Int, at: Size, files: Fi
       and if Ledger.end_turn called {
         any Ledger.end_turn returned some(final) { saved == final }
       } else {
-        last Ledger.outlook returned seen
-          and saved.entry.pass == seen.window.pass
+        last Ledger.latest(window.pass.key()) returned saved.entry.pass
           and saved.entry.name == own_name
           and saved.entry.outcome is :unfinished
       }
+  }
+
+  // The spacing counts from the date that's noted, so each failure's is noted first.
+  claim before hand_over(saved) {
+    if not Ledger.end_turn called and saved.entry.last_failure is some(failure) {
+      any Ledger.note_date(noted, date) returned _ {
+        noted.job == :handler(at) and date == failure.at
+      }
+    }
   }
 
   handler = setup.handlers.of_satellite(window.pass.satellite)[at]
@@ -156,12 +164,8 @@ fn follow_handler(setup: Setup, window: Window, number: Int, at: Size, files: Fi
         on_failure: so_far => {
           // It's handed over at once, since a crash leaves no chance to save it afterward.
           note_failure(job, so_far)
-          latest = Ledger.outlook(job, number).window.pass
-          hand_over(
-            Unsaved.new(HandlerResult.new(latest, handler.name, so_far)),
-            at,
-            setup.on_result,
-          )
+          failure = Unsaved.new(HandlerResult.new(Ledger.latest(job.pass), handler.name, so_far))
+          hand_over(failure, at, setup.on_result)
         },
         work: now => call_handler(handler.handle, handler.name, arrival, now),
       )

@@ -30,6 +30,7 @@ internal shared port Ledger = Books {
   is_wanted,
   outlook,
   held_up,
+  latest,
   files,
 
   // What they do.
@@ -147,6 +148,9 @@ fn Books.outlook(self, job: JobKey, number: Int) -> Outlook {
     changed: record.changed,
   }
 }
+
+// The pass with its latest times.
+fn Books.latest(self, key: PassKey) -> Pass { @passes[key].window.pass }
 
 fn Books.files(self, key: PassKey) -> List<File>? { @passes[key].files() }
 

@@ -12,6 +12,8 @@ internal type Numbering {
 internal fn Numbering.new() -> Numbering { Numbering { changed: Notify.new() } }
 
 internal fn Numbering.advance(edit self) {
+  claim @in_force == old @in_force + 1
+
   @in_force += 1
   @changed.wake_all()
 }

@@ -36,6 +36,8 @@ internal fn PassRecord.new(
 
 // Its schedule is being replaced. If the new one has it, `move_to` gives it a window again.
 internal fn PassRecord.end_window(edit self, take pass: Pass, now: Moment) {
+  claim @window.pass == pass and @handlers == old @handlers
+
   @window = Window { pass, next_opens: none, until: now }
   @changed.wake_all()
 }
