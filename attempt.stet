@@ -127,7 +127,7 @@ fn run_if_still_open<T, E: Shown>(
   run_and_check_timing(started_at, look, work)
 }
 
-// The claim above names this and not `Clock.now`, so that handlers are free to read the clock too.
+// Claims name this and not `Clock.now`, so that handlers are free to read the clock too.
 fn time_if_open(window: Window) -> Moment? {
   claim last Clock.now returned read_at
     and result == if window.has(read_at) { some(read_at) } else { none }

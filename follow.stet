@@ -41,7 +41,7 @@ internal fn follow_schedules(setup: Setup, first: Int, end: Int) {
   )
 }
 
-// Returns false if it will never come, or the run is canceled.
+// Returns false if it will never come, or the run is canceled first.
 fn wait_for_schedule(number: Int) -> Bool {
   _ = Ledger.numbering().changed.wait_until(() => not Ledger.numbering().is_awaiting(number))
   Ledger.numbering().has_reached(number)

@@ -19,7 +19,7 @@ internal type HandlerRecord {
 }
   claim if @is_in_turn { @progress.outcome is :unfinished }
 
-  // The latest result is the one that stands, unless it was an expiry that has been undone.
+  // The latest result is the one that stands, unless it was an untried expiry that has been undone.
   claim stands_or_is_owed(@issued.last() else @inherited, @progress)
 
   // Nothing is issued once the handler is done, so none is issued twice.

@@ -31,7 +31,8 @@ RepeatedHandler is Shown {
   fn text(self) -> Text { "{@satellite} already has a handler named {@name}" }
 }
 
-// Has `handle` run after each of this satellite's passes. It's retried if it fails or panics.
+// Has `handle` run after each pass whose satellite has exactly this name. It's retried if it fails
+// or panics.
 pub fn Handlers.add<E: Shown>(
   edit self,
   satellite: Str,

@@ -82,7 +82,7 @@ fn key_of(pass: Pass, handler: Str) -> HandlerKey {
   HandlerKey { satellite: pass.satellite, pass_id: pass.id, handler }
 }
 
-// A handler is let off exactly when a result of its own still stands.
+// A handler is let off exactly when a final result of its own still stands.
 internal spec fn History.follows(self, results: [HandlerResult]) -> Bool {
   every pass: Pass {
     every handler: Text {

@@ -4,7 +4,7 @@ import clock
 import tasks
 import ./schedule { Window }
 
-// What a job has to know about new schedules.
+// What a job has to know about new schedules, as things stand when it looks.
 internal data Outlook {
   is_wanted: Bool,        // Its own schedule is still in force, and a handler is owed.
   window: Window,         // This is by the schedule that's in force.

@@ -26,7 +26,7 @@ pub fn fake_wait_until(elapsed: Duration) -> Bool uses Clock, tasks {
 }
 
 // Each pass is a satellite, and how long after the test began it opens and closes. Their ids count
-// from 1, in the order that they're given.
+// from 1, in the order that they're given, so this won't do for a schedule that follows another.
 pub fn fake_schedule(passes: [(Text, Duration, Duration)], until: Duration) -> Schedule {
   var numbered = List<(Text, Int, Duration, Duration)>()
   for at, (satellite, opens, closes) in passes { numbered.push((satellite, at + 1, opens, closes)) }

@@ -45,21 +45,22 @@ pub type Schedules { replace: later fn(Schedule) fails ScheduleError }
 // nothing.
 pub fn Schedules.give(self, next: Schedule) fails ScheduleError uses tasks { @replace(next) }
 
-// Follows the schedule, and returns once no handler has any more to do, or the caller is canceled.
+// Follows the schedule. It returns once no handler has any more to do and no more schedules will
+// come, or the caller is canceled.
 //
 // `register` is called first, to add the handlers. After each pass, `read_files` says what arrived,
 // and that satellite's handlers then run side by side. Whichever of them fails, and `read_files`
 // too, is tried again `spacing` later, until the satellite's next pass opens.
 //
-// To carry on after a restart or with a new schedule, pass the results so far as `earlier`. Each
-// new one is given to `on_result` as soon as it's known, so that it can be saved. That includes an
-// unfinished one after each attempt that fails. But expiries after 0 attempts are handed over eight
-// at a time. A handler that had expired after 0 attempts is owed afresh, unless its satellite's
-// next pass has opened.
+// `on_result` gets each new result, so that it can be saved: an unfinished one after each attempt
+// that fails, and then the final one. It gets them at once, apart from untried expiries (those
+// after 0 attempts), which it gets eight at a time.
+//
+// To carry on after a restart, pass the results so far as `earlier`. An untried expiry among them
+// is undone, unless its satellite's next pass has opened.
 //
 // `new_schedules` runs alongside, and may give the run any number of schedules. It says that no
-// more will come by returning, which it also has to do once it's canceled. Until then the run goes
-// on.
+// more will come by returning, which it also has to do once it's canceled.
 //
 // If chunks are still being written after a pass closes, give them a `settling` time. The files are
 // then read that long after the close, unless that's over half of the time that the handlers have.

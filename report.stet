@@ -4,11 +4,13 @@ import json { Json }
 import ./progress { Failure, Outcome, Progress }
 import ./schedule { Pass }
 
-// Every pass of the schedule, in the order that they open.
+// Every pass that the last schedule listed or kept, with its latest times, in the order that they
+// open.
 pub data Report { passes: List<PassReport> }
 
-// `handlers` are in the order that they were added. If the pass's files could never be read, so
-// that its handlers couldn't run, `read_failure` says why.
+// `handlers` are in the order that they were added. `read_failure` is the last failed read, if the
+// run ended without the files that they needed. That may be a second read, made after some of them
+// had run. It's none if every handler returned anyway.
 pub data PassReport { pass: Pass, handlers: List<HandlerResult>, read_failure: Failure? = none }
 
 // What one handler made of one pass.

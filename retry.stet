@@ -6,9 +6,12 @@ import ./outlook { Outlook, latest_window, look_if_wanted, sleep_while_wanted }
 import ./progress { Failure, Progress }
 import ./retry_rule { RetryRule }
 
-// Returns what `work` returned, or none if it didn't succeed in this call. `on_failure` hears of
-// each attempt that fails. Once `look` says that the job isn't wanted, it's left as it is. An
-// attempt that's under way then goes on, for as long as its new window lets it.
+// Returns what `work` returned, or none if it didn't succeed in this call. `work` is given the time
+// at which its window was found to be open. `on_failure` hears of each attempt that fails, and has
+// to note its date for the next `look`, since the spacing counts from that.
+//
+// Once `look` says that the job isn't wanted, it's left as it is. An attempt that's under way then
+// goes on, for as long as its new window lets it.
 internal fn run<T: Copy + Owned, E: Shown>(
   edit progress: Progress,
   rule: RetryRule,

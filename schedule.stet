@@ -3,7 +3,8 @@
 import json { Json }
 
 // A pass is open from `opens` up to `closes`, which isn't included. `id` tells it from the
-// satellite's other passes, even if its times are corrected. An orbit number will do.
+// satellite's other passes, even if its times are corrected, so it must never be used again for
+// another. An orbit number will do.
 pub data Pass { satellite: Text, id: Int, opens: Moment, closes: Moment }
 
 Pass is Json

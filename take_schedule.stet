@@ -39,8 +39,7 @@ fn Books.replace(edit self, next: Schedule, now: Moment) fails ScheduleError {
   @numbering.advance()
 }
 
-// All that has happened so far did so by `now`, even if a fast clock dated it later. A pass that
-// has been dropped is no different, since it may come back.
+// A pass that has been dropped is corrected too, since it may come back.
 fn Books.correct_dates(edit self, now: Moment) {
   claim @is_all_dated_by(now)
   claim identical(self, Books { ..old self, passes: @passes, dates: @dates })
