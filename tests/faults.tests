@@ -149,7 +149,7 @@ test "whatever fails, schedules from two sources start nothing in a pass, and re
     expect Station.times("{result.pass} sent {result.name}").size
       == if has_returned { 1 } else { 0 }
 
-    // Only an expiry after 0 attempts is followed by another final result.
+    // Only an untried expiry is followed by another final result.
     own = Station.saved().filter(it => it.pass.id == result.pass.id and it.name == result.name)
     finals = own.filter(it => it.outcome is not :unfinished and it.attempts > 0)
     expect own.map(it => it.attempts).is_sorted()

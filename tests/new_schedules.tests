@@ -89,7 +89,7 @@ test "a handler that's owed as the schedule ends stays unfinished if no other co
 
 fn mistaken() -> Schedule { heron([(1, 0m, 10m), (2, 10m, 20m), (3, 180m, 190m)]) }
 
-test "a new schedule undoes an expiry after 0 attempts, and drops a pass that hasn't opened" {
+test "a new schedule undoes an untried expiry, and drops a pass that hasn't opened" {
   report = run_ack(mistaken(), [(15m, heron([(2, 90m, 100m)]))])
   expect Station.times("ack") == [15m, 100m] and fake_elapsed() == 100m
   expect save_summaries()
@@ -111,7 +111,7 @@ test "an expiry after an attempt stands, whatever a new schedule says" {
   expect summaries(report) == ["1 ack expired 2", "2 ack succeeded 1"]
 }
 
-test "an earlier expiry after 0 attempts is judged by the schedule that brings its pass in" {
+test "an earlier untried expiry is judged by the schedule that brings its pass in" {
   (time, ending, saves) = each((15m, "1 ack succeeded 1", 2), (95m, "1 ack expired 0", 1))
   report = run_ack(heron([]), [(time, usual())], earlier: [ack_result(1, :expired, 0)])
   expect summaries(report)[0] == ending and Station.saved().size == saves

@@ -176,7 +176,7 @@ test "passes that a fast clock expired are followed up after a restart, and only
   expect Station.times("ack").is_empty() and Station.saved().is_empty() and fake_elapsed() == 0m
 }
 
-test "an expiry after 0 attempts stands once the next pass has opened" {
+test "an untried expiry stands once the next pass has opened" {
   _ = restart_at(24h, three_passes())
   report = restart_at(each(90m, 95m), three_passes(), Station.saved())
   expect report.results()[0] == ack_result(1, :expired, 0)
@@ -201,7 +201,7 @@ test "a handler that's owed afresh has no last failure, and no spacing to wait o
   expect Station.times("ack") == [15m, 100m, 190m] and report.results() == three_successes()
 }
 
-test "a result with attempts outranks an expiry after none, in any order" {
+test "a result with attempts outranks an untried expiry, in any order" {
   oldest_first = [
     ack_result(1, :expired, 0),
     ack_result(1, :unfinished, 0),
@@ -212,7 +212,7 @@ test "a result with attempts outranks an expiry after none, in any order" {
     and report.results()[0] == ack_result(1, :succeeded, 3, failed_read(15m))
 }
 
-test "without an expiry, the last unfinished result counts, and is owed afresh if it's untried" {
+test "without an expiry, the last unfinished result counts, and is owed afresh if it has no attempts" {
   earlier = [ack_result(1, :unfinished, 1), ack_result(1, :unfinished, 0, failed_read(2h))]
   expect restart_at(0m, three_passes(), earlier).results() == three_successes()
 }
